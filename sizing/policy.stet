@@ -1,0 +1,66 @@
+// What the owner decides: the limits, the target, and the machines to choose from.
+
+import ./problem { Problem }
+
+pub data MachineSize {
+  name: Text,
+  // A first guess at one busy worker's speed. Measurements replace it.
+  jobs_per_hour: F64,
+  // In any unit, as long as all sizes use the same one.
+  price_per_hour: Int,
+  // The usual time from ordering a machine until it takes jobs.
+  boot_time: Duration,
+  // A period that has begun is paid for in full.
+  billing_period: Duration,
+}
+
+pub data Policy {
+  // Begins the ID of each machine that's ordered, so that fleets can share an account.
+  name: Text,
+  sizes: List<MachineSize>,
+  min_workers: Int,
+  max_workers: Int,
+  // How soon a backlog should be gone.
+  clear_within: Duration,
+  // The time over which arrivals and speeds are averaged.
+  measure_over: Duration,
+  // A report that's older than this is stale.
+  stale_after: Duration,
+  // A worker that's silent, or late from booting, for longer than this no longer counts as
+  // capacity.
+  lost_after: Duration,
+  // The time it takes to drain an idle worker and stop it.
+  stop_time: Duration,
+  // A surplus worker is retired only if that gives up no more paid time than this.
+  retire_window: Duration,
+  // The capacity to keep when shrinking, beyond the recent peak of arrivals.
+  headroom_percent: Int,
+}
+
+pub fn Policy.check(self) fails Problem {
+  claim if succeeds { 0 <= @min_workers <= @max_workers and @sizes.size > 0 }
+
+  if @name.is_empty() { fail :no_name }
+  if not (0 <= @min_workers <= @max_workers) { fail :bad_limits }
+  times = [@clear_within, @measure_over, @stale_after, @retire_window]
+  if times.any(time => time <= 0s) or @stop_time < 0s { fail :bad_timing }
+  if @lost_after < @stale_after { fail :lost_too_soon }
+  if @headroom_percent < 0 { fail :bad_headroom }
+  if @sizes.is_empty() { fail :no_sizes }
+
+  for at, size in @sizes {
+    size.check(@clear_within)
+    if @find_size(size.name) != at { fail :duplicate_size }
+  }
+}
+
+fn MachineSize.check(self, clear_within: Duration) fails Problem {
+  if @name.is_empty() { fail :no_name }
+  if not (@jobs_per_hour.is_finite() and @jobs_per_hour > 0.0) { fail :bad_speed }
+  if @billing_period <= 0s or @price_per_hour < 0 { fail :bad_billing }
+
+  // Such a machine could never help in time, so a shortage would order it up to the limit.
+  if not (0s <= @boot_time < clear_within) { fail :bad_boot_time }
+}
+
+pub fn Policy.find_size(self, name: Str) -> Size? { @sizes.find_where(size => size.name == name) }
