@@ -3,13 +3,105 @@
 // A panic would cost the controller its Sizer, and with it the record of what's been ordered.
 must only panic explicitly
 
+import ./sizing/plan { Order, Plan }
 import ./sizing/policy { Policy }
 import ./sizing/problem { Problem }
+import ./sizing/worker { Worker, WorkerReport }
 
-pub type Sizer { policy: Policy }
+// A worker stays here until the controller removes it. Silence never means that a machine is gone,
+// and the cloud's own listing may lag behind an order.
+pub type Sizer { policy: Policy, workers: Map<Text, Worker>, next_number: Int }
   claim 0 <= @policy.min_workers <= @policy.max_workers and @policy.sizes.size > 0
+  claim every _, worker in @workers { worker.size < @policy.sizes.size }
 
 export fn Sizer.new(take policy: Policy) -> Sizer fails Problem {
   policy.check()
-  Sizer { policy }
+  Sizer { policy, workers: Map(), next_number: 1 }
+}
+
+// Adds a machine that this Sizer didn't order. After a restart, adopt them all before deciding.
+export fn Sizer.adopt(edit self, now: Moment, id: Str, size_name: Str, launched_at: Moment)
+    fails Problem {
+  claim if fails { identical(self, old self) }
+
+  if id.is_empty() { fail :no_name }
+  if @workers.has(id) { fail :known_worker }
+  size = @policy.find_size(size_name) else fail :unknown_size
+
+  // An old machine isn't late just because we've only begun to listen.
+  boot_time = @policy.sizes[size].boot_time
+  ready_at = max(now, min(launched_at, now) + boot_time)
+  @workers[id] = Worker { size, launched_at, ready_at }
+}
+
+// Forgets a machine that has been stopped, has died, or was ordered and refused.
+export fn Sizer.remove(edit self, id: Str) fails Problem {
+  claim fails == not (old @workers).has(id)
+  claim not @workers.has(id)
+
+  if @workers.swap_remove(id) is none { fail :unknown_worker }
+}
+
+// Records a worker's state. A report that's older than the one that's held is ignored.
+export fn Sizer.report_worker(edit self, now: Moment, id: Str, report: WorkerReport) fails Problem {
+  claim if fails { identical(self, old self) }
+
+  if report.at > now { fail :from_the_future }
+  if report.finished < 0 { fail :negative_count }
+  edit worker = @workers.get(id) else fail :unknown_worker
+  if worker.latest is some(held) and not @policy.supersedes(report.at, held.at, now) { return }
+
+  worker.record(report, @policy.sizes[worker.size].boot_time)
+}
+
+// Returns what to do now, and remembers it as requested.
+export fn Sizer.decide(edit self, now: Moment) -> Plan {
+  claim @policy.min_workers <= result.requested
+
+  // No job is cut off.
+  claim every id in result.stop {
+    @workers.get(id) is some(worker)
+      and worker.latest is some(report)
+      and report.state is :drained
+      and now - report.at <= @policy.stale_after
+  }
+
+  var launch = List<Order>()
+  while @requested() < @policy.min_workers { launch.push(@order(now, 0)) }
+
+  Plan {
+    launch,
+    stop: @ids_where(worker => worker.may_stop(@policy, now)),
+    lost: @ids_where(worker => worker.is_lost(@policy, now)),
+    requested: @requested(),
+  }
+}
+
+fn Sizer.requested(self) -> Int { @workers.count((_, worker) => not worker.is_retiring) }
+
+fn Sizer.ids_where(self, matches: fn(Worker) -> Bool) -> List<Text> {
+  var ids = List<Text>()
+  for id, worker in @workers {
+    if matches(worker) { ids.push(id) }
+  }
+
+  ids
+}
+
+fn Sizer.order(edit self, now: Moment, size: Size) -> Order {
+  require size < @policy.sizes.size
+
+  id = @new_id(now)
+  machine = @policy.sizes[size]
+  @workers[id] = Worker { size, launched_at: now, ready_at: now + machine.boot_time }
+  Order { id, size: machine.name }
+}
+
+// The time keeps a restarted controller from reusing the IDs of machines that are gone.
+fn Sizer.new_id(edit self, now: Moment) -> Text {
+  loop {
+    id = "{@policy.name}-{now.ms()}-{@next_number}"
+    @next_number = @next_number.checked_add(1) else panic("no fleet orders 2^63 machines")
+    if not @workers.has(id) { return id }
+  }
 }

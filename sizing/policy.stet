@@ -64,3 +64,17 @@ fn MachineSize.check(self, clear_within: Duration) fails Problem {
 }
 
 pub fn Policy.find_size(self, name: Str) -> Size? { @sizes.find_where(size => size.name == name) }
+
+// A report that's dated far ahead means that the clock was set back, so its age is unknown.
+pub fn Policy.is_fresh(self, at: Moment, now: Moment) -> Bool {
+  claim result == (now - at <= @stale_after and at - now <= @stale_after)
+
+  (now - at).abs() <= @stale_after
+}
+
+// Reports may arrive out of order, and a late one mustn't undo a newer one. But a report from
+// before the clock was set back has to give way, or it would shut out the others until the clock
+// caught up.
+pub fn Policy.supersedes(self, at: Moment, held_at: Moment, now: Moment) -> Bool {
+  at >= held_at or held_at - now > @stale_after
+}

@@ -13,6 +13,8 @@ pub table Problem | message: Str {
   unknown_size    | "the policy has no machine size of that name"
   known_worker    | "that worker is already in the fleet"
   unknown_worker  | "that worker isn't in the fleet"
+  negative_count  | "a count of jobs can't be negative"
+  from_the_future | "the report is dated later than now"
 }
 
 Problem is Shown {
