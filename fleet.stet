@@ -6,17 +6,26 @@ must only panic explicitly
 import ./sizing/plan { Order, Plan }
 import ./sizing/policy { Policy }
 import ./sizing/problem { Problem }
+import ./sizing/speed { Speed }
 import ./sizing/worker { Worker, WorkerReport }
 
 // A worker stays here until the controller removes it. Silence never means that a machine is gone,
 // and the cloud's own listing may lag behind an order.
-pub type Sizer { policy: Policy, workers: Map<Text, Worker>, next_number: Int }
+pub type Sizer {
+  policy: Policy,
+  workers: Map<Text, Worker>,
+  // There's one for each of the policy's sizes.
+  speeds: List<Speed>,
+  next_number: Int,
+}
+  claim @speeds.size == @policy.sizes.size
   claim 0 <= @policy.min_workers <= @policy.max_workers and @policy.sizes.size > 0
   claim every _, worker in @workers { worker.size < @policy.sizes.size }
 
 export fn Sizer.new(take policy: Policy) -> Sizer fails Problem {
   policy.check()
-  Sizer { policy, workers: Map(), next_number: 1 }
+  speeds = policy.sizes.map(size => Speed.guess(size.jobs_per_hour, policy.measure_over))
+  Sizer { policy, workers: Map(), speeds, next_number: 1 }
 }
 
 // Adds a machine that this Sizer didn't order. After a restart, adopt them all before deciding.
@@ -51,7 +60,9 @@ export fn Sizer.report_worker(edit self, now: Moment, id: Str, report: WorkerRep
   edit worker = @workers.get(id) else fail :unknown_worker
   if worker.latest is some(held) and not @policy.supersedes(report.at, held.at, now) { return }
 
-  worker.record(report, @policy.sizes[worker.size].boot_time)
+  if worker.record(report, @policy) is some(sample) {
+    @speeds[worker.size].add(sample, report.at, @policy.measure_over)
+  }
 }
 
 // Returns what to do now, and remembers it as requested.
@@ -74,6 +85,7 @@ export fn Sizer.decide(edit self, now: Moment) -> Plan {
     stop: @ids_where(worker => worker.may_stop(@policy, now)),
     lost: @ids_where(worker => worker.is_lost(@policy, now)),
     requested: @requested(),
+    jobs_per_hour: @speeds.map(speed => speed.jobs_per_hour()),
   }
 }
 

@@ -15,4 +15,6 @@ pub data Plan {
   lost: List<Text>,
   // The workers that are booting or in service once this plan is carried out.
   requested: Int,
+  // The measured speed of one busy worker, for each of the policy's sizes.
+  jobs_per_hour: List<F64>,
 }

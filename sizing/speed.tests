@@ -1,0 +1,28 @@
+import ./samples { start }
+
+fn run_for(edit speed: Speed, from: Int, to: Int, jobs_per_minute: F64) {
+  for minute in from..to {
+    speed.add(Sample { jobs: jobs_per_minute, hours: hours_in(1m) }, start + minute * 1m, 5m)
+  }
+}
+
+fn is_near(speed: Speed, expected: F64) -> Bool { (speed.jobs_per_hour() - expected).abs() < 0.001 }
+
+test "the guess stands until there are measurements" {
+  guess = each(0.5, 60.0, 1e6)
+  expect is_near(Speed.guess(guess, 5m), guess)
+}
+
+test "measurements replace a wrong guess, and follow a change" {
+  var speed = Speed.guess(each(1.0, 60.0, 1e6), 5m)
+  run_for(edit speed, 0, 6, 10.0)
+  expect is_near(speed, 600.0)
+  run_for(edit speed, 6, 18, 5.0)
+  expect is_near(speed, 300.0)
+}
+
+test "jobs that were never seen running don't make the speed infinite" {
+  var speed = Speed.guess(60.0, 5m)
+  for minute in 0..30 { speed.add(Sample { jobs: 1.0 }, start + minute * 1m, 5m) }
+  expect is_near(speed, 420.0)
+}
