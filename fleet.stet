@@ -3,6 +3,7 @@
 // A panic would cost the controller its Sizer, and with it the record of what's been ordered.
 must only panic explicitly
 
+import ./sizing/demand { Demand, QueueReport }
 import ./sizing/plan { Order, Plan }
 import ./sizing/policy { Policy }
 import ./sizing/problem { Problem }
@@ -16,6 +17,7 @@ pub type Sizer {
   workers: Map<Text, Worker>,
   // There's one for each of the policy's sizes.
   speeds: List<Speed>,
+  demand: Demand? = none,
   next_number: Int,
 }
   claim @speeds.size == @policy.sizes.size
@@ -65,6 +67,20 @@ export fn Sizer.report_worker(edit self, now: Moment, id: Str, report: WorkerRep
   }
 }
 
+// Records the state of the queue. A report that's older than the one that's held is ignored.
+export fn Sizer.report_queue(edit self, now: Moment, report: QueueReport) fails Problem {
+  claim if fails { identical(self, old self) }
+
+  if report.at > now { fail :from_the_future }
+  if report.depth < 0 or report.finished < 0 { fail :negative_count }
+
+  if edit @demand is some(demand) {
+    if @policy.supersedes(report.at, demand.latest.at, now) { demand.record(report, @policy) }
+  } else {
+    @demand = Demand.new(report)
+  }
+}
+
 // Returns what to do now, and remembers it as requested.
 export fn Sizer.decide(edit self, now: Moment) -> Plan {
   claim @policy.min_workers <= result.requested
@@ -86,7 +102,13 @@ export fn Sizer.decide(edit self, now: Moment) -> Plan {
     lost: @ids_where(worker => worker.is_lost(@policy, now)),
     requested: @requested(),
     jobs_per_hour: @speeds.map(speed => speed.jobs_per_hour()),
+    arrivals_per_hour: @fresh_demand(now)?.sustained_rate() else 0.0,
   }
+}
+
+fn Sizer.fresh_demand(self, now: Moment) -> Demand? {
+  demand = try @demand
+  if @policy.is_fresh(demand.latest.at, now) { demand } else { none }
 }
 
 fn Sizer.requested(self) -> Int { @workers.count((_, worker) => not worker.is_retiring) }

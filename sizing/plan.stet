@@ -17,4 +17,6 @@ pub data Plan {
   requested: Int,
   // The measured speed of one busy worker, for each of the policy's sizes.
   jobs_per_hour: List<F64>,
+  // The rate at which jobs are expected to keep coming, or 0 if that isn't known.
+  arrivals_per_hour: F64,
 }

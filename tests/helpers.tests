@@ -1,4 +1,5 @@
 import ../fleet { Sizer }
+import ../sizing/demand { QueueReport }
 import ../sizing/samples { start }
 import ../sizing/worker { State, WorkerReport }
 
@@ -10,4 +11,16 @@ pub fn tell(edit sizer: Sizer, now: Moment, id: Str, state: State, finished: Int
 pub fn join(edit sizer: Sizer, now: Moment, id: Str, state: State) {
   sizer.adopt(now, id, "small", start)
   tell(edit sizer, now, id, state)
+}
+
+pub fn tell_queue(edit sizer: Sizer, now: Moment, depth: Int, finished: Int = 0) {
+  sizer.report_queue(now, QueueReport { at: now, depth, finished })
+}
+
+// Reports an empty queue through the ten minutes up to `now`, with jobs passing straight through
+// it.
+pub fn steady_queue(edit sizer: Sizer, now: Moment, jobs_per_minute: Int = 0) {
+  for minute in 0..=10 {
+    tell_queue(edit sizer, now - 10m + minute * 1m, 0, minute * jobs_per_minute)
+  }
 }

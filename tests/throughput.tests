@@ -1,6 +1,7 @@
 import ../fleet { Sizer }
+import ../sizing/demand { QueueReport }
 import ../sizing/samples { sample_policy, start }
-import ./helpers { join, tell }
+import ./helpers { join, steady_queue, tell, tell_queue }
 
 fn speeds(edit sizer: Sizer, now: Moment) -> List<F64> {
   sizer.decide(now).jobs_per_hour.map(speed => speed.round())
@@ -41,4 +42,20 @@ test "a gap, a restarted counter and a repeated report are not measurements" {
   tell(edit sizer, start + 3m, "a", :busy, 1000)
   tell(edit sizer, start + 4m, "a", :busy, 2)
   expect speeds(edit sizer, start + 4m) == [60.0, 600.0]
+}
+
+test "arrivals are known while the queue's report is fresh, and a late report changes nothing" {
+  var sizer = Sizer.new(sample_policy())
+  steady_queue(edit sizer, start, 3)
+  sizer.report_queue(start, QueueReport { at: start - 1s, depth: 999, finished: 0 })
+  expect sizer.decide(start + 2m).arrivals_per_hour == 180.0
+  expect sizer.decide(start + 3m).arrivals_per_hour == 0.0
+}
+
+test "an impossible queue report is refused" {
+  var sizer = Sizer.new(sample_policy())
+  expect tell_queue(edit sizer, start, -1) fails :negative_count
+  expect tell_queue(edit sizer, start, 0, -1) fails :negative_count
+  early = QueueReport { at: start + 1us, depth: 0, finished: 0 }
+  expect sizer.report_queue(start, early) fails :from_the_future
 }

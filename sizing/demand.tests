@@ -1,0 +1,47 @@
+import ./samples { sample_policy, start }
+
+// Reports once a minute, after these numbers of jobs have arrived. Workers finish 5 a minute at
+// most.
+fn after_arrivals(arrivals: [Int]) -> Demand {
+  var report = QueueReport { at: start, depth: 0, finished: 0 }
+  var demand = Demand.new(report)
+  for count in arrivals {
+    done = min(report.depth + count, 5)
+    report.at += 1m
+    report.depth += count - done
+    report.finished += done
+    demand.record(report, sample_policy())
+  }
+
+  demand
+}
+
+test "arrivals are measured whether or not the workers keep up" {
+  per_minute = each(0, 3, 50)
+  demand = after_arrivals(List.filled(10, per_minute))
+  expect demand.sustained_rate() == F64(per_minute * 60)
+  expect demand.peak_rate(sample_policy()) == F64(per_minute * 60)
+}
+
+test "there is no rate before two whole periods" {
+  demand = after_arrivals(List.filled(9, 50))
+  expect demand.sustained_rate() == 0.0 and demand.peak_rate(sample_policy()) is none
+}
+
+test "one batch is a peak, and not a trend" {
+  var arrivals = List.filled(12, 0)
+  arrivals[each(0..12)] = 1000
+  demand = after_arrivals(arrivals)
+  expect demand.sustained_rate() == 0.0 and demand.peak_rate(sample_policy()) == 12_000.0
+}
+
+test "deleting jobs doesn't make the rate negative" {
+  expect after_arrivals([100, 0, 0, 0, 0, -75, 0, 0, 0, 0]).sustained_rate() == 0.0
+}
+
+test "a gap, a restarted counter or a clock that's set back starts the measuring again" {
+  var demand = after_arrivals(List.filled(10, 5))
+  (delay, finished) = each((3m, 60), (1m, 49), (-1h, 60))
+  demand.record(QueueReport { at: start + 10m + delay, depth: 0, finished }, sample_policy())
+  expect demand.peak_rate(sample_policy()) is none
+}
