@@ -3,11 +3,14 @@
 // A panic would cost the controller its Sizer, and with it the record of what's been ordered.
 must only panic explicitly
 
+part sizing/growth, sizing/retirement
+
 import ./sizing/demand { Demand, QueueReport }
-import ./sizing/plan { Order, Plan }
+import ./sizing/offers { Aim, Offer, choose, jobs_in, work_in, work_per_job }
+import ./sizing/plan { Hold, Order, Plan }
 import ./sizing/policy { Policy }
 import ./sizing/problem { Problem }
-import ./sizing/speed { Speed }
+import ./sizing/speed { Speed, hours_in }
 import ./sizing/worker { Worker, WorkerReport }
 
 // A worker stays here until the controller removes it. Silence never means that a machine is gone,
@@ -21,7 +24,7 @@ pub type Sizer {
   next_number: Int,
 }
   claim @speeds.size == @policy.sizes.size
-  claim 0 <= @policy.min_workers <= @policy.max_workers and @policy.sizes.size > 0
+  claim @policy.is_usable()
   claim every _, worker in @workers { worker.size < @policy.sizes.size }
 
 export fn Sizer.new(take policy: Policy) -> Sizer fails Problem {
@@ -93,14 +96,22 @@ export fn Sizer.decide(edit self, now: Moment) -> Plan {
       and now - report.at <= @policy.stale_after
   }
 
-  var launch = List<Order>()
-  while @requested() < @policy.min_workers { launch.push(@order(now, 0)) }
+  drain_again =
+    @ids_where(worker => worker.is_retiring and worker.state() is not :draining | :drained)
+  launch = @grow(now)
+  hold = @hold(now)
+  drain = @shrink(now)
 
   Plan {
     launch,
+    drain,
+    drain_again,
     stop: @ids_where(worker => worker.may_stop(@policy, now)),
     lost: @ids_where(worker => worker.is_lost(@policy, now)),
     requested: @requested(),
+    hold,
+    needed_jobs: jobs_in(@needed(now)),
+    capacity_jobs: jobs_in(@capacity(now)),
     jobs_per_hour: @speeds.map(speed => speed.jobs_per_hour()),
     arrivals_per_hour: @fresh_demand(now)?.sustained_rate() else 0.0,
   }
@@ -111,7 +122,7 @@ fn Sizer.fresh_demand(self, now: Moment) -> Demand? {
   if @policy.is_fresh(demand.latest.at, now) { demand } else { none }
 }
 
-fn Sizer.requested(self) -> Int { @workers.count((_, worker) => not worker.is_retiring) }
+fn Sizer.requested(self) -> Int { @workers.values().count(worker => not worker.is_retiring) }
 
 fn Sizer.ids_where(self, matches: fn(Worker) -> Bool) -> List<Text> {
   var ids = List<Text>()
@@ -120,22 +131,4 @@ fn Sizer.ids_where(self, matches: fn(Worker) -> Bool) -> List<Text> {
   }
 
   ids
-}
-
-fn Sizer.order(edit self, now: Moment, size: Size) -> Order {
-  require size < @policy.sizes.size
-
-  id = @new_id(now)
-  machine = @policy.sizes[size]
-  @workers[id] = Worker { size, launched_at: now, ready_at: now + machine.boot_time }
-  Order { id, size: machine.name }
-}
-
-// The time keeps a restarted controller from reusing the IDs of machines that are gone.
-fn Sizer.new_id(edit self, now: Moment) -> Text {
-  loop {
-    id = "{@policy.name}-{now.ms()}-{@next_number}"
-    @next_number = @next_number.checked_add(1) else panic("no fleet orders 2^63 machines")
-    if not @workers.has(id) { return id }
-  }
 }

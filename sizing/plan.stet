@@ -6,15 +6,27 @@ pub data Order {
   size: Text,
 }
 
+// Why no surplus can be retired. A report that never came counts as stale.
+pub type Hold = queue_stale | queue_history_short | worker_booting | worker_stale
+
 pub data Plan {
   // Machines to start. Each is named once, and is in the fleet from now until it's removed.
   launch: List<Order>,
+  // Workers to retire: they should finish their jobs and take no more. Each is named once.
+  drain: List<Text>,
+  // Workers that an earlier plan drained, whose reports don't show it yet.
+  drain_again: List<Text>,
   // Workers that have drained. Each is named again until it's removed, or its report is stale.
   stop: List<Text>,
   // Workers that have been silent or booting for too long. Someone has to look into these.
   lost: List<Text>,
   // The workers that are booting or in service once this plan is carried out.
   requested: Int,
+  hold: Hold?,
+  // The backlog, plus the jobs that are expected within `clear_within`. It's 0 if that isn't known.
+  needed_jobs: F64,
+  // What the requested workers can finish within `clear_within`.
+  capacity_jobs: F64,
   // The measured speed of one busy worker, for each of the policy's sizes.
   jobs_per_hour: List<F64>,
   // The rate at which jobs are expected to keep coming, or 0 if that isn't known.

@@ -37,8 +37,16 @@ pub data Policy {
   headroom_percent: Int,
 }
 
+// The part of `check` that the proofs rely on.
+pub spec fn Policy.is_usable(self) -> Bool {
+  0 <= @min_workers <= @max_workers
+    and @lost_after > 0s
+    and @sizes.size > 0
+    and every size in @sizes { size.billing_period > 0s and size.boot_time >= 0s }
+}
+
 pub fn Policy.check(self) fails Problem {
-  claim if succeeds { 0 <= @min_workers <= @max_workers and @sizes.size > 0 }
+  claim if succeeds { @is_usable() }
 
   if @name.is_empty() { fail :no_name }
   if not (0 <= @min_workers <= @max_workers) { fail :bad_limits }

@@ -1,7 +1,8 @@
 // What's known about one machine, from its order until its removal.
 
+import ./offers { Work, work_in }
 import ./policy { Policy }
-import ./speed { Sample, hours_in }
+import ./speed { Sample, Speed, hours_in }
 
 // `draining` takes no new jobs but still has one. `drained` has none, and will take no more.
 pub type State = booting | idle | busy | draining | drained
@@ -78,4 +79,61 @@ pub fn Worker.has_fresh_report(self, policy: Policy, now: Moment) -> Bool {
 
 pub fn Worker.may_stop(self, policy: Policy, now: Moment) -> Bool {
   @state() is :drained and @has_fresh_report(policy, now)
+}
+
+// A worker whose report is only stale is probably still working, so it isn't replaced yet.
+pub fn Worker.is_counted(self, policy: Policy, now: Moment) -> Bool {
+  not @is_retiring and not @is_lost(policy, now)
+}
+
+// The work that it can do within `clear_within`, after whatever is left of its boot.
+pub fn Worker.capacity(self, policy: Policy, speeds: [Speed], now: Moment) -> Work {
+  require @size < speeds.size and @size < policy.sizes.size
+
+  if not @is_counted(policy, now) { return 0 }
+  boot_left = min(max(@ready_at - now, 0s), policy.sizes[@size].boot_time)
+  wait = if @state() is :booting { boot_left } else { 0s }
+  work_in(policy.clear_within - wait, speeds[@size].jobs_per_hour())
+}
+
+// Whether it can be expected to take one of the jobs that were waiting at `counted_at`. One that
+// has come up since then may already have.
+pub fn Worker.will_take_a_job(self, counted_at: Moment, policy: Policy, now: Moment) -> Bool {
+  @is_counted(policy, now) and (@state() is :booting | :idle or @ready_at > counted_at)
+}
+
+// The paid time that's given up if it's drained now, and stopped `stop_time` later. One that would
+// just miss the end of its period gives up nearly all of the next.
+pub fn Worker.paid_time_left(self, policy: Policy, now: Moment) -> Duration {
+  require @size < policy.sizes.size and policy.sizes[@size].billing_period > 0s
+
+  age_at_stop = now + policy.stop_time - @launched_at
+  max(age_at_stop, 1us).round_up(policy.sizes[@size].billing_period) - age_at_stop
+}
+
+pub fn Worker.is_nearly_unpaid(self, policy: Policy, now: Moment) -> Bool {
+  require @size < policy.sizes.size and policy.sizes[@size].billing_period > 0s
+
+  @paid_time_left(policy, now) <= policy.retire_window
+}
+
+// The lowest is retired first: the least useful, then the nearest to the end of its paid time.
+// Among those within the retire window, the dearest goes first.
+pub fn Worker.retirement_rank(
+  self,
+  policy: Policy,
+  now: Moment,
+) -> (Int, Duration, i128, Duration) {
+  require @size < policy.sizes.size and policy.sizes[@size].billing_period > 0s
+
+  usefulness = match @state() {
+    _ if @is_lost(policy, now) => 0
+    :idle if @has_fresh_report(policy, now) => 1
+    :booting => 2
+    else => 3
+  }
+
+  left = @paid_time_left(policy, now)
+  price = i128(policy.sizes[@size].price_per_hour)
+  (usefulness, max(left, policy.retire_window), -price, left)
 }

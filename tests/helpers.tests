@@ -1,5 +1,6 @@
 import ../fleet { Sizer }
 import ../sizing/demand { QueueReport }
+import ../sizing/policy { Policy }
 import ../sizing/samples { start }
 import ../sizing/worker { State, WorkerReport }
 
@@ -23,4 +24,19 @@ pub fn steady_queue(edit sizer: Sizer, now: Moment, jobs_per_minute: Int = 0) {
   for minute in 0..=10 {
     tell_queue(edit sizer, now - 10m + minute * 1m, 0, minute * jobs_per_minute)
   }
+}
+
+// A worker as it is at `start`, with the time since its launch.
+pub data Member { id: Text, state: State = :idle, age: Duration = 55m, size: Text = "small" }
+
+// Returns a sizer whose measurements are all fresh at `start`.
+pub fn fleet_of(take policy: Policy, members: [Member], jobs_per_minute: Int = 0) -> Sizer {
+  var sizer = Sizer.new(policy)
+  steady_queue(edit sizer, start, jobs_per_minute)
+  for member in members {
+    sizer.adopt(start, member.id, member.size, start - member.age)
+    tell(edit sizer, start, member.id, member.state)
+  }
+
+  sizer
 }

@@ -1,0 +1,118 @@
+// Decides what to order.
+
+part of fleet
+
+// The work that's due within `clear_within`: the backlog, and the jobs that will keep coming.
+fn Sizer.needed(self, now: Moment) -> i128 {
+  claim -(1 << 80) <= result <= 1 << 80  // So that a capacity can be subtracted from it.
+
+  demand = @fresh_demand(now) else return 0
+  i128(demand.latest.depth) * work_per_job + work_in(@policy.clear_within, demand.sustained_rate())
+}
+
+// The work that the fleet can do within `clear_within`, counting the machines that are booting.
+fn Sizer.capacity(self, now: Moment) -> i128 {
+  claim result == total_capacity(@workers, @policy, @speeds, now)
+
+  @workers.values().sum(worker => i128(worker.capacity(@policy, @speeds, now)))
+}
+
+spec fn total_capacity(
+  workers: Map<Text, Worker>,
+  policy: Policy,
+  speeds: [Speed],
+  now: Moment,
+) -> Int {
+  workers.values().sum(worker => worker.capacity(policy, speeds, now))
+}
+
+// The waiting jobs that no worker is about to take. A job can't be split between machines, so it's
+// no use ordering more machines than this, however long each job takes.
+fn Sizer.unclaimed_jobs(self, now: Moment) -> i128 {
+  queue = @fresh_demand(now)?.latest else return 0
+  i128(queue.depth)
+    - @workers.values().count(worker => worker.will_take_a_job(queue.at, @policy, now))
+}
+
+// Whether there's a shortage that another machine is allowed and able to help with.
+spec fn Sizer.is_short(self, now: Moment) -> Bool {
+  total_capacity(@workers, @policy, @speeds, now) < @needed(now)
+    and @workers.size < @policy.max_workers
+    and @unclaimed_jobs(now) > 0
+}
+
+fn Sizer.grow(edit self, now: Moment) -> List<Order> {
+  claim identical(self, Sizer { ..old self, workers: @workers, next_number: @next_number })
+  claim @requested() == (old self).requested() + result.size
+  claim @workers.size == (old @workers).size + result.size
+  claim @requested() >= @policy.min_workers and not @is_short(now)
+  claim result.is_empty()
+    or @workers.size <= @policy.max_workers
+    or @requested() == @policy.min_workers
+  claim result.is_empty()
+    == ((old self).requested() >= @policy.min_workers and not (old self).is_short(now))
+  claim if result.is_empty() { identical(self, old self) }
+
+  offers = @offers()
+  needed = @needed(now)
+  var capacity = @capacity(now), requested = @requested()
+  var room = min(i128(@policy.max_workers) - @workers.size, @unclaimed_jobs(now))
+  var orders = List<Order>()
+
+  while requested < @policy.min_workers or (capacity < needed and room > 0) {
+    invariant identical(self, Sizer { ..old self, workers: @workers, next_number: @next_number })
+    invariant requested == @requested() and requested == (old self).requested() + orders.size
+    invariant @workers.size == (old @workers).size + orders.size
+    invariant 0 <= capacity <= @workers.size * (1 << 62)
+    invariant capacity == total_capacity(@workers, @policy, @speeds, now)
+    invariant room == min(@policy.max_workers - @workers.size, @unclaimed_jobs(now))
+      or (room <= 0 and @fresh_demand(now) is none)
+    invariant orders.is_empty()
+      or @workers.size <= @policy.max_workers
+      or requested <= @policy.min_workers
+    invariant if orders.is_empty() {
+      identical(self, old self)
+    } else {
+      (old self).requested() < @policy.min_workers or (old self).is_short(now)
+    }
+
+    slots = Int(max(room, i128(@policy.min_workers - requested)))
+    size = choose(offers, needed - capacity, slots, @aim(requested))
+    machine = @policy.sizes[size]
+    worker = Worker { size, launched_at: now, ready_at: now + machine.boot_time }
+    id = @new_id(now)
+
+    capacity += worker.capacity(@policy, @speeds, now)
+    requested += 1
+    room -= 1
+    orders.push(Order { id, size: machine.name })
+    @workers[id] = worker
+  }
+
+  orders
+}
+
+// A backlog that builds slowly is always short by one small machine. So the second half of the
+// limit is kept for the fastest size, or small ones would fill it and leave no way to grow.
+fn Sizer.aim(self, requested: Int) -> Aim {
+  if requested < @policy.min_workers { return :lowest_cost }
+  if @workers.size < @policy.max_workers.ceil_div(2) { :best_value } else { :most_work }
+}
+
+fn Sizer.offers(self) -> List<Offer> {
+  List.filled_by(@speeds.size, size => {
+    Offer.of(@policy.sizes[size], @speeds[size].jobs_per_hour(), @policy.clear_within)
+  })
+}
+
+// The time keeps a restarted controller from reusing the IDs of machines that are gone.
+fn Sizer.new_id(edit self, now: Moment) -> Text {
+  claim not @workers.has(result)
+  claim identical(self, Sizer { ..old self, next_number: @next_number })
+
+  loop {
+    id = "{@policy.name}-{now.ms()}-{@next_number}"
+    @next_number = @next_number.checked_add(1) else panic("no fleet orders 2^63 machines")
+    if not @workers.has(id) { return id }
+  }
+}

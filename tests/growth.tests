@@ -1,0 +1,106 @@
+import ../fleet { Sizer }
+import ../sizing/plan { Plan }
+import ../sizing/policy { MachineSize, Policy }
+import ../sizing/samples { sample_policy, small, start }
+import ../sizing/worker { State }
+import ./helpers { join, steady_queue, tell, tell_queue }
+
+fn sizes(plan: Plan) -> Text { plan.launch.map(order => order.size).join(" ") }
+
+fn plan_for(depth: Int, min_workers: Int = 0, max_workers: Int = 100) -> Plan {
+  var sizer = Sizer.new(sample_policy(min_workers, max_workers))
+  tell_queue(edit sizer, start, depth)
+  sizer.decide(start)
+}
+
+// In time, a new small machine does 28 jobs for a price of 10, and a large one 250 for 60.
+test "a backlog gets a mix of sizes that clears it in time" {
+  expect sizes(plan_for(0)) == ""
+  expect sizes(plan_for(1)) == "small"
+  expect sizes(plan_for(28)) == "small"
+  expect sizes(plan_for(29)) == "small small"
+  expect sizes(plan_for(250)) == "large"
+  expect sizes(plan_for(520)) == "large large small"
+
+  plan = plan_for(520)
+  expect plan.needed_jobs == 520.0 and plan.capacity_jobs == 528.0 and plan.requested == 3
+}
+
+test "the limits bound the order, and steer its sizes" {
+  expect sizes(plan_for(29, 0, 1)) == "large"
+  expect sizes(plan_for(Int.max_value(), 0, 3)) == "large large large"
+  expect sizes(plan_for(1000, 0, 0)) == ""
+  expect sizes(plan_for(50, 3, 3)) == "small small small"
+  expect sizes(plan_for(300, 3, 3)) == "small small large"
+}
+
+test "a shortage is ordered once, all through the boot and well past it" {
+  var sizer = Sizer.new(sample_policy())
+  for minute in 0..=15 {
+    now = start + minute * 1m
+    tell_queue(edit sizer, now, 500)
+    expect sizes(sizer.decide(now)) == if minute == 0 { "large large" } else { "" }
+  }
+
+  // They never came up, so they're replaced.
+  tell_queue(edit sizer, start + 16m, 500)
+  plan = sizer.decide(start + 16m)
+  expect plan.lost.size == 2 and sizes(plan) == "large large"
+}
+
+test "a backlog that grows during the boot orders only the difference" {
+  var sizer = Sizer.new(sample_policy())
+  tell_queue(edit sizer, start, 250)
+  expect sizes(sizer.decide(start)) == "large"
+  tell_queue(edit sizer, start + 1m, 280)
+  expect sizes(sizer.decide(start + 1m)) == "small"
+}
+
+test "jobs that keep coming are provided for" {
+  var sizer = Sizer.new(sample_policy())
+  steady_queue(edit sizer, start, 8)
+  tell_queue(edit sizer, start, 10, 80)
+  plan = sizer.decide(start)
+  expect plan.needed_jobs == 250.0 and sizes(plan) == "large"
+}
+
+test "a stale backlog orders nothing" {
+  var sizer = Sizer.new(sample_policy())
+  tell_queue(edit sizer, start, 500)
+  expect sizer.decide(start + 3m).launch.is_empty()
+}
+
+test "a quiet worker isn't replaced until it's lost, and a draining one is at once" {
+  (state, after, expected) =
+    each((State.busy, 10m, ""), (State.busy, 11m, "small"), (State.draining, 0s, "small"))
+  var sizer = Sizer.new(sample_policy())
+  join(edit sizer, start, "a", state)
+  tell_queue(edit sizer, start + after, 20)
+  expect sizes(sizer.decide(start + after)) == expected
+}
+
+test "a draining machine uses up room until it's removed" {
+  var sizer = Sizer.new(sample_policy(0, 1))
+  join(edit sizer, start, "a", :draining)
+  tell_queue(edit sizer, start, 20)
+  expect sizer.decide(start).launch.is_empty()
+  sizer.remove("a")
+  expect sizer.decide(start).launch.size == 1
+}
+
+test "slow jobs get one machine each, even if the queue's report predates their start" {
+  slow = MachineSize { ..small(), jobs_per_hour: 0.5, boot_time: 1m }
+  var sizer = Sizer.new(Policy { ..sample_policy(), sizes: [slow] })
+  tell_queue(edit sizer, start, 2)
+  orders = sizer.decide(start).launch
+  expect orders.size == 2
+  for order in orders { tell(edit sizer, start + 1m, order.id, :busy) }
+  expect sizer.decide(start + 1m).launch.is_empty()
+}
+
+test "small machines don't fill the whole limit" {
+  var sizer = Sizer.new(sample_policy(0, 4))
+  for id in ["a", "b"] { join(edit sizer, start, id, :busy) }
+  tell_queue(edit sizer, start, 61)
+  expect sizes(sizer.decide(start)) == "large"
+}

@@ -1,0 +1,114 @@
+import ../fleet { Sizer }
+import ../sizing/plan { Plan }
+import ../sizing/policy { MachineSize, Policy }
+import ../sizing/samples { large, sample_policy, small, start }
+import ./helpers { Member, fleet_of, join, tell, tell_queue }
+
+fn plan_for(policy: Policy, members: [Member], jobs_per_minute: Int = 0) -> Plan {
+  var sizer = fleet_of(policy, members, jobs_per_minute)
+  sizer.decide(start)
+}
+
+const three_idle = [Member { id: "a" }, Member { id: "b" }, Member { id: "c" }]
+
+test "an idle worker is kept until its paid time is nearly over, but not so late that it overruns" {
+  minute = each(0..120)
+  plan = plan_for(sample_policy(), [Member { id: "a", age: minute * 1m }])
+  expect plan.drain.has("a") == (54 <= minute % 60 <= 59)
+}
+
+test "a worker is drained, reminded, and stopped only once it has finished" {
+  var sizer = fleet_of(sample_policy(), [Member { id: "a" }])
+  first = sizer.decide(start)
+  expect first.drain == ["a"] and first.drain_again.is_empty() and first.stop.is_empty()
+  expect first.requested == 0 and first.hold is none
+
+  // It took a job just before the request reached it.
+  tell(edit sizer, start + 10s, "a", :busy)
+  second = sizer.decide(start + 10s)
+  expect second.drain.is_empty() and second.drain_again == ["a"] and second.stop.is_empty()
+
+  tell(edit sizer, start + 20s, "a", :draining)
+  third = sizer.decide(start + 20s)
+  expect third.drain_again.is_empty() and third.stop.is_empty()
+
+  tell(edit sizer, start + 30s, "a", :drained, 1)
+  expect sizer.decide(start + 30s).stop == ["a"]
+}
+
+test "idle goes before busy, and then whichever is nearest the end" {
+  members = [
+    Member { id: "busy", state: :busy, age: 59m },
+    Member { id: "later", age: 55m },
+    Member { id: "sooner", age: 58m },
+  ]
+
+  expect plan_for(sample_policy(2), members).drain == ["sooner"]
+  expect plan_for(sample_policy(), members).drain == ["sooner", "later"]
+}
+
+test "a busy worker is drained only if an idle one can take over" {
+  busy = [Member { id: "b", state: :busy }, Member { id: "c", state: :busy }]
+  expect plan_for(sample_policy(), busy).drain.is_empty()
+
+  var sizer = fleet_of(sample_policy(), [busy[0], busy[1], Member { id: "paid", age: 10m }])
+  expect sizer.decide(start).drain == ["b"]
+  expect sizer.decide(start).drain.is_empty()
+}
+
+test "machines that are billed by the second go at once, and the dearest first" {
+  sizes = [small(), large()].map(size => MachineSize { ..size, billing_period: 1s })
+  members = [Member { id: "a", age: 7m }, Member { id: "b", age: 7m + 1ms, size: "large" }]
+  expect plan_for(Policy { ..sample_policy(1), sizes }, members).drain == ["b"]
+}
+
+test "the workers that stay cover the arrivals, with headroom" {
+  expect plan_for(sample_policy(), three_idle, 1).requested == 2
+  expect plan_for(Policy { ..sample_policy(), headroom_percent: 0 }, three_idle, 1).requested == 1
+}
+
+test "a backlog keeps its workers, even if they're caught between jobs" {
+  var sizer = fleet_of(sample_policy(), three_idle)
+  tell_queue(edit sizer, start, 3)
+  expect sizer.decide(start).drain.is_empty()
+}
+
+test "nothing is retired without a fresh, unbroken run of queue reports" {
+  var sizer = Sizer.new(sample_policy())
+  join(edit sizer, start + 55m, "a", :idle)
+  never_reported = sizer.decide(start + 55m)
+  expect never_reported.drain.is_empty() and never_reported.hold == :queue_stale
+
+  sizer = fleet_of(sample_policy(), [Member { id: "a", age: 52m }])
+  tell(edit sizer, start + 3m, "a", :idle)
+  stale = sizer.decide(start + 3m)
+  expect stale.drain.is_empty() and stale.hold == :queue_stale
+
+  tell_queue(edit sizer, start + 3m, 0)
+  just_back = sizer.decide(start + 3m)
+  expect just_back.drain.is_empty() and just_back.hold == :queue_history_short
+}
+
+test "nothing is retired while any worker in service is unaccounted for" {
+  var sizer = fleet_of(sample_policy(), three_idle)
+  sizer.adopt(start, "d", "small", start - 5h)
+  unheard = sizer.decide(start)
+  expect unheard.drain.is_empty() and unheard.hold == :worker_booting
+
+  tell(edit sizer, start - 3m, "d", :idle)
+  stale = sizer.decide(start)
+  expect stale.drain.is_empty() and stale.hold == :worker_stale
+
+  sizer.remove("d")
+  expect sizer.decide(start).drain == ["a", "b", "c"]
+}
+
+test "a lowered limit drains just the excess, even without measurements" {
+  var sizer = Sizer.new(sample_policy(0, 1))
+  join(edit sizer, start, "lost", :busy)
+  join(edit sizer, start + 20m, "busy", :busy)
+  join(edit sizer, start + 20m, "booting", :booting)
+  join(edit sizer, start + 20m, "idle", :idle)
+  plan = sizer.decide(start + 20m)
+  expect plan.drain == ["lost", "idle", "booting"] and plan.requested == 1 and plan.stop.is_empty()
+}
