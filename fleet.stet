@@ -86,7 +86,25 @@ export fn Sizer.report_queue(edit self, now: Moment, report: QueueReport) fails 
 
 // Returns what to do now, and remembers it as requested.
 export fn Sizer.decide(edit self, now: Moment) -> Plan {
-  claim @policy.min_workers <= result.requested
+  spec before = (old self).requested()
+
+  // The count stays within the owner's limits. Draining machines only overflow them to keep the
+  // minimum.
+  claim @policy.min_workers <= result.requested <= @policy.max_workers
+  claim result.requested == @requested() == before + result.launch.size - result.drain.size
+  claim if not result.launch.is_empty() {
+    @workers.size <= @policy.max_workers or result.requested == @policy.min_workers
+  }
+
+  // Without current measurements, only what's over the limit is drained.
+  claim if not (old self).has_current_reports(now) {
+    result.drain.size == max(before - @policy.max_workers, 0)
+  }
+
+  // The fleet grows only for a shortage, and none is left that it could have grown for.
+  claim result.requested <= before or before < @policy.min_workers or (old self).is_short(now)
+  claim not @is_short(now)
+  claim identical(@policy, old @policy)
 
   // No job is cut off.
   claim every id in result.stop {
@@ -115,6 +133,15 @@ export fn Sizer.decide(edit self, now: Moment) -> Plan {
     jobs_per_hour: @speeds.map(speed => speed.jobs_per_hour()),
     arrivals_per_hour: @fresh_demand(now)?.sustained_rate() else 0.0,
   }
+}
+
+spec fn Sizer.has_current_reports(self, now: Moment) -> Bool {
+  @demand is some(demand)
+    and now - demand.latest.at <= @policy.stale_after
+    and every _, worker in @workers {
+      worker.is_retiring
+        or (worker.latest is some(report) and now - report.at <= @policy.stale_after)
+    }
 }
 
 fn Sizer.fresh_demand(self, now: Moment) -> Demand? {

@@ -41,6 +41,10 @@ spec fn Sizer.is_short(self, now: Moment) -> Bool {
     and @unclaimed_jobs(now) > 0
 }
 
+spec fn Sizer.has_unheard_worker(self) -> Bool {
+  @workers.values().count(worker => not worker.is_retiring and worker.latest is none) > 0
+}
+
 fn Sizer.grow(edit self, now: Moment) -> List<Order> {
   claim identical(self, Sizer { ..old self, workers: @workers, next_number: @next_number })
   claim @requested() == (old self).requested() + result.size
@@ -51,7 +55,7 @@ fn Sizer.grow(edit self, now: Moment) -> List<Order> {
     or @requested() == @policy.min_workers
   claim result.is_empty()
     == ((old self).requested() >= @policy.min_workers and not (old self).is_short(now))
-  claim if result.is_empty() { identical(self, old self) }
+  claim if result.is_empty() { identical(self, old self) } else { @has_unheard_worker() }
 
   offers = @offers()
   needed = @needed(now)
@@ -75,6 +79,8 @@ fn Sizer.grow(edit self, now: Moment) -> List<Order> {
     } else {
       (old self).requested() < @policy.min_workers or (old self).is_short(now)
     }
+
+    invariant orders.is_empty() or @has_unheard_worker()
 
     slots = Int(max(room, i128(@policy.min_workers - requested)))
     size = choose(offers, needed - capacity, slots, @aim(requested))

@@ -4,20 +4,17 @@ part of fleet
 
 // Returns the reason that the measurements aren't good enough to shrink on, if there is one.
 fn Sizer.hold(self, now: Moment) -> Hold? {
+  claim if result is none { @has_current_reports(now) and not @has_unheard_worker() }
+
   demand = @fresh_demand(now) else return :queue_stale
   if demand.peak_rate(@policy) is none { return :queue_history_short }
-
-  if @workers.any((_, worker) => not worker.is_retiring and worker.state() is :booting) {
-    return :worker_booting
-  }
-
-  if @workers.any(
-    (_, worker) => not worker.is_retiring and not worker.has_fresh_report(@policy, now)
-  ) {
-    return :worker_stale
-  }
-
+  if @any_in_service(worker => worker.state() is :booting) { return :worker_booting }
+  if @any_in_service(worker => not worker.has_fresh_report(@policy, now)) { return :worker_stale }
   none
+}
+
+fn Sizer.any_in_service(self, matches: fn(Worker) -> Bool) -> Bool {
+  @workers.any((_, worker) => not worker.is_retiring and matches(worker))
 }
 
 // Jobs that are waiting have used up some of their time already. So the workers that stay have to
@@ -50,6 +47,16 @@ fn Sizer.retirement_order(self, now: Moment) -> List<Text> {
 // Drains the workers that are over the limit, and those that are surplus and nearly out of paid
 // time.
 fn Sizer.shrink(edit self, now: Moment) -> List<Text> {
+  spec before = (old self).requested()
+  spec excess = max(before - (old @policy).max_workers, 0)
+
+  claim identical(self, Sizer { ..old self, workers: @workers })
+  claim @workers.size == (old @workers).size and @requested() == before - result.size
+  claim min(before, @policy.min_workers) <= @requested() <= @policy.max_workers
+  claim if (old self).hold(now) is not none { result.size == excess }
+  claim result.size == excess or total_capacity(@workers, @policy, @speeds, now) >= @needed(now)
+  claim if result.is_empty() { identical(self, old self) }
+
   keep = @capacity_to_keep(now)
 
   // However small the estimate is, there's a use for as many workers as have a job right now.
@@ -59,7 +66,18 @@ fn Sizer.shrink(edit self, now: Moment) -> List<Text> {
   var drain = List<Text>()
 
   order = @retirement_order(now)
-  for id in order {
+  for at, id in order {
+    invariant identical(self, Sizer { ..old self, workers: @workers })
+    invariant @workers.size == (old @workers).size
+    invariant every other: Text { @workers.has(other) == (old @workers).has(other) }
+    invariant requested == @requested() and requested == before - drain.size
+    invariant capacity == total_capacity(@workers, @policy, @speeds, now)
+    invariant requested >= min(before, @policy.min_workers)
+    invariant drain.size <= excess or (keep is some(least) and capacity >= least)
+    invariant if drain.is_empty() { identical(self, old self) }
+    invariant requested <= @policy.max_workers
+      or every i in 0..at { @workers[order[i]].is_retiring }
+
     edit worker = @workers[id]
     if worker.is_retiring { continue }
 
