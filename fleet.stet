@@ -6,7 +6,7 @@ must only panic explicitly
 part sizing/growth, sizing/retirement
 
 import ./sizing/demand { Demand, QueueReport }
-import ./sizing/offers { Aim, Offer, choose, jobs_in, work_in, work_per_job }
+import ./sizing/offers { Aim, Offer, Work, choose, jobs_in, work_in, work_per_job }
 import ./sizing/plan { Hold, Order, Plan }
 import ./sizing/policy { Policy }
 import ./sizing/problem { Problem }
@@ -108,24 +108,31 @@ export fn Sizer.decide(edit self, now: Moment) -> Plan {
 
   // No job is cut off.
   claim every id in result.stop {
-    @workers.get(id) is some(worker)
+    (old @workers).get(id) is some(worker)
       and worker.latest is some(report)
       and report.state is :drained
       and now - report.at <= @policy.stale_after
   }
 
+  stop = @ids_where(worker => worker.may_stop(@policy, now))
+  lost = @ids_where(worker => worker.is_lost(@policy, now))
   drain_again =
     @ids_where(worker => worker.is_retiring and worker.state() is not :draining | :drained)
-  launch = @grow(now)
+
+  var launch = @grow(now)
   hold = @hold(now)
-  drain = @shrink(now)
+  var drain = @shrink(now)
+  if hold is none and @downsize(now) is some(exchange) {
+    drain.push(exchange.retired)
+    launch.push(exchange.ordered)
+  }
 
   Plan {
     launch,
     drain,
     drain_again,
-    stop: @ids_where(worker => worker.may_stop(@policy, now)),
-    lost: @ids_where(worker => worker.is_lost(@policy, now)),
+    stop,
+    lost,
     requested: @requested(),
     hold,
     needed_jobs: jobs_in(@needed(now)),

@@ -84,15 +84,10 @@ fn Sizer.grow(edit self, now: Moment) -> List<Order> {
 
     slots = Int(max(room, i128(@policy.min_workers - requested)))
     size = choose(offers, needed - capacity, slots, @aim(requested))
-    machine = @policy.sizes[size]
-    worker = Worker { size, launched_at: now, ready_at: now + machine.boot_time }
-    id = @new_id(now)
-
-    capacity += worker.capacity(@policy, @speeds, now)
+    capacity += @new_capacity(size, now)
     requested += 1
     room -= 1
-    orders.push(Order { id, size: machine.name })
-    @workers[id] = worker
+    orders.push(@order(size, now))
   }
 
   orders
@@ -109,6 +104,20 @@ fn Sizer.offers(self) -> List<Offer> {
   List.filled_by(@speeds.size, size => {
     Offer.of(@policy.sizes[size], @speeds[size].jobs_per_hour(), @policy.clear_within)
   })
+}
+
+fn Sizer.new_capacity(self, size: Size, now: Moment) -> Work {
+  require size < @speeds.size
+
+  Worker.ordered(size, @policy, now).capacity(@policy, @speeds, now)
+}
+
+fn Sizer.order(edit self, size: Size, now: Moment) -> Order {
+  require size < @speeds.size
+
+  id = @new_id(now)
+  @workers[id] = Worker.ordered(size, @policy, now)
+  Order { id, size: @policy.sizes[size].name }
 }
 
 // The time keeps a restarted controller from reusing the IDs of machines that are gone.

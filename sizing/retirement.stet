@@ -93,3 +93,59 @@ fn Sizer.shrink(edit self, now: Moment) -> List<Text> {
 
   drain
 }
+
+data Exchange { retired: Text, ordered: Order }
+
+// The last machines can't be surplus, so a large one would serve a trickle of jobs all night. This
+// trades one that's idle and nearly out of paid time for a cheaper size, if that would be enough.
+fn Sizer.downsize(edit self, now: Moment) -> Exchange? {
+  claim identical(self, Sizer { ..old self, workers: @workers, next_number: @next_number })
+  claim if result is none {
+    identical(self, old self)
+  } else {
+    (old self).hold(now) is none
+      and @has_unheard_worker()
+      and @requested() == (old self).requested()
+      and @workers.size <= @policy.max_workers
+      and total_capacity(@workers, @policy, @speeds, now) >= @needed(now)
+  }
+
+  keep = try @capacity_to_keep(now)
+  if @workers.size >= @policy.max_workers { return none }
+  capacity = @capacity(now)
+
+  for id in @retirement_order(now) {
+    invariant identical(self, old self)
+
+    worker = @workers[id]
+    if worker.is_retiring or worker.state() is not :idle { continue }
+    if not worker.is_nearly_unpaid(@policy, now) { continue }
+
+    without = capacity - worker.capacity(@policy, @speeds, now)
+    size = @cheapest_size_for(keep - without, now) else continue
+    if @policy.sizes[size].price_per_hour < @policy.sizes[worker.size].price_per_hour {
+      @workers[id].is_retiring = true
+      return Exchange { retired: id, ordered: @order(size, now) }
+    }
+  }
+
+  none
+}
+
+fn Sizer.cheapest_size_for(self, work: i128, now: Moment) -> Size? {
+  claim if result is some(size) { size < @speeds.size and @new_capacity(size, now) >= work }
+
+  var cheapest: Size? = none
+  for size, machine in @policy.sizes {
+    invariant if cheapest is some(best) { best < @speeds.size and @new_capacity(best, now) >= work }
+
+    if @new_capacity(size, now) < work { continue }
+    if cheapest is some(best) and @policy.sizes[best].price_per_hour <= machine.price_per_hour {
+      continue
+    }
+
+    cheapest = size
+  }
+
+  cheapest
+}

@@ -29,6 +29,12 @@ pub data Worker {
   is_retiring: Bool = false,
 }
 
+pub fn Worker.ordered(size: Size, policy: Policy, now: Moment) -> Worker {
+  require size < policy.sizes.size
+
+  Worker { size, launched_at: now, ready_at: now + policy.sizes[size].boot_time }
+}
+
 pub fn Worker.state(self) -> State { @latest?.state else :booting }
 
 // Returns the work that the report shows to be finished, if any.

@@ -112,3 +112,23 @@ test "a lowered limit drains just the excess, even without measurements" {
   plan = sizer.decide(start + 20m)
   expect plan.drain == ["lost", "idle", "booting"] and plan.requested == 1 and plan.stop.is_empty()
 }
+
+test "a large machine that serves a trickle is exchanged for a small one, once" {
+  var sizer = fleet_of(sample_policy(each(0, 1)), [Member { id: "big", size: "large" }])
+  tell_queue(edit sizer, start, 0, 2)
+  plan = sizer.decide(start)
+  expect plan.drain == ["big"] and plan.launch.map(order => order.size) == ["small"]
+  expect plan.requested == 1 and sizer.decide(start).launch.is_empty()
+}
+
+test "a large machine stays if it's needed, busy or paid for, or there's no room for another" {
+  big = Member { id: "big", size: "large" }
+  plans = [
+    plan_for(sample_policy(1), [big], 2),
+    plan_for(sample_policy(1), [Member { ..big, state: :busy }]),
+    plan_for(sample_policy(1), [Member { ..big, age: 30m }]),
+    plan_for(sample_policy(1, 1), [big]),
+  ]
+
+  expect plans.all(plan => plan.drain.is_empty() and plan.launch.is_empty())
+}
