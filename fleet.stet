@@ -60,6 +60,16 @@ export fn Sizer.remove(edit self, id: Str) fails Problem {
 export fn Sizer.report_worker(edit self, now: Moment, id: Str, report: WorkerReport) fails Problem {
   claim if fails { identical(self, old self) }
 
+  // A report that isn't older is the one that counts from now on, and only for its own worker.
+  claim if succeeds and (old @workers).get(id) is some(was) and @workers.get(id) is some(worker) {
+    worker.latest == report
+      or (worker.latest == was.latest and was.latest is some(held) and held.at > report.at)
+  }
+
+  claim every other: Text {
+    other == id or @workers.get(other) == (old @workers).get(other)
+  }
+
   if report.at > now { fail :from_the_future }
   if report.finished < 0 { fail :negative_count }
   edit worker = @workers.get(id) else fail :unknown_worker
@@ -73,6 +83,10 @@ export fn Sizer.report_worker(edit self, now: Moment, id: Str, report: WorkerRep
 // Records the state of the queue. A report that's older than the one that's held is ignored.
 export fn Sizer.report_queue(edit self, now: Moment, report: QueueReport) fails Problem {
   claim if fails { identical(self, old self) }
+  claim if succeeds {
+    @demand is some(demand)
+      and (demand.latest == report or (demand.latest.at > report.at and identical(self, old self)))
+  }
 
   if report.at > now { fail :from_the_future }
   if report.depth < 0 or report.finished < 0 { fail :negative_count }
@@ -104,6 +118,17 @@ export fn Sizer.decide(edit self, now: Moment) -> Plan {
   // The fleet grows only for a shortage, and none is left that it could have grown for.
   claim result.requested <= before or before < @policy.min_workers or (old self).is_short(now)
   claim not @is_short(now)
+
+  // Nothing is launched for any other reason until the last launch has been heard from.
+  claim result.launch.is_empty() or @has_unheard_worker()
+  claim if (old self).has_unheard_worker() and not result.launch.is_empty() {
+    result.requested > before
+  }
+
+  // Only a limit can take away capacity that's needed.
+  claim result.drain.size <= max(before - @policy.max_workers, 0)
+    or total_capacity(@workers, @policy, @speeds, now) >= @needed(now)
+
   claim identical(@policy, old @policy)
 
   // No job is cut off.
