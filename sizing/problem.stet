@@ -20,3 +20,6 @@ pub table Problem | message: Str {
 Problem is Shown {
   fn text(self) -> Text { @message }
 }
+
+// For hosts, which see a Problem as a number.
+export fn Problem.describe(self) -> Str { @message }

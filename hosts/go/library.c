@@ -1,0 +1,2 @@
+#include "lib/fleet_rt.c"
+#include "lib/fleet_try.c"

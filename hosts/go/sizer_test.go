@@ -1,0 +1,178 @@
+package fleet_test
+
+import (
+	"errors"
+	"fmt"
+	"reflect"
+	"sync"
+	"sync/atomic"
+	"testing"
+	"time"
+
+	"fleet"
+)
+
+var start = time.Unix(1_800_000_000, 0)
+
+func samplePolicy() fleet.Policy {
+	return fleet.Policy{
+		Name: "test",
+		Sizes: []fleet.MachineSize{
+			{Name: "small", JobsPerHour: 60, PricePerHour: 10, BootTime: 2 * time.Minute, BillingPeriod: time.Hour},
+			{Name: "large", JobsPerHour: 600, PricePerHour: 60, BootTime: 5 * time.Minute, BillingPeriod: time.Hour},
+		},
+		MaxWorkers:      100,
+		ClearWithin:     30 * time.Minute,
+		MeasureOver:     5 * time.Minute,
+		StaleAfter:      2 * time.Minute,
+		LostAfter:       10 * time.Minute,
+		StopTime:        time.Minute,
+		RetireWindow:    5 * time.Minute,
+		HeadroomPercent: 20,
+	}
+}
+
+func must(t *testing.T, err error) {
+	t.Helper()
+	if err != nil {
+		t.Fatal(err)
+	}
+}
+
+func newSizer(t *testing.T, policy fleet.Policy) *fleet.Sizer {
+	t.Helper()
+	sizer, err := fleet.New(policy)
+	must(t, err)
+	t.Cleanup(sizer.Close)
+	return sizer
+}
+
+func decide(t *testing.T, sizer *fleet.Sizer, now time.Time) fleet.Plan {
+	t.Helper()
+	plan, err := sizer.Decide(now)
+	must(t, err)
+	return plan
+}
+
+func expect[T any](t *testing.T, got, want T) {
+	t.Helper()
+	if !reflect.DeepEqual(got, want) {
+		t.Fatalf("got %+v, want %+v", got, want)
+	}
+}
+
+func TestBacklogIsOrderedOnce(t *testing.T) {
+	sizer := newSizer(t, samplePolicy())
+	must(t, sizer.ReportQueue(start, fleet.QueueReport{At: start, Depth: 270}))
+	expect(t, decide(t, sizer, start), fleet.Plan{
+		Launch:       []fleet.Order{{ID: "test-1800000000000-1", Size: "large"}, {ID: "test-1800000000000-2", Size: "small"}},
+		Requested:    2,
+		Hold:         fleet.QueueHistoryShort,
+		NeededJobs:   270,
+		CapacityJobs: 278,
+		JobsPerHour:  []float64{60, 600},
+	})
+	expect(t, decide(t, sizer, start.Add(time.Minute)).Launch, nil)
+
+	late := decide(t, sizer, start.Add(13*time.Minute))
+	expect(t, late.Lost, []string{"test-1800000000000-2"})
+	expect(t, late.Hold, fleet.QueueStale)
+}
+
+func TestWorkerIsDrainedBeforeItIsStopped(t *testing.T) {
+	sizer := newSizer(t, samplePolicy())
+	for minute := -10; minute <= 0; minute++ {
+		must(t, sizer.ReportQueue(start, fleet.QueueReport{At: start.Add(time.Duration(minute) * time.Minute)}))
+	}
+	must(t, sizer.Adopt(start, "né", "small", start.Add(-55*time.Minute)))
+	after := func(age time.Duration, state fleet.State) fleet.Plan {
+		must(t, sizer.ReportWorker(start, "né", fleet.WorkerReport{At: start.Add(-age), State: state}))
+		return decide(t, sizer, start)
+	}
+	named := func(plan fleet.Plan) string { return fmt.Sprint(plan.Drain, plan.DrainAgain, plan.Stop) }
+
+	expect(t, after(4*time.Minute, fleet.Booting).Hold, fleet.WorkerBooting)
+	expect(t, after(3*time.Minute, fleet.Idle).Hold, fleet.WorkerStale)
+	expect(t, named(after(0, fleet.Busy)), "[] [] []")
+	expect(t, named(after(0, fleet.Idle)), "[né] [] []")
+	expect(t, named(after(0, fleet.Busy)), "[] [né] []")
+	expect(t, named(after(0, fleet.Draining)), "[] [] []")
+	expect(t, named(after(0, fleet.Drained)), "[] [] [né]")
+	must(t, sizer.Remove("né"))
+	expect(t, named(decide(t, sizer, start)), "[] [] []")
+}
+
+func TestBadCallsLeaveTheSizerUsable(t *testing.T) {
+	sizer := newSizer(t, samplePolicy())
+	must(t, sizer.Adopt(start, "a", "small", start))
+	for i, c := range []struct{ got, want error }{
+		{sizer.Adopt(start, "a", "small", start), fleet.ErrKnownWorker},
+		{sizer.Adopt(start, "b", "", start), fleet.ErrUnknownSize},
+		{sizer.Adopt(start, "\xff", "small", start), fleet.ErrInvalidArgument},
+		{sizer.Adopt(start, "b", "small", time.Time{}), fleet.ErrInvalidArgument},
+		{sizer.Adopt(start, "b", "small", start.AddDate(20_000, 0, 0)), fleet.ErrInvalidArgument},
+		{sizer.Remove(""), fleet.ErrUnknownWorker},
+		{sizer.ReportWorker(start, "a", fleet.WorkerReport{At: start}), fleet.ErrInvalidArgument},
+		{sizer.ReportQueue(start, fleet.QueueReport{At: start, Depth: -1}), fleet.ErrNegativeCount},
+		{sizer.ReportQueue(start, fleet.QueueReport{At: start.Add(time.Second)}), fleet.ErrFromTheFuture},
+	} {
+		if !errors.Is(c.got, c.want) {
+			t.Errorf("case %d: got %v, want %v", i, c.got, c.want)
+		}
+	}
+	expect(t, decide(t, sizer, start).Requested, 1)
+
+	sizer.Close()
+	expect(t, sizer.Remove("a"), fleet.ErrClosed)
+}
+
+func TestBadPolicyIsExplained(t *testing.T) {
+	policy := samplePolicy()
+	policy.Sizes = nil
+	_, err := fleet.New(policy)
+	expect(t, fmt.Sprint(err), "fleet: the policy needs at least one machine size")
+}
+
+func TestCallersAtOnceOrderOneShortageOnce(t *testing.T) {
+	sizer := newSizer(t, samplePolicy())
+	var launched atomic.Int64
+	var callers sync.WaitGroup
+	for range 8 {
+		callers.Add(1)
+		go func() {
+			defer callers.Done()
+			for range 200 {
+				err := sizer.ReportQueue(start, fleet.QueueReport{At: start, Depth: 2500})
+				plan, decideErr := sizer.Decide(start)
+				for _, order := range plan.Launch {
+					report := fleet.WorkerReport{At: start, State: fleet.Booting}
+					err = errors.Join(err, sizer.ReportWorker(start, order.ID, report))
+					launched.Add(1)
+				}
+				if err = errors.Join(err, decideErr); err != nil {
+					t.Error(err)
+				}
+			}
+		}()
+	}
+	callers.Wait()
+	expect(t, launched.Load(), 10)
+}
+
+func TestHundredThousandWorkers(t *testing.T) {
+	policy := samplePolicy()
+	policy.MaxWorkers = 100_000
+	sizer := newSizer(t, policy)
+	must(t, sizer.ReportQueue(start, fleet.QueueReport{At: start, Depth: 1 << 62}))
+	orders := decide(t, sizer, start).Launch
+	expect(t, len(orders), policy.MaxWorkers)
+
+	now := start.Add(55 * time.Minute)
+	for minute := -10; minute <= 0; minute++ {
+		must(t, sizer.ReportQueue(now, fleet.QueueReport{At: now.Add(time.Duration(minute) * time.Minute)}))
+	}
+	for _, order := range orders {
+		must(t, sizer.ReportWorker(now, order.ID, fleet.WorkerReport{At: now, State: fleet.Idle}))
+	}
+	expect(t, len(decide(t, sizer, now).Drain), policy.MaxWorkers)
+}
