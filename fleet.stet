@@ -6,7 +6,7 @@ must only panic explicitly
 part sizing/growth, sizing/retirement
 
 import ./sizing/demand { Demand, QueueReport }
-import ./sizing/offers { Aim, Offer, Work, choose, jobs_in, work_in, work_per_job }
+import ./sizing/offers { Aim, Offer, Work, choose, jobs_in, work_in, work_of, work_per_job }
 import ./sizing/plan { Hold, Order, Plan }
 import ./sizing/policy { Policy }
 import ./sizing/problem { Problem }

@@ -7,12 +7,16 @@ fn Sizer.needed(self, now: Moment) -> i128 {
   claim -(1 << 80) <= result <= 1 << 80  // So that a capacity can be subtracted from it.
 
   demand = @fresh_demand(now) else return 0
-  i128(demand.latest.depth) * work_per_job + work_in(@policy.clear_within, demand.sustained_rate())
+  backlog = demand.latest.depth
+
+  // By the time a new machine turns out to be slower than expected, it's too late to order another.
+  headroom = work_of(@policy.headroom_on(F64(backlog)))
+  i128(backlog) * work_per_job + headroom + work_in(@policy.clear_within, demand.sustained_rate())
 }
 
 // The work that the fleet can do within `clear_within`, counting the machines that are booting.
 fn Sizer.capacity(self, now: Moment) -> i128 {
-  claim result == total_capacity(@workers, @policy, @speeds, now)
+  claim result >= 0 and result == total_capacity(@workers, @policy, @speeds, now)
 
   @workers.values().sum(worker => i128(worker.capacity(@policy, @speeds, now)))
 }
@@ -59,16 +63,15 @@ fn Sizer.grow(edit self, now: Moment) -> List<Order> {
 
   offers = @offers()
   needed = @needed(now)
-  var capacity = @capacity(now), requested = @requested()
+  var shortage = needed - min(@capacity(now), needed), requested = @requested()
   var room = min(i128(@policy.max_workers) - @workers.size, @unclaimed_jobs(now))
   var orders = List<Order>()
 
-  while requested < @policy.min_workers or (capacity < needed and room > 0) {
+  while requested < @policy.min_workers or (shortage > 0 and room > 0) {
     invariant identical(self, Sizer { ..old self, workers: @workers, next_number: @next_number })
     invariant requested == @requested() and requested == (old self).requested() + orders.size
     invariant @workers.size == (old @workers).size + orders.size
-    invariant 0 <= capacity <= @workers.size * (1 << 62)
-    invariant capacity == total_capacity(@workers, @policy, @speeds, now)
+    invariant shortage == max(needed - total_capacity(@workers, @policy, @speeds, now), 0)
     invariant room == min(@policy.max_workers - @workers.size, @unclaimed_jobs(now))
       or (room <= 0 and @fresh_demand(now) is none)
     invariant orders.is_empty()
@@ -83,8 +86,8 @@ fn Sizer.grow(edit self, now: Moment) -> List<Order> {
     invariant orders.is_empty() or @has_unheard_worker()
 
     slots = Int(max(room, i128(@policy.min_workers - requested)))
-    size = choose(offers, needed - capacity, slots, @aim(requested))
-    capacity += @new_capacity(size, now)
+    size = choose(offers, shortage, slots, @aim(requested))
+    shortage -= min(i128(@new_capacity(size, now)), shortage)
     requested += 1
     room -= 1
     orders.push(@order(size, now))

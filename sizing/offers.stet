@@ -10,8 +10,12 @@ const max_work = 1 << 62
 pub type Work = Int where 0 <= it <= max_work
 
 // An estimate past `max_work` is more than any fleet could do, so it stops there.
+pub fn work_of(jobs: F64) -> Work {
+  (jobs * F64(work_per_job)).round().to_int_clamped(0, max_work)
+}
+
 pub fn work_in(time: Duration, jobs_per_hour: F64) -> Work {
-  (jobs_per_hour * hours_in(time) * F64(work_per_job)).round().to_int_clamped(0, max_work)
+  work_of(jobs_per_hour * hours_in(time))
 }
 
 pub fn jobs_in(work: i128) -> F64 { F64(work) / F64(work_per_job) }

@@ -23,7 +23,7 @@ pub data Plan {
   // The workers that are booting or in service once this plan is carried out.
   requested: Int,
   hold: Hold?,
-  // The backlog, plus the jobs that are expected within `clear_within`. It's 0 if that isn't known.
+  // The backlog and its headroom, plus the jobs expected within `clear_within`, or 0 if unknown.
   needed_jobs: F64,
   // What the requested workers can finish within `clear_within`.
   capacity_jobs: F64,

@@ -33,7 +33,7 @@ pub data Policy {
   stop_time: Duration,
   // A surplus worker is retired only if that gives up no more paid time than this.
   retire_window: Duration,
-  // The capacity to keep when shrinking, beyond the recent peak of arrivals.
+  // A margin for error. It's added to the backlog when growing, and to the arrivals when shrinking.
   headroom_percent: Int,
 }
 
@@ -72,6 +72,8 @@ fn MachineSize.check(self, clear_within: Duration) fails Problem {
 }
 
 pub fn Policy.find_size(self, name: Str) -> Size? { @sizes.find_where(size => size.name == name) }
+
+pub fn Policy.headroom_on(self, amount: F64) -> F64 { amount * F64(@headroom_percent) / 100.0 }
 
 // A report that's dated far ahead means that the clock was set back, so its age is unknown.
 pub fn Policy.is_fresh(self, at: Moment, now: Moment) -> Bool {

@@ -28,7 +28,7 @@ fn Sizer.capacity_to_keep(self, now: Moment) -> i128? {
   if @hold(now) is not none { return none }
   demand = try @demand
   arrivals = try demand.peak_rate(@policy)
-  headroom = arrivals * F64(@policy.headroom_percent) / 100.0
+  headroom = @policy.headroom_on(arrivals)
   backlog = F64(demand.latest.depth) / hours_in(catch_up_within)
   max(i128(work_in(@policy.clear_within, arrivals + headroom + backlog)), @needed(now))
 }

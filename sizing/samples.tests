@@ -38,6 +38,6 @@ pub fn sample_policy(min_workers: Int = 0, max_workers: Int = 100) -> Policy {
     lost_after: 10m,
     stop_time: 1m,
     retire_window: 5m,
-    headroom_percent: 20,
+    headroom_percent: 0,
   }
 }

@@ -6,10 +6,16 @@ pub data Sample { jobs: F64 = 0.0, hours: F64 = 0.0 }
 
 // The estimate covers one full batch of samples and the one that's being filled. Old samples only
 // give way to new ones, so a size that's out of use keeps its speed.
-pub type Speed { full: Sample, filling: Sample = Sample {}, filling_since: Moment? = none }
+pub type Speed {
+  full: Sample,
+  filling: Sample = Sample {},
+  filling_since: Moment? = none,
+  sightings_due: Size = batch_sightings,
+}
 
-// With fewer jobs than this, a batch would be mostly luck.
-const batch_jobs = 20.0
+// Busy time is only known from the states that heartbeats happen to catch, so a batch is mostly
+// luck until it has this many samples that caught a worker busy.
+const batch_sightings = 60
 
 // The owner's guess weighs at least as much as this many jobs.
 const guess_jobs = 5.0
@@ -31,6 +37,6 @@ pub fn Speed.add(edit self, sample: Sample, at: Moment, measure_over: Duration) 
   since = min(@filling_since else at, at)
   @filling_since = since
 
-  has_enough = @filling.jobs >= batch_jobs and @filling.hours >= hours_in(measure_over)
-  if has_enough and at - since >= measure_over { self = Speed { full: @filling } }
+  if sample.hours > 0.0 and @sightings_due > 0 { @sightings_due -= 1 }
+  if @sightings_due == 0 and at - since >= measure_over { self = Speed { full: @filling } }
 }

@@ -15,9 +15,9 @@ test "the guess stands until there are measurements" {
 
 test "measurements replace a wrong guess, and follow a change" {
   var speed = Speed.guess(each(1.0, 60.0, 1e6), 5m)
-  run_for(edit speed, 0, 6, 10.0)
+  run_for(edit speed, 0, 60, 10.0)
   expect is_near(speed, 600.0)
-  run_for(edit speed, 6, 18, 5.0)
+  run_for(edit speed, 60, 120, 5.0)
   expect is_near(speed, 300.0)
 }
 
@@ -25,4 +25,11 @@ test "jobs that were never seen running don't make the speed infinite" {
   var speed = Speed.guess(60.0, 5m)
   for minute in 0..30 { speed.add(Sample { jobs: 1.0 }, start + minute * 1m, 5m) }
   expect is_near(speed, 420.0)
+}
+
+test "a few lucky samples don't replace the estimate" {
+  var speed = Speed.guess(600.0, 5m)
+  run_for(edit speed, 0, 60, 10.0)
+  run_for(edit speed, 60, 66, 15.0)
+  expect speed.jobs_per_hour() < 630.0
 }

@@ -26,6 +26,13 @@ test "a backlog gets a mix of sizes that clears it in time" {
   expect plan.needed_jobs == 520.0 and plan.capacity_jobs == 528.0 and plan.requested == 3
 }
 
+test "the backlog is given headroom" {
+  var sizer = Sizer.new(Policy { ..sample_policy(), headroom_percent: 10 })
+  tell_queue(edit sizer, start, 250)
+  plan = sizer.decide(start)
+  expect plan.needed_jobs == 275.0 and sizes(plan) == "large small"
+}
+
 test "the limits bound the order, and steer its sizes" {
   expect sizes(plan_for(29, 0, 1)) == "large"
   expect sizes(plan_for(Int.max_value(), 0, 3)) == "large large large"

@@ -63,8 +63,8 @@ test "machines that are billed by the second go at once, and the dearest first" 
 }
 
 test "the workers that stay cover the arrivals, with headroom" {
-  expect plan_for(sample_policy(), three_idle, 1).requested == 2
-  expect plan_for(Policy { ..sample_policy(), headroom_percent: 0 }, three_idle, 1).requested == 1
+  expect plan_for(sample_policy(), three_idle, 1).requested == 1
+  expect plan_for(Policy { ..sample_policy(), headroom_percent: 20 }, three_idle, 1).requested == 2
 }
 
 test "a backlog keeps its workers, even if they're caught between jobs" {

@@ -12,7 +12,7 @@ test "each size's speed comes from its own workers' busy time" {
   join(edit sizer, start, "a", :idle)
 
   // It's busy for one minute in ten, and finishes 4 jobs in that minute.
-  for round in 0..12 {
+  for round in 0..60 {
     for minute in 1..=10 {
       now = start + round * 10m + minute * 1m
       finished = 4 * round + if minute > 1 { 4 } else { 0 }
@@ -20,7 +20,7 @@ test "each size's speed comes from its own workers' busy time" {
     }
   }
 
-  expect speeds(edit sizer, start + 2h) == [240.0, 600.0]
+  expect speeds(edit sizer, start + 10h) == [240.0, 600.0]
 }
 
 test "a crowd that's partway through its first jobs doesn't look slow" {

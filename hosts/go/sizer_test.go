@@ -63,7 +63,7 @@ func expect[T any](t *testing.T, got, want T) {
 
 func TestBacklogIsOrderedOnce(t *testing.T) {
 	sizer := newSizer(t, samplePolicy())
-	must(t, sizer.ReportQueue(start, fleet.QueueReport{At: start, Depth: 270}))
+	must(t, sizer.ReportQueue(start, fleet.QueueReport{At: start, Depth: 225}))
 	expect(t, decide(t, sizer, start), fleet.Plan{
 		Launch:       []fleet.Order{{ID: "test-1800000000000-1", Size: "large"}, {ID: "test-1800000000000-2", Size: "small"}},
 		Requested:    2,
@@ -156,7 +156,7 @@ func TestCallersAtOnceOrderOneShortageOnce(t *testing.T) {
 		}()
 	}
 	callers.Wait()
-	expect(t, launched.Load(), 10)
+	expect(t, launched.Load(), 12)
 }
 
 func TestHundredThousandWorkers(t *testing.T) {

@@ -29,7 +29,7 @@ type Policy struct {
 	LostAfter       time.Duration // A worker that's silent, or late from booting, for longer is lost.
 	StopTime        time.Duration // The time it takes to drain an idle worker and stop it.
 	RetireWindow    time.Duration // The most paid time to give up by retiring a surplus worker.
-	HeadroomPercent int           // The capacity to keep when shrinking, beyond the peak of arrivals.
+	HeadroomPercent int           // A margin on the backlog when growing, and on arrivals when shrinking.
 }
 
 // State is what a worker is doing.
@@ -99,7 +99,7 @@ type Plan struct {
 	Requested  int      // The workers that are booting or in service once this plan is carried out.
 	Hold       Hold
 
-	NeededJobs      float64   // The backlog, plus the jobs expected within ClearWithin. 0 if unknown.
+	NeededJobs      float64   // The backlog and its headroom, plus the jobs expected within ClearWithin.
 	CapacityJobs    float64   // What the requested workers can finish within ClearWithin.
 	JobsPerHour     []float64 // The measured speed of one busy worker, for each of Policy.Sizes.
 	ArrivalsPerHour float64   // The rate at which jobs are expected to keep coming. 0 if unknown.

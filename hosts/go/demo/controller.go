@@ -1,0 +1,96 @@
+package main
+
+import (
+	"errors"
+	"time"
+
+	"fleet"
+)
+
+// Cloud is all that the controller needs from the outside world.
+type Cloud interface {
+	// Machines lists the fleet's machines. It's only used when the controller starts.
+	Machines() []Machine
+	// Queue measures the queue, if it can.
+	Queue() (report fleet.QueueReport, ok bool)
+	// Heartbeats returns the reports that have come since it was last called, by worker ID.
+	Heartbeats() map[string]fleet.WorkerReport
+	// IsGone is true only if the machine certainly doesn't exist, and never will.
+	IsGone(id string) bool
+	// Launch returns an error that wraps ErrRefused if the machine certainly wasn't started.
+	Launch(order fleet.Order) error
+	Drain(id string) error
+	Stop(id string) error
+}
+
+var ErrRefused = errors.New("the cloud refused the request")
+
+type Machine struct {
+	ID, Size   string
+	LaunchedAt time.Time
+}
+
+type Controller struct {
+	cloud Cloud
+	sizer *fleet.Sizer
+}
+
+// NewController takes over the machines that already exist, so that they aren't ordered again.
+func NewController(now time.Time, policy fleet.Policy, cloud Cloud) (*Controller, error) {
+	sizer, err := fleet.New(policy)
+	if err != nil {
+		return nil, err
+	}
+	for _, machine := range cloud.Machines() {
+		if err := sizer.Adopt(now, machine.ID, machine.Size, machine.LaunchedAt); err != nil {
+			sizer.Close()
+			return nil, err
+		}
+	}
+	return &Controller{cloud, sizer}, nil
+}
+
+func (c *Controller) Close() { c.sizer.Close() }
+
+// Tick reports what has been heard, and carries out the plan. One error doesn't hold up the rest.
+func (c *Controller) Tick(now time.Time) (fleet.Plan, error) {
+	var errs []error
+	if report, ok := c.cloud.Queue(); ok {
+		errs = append(errs, c.sizer.ReportQueue(now, report))
+	}
+	for id, report := range c.cloud.Heartbeats() {
+		errs = append(errs, c.sizer.ReportWorker(now, id, report))
+	}
+
+	plan, err := c.sizer.Decide(now)
+	errs = append(errs, err)
+
+	for _, order := range plan.Launch {
+		// After any other error the machine may exist, so it keeps counting until it's lost.
+		err := c.cloud.Launch(order)
+		if errors.Is(err, ErrRefused) {
+			errs = append(errs, c.sizer.Remove(order.ID))
+		}
+		errs = append(errs, err)
+	}
+
+	// A drain or a stop that fails is named again by the next plan.
+	for _, id := range append(plan.Drain, plan.DrainAgain...) {
+		errs = append(errs, c.cloud.Drain(id))
+	}
+	for _, id := range plan.Stop {
+		err := c.cloud.Stop(id)
+		if err == nil {
+			err = c.sizer.Remove(id)
+		}
+		errs = append(errs, err)
+	}
+
+	// A lost machine that still exists may have a job, so it's left for a person to look at.
+	for _, id := range plan.Lost {
+		if c.cloud.IsGone(id) {
+			errs = append(errs, c.sizer.Remove(id))
+		}
+	}
+	return plan, errors.Join(errs...)
+}
