@@ -18,3 +18,32 @@
 4. No job is cut off: a worker is stopped only after it says that it has drained.
 5. A backlog gets the capacity to clear it on time, as far as my limits allow, and keeps it.
 6. I don't pay for idle machines, and I don't give up time that I've already paid for.
+
+## Other rules
+- The time to clear a backlog counts from when it's reported, and is about when jobs start. It
+  assumes first come, first served, and jobs that are much shorter than that time.
+- A backlog is planned for afresh at each decision, so one that has slipped isn't hurried.
+- Without a fresh queue report, the fleet grows only to its minimum.
+- Arrivals are planned for once they've lasted two periods of `measure_over`, at the lower of the
+  two rates. Shrinking allows for the highest recent rate.
+- A gap in the queue's reports, a restart of its counter or a new Sizer holds up shrinking for two
+  periods.
+- Nothing is retired as surplus while a worker is booting, or if fewer workers would stay than have
+  a job, or if those that stay couldn't clear what's waiting within a minute.
+- A worker that has already drained is still stopped when other measurements are stale.
+- A drain is never taken back. A worker that reports `draining` or `drained` unasked is retired too.
+- A lost worker adds no capacity, so a backlog replaces it. It counts toward both limits until it's
+  removed, and it's never stopped unheard.
+- Above the minimum, no more machines are ordered than there are waiting jobs with no idle or
+  booting worker to take them.
+- The minimum is filled with the cheapest size that leaves the backlog coverable. Once half of the
+  maximum is in use, shortages get only the size that would finish the most jobs in time.
+- An idle machine at the end of its paid time is exchanged for a cheaper size if that's enough, and
+  there's room under the maximum. Machines are never exchanged for larger ones.
+- An ordered machine's paid time counts from its order.
+- A size's speed is per worker, and a worker is busy if it has any job. So one that runs many jobs
+  at once looks slower while it's lightly loaded.
+- A report that's dated after `now` is refused. One that's older than the last is ignored, unless
+  the clock has been set back by more than `stale_after`.
+- Nothing is saved. After a restart, an order that the cloud doesn't list yet can be made again, and
+  a drain that never reached its worker is forgotten.
