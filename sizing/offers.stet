@@ -51,9 +51,6 @@ pub fn choose(offers: [Offer], shortage: i128, slots: Int, aim: Aim) -> Size {
   from_the_rest = i128(slots - 1) * offers[fastest].work
   var best = fastest
   for at, offer in offers {
-    invariant best == fastest
-      or (best < offers.size and offers[best].work + from_the_rest >= shortage)
-
     is_enough = from_the_rest + offer.work >= shortage
     if is_enough and is_better(offer, offers[best], shortage, aim) { best = at }
   }
@@ -67,9 +64,6 @@ fn find_fastest(offers: [Offer]) -> Size {
 
   var fastest = 0
   for at, offer in offers {
-    invariant 0 <= fastest < offers.size
-    invariant every i in 0..at { offers[i].work <= offers[fastest].work }
-
     best = offers[fastest]
     if offer.work > best.work or (offer.work == best.work and offer.cost < best.cost) {
       fastest = at

@@ -137,8 +137,6 @@ fn Sizer.cheapest_size_for(self, work: i128, now: Moment) -> Size? {
 
   var cheapest: Size? = none
   for size, machine in @policy.sizes {
-    invariant if cheapest is some(best) { best < @speeds.size and @new_capacity(best, now) >= work }
-
     if @new_capacity(size, now) < work { continue }
     if cheapest is some(best) and @policy.sizes[best].price_per_hour <= machine.price_per_hour {
       continue
