@@ -131,6 +131,7 @@ func TestBadPolicyIsExplained(t *testing.T) {
 	policy.Sizes = nil
 	_, err := fleet.New(policy)
 	expect(t, fmt.Sprint(err), "fleet: the policy needs at least one machine size")
+	expect(t, fleet.Problem(255).Error(), "fleet: unknown problem")
 }
 
 func TestCallersAtOnceOrderOneShortageOnce(t *testing.T) {

@@ -118,7 +118,10 @@ const (
 )
 
 func (p Problem) Error() string {
-	message := C.fleet_Problem_describe(C.fleet_Problem(p))
+	var message C.fleet_Str
+	if C.fleet_try_Problem_describe(nil, C.fleet_Problem(p), &message) != C.fleet_RETURNED {
+		return "fleet: unknown problem"
+	}
 	return "fleet: " + C.GoStringN(message.data, C.int(message.size))
 }
 
