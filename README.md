@@ -89,8 +89,8 @@ These hold for each plan, whatever was reported before it.
   of machines, with the draining ones, over the maximum only to get back to the minimum.
 - **Stale measurements.** If the report of the queue, or of any worker in service, is missing or
   stale, no more workers are drained than the fleet is over its maximum.
-- **Draining.** A worker is stopped only if the last report accepted from it is fresh and says that
-  it has drained.
+- **Draining.** A worker is stopped only if the report that's held for it is fresh and says that it
+  has drained. A report always replaces an older one.
 - **No double orders.** Deciding twice at the same moment never raises the count, and only one of
   the two plans launches anything.
 - **Capacity.** Above the minimum, the count rises only if the estimated capacity is less than the
@@ -103,6 +103,8 @@ These hold for each plan, whatever was reported before it.
   In the simulated days no job waits longer than `ClearWithin`, with machines that take 20% longer
   than the policy says, restarts, crashes and one request in ten going wrong. That isn't a
   guarantee: errors that add up to more than the headroom make jobs late.
+- Counting the workers that are about to take a job, and that the IDs in a plan are those of the
+  workers that it counted.
 - That a shortage isn't ordered again later in the boot.
 - That surplus workers are retired at all, which ones, and when in their paid time.
 - That drained and lost workers are named, and that the sizes chosen are cheap. The choice is
