@@ -1,0 +1,85 @@
+// What the work that came before does to the plan for a backlog.
+
+import random
+import ../fleet { Sizer }
+import ../sizing/samples { start }
+import ./helpers { tell, tell_queue }
+import ./site { Site, eight_am, sizer_guessing }
+
+fn is_within_5_percent(speed: F64, expected: F64) -> Bool {
+  (speed - expected).abs() <= expected * 0.05
+}
+
+// For the two hours from `start`, jobs are waiting, and the worker finishes 1,800 an hour.
+fn report_busy_hours(edit sizer: Sizer) {
+  for round in 0..=240 {
+    tell_queue(edit sizer, start + round * 30s, 100, 15 * round)
+    tell(edit sizer, start + round * 30s, "w0", :busy, 15 * round)
+  }
+}
+
+// For eight hours, jobs come and go in the first half of each minute. Then 5,000 are waiting.
+fn report_night(edit sizer: Sizer, from: Moment, jobs_per_minute: Int, finished_before: Int = 0) {
+  for round in 0..=960 {
+    finished = finished_before + jobs_per_minute * round.ceil_div(2)
+    tell_queue(edit sizer, from + round * 30s, if round == 960 { 5000 } else { 0 }, finished)
+    tell(edit sizer, from + round * 30s, "w0", :idle, finished)
+  }
+}
+
+fn morning_batch(second: Int) -> Int {
+  if second == eight_am { 5000 } else { 0 }
+}
+
+test "jobs that no report catches count as arrivals, and don't change the morning's order" {
+  jobs_per_minute = each(0, 1, 5)
+  var sizer = sizer_guessing(1800.0)
+  report_night(edit sizer, start, jobs_per_minute)
+
+  plan = sizer.decide(start + 8h)
+  expect plan.jobs_per_hour == [1800.0]
+  expect plan.arrivals_per_hour == F64(60 * jobs_per_minute)
+  expect plan.launch.size == 23
+  expect sizer.decide(start + 8h).launch.is_empty()
+}
+
+test "after a night of scheduled jobs, no job of the morning is late" {
+  var site = Site.new(2)
+  site.play(10 * 3600, second => morning_batch(second) + if second % 60 == 5 { 5 } else { 0 })
+  expect site.longest_wait <= 600
+}
+
+test "a worker that's kept busy corrects a guess either way" {
+  var sizer = sizer_guessing(each(900.0, 3600.0))
+  report_busy_hours(edit sizer)
+  expect is_within_5_percent(sizer.decide(start + 2h).jobs_per_hour[0], 1800.0)
+}
+
+test "a measured speed outlasts a night of scheduled jobs" {
+  var sizer = sizer_guessing(3600.0)
+  report_busy_hours(edit sizer)
+  report_night(edit sizer, start + 2h + 30s, 5, 3600)
+
+  plan = sizer.decide(start + 10h + 30s)
+  expect is_within_5_percent(plan.jobs_per_hour[0], 1800.0)
+  expect 22 <= plan.launch.size <= 24
+}
+
+test "long jobs are measured while the queue is empty" {
+  var sizer = sizer_guessing(each(3.0, 12.0), 10)
+  for round in 0..=480 {
+    tell_queue(edit sizer, start + round * 30s, 0, 10 * (round / 20))
+    for n in 0..10 {
+      tell(edit sizer, start + round * 30s, "w{n}", :busy, round / 20)
+    }
+  }
+
+  expect is_within_5_percent(sizer.decide(start + 4h).jobs_per_hour[0], 6.0)
+}
+
+test "after a night of jobs at random, the morning is neither late nor far too large" {
+  var rng = random.new(each(0..10)), site = Site.new(2)
+  site.play(10 * 3600, second => morning_batch(second) + if rng.below(12) == 0 { 1 } else { 0 })
+  expect site.longest_wait <= 600
+  expect site.most_machines <= 48
+}
