@@ -70,6 +70,14 @@ export fn Sizer.report_worker(edit self, now: Moment, id: Str, report: WorkerRep
     other == id or @workers.get(other) == (old @workers).get(other)
   }
 
+  // Jobs that no report caught running never make the machines look faster, however many there are.
+  claim every size, speed in @speeds {
+    if speed.jobs_per_hour() > (old @speeds)[size].jobs_per_hour() {
+      report.state is :busy | :draining
+        or ((old @workers).get(id) is some(was) and was.state() is :busy | :draining)
+    }
+  }
+
   if report.at > now { fail :from_the_future }
   if report.finished < 0 { fail :negative_count }
   edit worker = @workers.get(id) else fail :unknown_worker

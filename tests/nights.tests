@@ -4,7 +4,7 @@ import random
 import ../fleet { Sizer }
 import ../sizing/samples { start }
 import ./helpers { tell, tell_queue }
-import ./site { Site, eight_am, sizer_guessing }
+import ./site { Site, boot_seconds, eight_am, sizer_guessing }
 
 fn is_within_5_percent(speed: F64, expected: F64) -> Bool {
   (speed - expected).abs() <= expected * 0.05
@@ -82,4 +82,56 @@ test "after a night of jobs at random, the morning is neither late nor far too l
   site.play(10 * 3600, second => morning_batch(second) + if rng.below(12) == 0 { 1 } else { 0 })
   expect site.longest_wait <= 600
   expect site.most_machines <= 48
+}
+
+type JobSeconds = Int where 1 <= it <= 120
+type Workers = Int where 1 <= it <= 3
+type HalfMinutes = Int where 1 <= it <= 20
+type Burst = Int where 1 <= it <= 30
+
+// A period of whole half-minutes meets the reports at the same point each time, so luck never evens
+// out.
+data Schedule { period: HalfMinutes, offset: u16, jobs: Burst }
+type Schedules = List<Schedule> where it.size <= 3
+
+fn Schedule.jobs_at(self, second: Int) -> Int {
+  if (second - @offset) % (@period * 30) == 0 { @jobs } else { 0 }
+}
+
+// Five rounds of reports are lost from each of the `outages` on.
+test "whatever work came before, the machines that are ordered can really clear a backlog" (
+  job_seconds: JobSeconds,
+  workers: Workers,
+  schedules: Schedules,
+  outages: List<u8>,
+) {
+  var site = Site.new(job_seconds, workers)
+  for round in 0..240 {
+    site.work(second => schedules.sum(schedule => schedule.jobs_at(second)))
+    if not outages.any(first => 0 <= round - first < 5) { site.report() }
+  }
+
+  seconds_of_work = 12_000
+  tell_queue(edit site.sizer, site.now(), seconds_of_work / job_seconds, site.finished)
+  plan = site.sizer.decide(site.now())
+  expect workers * 600 + plan.launch.size * (600 - boot_seconds) >= seconds_of_work
+
+  // The headroom is the owner's margin, so it mustn't be what saved the plan.
+  expect plan.jobs_per_hour[0] <= 1.05 * 3600.0 / F64(job_seconds)
+}
+
+test "a scheduled job that outlasts the reports that catch it doesn't look shorter" {
+  var site = Site.new(50)
+  site.play(3600, second => if second % 60 == 5 { 1 } else { 0 })
+  expect site.sizer.decide(site.now()).jobs_per_hour == [72.0]
+}
+
+test "jobs that were nearly done when the reports began don't look short" {
+  var sizer = sizer_guessing(6.0, 100)
+  for n in 0..100 {
+    tell(edit sizer, start, "w{n}", :busy)
+    tell(edit sizer, start + 30s, "w{n}", :busy, if n % 20 == 0 { 1 } else { 0 })
+  }
+
+  expect sizer.decide(start + 30s).jobs_per_hour == [6.0]
 }
