@@ -10,14 +10,19 @@
   owner lowers the limit. The limit wins: the excess is drained, and no more than that.
 - **Are draining workers part of "the requested worker count"?** No. But they're still paid for, so
   they use up room under the maximum, unless a launch is needed to get back to the minimum.
+- **Is a short job that the reports always catch a long one?** It's taken for one, since the reports
+  are the same as a slow worker's. That orders too many machines, where ignoring it could order too
+  few. README.md has the rule.
 
 ## Rules that must always hold
 1. One shortage is never ordered twice: a machine counts as capacity from the moment it's ordered.
 2. Missing or stale measurements never make the fleet shrink.
 3. The requested worker count stays within my limits.
 4. No job is cut off: a worker is stopped only after it says that it has drained.
-5. A backlog gets the capacity to clear it on time, as far as my limits allow, and keeps it.
+5. A backlog gets the capacity to clear it on time, as far as my limits allow, and keeps it,
+   whatever light work came before it.
 6. I don't pay for idle machines, and I don't give up time that I've already paid for.
+7. Jobs that no report caught running never raise a size's speed by themselves.
 
 ## Other rules
 - The time to clear a backlog counts from when it's reported, and is about when jobs start. It
@@ -43,6 +48,8 @@
 - An ordered machine's paid time counts from its order.
 - A size's speed is per worker, and a worker is busy if it has any job. So one that runs many jobs
   at once looks slower while it's lightly loaded.
+- The queue's depth plays no part in a speed, so jobs that no report caught don't raise it even while
+  others are waiting.
 - A report that's dated after `now` is refused. One that's older than the last is ignored, unless
   the clock has been set back by more than `stale_after`.
 - Nothing is saved. After a restart, an order that the cloud doesn't list yet can be made again, and

@@ -82,6 +82,35 @@ Watch `Plan.Lost`, since one silent worker holds up all shrinking until it repor
 will take no more. [types.go](hosts/go/types.go) describes every field, and [NOTES.md](NOTES.md) has
 the finer rules.
 
+## How speed is measured
+**A size's speed rises only as far as the reports prove, and falls as soon as they suggest it.**
+
+- **To raise it,** jobs count only if the report before or after their finish found the worker busy,
+  and they're charged all the time that they could have taken, back to the last idle report. Jobs
+  that came and went between two idle reports never raise it, and nor does one that began before a
+  restart or in a gap in the reports.
+- **To lower it,** a busy report counts as work until the next report. The jobs that can't raise
+  it are set against that time, so light traffic at random roughly evens out. No more than about
+  `MeasureOver` of such work is kept in hand for later.
+
+So workers that are kept busy correct a guess either way, and so do long jobs, whatever the queue's
+depth. A night of jobs that come and go between reports leaves the speed as it was. Arrivals count
+every job.
+
+**The limit** is that reports can't tell how long a job took between two of them. Where that leaves
+doubt, you get too many machines:
+
+- If the reports always catch a short scheduled job running, it looks like a long one. A 2-second
+  job that's caught each minute reads as 120 an hour instead of 1,800, and a backlog that needs 23
+  more machines gets 99. The speed recovers once workers are kept busy. To avoid it, move the
+  schedule off the reports, or report at uneven times.
+- Light traffic doesn't fully correct a guess that's too low, and at random it wears a right one
+  down. With 2-second jobs and reports every 30 seconds, that's typically by a sixth in a night, and
+  a third in a month with no busy spell. Rarer reports make it worse.
+
+A guess that's too high stays until reports catch the workers busy. So a worker has to report `Busy`
+while it works through a backlog: one that only reports between jobs is never measured.
+
 ## What's proved
 These hold for each plan, whatever was reported before it.
 
@@ -96,13 +125,17 @@ These hold for each plan, whatever was reported before it.
 - **Capacity.** Above the minimum, the count rises only if the estimated capacity is less than the
   estimated need. It then rises until that's covered, the maximum is reached, or every waiting job
   has a worker coming. Only the maximum can make a plan drain capacity that the need calls for.
-  The estimates themselves are only tested.
+  The estimates themselves are only tested, but for the next rule.
+- **Unseen jobs.** A worker's report raises no size's speed unless it, or the report before it, says
+  that the worker has a job.
 
 ## What's only tested
 - The estimates of speed, arrivals, need and capacity, and so that backlogs really clear on time.
   In the simulated days no job waits longer than `ClearWithin`, with machines that take 20% longer
   than the policy says, restarts, crashes and one request in ten going wrong. That isn't a
   guarantee: errors that add up to more than the headroom make jobs late.
+- The rest of how speed is measured. After drawn nights of scheduled jobs and lost reports, the speed
+  is never more than 5% above the true one.
 - Counting the workers that are about to take a job, and that the IDs in a plan are those of the
   workers that it counted.
 - That a shortage isn't ordered again later in the boot.

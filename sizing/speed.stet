@@ -1,14 +1,51 @@
 // Measures how fast one size of machine works while it's busy. Idle time is left out, or a quiet
 // night would make the machines look slow.
+//
+// Reports can't tell how long a job took between two of them, so they give two readings. The speed
+// only rises to the cautious one, and only falls to the hopeful one. They agree for workers that
+// are kept busy, and light work moves them apart, which leaves the speed as it was.
 
-// Some finished jobs, and the busy time that they took.
-pub data Sample { jobs: F64 = 0.0, hours: F64 = 0.0 }
+// The jobs that one report shows to be finished.
+pub data Sample {
+  jobs: F64,
+  // The time that followed each report of a busy worker, which is right only on average.
+  busy_hours: F64 = 0.0,
+  // All the time in which they could have run. They're untimed if no report caught the worker at
+  // them, or if their start is unknown.
+  longest_hours: F64? = none,
+}
 
-// The estimate covers one full batch of samples and the one that's being filled. Old samples only
+data Tally { jobs: F64 = 0.0, hours: F64 = 0.0 }
+
+fn Tally.add(edit self, jobs: F64, hours: F64) {
+  @jobs += jobs
+  @hours += hours
+}
+
+fn rate_of(a: Tally, b: Tally) -> F64 { (a.jobs + b.jobs) / (a.hours + b.hours) }
+
+data Batch {
+  // The jobs that have a longest time, over that time.
+  cautious: Tally = Tally {},
+  // Those and the untimed ones, over the busy time. When jobs come at random, those that the
+  // reports miss make up for the short ones that they catch.
+  hopeful: Tally = Tally {},
+}
+
+// A whole night's untimed jobs would hide, well into the morning, that the machines are slower than
+// the estimate. So a batch is ahead of it by no more than the time that its readings disagree on,
+// up to `measure_over`.
+fn Batch.room_for_untimed(self, estimate: F64, measure_over: Duration) -> F64 {
+  in_doubt = min(max(@cautious.hours - @hopeful.hours, 0.0), hours_in(measure_over))
+  max(estimate * (@hopeful.hours + in_doubt) - @hopeful.jobs, 0.0)
+}
+
+// The readings cover one full batch of samples and the one that's being filled. Old samples only
 // give way to new ones, so a size that's out of use keeps its speed.
 pub type Speed {
-  full: Sample,
-  filling: Sample = Sample {},
+  estimate: F64,
+  full: Batch,
+  filling: Batch = Batch {},
   filling_since: Moment? = none,
   sightings_due: Size = batch_sightings,
 }
@@ -24,19 +61,35 @@ pub fn hours_in(time: Duration) -> F64 { time.float_seconds() / 3600.0 }
 
 pub fn Speed.guess(jobs_per_hour: F64, measure_over: Duration) -> Speed {
   hours = max(hours_in(measure_over), guess_jobs / jobs_per_hour)
-  Speed { full: Sample { jobs: jobs_per_hour * hours, hours } }
+  guess = Tally { jobs: jobs_per_hour * hours, hours }
+  Speed { estimate: jobs_per_hour, full: Batch { cautious: guess, hopeful: guess } }
 }
 
-pub fn Speed.jobs_per_hour(self) -> F64 {
-  (@full.jobs + @filling.jobs) / (@full.hours + @filling.hours)
-}
+pub fn Speed.jobs_per_hour(self) -> F64 { @estimate }
 
 pub fn Speed.add(edit self, sample: Sample, at: Moment, measure_over: Duration) {
-  @filling.jobs += sample.jobs
-  @filling.hours += sample.hours
+  if sample.longest_hours is some(longest_hours) {
+    @filling.cautious.add(sample.jobs, longest_hours)
+    @filling.hopeful.add(sample.jobs, sample.busy_hours)
+  } else {
+    @filling.hopeful.hours += sample.busy_hours
+    @filling.hopeful.jobs += min(sample.jobs, @filling.room_for_untimed(@estimate, measure_over))
+  }
+
+  if sample.busy_hours == 0.0 { return }
+  @count_sighting(at, measure_over)
+
+  cautious = rate_of(@full.cautious, @filling.cautious)
+  hopeful = rate_of(@full.hopeful, @filling.hopeful)
+  if sample.longest_hours is not none and cautious > @estimate { @estimate = cautious }
+  if hopeful < @estimate { @estimate = hopeful }
+}
+
+fn Speed.count_sighting(edit self, at: Moment, measure_over: Duration) {
   since = min(@filling_since else at, at)
   @filling_since = since
-
-  if sample.hours > 0.0 and @sightings_due > 0 { @sightings_due -= 1 }
-  if @sightings_due == 0 and at - since >= measure_over { self = Speed { full: @filling } }
+  if @sightings_due > 0 { @sightings_due -= 1 }
+  if @sightings_due == 0 and at - since >= measure_over {
+    self = Speed { estimate: @estimate, full: @filling }
+  }
 }

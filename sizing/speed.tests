@@ -2,7 +2,8 @@ import ./samples { start }
 
 fn run_for(edit speed: Speed, from: Int, to: Int, jobs_per_minute: F64) {
   for minute in from..to {
-    speed.add(Sample { jobs: jobs_per_minute, hours: hours_in(1m) }, start + minute * 1m, 5m)
+    sample = Sample { jobs: jobs_per_minute, busy_hours: hours_in(1m), longest_hours: hours_in(1m) }
+    speed.add(sample, start + minute * 1m, 5m)
   }
 }
 
@@ -21,10 +22,10 @@ test "measurements replace a wrong guess, and follow a change" {
   expect is_near(speed, 300.0)
 }
 
-test "jobs that were never seen running don't make the speed infinite" {
+test "jobs that were never seen running leave the speed as it was" {
   var speed = Speed.guess(60.0, 5m)
   for minute in 0..30 { speed.add(Sample { jobs: 1.0 }, start + minute * 1m, 5m) }
-  expect is_near(speed, 420.0)
+  expect is_near(speed, 60.0)
 }
 
 test "a few lucky samples don't replace the estimate" {

@@ -7,6 +7,8 @@ import ./speed { Sample, Speed, hours_in }
 // `draining` takes no new jobs but still has one. `drained` has none, and will take no more.
 pub type State = booting | idle | busy | draining | drained
 
+fn State.has_job(self) -> Bool { self is :busy | :draining }
+
 pub data WorkerReport {
   // When this was true, by the controller's clock.
   at: Moment,
@@ -25,6 +27,9 @@ pub data Worker {
   latest: WorkerReport? = none,
   // Its busy time since it last finished a job.
   unfinished: Duration = 0s,
+  // Where the time for its next finished jobs starts. It's none if its reports began, or began
+  // again, in the middle of a job.
+  timed_from: Moment? = none,
   // This is never undone. Otherwise a late `drained` could stop a worker that's back at work.
   is_retiring: Bool = false,
 }
@@ -58,14 +63,28 @@ fn Worker.measure(edit self, report: WorkerReport, policy: Policy) -> Sample? {
   elapsed = report.at - previous.at
   if not (0s <= elapsed <= policy.stale_after) or report.finished < previous.finished {
     @unfinished = 0s
+    @timed_from = none
     return none
   }
 
-  if previous.state is :busy | :draining { @unfinished += elapsed }
+  if previous.state.has_job() { @unfinished += elapsed } else { @timed_from = previous.at }
   if report.finished == previous.finished { return none }
 
-  hours = hours_in(replace(edit @unfinished, 0s))
-  Sample { jobs: F64(i128(report.finished) - previous.finished), hours }
+  var sample = Sample {
+    jobs: F64(i128(report.finished) - previous.finished),
+    busy_hours: hours_in(replace(edit @unfinished, 0s)),
+  }
+
+  if @timed_from is some(from) {
+    was_caught = previous.state.has_job() or report.state.has_job()
+    if was_caught and from < report.at { sample.longest_hours = hours_in(report.at - from) }
+    @timed_from = report.at
+  } else {
+    // This sample leaves out the time in which the next job may have begun.
+    @timed_from = previous.at
+  }
+
+  sample
 }
 
 // A machine can be stuck in its boot while the cloud keeps saying so, so those reports don't help.

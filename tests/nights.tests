@@ -133,5 +133,5 @@ test "jobs that were nearly done when the reports began don't look short" {
     tell(edit sizer, start + 30s, "w{n}", :busy, if n % 20 == 0 { 1 } else { 0 })
   }
 
-  expect sizer.decide(start + 30s).jobs_per_hour == [6.0]
+  expect (sizer.decide(start + 30s).jobs_per_hour[0] - 6.0).abs() < 1e-9
 }

@@ -8,10 +8,12 @@ fn speeds(edit sizer: Sizer, now: Moment) -> List<F64> {
 }
 
 test "each size's speed comes from its own workers' busy time" {
+  size = each("small", "large")
   var sizer = Sizer.new(sample_policy())
-  join(edit sizer, start, "a", :idle)
+  sizer.adopt(start, "a", size, start)
+  tell(edit sizer, start, "a", :idle)
 
-  // It's busy for one minute in ten, and finishes 4 jobs in that minute.
+  // One report in ten finds it busy, and it finishes 4 jobs in the minute after that.
   for round in 0..60 {
     for minute in 1..=10 {
       now = start + round * 10m + minute * 1m
@@ -20,7 +22,10 @@ test "each size's speed comes from its own workers' busy time" {
     }
   }
 
-  expect speeds(edit sizer, start + 10h) == [240.0, 600.0]
+  // A high guess falls to 4 jobs a minute. A low one rises only to 4 in two minutes, since the work
+  // may have begun just after the last idle report.
+  expect speeds(edit sizer, start + 10h)
+    == if size == "small" { [120.0, 600.0] } else { [60.0, 240.0] }
 }
 
 test "a crowd that's partway through its first jobs doesn't look slow" {
