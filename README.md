@@ -90,7 +90,7 @@ the finer rules.
   that came and went between two idle reports never raise it, and nor does one that began before a
   restart or in a gap in the reports.
 - **To lower it,** a busy report counts as work until the next report. The jobs that can't raise
-  it are set against that time, so light traffic at random roughly evens out. No more than about
+  it are set against that time, so light traffic at random roughly evens out. No more than twice
   `MeasureOver` of such work is kept in hand for later.
 
 So workers that are kept busy correct a guess either way, and so do long jobs, whatever the queue's

@@ -135,3 +135,58 @@ test "jobs that were nearly done when the reports began don't look short" {
 
   expect (sizer.decide(start + 30s).jobs_per_hour[0] - 6.0).abs() < 1e-9
 }
+
+test "a night of unseen jobs doesn't hold up the correction of a high guess" {
+  speeds = [0, 5].map(jobs_per_minute => {
+    var sizer = sizer_guessing(3600.0)
+    report_night(edit sizer, start, jobs_per_minute)
+    for round in 1..=20 {
+      tell(edit sizer, start + 8h + round * 30s, "w0", :busy, 480 * jobs_per_minute + 15 * round)
+    }
+
+    sizer.decide(start + 8h + 10m).jobs_per_hour[0]
+  })
+
+  expect speeds[0] < 2500.0 and speeds[1] == speeds[0]
+}
+
+test "short jobs that keep a worker busy are measured while the queue is empty" {
+  var site = Site.new(2)
+  site.sizer = sizer_guessing(each(900.0, 3600.0))
+  while site.second < 2 * 3600 {
+    site.work(second => second % 2)
+    site.report()
+    expect site.waiting.is_empty()
+  }
+
+  expect is_within_5_percent(site.sizer.decide(site.now()).jobs_per_hour[0], 1800.0)
+}
+
+test "long jobs with idle time between them correct a guess either way" {
+  var site = Site.new(600)
+  site.sizer = sizer_guessing(each(3.0, 12.0))
+  site.play(24 * 3600, second => if second % 1200 == 5 { 1 } else { 0 })
+  expect is_within_5_percent(site.sizer.decide(site.now()).jobs_per_hour[0], 6.0)
+}
+
+test "a week of light traffic at random doesn't halve the speed" {
+  var rng = random.new(1), site = Site.new(2)
+  seconds_per_job = each(4, 12, 120)
+  while site.second < 7 * 24 * 3600 {
+    site.work(_ => if rng.below(seconds_per_job) == 0 { 1 } else { 0 })
+    site.report()
+  }
+
+  expect 900.0 < site.sizer.decide(site.now()).jobs_per_hour[0] <= 1800.0
+}
+
+test "a short job that's always caught orders too many machines, until workers are kept busy" {
+  var site = Site.new(2)
+  site.play(eight_am, second => morning_batch(second) + if second % 60 == 29 { 1 } else { 0 })
+  expect site.sizer.decide(site.now()).jobs_per_hour[0].round() == 120.0
+  expect site.machines.size == 1 + 99
+
+  site.play(eight_am + 1800, _ => 0)
+  expect site.longest_wait <= 600
+  expect site.sizer.decide(site.now()).jobs_per_hour[0] > 900.0
+}
