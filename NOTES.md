@@ -48,8 +48,8 @@
 - An ordered machine's paid time counts from its order.
 - A size's speed is per worker, and a worker is busy if it has any job. So one that runs many jobs
   at once looks slower while it's lightly loaded.
-- The queue's depth plays no part in a speed, so jobs that no report caught don't raise it even while
-  others are waiting.
+- The queue's depth plays no part in a speed, so jobs that no report caught don't raise it even
+  while others are waiting.
 - A report that's dated after `now` is refused. One that's older than the last is ignored, unless
   the clock has been set back by more than `stale_after`.
 - Nothing is saved. After a restart, an order that the cloud doesn't list yet can be made again, and

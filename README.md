@@ -88,7 +88,7 @@ the finer rules.
 - **To raise it,** jobs count only if the report before or after their finish found the worker busy,
   and they're charged all the time that they could have taken, back to the last idle report. Jobs
   that came and went between two idle reports never raise it, and nor does one that began before a
-  restart or in a gap in the reports.
+  restart, or in a silence longer than `StaleAfter`.
 - **To lower it,** a busy report counts as work until the next report. The jobs that can't raise
   it are set against that time, so light traffic at random roughly evens out. No more than twice
   `MeasureOver` of such work is kept in hand for later.
@@ -108,8 +108,8 @@ doubt, you get too many machines:
   down. With 2-second jobs and reports every 30 seconds, that's typically by a sixth in a night, and
   a third in a month with no busy spell. Rarer reports make it worse.
 
-A guess that's too high stays until reports catch the workers busy. So a worker has to report `Busy`
-while it works through a backlog: one that only reports between jobs is never measured.
+The exception is a guess that's too high, which scheduled work may leave as it is until workers are
+kept busy. They have to report `Busy` then: one that only reports between jobs is never measured.
 
 ## What's proved
 These hold for each plan, whatever was reported before it.
@@ -134,8 +134,8 @@ These hold for each plan, whatever was reported before it.
   In the simulated days no job waits longer than `ClearWithin`, with machines that take 20% longer
   than the policy says, restarts, crashes and one request in ten going wrong. That isn't a
   guarantee: errors that add up to more than the headroom make jobs late.
-- The rest of how speed is measured. After drawn nights of scheduled jobs and lost reports, the speed
-  is never more than 5% above the true one.
+- The rest of how speed is measured. From a right guess, drawn nights of scheduled jobs and lost
+  reports never leave it more than 5% above the true speed.
 - Counting the workers that are about to take a job, and that the IDs in a plan are those of the
   workers that it counted.
 - That a shortage isn't ordered again later in the boot.
