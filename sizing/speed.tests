@@ -34,3 +34,39 @@ test "a few lucky samples don't replace the estimate" {
   run_for(edit speed, 60, 66, 15.0)
   expect speed.jobs_per_hour() < 630.0
 }
+
+test "however long the night, no more than twice `measure_over` of untimed work is kept in hand" {
+  var speed = Speed.guess(60.0, 5m)
+  rounds = each(1, 30, 59, 60, 90, 119, 600)
+  for round in 0..rounds {
+    at = start + round * 2m
+    speed.add(Sample { jobs: 1.0, busy_hours: hours_in(1m), longest_hours: hours_in(2m) }, at, 5m)
+    speed.add(Sample { jobs: 100.0 }, at, 5m)
+  }
+
+  expect is_near(speed, 60.0)
+
+  // This job takes eleven minutes more than the estimate allows.
+  slow = Sample { jobs: 1.0, busy_hours: hours_in(12m), longest_hours: hours_in(12m) }
+  speed.add(slow, start + rounds * 2m + 12m, 5m)
+  expect speed.jobs_per_hour() < 59.9
+}
+
+test "a slow job lowers the speed even if its start is unknown" {
+  var speed = Speed.guess(60.0, 5m)
+  speed.add(Sample { jobs: 1.0, busy_hours: hours_in(7m) }, start, 5m)
+  expect is_near(speed, 30.0)
+}
+
+test "a guess about long jobs weighs as much as five of them" {
+  var speed = Speed.guess(1.0, 5m)
+  speed.add(Sample { jobs: 1.0, busy_hours: 3.0, longest_hours: 3.0 }, start, 5m)
+  expect is_near(speed, 6.0 / 8.0)
+}
+
+test "old samples still give way after the clock is set back" {
+  var speed = Speed.guess(60.0, 5m)
+  run_for(edit speed, 1440, 1441, 1.0)
+  run_for(edit speed, 0, 120, 10.0)
+  expect is_near(speed, 600.0)
+}
