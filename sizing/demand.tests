@@ -45,3 +45,12 @@ test "a gap, a restarted counter or a clock that's set back starts the measuring
   demand.record(QueueReport { at: start + 10m + delay, depth: 0, finished }, sample_policy())
   expect demand.peak_rate(sample_policy()) is none
 }
+
+test "a period that runs over, on reports just `stale_after` apart, gives the true rate" {
+  var demand = Demand.new(QueueReport { at: start, depth: 0, finished: 0 })
+  for n in 1..=6 {
+    demand.record(QueueReport { at: start + n * 2m, depth: 0, finished: n * 2 }, sample_policy())
+  }
+
+  expect demand.sustained_rate() == 60.0
+}

@@ -95,14 +95,85 @@ test "a draining machine uses up room until it's removed" {
   expect sizer.decide(start).launch.size == 1
 }
 
-test "slow jobs get one machine each, even if the queue's report predates their start" {
+// Each job takes two hours, so any backlog is short of capacity, however many machines it has.
+fn sizer_for_slow_jobs() -> Sizer {
   slow = MachineSize { ..small(), jobs_per_hour: 0.5, boot_time: 1m }
-  var sizer = Sizer.new(Policy { ..sample_policy(), sizes: [slow] })
+  Sizer.new(Policy { ..sample_policy(), sizes: [slow] })
+}
+
+test "slow jobs get one machine each, even if the queue's report predates their start" {
+  var sizer = sizer_for_slow_jobs()
   tell_queue(edit sizer, start, 2)
   orders = sizer.decide(start).launch
   expect orders.size == 2
   for order in orders { tell(edit sizer, start + 1m, order.id, :busy) }
   expect sizer.decide(start + 1m).launch.is_empty()
+}
+
+test "a machine that comes up late isn't ordered again for the job that it has just taken" {
+  var sizer = sizer_for_slow_jobs()
+  tell_queue(edit sizer, start, 1)
+  id = sizer.decide(start).launch[0].id
+  tell_queue(edit sizer, start + 3m, 1)
+  expect sizer.decide(start + 3m).launch.is_empty()
+  tell(edit sizer, start + 4m, id, :busy)
+  expect sizer.decide(start + 4m).launch.is_empty()
+}
+
+test "a machine that comes up early and takes a job isn't counted on for the next one" {
+  var sizer = sizer_for_slow_jobs()
+  tell_queue(edit sizer, start, 1)
+  id = sizer.decide(start).launch[0].id
+  tell(edit sizer, start + 20s, id, :busy)
+  now = start + each(20s, 30s)
+  tell_queue(edit sizer, now, 1)
+  expect sizer.decide(now).launch.size == 1
+}
+
+test "a waiting job is only left to a worker that's in service, and idle or booting" {
+  (state, after) = (each(State.all), each(5m, 20m))
+  var sizer = sizer_for_slow_jobs()
+  join(edit sizer, start, "a", state)
+  tell_queue(edit sizer, start + after, 1)
+  is_lost = after == 20m
+  will_take_it = state is :idle | :booting and not is_lost
+  expect sizer.decide(start + after).launch.size == if will_take_it { 0 } else { 1 }
+}
+
+test "a machine's capacity leaves out just what's left of its boot" {
+  (state, after, jobs) = each(
+    (State.booting, -1h, 28.0),
+    (State.booting, 0s, 28.0),
+    (State.booting, 1m, 29.0),
+    (State.booting, 5m, 30.0),
+    (State.idle, 1m, 30.0),
+  )
+
+  var sizer = Sizer.new(sample_policy())
+  join(edit sizer, start, "a", :booting)
+  tell(edit sizer, start + after, "a", state)
+  expect sizer.decide(start + after).capacity_jobs == jobs
+}
+
+test "sizes are chosen by their measured speed, and not by the guess" {
+  var sizer = Sizer.new(sample_policy(0, each(2, 100)))
+  sizer.adopt(start, "a", "large", start)
+
+  // The large size turns out to do half of what the small one does.
+  for jobs in 0..=180 { tell(edit sizer, start + jobs * 2m, "a", :busy, jobs) }
+  sizer.remove("a")
+
+  tell_queue(edit sizer, start + 6h, 56)
+  plan = sizer.decide(start + 6h)
+  expect sizes(plan) == "small small" and plan.capacity_jobs == 56.0
+}
+
+test "the fastest size is only preferred once half of the limit is in use, draining or not" {
+  (draining, expected) = each((2, "small"), (3, "large"))
+  var sizer = Sizer.new(sample_policy(0, 5))
+  for n in 0..draining { join(edit sizer, start, "w{n}", :draining) }
+  tell_queue(edit sizer, start, 1)
+  expect sizes(sizer.decide(start)) == expected
 }
 
 test "small machines don't fill the whole limit" {

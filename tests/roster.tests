@@ -98,3 +98,10 @@ test "an old machine isn't lost when it's adopted, or when it reboots" {
   tell(edit sizer, start + 6h, "a", :booting)
   expect sizer.decide(start + 6h + 12m).lost.is_empty()
 }
+
+test "a launch time that's in the future doesn't put off finding a machine lost" {
+  var sizer = Sizer.new(sample_policy())
+  sizer.adopt(start, "a", "small", start + 24h)
+  expect sizer.decide(start + 12m).lost.is_empty()
+  expect sizer.decide(start + 13m).lost == ["a"]
+}
