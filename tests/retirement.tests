@@ -2,7 +2,7 @@ import ../fleet { Sizer }
 import ../sizing/plan { Plan }
 import ../sizing/policy { MachineSize, Policy }
 import ../sizing/samples { large, sample_policy, small, start }
-import ./helpers { Member, fleet_of, join, tell, tell_queue }
+import ./helpers { Member, fleet_of, join, steady_queue, tell, tell_queue }
 
 fn plan_for(policy: Policy, members: [Member], jobs_per_minute: Int = 0) -> Plan {
   var sizer = fleet_of(policy, members, jobs_per_minute)
@@ -56,6 +56,18 @@ test "a busy worker is drained only if an idle one can take over" {
   expect sizer.decide(start).drain.is_empty()
 }
 
+test "a draining worker's job keeps an idle worker, until it's finished" {
+  var sizer = fleet_of(sample_policy(), [Member { id: "a" }, Member { id: "b", state: :draining }])
+  expect sizer.decide(start).drain.is_empty()
+  tell(edit sizer, start + 10s, "b", :drained, 1)
+  expect sizer.decide(start + 10s).drain == ["a"]
+}
+
+test "a machine that has only just been launched has its whole period left" {
+  policy = Policy { ..sample_policy(), stop_time: 0s }
+  expect plan_for(policy, [Member { id: "a", age: 0s }]).drain.is_empty()
+}
+
 test "machines that are billed by the second go at once, and the dearest first" {
   sizes = [small(), large()].map(size => MachineSize { ..size, billing_period: 1s })
   members = [Member { id: "a", age: 7m }, Member { id: "b", age: 7m + 1ms, size: "large" }]
@@ -71,6 +83,16 @@ test "a backlog keeps its workers, even if they're caught between jobs" {
   var sizer = fleet_of(sample_policy(), three_idle)
   tell_queue(edit sizer, start, 3)
   expect sizer.decide(start).drain.is_empty()
+}
+
+test "the workers that stay can just clear what's waiting within a minute" {
+  depth = each(0..=5)
+  var sizer = Sizer.new(sample_policy())
+  for minute in 0..=10 { tell_queue(edit sizer, start + 45m + minute * 1m, depth) }
+  for n in 0..10 { join(edit sizer, start + 55m, "w{n}", :idle) }
+
+  // A small worker finishes one job a minute.
+  expect sizer.decide(start + 55m).requested == depth
 }
 
 test "nothing is retired without a fresh, unbroken run of queue reports" {
@@ -95,6 +117,10 @@ test "nothing is retired while any worker in service is unaccounted for" {
   unheard = sizer.decide(start)
   expect unheard.drain.is_empty() and unheard.hold == :worker_booting
 
+  tell(edit sizer, start - 4m, "d", :booting)
+  booting = sizer.decide(start)
+  expect booting.drain.is_empty() and booting.hold == :worker_booting
+
   tell(edit sizer, start - 3m, "d", :idle)
   stale = sizer.decide(start)
   expect stale.drain.is_empty() and stale.hold == :worker_stale
@@ -111,6 +137,28 @@ test "a lowered limit drains just the excess, even without measurements" {
   join(edit sizer, start + 20m, "idle", :idle)
   plan = sizer.decide(start + 20m)
   expect plan.drain == ["lost", "idle", "booting"] and plan.requested == 1 and plan.stop.is_empty()
+}
+
+test "over the limit, a worker whose idle report is stale may be busy, so it's drained last" {
+  var sizer = Sizer.new(sample_policy(0, 1))
+  join(edit sizer, start, "stale", :idle)
+  join(edit sizer, start + 3m, "booting", :booting)
+  join(edit sizer, start + 3m, "idle", :idle)
+  expect sizer.decide(start + 3m).drain == ["idle", "booting"]
+}
+
+test "over the limit, the least paid time is given up, whatever the price" {
+  members = [Member { id: "dear", age: 10m, size: "large" }, Member { id: "cheap", age: 40m }]
+  expect plan_for(sample_policy(0, 1), members).drain == ["cheap"]
+}
+
+test "a retired worker that goes silent is named, and doesn't hold up the others" {
+  var sizer = fleet_of(sample_policy(), [Member { id: "a" }, Member { id: "b", age: 44m }])
+  expect sizer.decide(start).drain == ["a"]
+  steady_queue(edit sizer, start + 11m)
+  tell(edit sizer, start + 11m, "b", :idle)
+  plan = sizer.decide(start + 11m)
+  expect plan.drain == ["b"] and plan.drain_again == ["a"] and plan.lost == ["a"]
 }
 
 test "a large machine that serves a trickle is exchanged for a small one, once" {
@@ -131,4 +179,31 @@ test "a large machine stays if it's needed, busy or paid for, or there's no room
   ]
 
   expect plans.all(plan => plan.drain.is_empty() and plan.launch.is_empty())
+}
+
+// In the time allowed, a new one finishes 140 jobs.
+fn medium() -> MachineSize {
+  MachineSize { ..small(), name: "medium", jobs_per_hour: 300.0, price_per_hour: 30 }
+}
+
+test "an exchange takes the cheapest size that covers the latest burst, which isn't yet a trend" {
+  (burst, expected) = each((4, "small"), (5, "medium"), (23, "medium"), (24, ""))
+  policy = Policy { ..sample_policy(), sizes: [large(), medium(), small()] }
+  var sizer = fleet_of(policy, [Member { id: "big", size: "large" }])
+
+  // Six periods fit in the time allowed, so the capacity to keep is six times the burst.
+  tell_queue(edit sizer, start, 0, burst)
+  plan = sizer.decide(start)
+  expect plan.needed_jobs == 0.0
+  expect plan.launch.map(order => order.size).join(" ") == expected
+}
+
+test "a machine that no size can replace doesn't keep the next one from being exchanged" {
+  cheap_medium = MachineSize { ..medium(), name: "spot", price_per_hour: 20 }
+  policy = Policy { ..sample_policy(), sizes: [medium(), cheap_medium, large()] }
+  members = [Member { id: "big", size: "large" }, Member { id: "middle", size: "medium" }]
+
+  // They can do 450 jobs in time, of which 420 have to stay.
+  plan = plan_for(policy, members, 14)
+  expect plan.drain == ["middle"] and plan.launch.map(order => order.size) == ["spot"]
 }

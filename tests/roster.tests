@@ -54,8 +54,10 @@ test "only a worker that has just said it's drained is stopped" {
 test "a late report of being drained doesn't stop a worker that has since taken a job" {
   var sizer = Sizer.new(sample_policy())
   join(edit sizer, start + 10s, "a", :busy)
-  sizer.report_worker(start + 11s, "a", WorkerReport { at: start, state: :drained, finished: 0 })
-  expect sizer.decide(start + 11s).stop.is_empty()
+  late = WorkerReport { at: start - each(0s, 1h), state: :drained, finished: 0 }
+  sizer.report_worker(start + 11s, "a", late)
+  plan = sizer.decide(start + 11s)
+  expect plan.stop.is_empty() and plan.requested == 1
 }
 
 test "reports are heard again after the clock is set back" {

@@ -1,0 +1,57 @@
+// Judges the plans for generated fleets whose measurements are all fresh, which histories seldom
+// reach with busy workers. The sums here are in whole jobs, and use none of the library's helpers.
+
+import ../sizing/samples { sample_policy, start }
+import ./helpers { Member, fleet_of }
+
+type Few = Int where 0 <= it <= 4
+type JobsPerMinute = Int where 0 <= it <= 25
+
+// It's billed by the hour, and takes a minute to stop, so it may go with 1 to 6 minutes left.
+type MinutesLeft = Int where 0 <= it <= 7
+
+data Machine { is_large: Bool, is_busy: Bool, minutes_left: MinutesLeft }
+type Machines = List<Machine> where it.size <= 8
+
+fn Machine.jobs_in_time(self) -> Int {
+  if @is_large { 300 } else { 30 }
+}
+
+fn Machine.may_go(self) -> Bool { 1 <= @minutes_left <= 6 }
+
+fn Machine.member(self, id: Str) -> Member {
+  Member {
+    id,
+    state: if @is_busy { :busy } else { :idle },
+    age: 1h - @minutes_left * 1m,
+    size: if @is_large { "large" } else { "small" },
+  }
+}
+
+test "every surplus worker goes when its paid time ends, no other does, and idle ones go first" (
+  machines: Machines,
+  min_workers: Few,
+  jobs_per_minute: JobsPerMinute,
+) {
+  // With no room under the maximum, no machine is exchanged.
+  policy = sample_policy(min(min_workers, machines.size), machines.size)
+  members = List.filled_by(machines.size, at => machines[at].member("{at}"))
+  var sizer = fleet_of(policy, members, jobs_per_minute)
+  plan = sizer.decide(start)
+
+  var gone = List<Machine>(), kept = List<Machine>()
+  for at, machine in machines {
+    if plan.drain.has("{at}") { gone.push(machine) } else { kept.push(machine) }
+  }
+
+  spare_jobs = kept.sum(machine => machine.jobs_in_time()) - 30 * jobs_per_minute
+  spare_workers = kept.size - max(policy.min_workers, machines.count(machine => machine.is_busy))
+  expect gone.all(machine => machine.may_go())
+  expect gone.is_empty() or (spare_jobs >= 0 and spare_workers >= 0)
+
+  for machine in kept.filter(machine => machine.may_go()) {
+    expect spare_workers == 0 or spare_jobs < machine.jobs_in_time()
+    expect machine.is_busy
+      or not gone.any(other => other.is_busy and other.is_large == machine.is_large)
+  }
+}
