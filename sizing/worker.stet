@@ -49,8 +49,13 @@ pub fn Worker.record(edit self, report: WorkerReport, policy: Policy) -> Sample?
   sample = @measure(report, policy)
   boot_time = policy.sizes[@size].boot_time
   was_booting = @state() is :booting
-  if was_booting and report.state is not :booting { @ready_at = report.at }
-  if not was_booting and report.state is :booting { @ready_at = report.at + boot_time }
+  if report.state is not :booting {
+    // If the clock was set back, it would otherwise seem to be just coming up until that caught up.
+    @ready_at = if was_booting { report.at } else { min(@ready_at, report.at) }
+  } else if not was_booting {
+    @ready_at = report.at + boot_time
+  }
+
   if report.state is :draining | :drained { @is_retiring = true }
   @latest = report
   sample

@@ -130,6 +130,14 @@ test "a machine that comes up early and takes a job isn't counted on for the nex
   expect sizer.decide(now).launch.size == 1
 }
 
+test "after the clock is set back, a busy worker isn't counted on for a waiting job" {
+  var sizer = sizer_for_slow_jobs()
+  join(edit sizer, start + 24h, "a", :busy)
+  tell(edit sizer, start, "a", :busy)
+  tell_queue(edit sizer, start, 1)
+  expect sizer.decide(start).launch.size == 1
+}
+
 test "a waiting job is only left to a worker that's in service, and idle or booting" {
   (state, after) = (each(State.all), each(5m, 20m))
   var sizer = sizer_for_slow_jobs()
