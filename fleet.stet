@@ -27,7 +27,16 @@ pub type Sizer {
   claim @policy.is_usable()
   claim every _, worker in @workers { worker.size < @policy.sizes.size }
 
+  // A worker that takes no more jobs is never counted on, and so nor is one that's being stopped.
+  claim every _, worker in @workers {
+    worker.is_retiring or worker.state() is not :draining | :drained
+  }
+
 export fn Sizer.new(take policy: Policy) -> Sizer fails Problem {
+  claim if succeeds {
+    identical(result.policy, old policy) and result.workers.is_empty() and result.demand is none
+  }
+
   policy.check()
   speeds = policy.sizes.map(size => Speed.guess(size.jobs_per_hour, policy.measure_over))
   Sizer { policy, workers: Map(), speeds, next_number: 1 }
@@ -37,6 +46,21 @@ export fn Sizer.new(take policy: Policy) -> Sizer fails Problem {
 export fn Sizer.adopt(edit self, now: Moment, id: Str, size_name: Str, launched_at: Moment)
     fails Problem {
   claim if fails { identical(self, old self) }
+  claim succeeds
+    == (not id.is_empty()
+      and not (old @workers).has(id)
+      and any size in @policy.sizes { size.name == size_name })
+
+  // The machine is in service, as it was described, and nothing else changes.
+  claim if succeeds {
+    @workers.get(id) is some(worker)
+      and @policy.sizes[worker.size].name == size_name
+      and worker.launched_at == launched_at
+      and not worker.is_retiring
+      and worker.latest is none
+  }
+
+  claim @is_same_but_for(id, old self) and identical(@speeds, old @speeds)
 
   if id.is_empty() { fail :no_name }
   if @workers.has(id) { fail :known_worker }
@@ -52,6 +76,7 @@ export fn Sizer.adopt(edit self, now: Moment, id: Str, size_name: Str, launched_
 export fn Sizer.remove(edit self, id: Str) fails Problem {
   claim fails == not (old @workers).has(id)
   claim not @workers.has(id)
+  claim @is_same_but_for(id, old self) and identical(@speeds, old @speeds)
 
   if @workers.swap_remove(id) is none { fail :unknown_worker }
 }
@@ -59,6 +84,7 @@ export fn Sizer.remove(edit self, id: Str) fails Problem {
 // Records a worker's state. A report that's older than the one that's held is ignored.
 export fn Sizer.report_worker(edit self, now: Moment, id: Str, report: WorkerReport) fails Problem {
   claim if fails { identical(self, old self) }
+  claim succeeds == ((old @workers).has(id) and report.at <= now and report.finished >= 0)
 
   // A report that isn't older is the one that counts from now on, and only for its own worker.
   claim if succeeds and (old @workers).get(id) is some(was) and @workers.get(id) is some(worker) {
@@ -66,8 +92,19 @@ export fn Sizer.report_worker(edit self, now: Moment, id: Str, report: WorkerRep
       or (worker.latest == was.latest and was.latest is some(held) and held.at > report.at)
   }
 
-  claim every other: Text {
-    other == id or @workers.get(other) == (old @workers).get(other)
+  claim @is_same_but_for(id, old self) and @workers.has(id) == (old @workers).has(id)
+
+  // A late report changes nothing, unless the one that's held is from before the clock was set
+  // back.
+  claim if (old @workers).get(id) is some(was) and was.latest is some(held) {
+    if report.at < held.at and held.at - now <= @policy.stale_after { identical(self, old self) }
+  }
+
+  // A drain is never taken back, and a report only begins one by saying so.
+  claim if (old @workers).get(id) is some(was) and @workers.get(id) is some(worker) {
+    worker.is_retiring == (was.is_retiring or worker.state() is :draining | :drained)
+      and worker.size == was.size
+      and worker.launched_at == was.launched_at
   }
 
   // Jobs that no report caught running never make the machines look faster, however many there are.
@@ -91,6 +128,12 @@ export fn Sizer.report_worker(edit self, now: Moment, id: Str, report: WorkerRep
 // Records the state of the queue. A report that's older than the one that's held is ignored.
 export fn Sizer.report_queue(edit self, now: Moment, report: QueueReport) fails Problem {
   claim if fails { identical(self, old self) }
+  claim succeeds == (report.at <= now and report.depth >= 0 and report.finished >= 0)
+  claim identical(self, Sizer { ..old self, demand: @demand })
+  claim if (old @demand)?.latest is some(held) {
+    if report.at < held.at and held.at - now <= @policy.stale_after { identical(self, old self) }
+  }
+
   claim if succeeds {
     @demand is some(demand)
       and (demand.latest == report or (demand.latest.at > report.at and identical(self, old self)))
@@ -172,6 +215,13 @@ export fn Sizer.decide(edit self, now: Moment) -> Plan {
     capacity_jobs: jobs_in(@capacity(now)),
     jobs_per_hour: @speeds.map(speed => speed.jobs_per_hour()),
     arrivals_per_hour: @fresh_demand(now)?.sustained_rate() else 0.0,
+  }
+}
+
+// Whether the policy, the queue and every worker but this one are as they were.
+spec fn Sizer.is_same_but_for(self, id: Str, before: Sizer) -> Bool {
+  identical(@policy, before.policy) and identical(@demand, before.demand) and every other: Text {
+    other == id or @workers.get(other) == before.workers.get(other)
   }
 }
 

@@ -46,6 +46,11 @@ pub fn Worker.state(self) -> State { @latest?.state else :booting }
 pub fn Worker.record(edit self, report: WorkerReport, policy: Policy) -> Sample? {
   require @size < policy.sizes.size
 
+  // It's never taken to come up after a report that found it up.
+  claim if report.state is not :booting {
+    @ready_at <= report.at and (@ready_at == report.at or (old self).state() is not :booting)
+  }
+
   sample = @measure(report, policy)
   boot_time = policy.sizes[@size].boot_time
   was_booting = @state() is :booting
