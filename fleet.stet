@@ -180,7 +180,9 @@ export fn Sizer.decide(edit self, now: Moment) -> Plan {
   claim result.drain.size <= max(before - @policy.max_workers, 0)
     or total_capacity(@workers, @policy, @speeds, now) >= @needed(now)
 
-  claim identical(@policy, old @policy)
+  // A controller that carries out the plan has just the fleet that was counted.
+  claim @follows_from(old self, result.launch, result.drain, now)
+  claim identical(self, Sizer { ..old self, workers: @workers, next_number: @next_number })
 
   // No job is cut off.
   claim every id in result.stop {
@@ -189,6 +191,16 @@ export fn Sizer.decide(edit self, now: Moment) -> Plan {
       and report.state is :drained
       and now - report.at <= @policy.stale_after
   }
+
+  // No machine is left running unnoticed, and no other is named.
+  claim (old self).names_just(result.stop, worker => {
+    worker.state() is :drained and worker.latest is some(report) and @is_recent(report.at, now)
+  })
+
+  claim (old self).names_just(result.lost, worker => worker.is_lost(@policy, now))
+  claim (old self).names_just(result.drain_again, worker => {
+    worker.is_retiring and worker.state() is :booting | :idle | :busy
+  })
 
   stop = @ids_where(worker => worker.may_stop(@policy, now))
   lost = @ids_where(worker => worker.is_lost(@policy, now))
@@ -225,13 +237,52 @@ spec fn Sizer.is_same_but_for(self, id: Str, before: Sizer) -> Bool {
   }
 }
 
-spec fn Sizer.has_current_reports(self, now: Moment) -> Bool {
-  @demand is some(demand)
-    and now - demand.latest.at <= @policy.stale_after
-    and every _, worker in @workers {
-      worker.is_retiring
-        or (worker.latest is some(report) and now - report.at <= @policy.stale_after)
+// Whether these orders and drains, with no ID twice, are all that has changed in the workers.
+spec fn Sizer.follows_from(
+  self,
+  before: Sizer,
+  launch: [Order],
+  drain: [Text],
+  now: Moment,
+) -> Bool {
+  launch.all_distinct(order => order.id)
+    and drain.all_distinct(id => id)
+    and every order in launch {
+      not before.workers.has(order.id) and @has_ordered(order, now)
     }
+    and every id in drain { before.workers.get(id) is some(was) and not was.is_retiring }
+    and every id, was in before.workers {
+      @workers.get(id) == Worker { ..was, is_retiring: was.is_retiring or drain.has(id) }
+    }
+    and every id, _ in @workers {
+      before.workers.has(id) or any order in launch { order.id == id }
+    }
+}
+
+spec fn Sizer.has_ordered(self, order: Order, now: Moment) -> Bool {
+  @workers.get(order.id) is some(worker)
+    and @policy.sizes[worker.size].name == order.size
+    and worker == Worker {
+      size: worker.size,
+      launched_at: now,
+      ready_at: now + @policy.sizes[worker.size].boot_time,
+    }
+}
+
+spec fn Sizer.names_just(self, ids: [Text], matches: fn(Worker) -> Bool) -> Bool {
+  every id in ids { @workers.has(id) }
+    and every id, worker in @workers { ids.has(id) == matches(worker) }
+}
+
+// A report from before the clock was set back is no better than an old one.
+spec fn Sizer.is_recent(self, at: Moment, now: Moment) -> Bool {
+  now - at <= @policy.stale_after and at - now <= @policy.stale_after
+}
+
+spec fn Sizer.has_current_reports(self, now: Moment) -> Bool {
+  @demand is some(demand) and @is_recent(demand.latest.at, now) and every _, worker in @workers {
+    worker.is_retiring or (worker.latest is some(report) and @is_recent(report.at, now))
+  }
 }
 
 fn Sizer.fresh_demand(self, now: Moment) -> Demand? {
@@ -242,6 +293,8 @@ fn Sizer.fresh_demand(self, now: Moment) -> Demand? {
 fn Sizer.requested(self) -> Int { @workers.values().count(worker => not worker.is_retiring) }
 
 fn Sizer.ids_where(self, matches: fn(Worker) -> Bool) -> List<Text> {
+  claim @names_just(result, matches)
+
   var ids = List<Text>()
   for id, worker in @workers {
     if matches(worker) { ids.push(id) }

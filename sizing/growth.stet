@@ -60,6 +60,7 @@ fn Sizer.grow(edit self, now: Moment) -> List<Order> {
   claim result.is_empty()
     == ((old self).requested() >= @policy.min_workers and not (old self).is_short(now))
   claim if result.is_empty() { identical(self, old self) } else { @has_unheard_worker() }
+  claim @follows_from(old self, result, [], now)
 
   offers = @offers()
   needed = @needed(now)
@@ -84,6 +85,7 @@ fn Sizer.grow(edit self, now: Moment) -> List<Order> {
     }
 
     invariant orders.is_empty() or @has_unheard_worker()
+    invariant @follows_from(old self, orders, [], now)
 
     slots = Int(max(room, i128(@policy.min_workers - requested)))
     size = choose(offers, shortage, slots, @aim(requested))

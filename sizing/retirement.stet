@@ -56,6 +56,7 @@ fn Sizer.shrink(edit self, now: Moment) -> List<Text> {
   claim if (old self).hold(now) is not none { result.size == excess }
   claim result.size == excess or total_capacity(@workers, @policy, @speeds, now) >= @needed(now)
   claim if result.is_empty() { identical(self, old self) }
+  claim @follows_from(old self, [], result, now)
 
   keep = @capacity_to_keep(now)
 
@@ -75,6 +76,7 @@ fn Sizer.shrink(edit self, now: Moment) -> List<Text> {
     invariant requested >= min(before, @policy.min_workers)
     invariant drain.size <= excess or (keep is some(least) and capacity >= least)
     invariant if drain.is_empty() { identical(self, old self) }
+    invariant @follows_from(old self, [], drain, now)
     invariant requested <= @policy.max_workers
       or every i in 0..at { @workers[order[i]].is_retiring }
 
@@ -108,6 +110,10 @@ fn Sizer.downsize(edit self, now: Moment) -> Exchange? {
       and @requested() == (old self).requested()
       and @workers.size <= @policy.max_workers
       and total_capacity(@workers, @policy, @speeds, now) >= @needed(now)
+  }
+
+  claim if result is some(exchange) {
+    @follows_from(old self, [exchange.ordered], [exchange.retired], now)
   }
 
   keep = try @capacity_to_keep(now)

@@ -40,7 +40,11 @@ pub fn Worker.ordered(size: Size, policy: Policy, now: Moment) -> Worker {
   Worker { size, launched_at: now, ready_at: now + policy.sizes[size].boot_time }
 }
 
-pub fn Worker.state(self) -> State { @latest?.state else :booting }
+pub fn Worker.state(self) -> State {
+  claim if @latest is some(report) { result == report.state } else { result is :booting }
+
+  @latest?.state else :booting
+}
 
 // Returns the work that the report shows to be finished, if any.
 pub fn Worker.record(edit self, report: WorkerReport, policy: Policy) -> Sample? {
@@ -99,6 +103,11 @@ fn Worker.measure(edit self, report: WorkerReport, policy: Policy) -> Sample? {
 
 // A machine can be stuck in its boot while the cloud keeps saying so, so those reports don't help.
 pub fn Worker.is_lost(self, policy: Policy, now: Moment) -> Bool {
+  claim if @state() is :booting { result == (now - @ready_at > policy.lost_after) }
+  claim if @latest is some(report) and report.state is not :booting {
+    result == (now - report.at > policy.lost_after)
+  }
+
   since = if @latest is some(report) and report.state is not :booting {
     report.at
   } else {
