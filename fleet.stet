@@ -3,10 +3,12 @@
 // A panic would cost the controller its Sizer, and with it the record of what's been ordered.
 must only panic explicitly
 
-part sizing/growth, sizing/retirement
+part sizing/growth, sizing/retirement, proofs/boots
 
 import ./sizing/demand { Demand, QueueReport }
-import ./sizing/offers { Aim, Offer, Work, choose, jobs_in, work_in, work_of, work_per_job }
+import ./sizing/offers {
+  Aim, Offer, Work, choose, jobs_in, more_time_does_no_less, work_in, work_of, work_per_job,
+}
 import ./sizing/plan { Hold, Order, Plan }
 import ./sizing/policy { Policy }
 import ./sizing/problem { Problem }

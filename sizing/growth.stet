@@ -27,6 +27,9 @@ spec fn total_capacity(
   speeds: [Speed],
   now: Moment,
 ) -> Int {
+  require speeds.size == policy.sizes.size
+  require every _, worker in workers { worker.size < policy.sizes.size }
+
   workers.values().sum(worker => worker.capacity(policy, speeds, now))
 }
 

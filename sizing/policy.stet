@@ -42,7 +42,9 @@ pub spec fn Policy.is_usable(self) -> Bool {
   0 <= @min_workers <= @max_workers
     and @lost_after > 0s
     and @sizes.size > 0
-    and every size in @sizes { size.billing_period > 0s and size.boot_time >= 0s }
+    and every size in @sizes {
+      size.billing_period > 0s and 0s <= size.boot_time < @clear_within
+    }
 }
 
 pub fn Policy.check(self) fails Problem {

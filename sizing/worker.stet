@@ -1,6 +1,6 @@
 // What's known about one machine, from its order until its removal.
 
-import ./offers { Work, work_in }
+import ./offers { Work, more_time_does_no_less, work_in }
 import ./policy { Policy }
 import ./speed { Sample, Speed, hours_in }
 
@@ -134,9 +134,31 @@ pub fn Worker.is_counted(self, policy: Policy, now: Moment) -> Bool {
 pub fn Worker.capacity(self, policy: Policy, speeds: [Speed], now: Moment) -> Work {
   require @size < speeds.size and @size < policy.sizes.size
 
+  spec speed = speeds[@size].jobs_per_hour()
+  spec boot_time = policy.sizes[@size].boot_time
+  spec when_running = work_in(policy.clear_within, speed)
+
+  // From its order on, it counts for all but its boot at least, and never for more than it can do.
+  claim if @is_retiring or @is_lost(policy, now) {
+    result == 0
+  } else if @state() is not :booting {
+    result == when_running
+  } else if 0s <= boot_time < policy.clear_within {
+    work_in(policy.clear_within - boot_time, speed) <= result <= when_running
+  }
+
   if not @is_counted(policy, now) { return 0 }
   boot_left = min(max(@ready_at - now, 0s), policy.sizes[@size].boot_time)
   wait = if @state() is :booting { boot_left } else { 0s }
+  prove if 0s <= boot_time < policy.clear_within {
+    work_in(policy.clear_within - boot_time, speed)
+      <= work_in(policy.clear_within - wait, speed)
+      <= when_running
+  } by {
+    more_time_does_no_less(policy.clear_within - boot_time, policy.clear_within - wait, speed)
+    more_time_does_no_less(policy.clear_within - wait, policy.clear_within, speed)
+  }
+
   work_in(policy.clear_within - wait, speeds[@size].jobs_per_hour())
 }
 

@@ -1,0 +1,70 @@
+// A law about two plans, which needs the Sizer's own estimates. This file is only here for its
+// proofs.
+
+part of fleet
+
+// The queue goes on reporting a backlog all through the boot of the machines that were ordered for
+// it. While it needs no more than the first plan provided, and no worker is lost, no more are
+// added.
+pub fn deciding_later_adds_nothing(
+  edit sizer: Sizer,
+  now: Moment,
+  later: Moment,
+  queue: QueueReport,
+) -> ProofOnly<Bool> {
+  claim result
+
+  first = sizer.decide(now)
+  spec provided = total_capacity(sizer.workers, sizer.policy, sizer.speeds, now)
+  sizer.report_queue(later, queue) catch _ {}
+  spec waiting = sizer
+  second = sizer.decide(later)
+
+  prove if now <= later and second.lost.is_empty() {
+    provided <= total_capacity(waiting.workers, waiting.policy, waiting.speeds, later)
+  } by {
+    fleet_keeps_capacity(waiting, now, later)
+  }
+
+  proof_only(
+    if now <= later and second.lost.is_empty() and waiting.needed(later) <= provided {
+      second.requested <= first.requested
+    }
+  )
+}
+
+proof fn fleet_keeps_capacity(sizer: Sizer, now: Moment, later: Moment) {
+  require now <= later
+    and every _, worker in sizer.workers { not worker.is_lost(sizer.policy, later) }
+
+  spec policy = sizer.policy
+  spec speeds = sizer.speeds
+  claim total_capacity(sizer.workers, policy, speeds, now)
+    <= total_capacity(sizer.workers, policy, speeds, later)
+
+  prove every worker in sizer.workers.values() {
+    worker.capacity(policy, speeds, now) <= worker.capacity(policy, speeds, later)
+  } by {
+    worker_keeps_capacity(worker, policy, speeds, now, later)
+  }
+}
+
+proof fn worker_keeps_capacity(
+  worker: Worker,
+  policy: Policy,
+  speeds: [Speed],
+  now: Moment,
+  later: Moment,
+) {
+  require policy.is_usable() and worker.size < speeds.size and worker.size < policy.sizes.size
+  require now <= later and not worker.is_lost(policy, later)
+
+  claim worker.capacity(policy, speeds, now) <= worker.capacity(policy, speeds, later)
+
+  spec boot_time = policy.sizes[worker.size].boot_time
+  more_time_does_no_less(
+    policy.clear_within - min(max(worker.ready_at - now, 0s), boot_time),
+    policy.clear_within - min(max(worker.ready_at - later, 0s), boot_time),
+    speeds[worker.size].jobs_per_hour(),
+  )
+}
