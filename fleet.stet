@@ -172,6 +172,13 @@ export fn Sizer.decide(edit self, now: Moment) -> Plan {
   claim result.requested <= before or before < @policy.min_workers or (old self).is_short(now)
   claim not @is_short(now)
 
+  // It stops growing as soon as it can, and no choice of sizes wastes room that the backlog needs.
+  claim result.requested <= max(before, @policy.min_workers)
+    or (result.launch.size <= (old self).unclaimed_jobs(now) and @needs_last(result.launch, now))
+  claim if (old self).has_room_to_cover(now) {
+    total_capacity(@workers, @policy, @speeds, now) >= @needed(now)
+  }
+
   // Nothing is launched for any other reason until the last launch has been heard from.
   claim result.launch.is_empty() or @has_unheard_worker()
   claim if (old self).has_unheard_worker() and not result.launch.is_empty() {

@@ -6,6 +6,13 @@ part of fleet
 fn Sizer.needed(self, now: Moment) -> i128 {
   claim -(1 << 80) <= result <= 1 << 80  // So that a capacity can be subtracted from it.
 
+  // Every waiting job is provided for, and nothing is without a fresh report.
+  claim if @demand is some(demand) and @is_recent(demand.latest.at, now) {
+    result >= demand.latest.depth * work_per_job
+  } else {
+    result == 0
+  }
+
   demand = @fresh_demand(now) else return 0
   backlog = demand.latest.depth
 
@@ -48,6 +55,28 @@ spec fn Sizer.is_short(self, now: Moment) -> Bool {
     and @unclaimed_jobs(now) > 0
 }
 
+// What a machine of this size would do after its boot, at the speed that's been measured.
+spec fn Sizer.work_after_boot(self, size: Int) -> Int {
+  require 0 <= size < @speeds.size
+
+  work_in(@policy.clear_within - @policy.sizes[size].boot_time, @speeds[size].jobs_per_hour())
+}
+
+// Whether the need would be met by ordering as many machines as are allowed, all of some one size.
+spec fn Sizer.has_room_to_cover(self, now: Moment) -> Bool {
+  room = min(@policy.max_workers - @workers.size, @unclaimed_jobs(now))
+  shortage = @needed(now) - total_capacity(@workers, @policy, @speeds, now)
+  room > 0 and any size in 0..@speeds.size { shortage <= room * @work_after_boot(size) }
+}
+
+// Whether the fleet would be short without the last of these orders.
+spec fn Sizer.needs_last(self, orders: [Order], now: Moment) -> Bool {
+  orders.last() is some(order)
+    and @workers.get(order.id) is some(worker)
+    and total_capacity(@workers, @policy, @speeds, now) - worker.capacity(@policy, @speeds, now)
+      < @needed(now)
+}
+
 spec fn Sizer.has_unheard_worker(self) -> Bool {
   @workers.values().count(worker => not worker.is_retiring and worker.latest is none) > 0
 }
@@ -64,6 +93,12 @@ fn Sizer.grow(edit self, now: Moment) -> List<Order> {
     == ((old self).requested() >= @policy.min_workers and not (old self).is_short(now))
   claim if result.is_empty() { identical(self, old self) } else { @has_unheard_worker() }
   claim @follows_from(old self, result, [], now)
+  claim result.is_empty()
+    or @requested() == @policy.min_workers
+    or (result.size <= (old self).unclaimed_jobs(now) and @needs_last(result, now))
+  claim if (old self).has_room_to_cover(now) {
+    total_capacity(@workers, @policy, @speeds, now) >= @needed(now)
+  }
 
   offers = @offers()
   needed = @needed(now)
@@ -89,6 +124,15 @@ fn Sizer.grow(edit self, now: Moment) -> List<Order> {
 
     invariant orders.is_empty() or @has_unheard_worker()
     invariant @follows_from(old self, orders, [], now)
+    invariant room <= (old self).unclaimed_jobs(now) - orders.size
+    invariant orders.is_empty()
+      or requested <= @policy.min_workers
+      or (room >= 0 and @needs_last(orders, now))
+    invariant if (old self).has_room_to_cover(now) {
+      any offer in offers {
+        shortage <= max(max(room, @policy.min_workers - requested), 0) * offer.work
+      }
+    }
 
     slots = Int(max(room, i128(@policy.min_workers - requested)))
     size = choose(offers, shortage, slots, @aim(requested))
@@ -109,6 +153,9 @@ fn Sizer.aim(self, requested: Int) -> Aim {
 }
 
 fn Sizer.offers(self) -> List<Offer> {
+  claim result.size == @speeds.size
+  claim every size, offer in result { offer.work == @work_after_boot(size) }
+
   List.filled_by(@speeds.size, size => {
     Offer.of(@policy.sizes[size], @speeds[size].jobs_per_hour(), @policy.clear_within)
   })
@@ -116,6 +163,7 @@ fn Sizer.offers(self) -> List<Offer> {
 
 fn Sizer.new_capacity(self, size: Size, now: Moment) -> Work {
   require size < @speeds.size
+  claim result >= @work_after_boot(size)
 
   Worker.ordered(size, @policy, now).capacity(@policy, @speeds, now)
 }

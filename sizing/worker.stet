@@ -165,6 +165,15 @@ pub fn Worker.capacity(self, policy: Policy, speeds: [Speed], now: Moment) -> Wo
 // Whether it can be expected to take one of the jobs that were waiting at `counted_at`. One that
 // has come up since then may already have.
 pub fn Worker.will_take_a_job(self, counted_at: Moment, policy: Policy, now: Moment) -> Bool {
+  // A job is never left to a worker that's retired or lost, or that was busy when it was counted.
+  claim if @is_retiring or @is_lost(policy, now) {
+    not result
+  } else if @state() is :busy {
+    result == (@ready_at > counted_at)
+  } else if @state() is :booting | :idle {
+    result
+  }
+
   @is_counted(policy, now) and (@state() is :booting | :idle or @ready_at > counted_at)
 }
 
