@@ -154,6 +154,7 @@ export fn Sizer.report_queue(edit self, now: Moment, report: QueueReport) fails 
 // Returns what to do now, and remembers it as requested.
 export fn Sizer.decide(edit self, now: Moment) -> Plan {
   spec before = (old self).requested()
+  spec excess = max(before - (old @policy).max_workers, 0)
 
   // The count stays within the owner's limits. Draining machines only overflow them to keep the
   // minimum.
@@ -164,9 +165,7 @@ export fn Sizer.decide(edit self, now: Moment) -> Plan {
   }
 
   // Without current measurements, only what's over the limit is drained.
-  claim if not (old self).has_current_reports(now) {
-    result.drain.size == max(before - @policy.max_workers, 0)
-  }
+  claim if not (old self).has_current_reports(now) { result.drain.size == excess }
 
   // The fleet grows only for a shortage, and none is left that it could have grown for.
   claim result.requested <= before or before < @policy.min_workers or (old self).is_short(now)
@@ -186,8 +185,18 @@ export fn Sizer.decide(edit self, now: Moment) -> Plan {
   }
 
   // Only a limit can take away capacity that's needed.
-  claim result.drain.size <= max(before - @policy.max_workers, 0)
+  claim result.drain.size <= excess
     or total_capacity(@workers, @policy, @speeds, now) >= @needed(now)
+  claim result.drain.size <= excess
+    or ((old self).capacity_to_keep(now) is some(keep)
+      and total_capacity(@workers, @policy, @speeds, now) >= keep)
+  claim result.requested >= min(before - excess, (old self).workers_with_a_job())
+
+  // Only a limit can give up paid time, and no surplus worker is kept past the end of it.
+  claim (old self).are_nearly_unpaid(result.drain, excess, now)
+  claim if result.launch.is_empty() and (old self).capacity_to_keep(now) is some(keep) {
+    not @has_surplus(keep, now)
+  }
 
   // A controller that carries out the plan has just the fleet that was counted.
   claim @follows_from(old self, result.launch, result.drain, now)

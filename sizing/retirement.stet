@@ -5,6 +5,10 @@ part of fleet
 // Returns the reason that the measurements aren't good enough to shrink on, if there is one.
 fn Sizer.hold(self, now: Moment) -> Hold? {
   claim if result is none { @has_current_reports(now) and not @has_unheard_worker() }
+  claim (result is none)
+    == (@has_current_reports(now)
+      and (@demand?.peak_rate(@policy)) is not none
+      and every _, worker in @workers { worker.is_retiring or worker.state() is not :booting })
 
   demand = @fresh_demand(now) else return :queue_stale
   if demand.peak_rate(@policy) is none { return :queue_history_short }
@@ -23,7 +27,8 @@ const catch_up_within = 1m
 
 // The capacity that has to stay. It's none if the measurements can't say, and then all of it stays.
 fn Sizer.capacity_to_keep(self, now: Moment) -> i128? {
-  claim if result is some(keep) { keep >= @needed(now) and @hold(now) is none }
+  claim if result is some(keep) { keep >= @needed(now) }
+  claim (result is none) == (@hold(now) is not none)
 
   if @hold(now) is not none { return none }
   demand = try @demand
@@ -44,6 +49,29 @@ fn Sizer.retirement_order(self, now: Moment) -> List<Text> {
   })
 }
 
+spec fn Sizer.workers_with_a_job(self) -> Int {
+  @workers.values().count(worker => worker.state() is :busy | :draining)
+}
+
+// Whether these workers, apart from the first few, are near the end of their paid time.
+spec fn Sizer.are_nearly_unpaid(self, ids: [Text], apart_from: Int, now: Moment) -> Bool {
+  every at, id in ids {
+    at < apart_from
+      or (@workers.get(id) is some(worker)
+        and worker.paid_time_left(@policy, now) <= @policy.retire_window)
+  }
+}
+
+// Whether a worker whose paid time is nearly over could go, and leave enough workers and capacity.
+spec fn Sizer.has_surplus(self, keep: Int, now: Moment) -> Bool {
+  @requested() > max(@policy.min_workers, @workers_with_a_job()) and any _, worker in @workers {
+    not worker.is_retiring
+      and worker.paid_time_left(@policy, now) <= @policy.retire_window
+      and total_capacity(@workers, @policy, @speeds, now) - worker.capacity(@policy, @speeds, now)
+        >= keep
+  }
+}
+
 // Drains the workers that are over the limit, and those that are surplus and nearly out of paid
 // time.
 fn Sizer.shrink(edit self, now: Moment) -> List<Text> {
@@ -54,7 +82,12 @@ fn Sizer.shrink(edit self, now: Moment) -> List<Text> {
   claim @workers.size == (old @workers).size and @requested() == before - result.size
   claim min(before, @policy.min_workers) <= @requested() <= @policy.max_workers
   claim if (old self).hold(now) is not none { result.size == excess }
-  claim result.size == excess or total_capacity(@workers, @policy, @speeds, now) >= @needed(now)
+  claim result.size == excess
+    or ((old self).capacity_to_keep(now) is some(keep)
+      and total_capacity(@workers, @policy, @speeds, now) >= keep
+      and @requested() >= (old self).workers_with_a_job())
+  claim (old self).are_nearly_unpaid(result, excess, now)
+  claim if (old self).capacity_to_keep(now) is some(keep) { not @has_surplus(keep, now) }
   claim if result.is_empty() { identical(self, old self) }
   claim @follows_from(old self, [], result, now)
 
@@ -74,7 +107,18 @@ fn Sizer.shrink(edit self, now: Moment) -> List<Text> {
     invariant requested == @requested() and requested == before - drain.size
     invariant capacity == total_capacity(@workers, @policy, @speeds, now)
     invariant requested >= min(before, @policy.min_workers)
-    invariant drain.size <= excess or (keep is some(least) and capacity >= least)
+    invariant drain.size <= excess
+      or (keep is some(least) and capacity >= least and requested >= fewest)
+    invariant fewest == max(@policy.min_workers, @workers_with_a_job())
+    invariant (old self).are_nearly_unpaid(drain, excess, now)
+    invariant if keep is some(least) and requested > fewest {
+      every i in 0..at {
+        @workers[order[i]].is_retiring
+          or not @workers[order[i]].is_nearly_unpaid(@policy, now)
+          or capacity - @workers[order[i]].capacity(@policy, @speeds, now) < least
+      }
+    }
+
     invariant if drain.is_empty() { identical(self, old self) }
     invariant @follows_from(old self, [], drain, now)
     invariant requested <= @policy.max_workers
@@ -93,6 +137,10 @@ fn Sizer.shrink(edit self, now: Moment) -> List<Text> {
     }
   }
 
+  // The order names every worker, so one pass is enough to get under the limit.
+  prove requested <= @policy.max_workers
+    or every id, worker in @workers { order.has(id) and worker.is_retiring }
+
   drain
 }
 
@@ -109,11 +157,13 @@ fn Sizer.downsize(edit self, now: Moment) -> Exchange? {
       and @has_unheard_worker()
       and @requested() == (old self).requested()
       and @workers.size <= @policy.max_workers
-      and total_capacity(@workers, @policy, @speeds, now) >= @needed(now)
+      and (old self).capacity_to_keep(now) is some(keep)
+      and total_capacity(@workers, @policy, @speeds, now) >= keep
   }
 
   claim if result is some(exchange) {
     @follows_from(old self, [exchange.ordered], [exchange.retired], now)
+      and (old self).are_nearly_unpaid([exchange.retired], 0, now)
   }
 
   keep = try @capacity_to_keep(now)

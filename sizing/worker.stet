@@ -182,6 +182,15 @@ pub fn Worker.will_take_a_job(self, counted_at: Moment, policy: Policy, now: Mom
 pub fn Worker.paid_time_left(self, policy: Policy, now: Moment) -> Duration {
   require @size < policy.sizes.size and policy.sizes[@size].billing_period > 0s
 
+  spec period = policy.sizes[@size].billing_period.micros()
+  spec age = (now + policy.stop_time - @launched_at).micros()
+
+  // It runs to the end of the period in which the machine stops, unless that's past the end of
+  // time.
+  claim if 0 < age <= (1 << 60) - period {
+    0 <= result.micros() < period and (age + result.micros()) % period == 0
+  }
+
   age_at_stop = now + policy.stop_time - @launched_at
   max(age_at_stop, 1us).round_up(policy.sizes[@size].billing_period) - age_at_stop
 }
