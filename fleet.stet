@@ -109,12 +109,12 @@ export fn Sizer.report_worker(edit self, now: Moment, id: Str, report: WorkerRep
       and worker.launched_at == was.launched_at
   }
 
-  // Jobs that no report caught running never make the machines look faster, however many there are.
+  // Jobs that no report caught running never make the machines look faster, however many there are,
+  // now or later. Nor do another size's jobs, or those that were finished in a silence.
   claim every size, speed in @speeds {
-    if speed.jobs_per_hour() > (old @speeds)[size].jobs_per_hour() {
-      report.state is :busy | :draining
-        or ((old @workers).get(id) is some(was) and was.state() is :busy | :draining)
-    }
+    (old self).catches_jobs(id, size, report)
+      or (not (speed.jobs_per_hour() > (old @speeds)[size].jobs_per_hour())
+        and speed.has_no_new_timed_jobs((old @speeds)[size]))
   }
 
   if report.at > now { fail :from_the_future }
@@ -253,6 +253,17 @@ spec fn Sizer.is_same_but_for(self, id: Str, before: Sizer) -> Bool {
   identical(@policy, before.policy) and identical(@demand, before.demand) and every other: Text {
     other == id or @workers.get(other) == before.workers.get(other)
   }
+}
+
+// Whether the report shows jobs finished on this size, and it or a recent one found the worker at
+// them.
+spec fn Sizer.catches_jobs(self, id: Str, size: Int, report: WorkerReport) -> Bool {
+  @workers.get(id) is some(worker)
+    and worker.size == size
+    and worker.latest is some(held)
+    and 0s <= report.at - held.at <= @policy.stale_after
+    and report.finished > held.finished
+    and (held.state is :busy | :draining or report.state is :busy | :draining)
 }
 
 // Whether these orders and drains, with no ID twice, are all that has changed in the workers.

@@ -67,7 +67,22 @@ pub fn Speed.guess(jobs_per_hour: F64, measure_over: Duration) -> Speed {
 
 pub fn Speed.jobs_per_hour(self) -> F64 { @estimate }
 
+// Whether the jobs that can raise it are the same as before, though the oldest may have given way.
+pub spec fn Speed.has_no_new_timed_jobs(self, before: Speed) -> Bool {
+  (identical(@full.cautious, before.full.cautious)
+      and identical(@filling.cautious, before.filling.cautious))
+    or (identical(@full.cautious, before.filling.cautious)
+      and identical(@filling.cautious, Tally {}))
+}
+
 pub fn Speed.add(edit self, sample: Sample, at: Moment, measure_over: Duration) {
+  // Untimed jobs don't raise it, and aren't saved up to raise it later.
+  claim if sample.longest_hours is none {
+    not (@estimate > old @estimate) and @has_no_new_timed_jobs(old self)
+  }
+
+  claim if @estimate > old @estimate { @estimate <= rate_of(@full.cautious, @filling.cautious) }
+
   if sample.longest_hours is some(longest_hours) {
     @filling.cautious.add(sample.jobs, longest_hours)
     @filling.hopeful.add(sample.jobs, sample.busy_hours)
