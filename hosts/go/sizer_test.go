@@ -102,6 +102,53 @@ func TestWorkerIsDrainedBeforeItIsStopped(t *testing.T) {
 	expect(t, named(decide(t, sizer, start)), "[] [] []")
 }
 
+// The library's proofs stop at its C interface, so a field that's dropped or swapped shows only here.
+func TestPaidTimeAndMinimumReachTheLibrary(t *testing.T) {
+	policy := samplePolicy()
+	policy.MinWorkers = 1
+	policy.Sizes[0].BillingPeriod = 45 * time.Minute
+	for age := range 50 {
+		sizer := newSizer(t, policy)
+		for minute := -10; minute <= 0; minute++ {
+			must(t, sizer.ReportQueue(start, fleet.QueueReport{At: start.Add(time.Duration(minute) * time.Minute)}))
+		}
+		for _, id := range []string{"a", "b"} {
+			must(t, sizer.Adopt(start, id, "small", start.Add(-time.Duration(age)*time.Minute)))
+			must(t, sizer.ReportWorker(start, id, fleet.WorkerReport{At: start, State: fleet.Idle}))
+		}
+		want := 2
+		if 39 <= age && age <= 44 {
+			want = 1
+		}
+		if got := decide(t, sizer, start).Requested; got != want {
+			t.Errorf("at %d minutes old, %d are requested, want %d", age, got, want)
+		}
+	}
+}
+
+func TestMeasurementsReachThePlan(t *testing.T) {
+	sizer := newSizer(t, samplePolicy())
+	must(t, sizer.Adopt(start, "a", "large", start))
+	now := start
+	for minute := range int64(181) {
+		now = start.Add(time.Duration(minute) * time.Minute)
+		must(t, sizer.ReportQueue(now, fleet.QueueReport{At: now, Finished: 3 * minute}))
+		must(t, sizer.ReportWorker(now, "a", fleet.WorkerReport{At: now, State: fleet.Busy, Finished: 4 * minute}))
+	}
+	plan := decide(t, sizer, now)
+	expect(t, fmt.Sprintf("%.0f %.0f", plan.JobsPerHour, plan.ArrivalsPerHour), "[60 240] 180")
+	expect(t, plan.Hold, fleet.NoHold)
+}
+
+func TestPriceDecidesBetweenEqualSizes(t *testing.T) {
+	policy := samplePolicy()
+	policy.MinWorkers = 1
+	cheaper := policy.Sizes[0]
+	cheaper.Name, cheaper.PricePerHour = "spot", 9
+	policy.Sizes = append(policy.Sizes, cheaper)
+	expect(t, decide(t, newSizer(t, policy), start).Launch[0].Size, "spot")
+}
+
 func TestBadCallsLeaveTheSizerUsable(t *testing.T) {
 	sizer := newSizer(t, samplePolicy())
 	must(t, sizer.Adopt(start, "a", "small", start))
