@@ -13,6 +13,10 @@
 - **Is a short job that the reports always catch a long one?** It's taken for one, since the reports
   are the same as a slow worker's. That orders too many machines, where ignoring it could order too
   few. README.md has the rule.
+- **What if the clock is set back a long way?** Times from before then are taken as they stand. So
+  until the clock catches up with them, a machine that's silent or stuck booting isn't lost, and one
+  that was launched in that time isn't surplus. That costs money, and a dead one can make a backlog
+  late. Calling them lost at once would order every booting machine twice.
 
 ## Rules that must always hold
 1. One shortage is never ordered twice: a machine counts as capacity from the moment it's ordered.
@@ -45,7 +49,10 @@
   maximum is in use, shortages get only the size that would finish the most jobs in time.
 - An idle machine at the end of its paid time is exchanged for a cheaper size if that's enough, and
   there's room under the maximum. Machines are never exchanged for larger ones.
-- An ordered machine's paid time counts from its order.
+- An ordered machine's paid time counts from its order. A worker is taken to stop `stop_time` after
+  it's drained, so a busy one whose job runs longer can begin another paid period.
+- Over the maximum, lost workers are drained first, then idle ones, then booting ones. One whose idle
+  report is stale counts as busy.
 - A size's speed is per worker, and a worker is busy if it has any job. So one that runs many jobs
   at once looks slower while it's lightly loaded.
 - The queue's depth plays no part in a speed, so jobs that no report caught don't raise it even

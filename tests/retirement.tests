@@ -207,3 +207,18 @@ test "a machine that no size can replace doesn't keep the next one from being ex
   plan = plan_for(policy, members, 14)
   expect plan.drain == ["middle"] and plan.launch.map(order => order.size) == ["spot"]
 }
+
+test "after the clock is set back, a machine is neither lost nor surplus until it has caught up" {
+  var sizer = Sizer.new(sample_policy())
+  sizer.adopt(start + 24h, "a", "small", start + 24h)
+  tell(edit sizer, start + 24h, "a", :idle)
+  silent = sizer.decide(start + 1h)
+  expect silent.lost.is_empty() and silent.capacity_jobs == 30.0
+
+  for hours in [1, 23, 24] {
+    now = start + hours * 1h + 55m
+    steady_queue(edit sizer, now)
+    tell(edit sizer, now, "a", :idle)
+    expect sizer.decide(now).drain.has("a") == (hours == 24)
+  }
+}
