@@ -191,6 +191,8 @@ pub fn Worker.paid_time_left(self, policy: Policy, now: Moment) -> Duration {
     0 <= result.micros() < period and (age + result.micros()) % period == 0
   }
 
+  claim if age <= 0 { result.micros() >= period }
+
   age_at_stop = now + policy.stop_time - @launched_at
   max(age_at_stop, 1us).round_up(policy.sizes[@size].billing_period) - age_at_stop
 }
