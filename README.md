@@ -112,36 +112,58 @@ The exception is a guess that's too high, which scheduled work may leave as it i
 kept busy. They have to report `Busy` then: one that only reports between jobs is never measured.
 
 ## What's proved
-These hold for each plan, whatever was reported before it.
+These hold for each call, whatever was reported before it. They're about the library's own estimates
+and the reports that it was given, and they stop at its C interface.
 
 - **Limits.** The requested count is between the minimum and the maximum. A launch takes the number
   of machines, with the draining ones, over the maximum only to get back to the minimum.
-- **Stale measurements.** If the report of the queue, or of any worker in service, is missing or
-  stale, no more workers are drained than the fleet is over its maximum.
+- **The plan is what was counted.** Each launch has an ID that isn't in the fleet, and the size that
+  was counted. Each drain names a worker that was in service. Neither list has an ID twice, and no
+  other worker changes. `Stop`, `Lost` and `DrainAgain` name all the workers that they should, and
+  no others.
+- **Stale measurements.** If the report of the queue, or of any worker in service, is missing, stale
+  or from before the clock was set far back, no more workers are drained than the fleet is over its
+  maximum.
 - **Draining.** A worker is stopped only if the report that's held for it is fresh and says that it
-  has drained. A report always replaces an older one.
-- **No double orders.** Deciding twice at the same moment never raises the count, and only one of
-  the two plans launches anything.
-- **Capacity.** Above the minimum, the count rises only if the estimated capacity is less than the
-  estimated need. It then rises until that's covered, the maximum is reached, or every waiting job
-  has a worker coming. Only the maximum can make a plan drain capacity that the need calls for.
-  The estimates themselves are only tested, but for the next rule.
-- **Unseen jobs.** A worker's report raises no size's speed unless it, or the report before it, says
-  that the worker has a job.
+  has drained. Such a worker is never counted as requested, and a drain is never taken back.
+- **Reports.** A valid report or adoption is always accepted, and a refused one changes nothing. A
+  report always replaces an older one. A late one changes nothing, unless the clock was set back.
+- **No double orders.** From its order until it's lost or retired, a machine counts for at least the
+  work that it can do after its boot. Deciding twice at the same moment never raises the count, and
+  only one of the two plans launches anything. Nor does a later plan raise it, after a new queue
+  report, if no worker is lost and the need is within the capacity that the first plan left.
+  Workers' reports between the two plans are only tested.
+- **Capacity.** The need includes every job in a fresh queue report. Above the minimum, the count
+  rises only if the capacity is less than the need. It then rises until that's covered, the maximum
+  is reached, or every waiting job has a worker coming, and no further. If filling that room with
+  a single size would cover the need at its measured speed, the plan covers it.
+- **Retiring.** Apart from as many as the fleet is over its maximum, a worker is drained only within
+  `RetireWindow` of the end of its paid time, reckoning that it stops `StopTime` later. Such a drain
+  leaves enough capacity for the need and for the reserve, and never takes the count below the
+  number of workers that have a job. If nothing holds up shrinking, a plan that launches nothing
+  drains workers until no more can go on those terms and keep the minimum.
+- **Unseen jobs.** A worker's report raises a speed, or adds to the jobs that can raise it later,
+  only for its own size, and only if it shows jobs finished, follows the last report within
+  `StaleAfter`, and one of the two says that the worker has a job.
 
 ## What's only tested
-- The estimates of speed, arrivals, need and capacity, and so that backlogs really clear on time.
-  In the simulated days no job waits longer than `ClearWithin`, with machines that take 20% longer
-  than the policy says, restarts, crashes and one request in ten going wrong. That isn't a
+- The estimates of speed and arrivals, the headroom, the reserve that shrinking keeps for bursts and
+  waiting jobs, and turning a speed into work. So it's only tested that backlogs really clear on
+  time. In the simulated days no job waits longer than `ClearWithin`, with machines that take 20%
+  longer than the policy says, restarts, crashes and one request in ten going wrong. That isn't a
   guarantee: errors that add up to more than the headroom make jobs late.
-- The rest of how speed is measured. From a right guess, drawn nights of scheduled jobs and lost
-  reports never leave it more than 5% above the true speed.
-- Counting the workers that are about to take a job, and that the IDs in a plan are those of the
-  workers that it counted.
-- That a shortage isn't ordered again later in the boot.
-- That surplus workers are retired at all, which ones, and when in their paid time.
-- That drained and lost workers are named, and that the sizes chosen are cheap. The choice is
-  greedy, so the mix may not be the cheapest.
+- The rest of how speed is measured. On drawn histories with silences and restarted counters, the
+  jobs that can raise a speed are never charged less time than they took. From a right guess, drawn
+  nights of scheduled jobs and lost reports never leave it more than 5% above the true speed.
+- Adding up the workers that are about to take a job, when a boot is due to end, and when the
+  queue's history is long enough to shrink on.
+- The order of retiring: idle before busy, and then by paid time and price.
+- That an idle machine is exchanged for a cheaper one, and that the sizes chosen are cheap. The
+  choice is greedy, so the mix may not be the cheapest.
+- That a sensible policy is accepted, and the reasons and estimates that a plan gives for
+  information: `Hold`, `NeededJobs` and the like.
 - The Go package, including calls from several goroutines, and a fleet of 100,000.
 
-Policies and reports are checked as they come in, and a bad one is refused with an error.
+## What's checked at run time
+Policies and reports are checked as they come in, and a bad one is refused with an error. The Go
+package checks times, states and text before it passes them on.
