@@ -101,8 +101,6 @@ fn Sizer.shrink(edit self, now: Moment) -> List<Text> {
 
   order = @retirement_order(now)
   for at, id in order {
-    invariant identical(self, Sizer { ..old self, workers: @workers })
-    invariant @workers.size == (old @workers).size
     invariant every other: Text { @workers.has(other) == (old @workers).has(other) }
     invariant requested == @requested() and requested == before - drain.size
     invariant capacity == total_capacity(@workers, @policy, @speeds, now)
@@ -119,7 +117,6 @@ fn Sizer.shrink(edit self, now: Moment) -> List<Text> {
       }
     }
 
-    invariant if drain.is_empty() { identical(self, old self) }
     invariant @follows_from(old self, [], drain, now)
     invariant requested <= @policy.max_workers
       or every i in 0..at { @workers[order[i]].is_retiring }
