@@ -35,6 +35,13 @@ test "one batch is a peak, and not a trend" {
   expect demand.sustained_rate() == 0.0 and demand.peak_rate(sample_policy()) == 12_000.0
 }
 
+test "the lower of two periods' rates is the trend, and the higher is the peak" {
+  (first, second) = (each(2, 3, 9), each(2, 3, 9))
+  demand = after_arrivals(List.filled(5, first) + List.filled(5, second))
+  expect demand.sustained_rate() == F64(min(first, second) * 60)
+  expect demand.peak_rate(sample_policy()) == F64(max(first, second) * 60)
+}
+
 test "deleting jobs doesn't make the rate negative" {
   expect after_arrivals([100, 0, 0, 0, 0, -75, 0, 0, 0, 0]).sustained_rate() == 0.0
 }
@@ -43,6 +50,12 @@ test "a gap, a restarted counter or a clock that's set back starts the measuring
   var demand = after_arrivals(List.filled(10, 5))
   (delay, finished) = each((3m, 60), (1m, 49), (-1h, 60))
   demand.record(QueueReport { at: start + 10m + delay, depth: 0, finished }, sample_policy())
+  expect demand.peak_rate(sample_policy()) is none
+}
+
+test "a counter that restarts is noticed, even if it's back above where the period began" {
+  var demand = after_arrivals(List.filled(12, 5))
+  demand.record(QueueReport { at: start + 13m, depth: 0, finished: 59 }, sample_policy())
   expect demand.peak_rate(sample_policy()) is none
 }
 

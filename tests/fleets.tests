@@ -1,8 +1,9 @@
 // Judges the plans for generated fleets whose measurements are all fresh, which histories seldom
 // reach with busy workers. The sums here are in whole jobs, and use none of the library's helpers.
 
+import ../sizing/policy { Policy }
 import ../sizing/samples { sample_policy, start }
-import ./helpers { Member, fleet_of }
+import ./helpers { Member, fleet_of, tell_queue }
 
 type Few = Int where 0 <= it <= 4
 type JobsPerMinute = Int where 0 <= it <= 25
@@ -54,4 +55,24 @@ test "every surplus worker goes when its paid time ends, no other does, and idle
     expect machine.is_busy
       or not gone.any(other => other.is_busy and other.is_large == machine.is_large)
   }
+}
+
+type Percent = Int where 0 <= it <= 100
+type Burst = Int where 0 <= it <= 40
+
+test "the workers that stay cover the highest recent rate, its headroom and what's waiting" (
+  jobs_per_minute: Few,
+  burst: Burst,
+  waiting: Few,
+  headroom_percent: Percent,
+) {
+  members = List.filled_by(30, at => Member { id: "{at}" })
+  var sizer = fleet_of(Policy { ..sample_policy(), headroom_percent }, members, jobs_per_minute)
+  tell_queue(edit sizer, start, waiting, 10 * jobs_per_minute + burst)
+
+  // A period is five minutes, in which each worker finishes five jobs. The waiting jobs have
+  // arrived in this period too, and each needs a worker to be cleared within a minute.
+  peak = max(5 * jobs_per_minute, burst + waiting)
+  for_arrivals = (peak * (100 + headroom_percent)).ceil_div(5 * 100)
+  expect sizer.decide(start).requested == for_arrivals + waiting
 }

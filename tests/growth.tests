@@ -71,6 +71,13 @@ test "jobs that keep coming are provided for" {
   expect plan.needed_jobs == 250.0 and sizes(plan) == "large"
 }
 
+test "jobs that keep coming are given no headroom when growing" {
+  var sizer = Sizer.new(Policy { ..sample_policy(), headroom_percent: 10 })
+  steady_queue(edit sizer, start, 8)
+  tell_queue(edit sizer, start, 10, 80)
+  expect sizer.decide(start).needed_jobs == 251.0
+}
+
 test "a stale backlog orders nothing" {
   var sizer = Sizer.new(sample_policy())
   tell_queue(edit sizer, start, 500)
