@@ -2,6 +2,7 @@ import ../fleet { Sizer }
 import ../sizing/plan { Plan }
 import ../sizing/policy { MachineSize, Policy }
 import ../sizing/samples { large, sample_policy, small, start }
+import ../sizing/worker { State }
 import ./helpers { Member, fleet_of, join, steady_queue, tell, tell_queue }
 
 fn plan_for(policy: Policy, members: [Member], jobs_per_minute: Int = 0) -> Plan {
@@ -129,6 +130,12 @@ test "nothing is retired while any worker in service is unaccounted for" {
   expect sizer.decide(start).drain == ["a", "b", "c"]
 }
 
+test "a plan that orders a machine says that its boot holds up shrinking" {
+  var sizer = fleet_of(sample_policy(2), [Member { id: "a" }])
+  plan = sizer.decide(start)
+  expect plan.launch.size == 1 and plan.hold == :worker_booting
+}
+
 test "a lowered limit drains just the excess, even without measurements" {
   var sizer = Sizer.new(sample_policy(0, 1))
   join(edit sizer, start, "lost", :busy)
@@ -150,6 +157,13 @@ test "over the limit, a worker whose idle report is stale may be busy, so it's d
 test "over the limit, the least paid time is given up, whatever the price" {
   members = [Member { id: "dear", age: 10m, size: "large" }, Member { id: "cheap", age: 40m }]
   expect plan_for(sample_policy(0, 1), members).drain == ["cheap"]
+}
+
+test "over the limit, a lost worker goes before an idle one that has less paid time left" {
+  var sizer = fleet_of(sample_policy(0, 1), [Member { id: "idle" }])
+  sizer.adopt(start - 11m, "lost", "small", start - 20m)
+  tell(edit sizer, start - 11m, "lost", each(State.idle, State.busy))
+  expect sizer.decide(start).drain == ["lost"]
 }
 
 test "a retired worker that goes silent is named, and doesn't hold up the others" {
@@ -206,6 +220,16 @@ test "a machine that no size can replace doesn't keep the next one from being ex
   // They can do 450 jobs in time, of which 420 have to stay.
   plan = plan_for(policy, members, 14)
   expect plan.drain == ["middle"] and plan.launch.map(order => order.size) == ["spot"]
+}
+
+test "the dearest machine is exchanged first, unless its replacement would be no cheaper" {
+  (jobs_per_minute, expected) = each((0, "big"), (10, "middle"))
+  sizes = [small(), medium(), MachineSize { ..large(), boot_time: 0s }]
+  members = [Member { id: "middle", size: "medium" }, Member { id: "big", size: "large" }]
+
+  // At 300 jobs in time, the large one could only be replaced by another.
+  plan = plan_for(Policy { ..sample_policy(2), sizes }, members, jobs_per_minute)
+  expect plan.drain == [expected] and plan.launch.map(order => order.size) == ["small"]
 }
 
 test "after the clock is set back, a machine is neither lost nor surplus until it has caught up" {

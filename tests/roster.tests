@@ -101,6 +101,22 @@ test "an old machine isn't lost when it's adopted, or when it reboots" {
   expect sizer.decide(start + 6h + 12m).lost.is_empty()
 }
 
+test "an adopted machine that never reports is given just what's left of its boot" {
+  (age, boot_left) = each((0s, 2m), (90s, 30s), (5h, 0s))
+  var sizer = Sizer.new(sample_policy())
+  sizer.adopt(start, "a", "small", start - age)
+  expect sizer.decide(start + boot_left + 10m).lost.is_empty()
+  expect sizer.decide(start + boot_left + 10m + 1s).lost == ["a"]
+}
+
+test "a machine that's stuck rebooting is given just one boot" {
+  var sizer = Sizer.new(sample_policy())
+  join(edit sizer, start, "a", :idle)
+  for minute in 1..=13 { tell(edit sizer, start + minute * 1m, "a", :booting) }
+  expect sizer.decide(start + 13m).lost.is_empty()
+  expect sizer.decide(start + 13m + 1s).lost == ["a"]
+}
+
 test "a launch time that's in the future doesn't put off finding a machine lost" {
   var sizer = Sizer.new(sample_policy())
   sizer.adopt(start, "a", "small", start + 24h)
