@@ -52,6 +52,21 @@ test "however long the night, no more than twice `measure_over` of untimed work 
   expect speed.jobs_per_hour() < 59.9
 }
 
+test "an untimed job doesn't take away timed ones that are ahead of the estimate" {
+  var speed = Speed.guess(60.0, 5m)
+  speed.add(
+    Sample { jobs: 10.0, busy_hours: hours_in(1m), longest_hours: hours_in(20m) },
+    start,
+    5m,
+  )
+  speed.add(Sample { jobs: 1.0 }, start + 1m, 5m)
+
+  // With this one, eleven timed jobs have had ten minutes of busy time.
+  slow = Sample { jobs: 1.0, busy_hours: hours_in(9m), longest_hours: hours_in(9m) }
+  speed.add(slow, start + 10m, 5m)
+  expect is_near(speed, 60.0)
+}
+
 test "a slow job lowers the speed even if its start is unknown" {
   var speed = Speed.guess(60.0, 5m)
   speed.add(Sample { jobs: 1.0, busy_hours: hours_in(7m) }, start, 5m)

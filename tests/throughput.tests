@@ -1,6 +1,7 @@
 import ../fleet { Sizer }
 import ../sizing/demand { QueueReport }
 import ../sizing/samples { sample_policy, start }
+import ../sizing/worker { WorkerReport }
 import ./helpers { join, steady_queue, tell, tell_queue }
 
 fn speeds(edit sizer: Sizer, now: Moment) -> List<F64> {
@@ -38,6 +39,22 @@ test "a crowd that's partway through its first jobs doesn't look slow" {
   expect speeds(edit sizer, start + 30s) == [60.0, 600.0]
   for n in 0..100 { tell(edit sizer, start + 1m, "w{n}", :busy, 1) }
   expect speeds(edit sizer, start + 1m) == [60.0, 600.0]
+}
+
+test "a crowd's new speed is known within two periods, even if its reports all come at the end" {
+  (is_delayed, jobs_per_minute) = (each(false, true), each(1, 4))
+  var sizer = Sizer.new(sample_policy())
+  for n in 0..60 { join(edit sizer, start, "w{n}", :busy) }
+
+  // They finish two jobs a minute for twenty minutes, and then change.
+  for minute in 1..=32 {
+    finished = 2 * min(minute, 20) + jobs_per_minute * max(minute - 20, 0)
+    report = WorkerReport { at: start + minute * 1m, state: :busy, finished }
+    now = if is_delayed { start + 32m } else { report.at }
+    for n in 0..60 { sizer.report_worker(now, "w{n}", report) }
+  }
+
+  expect speeds(edit sizer, start + 32m) == [F64(60 * jobs_per_minute), 600.0]
 }
 
 test "a gap, a restarted counter and a repeated report are not measurements" {
