@@ -127,6 +127,16 @@ test "a machine that comes up late isn't ordered again for the job that it has j
   expect sizer.decide(start + 4m).launch.is_empty()
 }
 
+test "a machine that comes up idle isn't ordered again for the job that it then takes" {
+  var sizer = sizer_for_slow_jobs()
+  tell_queue(edit sizer, start, 1)
+  id = sizer.decide(start).launch[0].id
+  tell(edit sizer, start + 1m, id, :idle)
+  tell_queue(edit sizer, start + 1m, 1)
+  tell(edit sizer, start + 70s, id, :busy)
+  expect sizer.decide(start + 70s).launch.is_empty()
+}
+
 test "a machine that comes up early and takes a job isn't counted on for the next one" {
   var sizer = sizer_for_slow_jobs()
   tell_queue(edit sizer, start, 1)
