@@ -109,6 +109,14 @@ export fn Sizer.report_worker(edit self, now: Moment, id: Str, report: WorkerRep
       and worker.launched_at == was.launched_at
   }
 
+  // The queue's count still includes a job that was taken after it. So news of a worker that stays
+  // in service never leaves one more of those jobs to order a machine for.
+  claim if @demand is some(demand) and report.at > demand.latest.at {
+    if @workers.get(id) is some(worker) and worker.is_counted(@policy, now) {
+      @unclaimed_jobs(now) <= (old self).unclaimed_jobs(now)
+    }
+  }
+
   // Jobs that no report caught running never make the machines look faster, however many there are,
   // now or later. Nor do another size's jobs, or those that were finished in a silence.
   claim every size, speed in @speeds {
