@@ -22,9 +22,11 @@ pub data Worker {
   size: Size,
   // When its first paid period began.
   launched_at: Moment,
-  // When it came up, or while it's booting, when it's expected to.
+  // While it's booting, when it's expected to come up.
   ready_at: Moment,
   latest: WorkerReport? = none,
+  // If it has a job, the time of the first report that found it at that one.
+  job_seen_at: Moment? = none,
   // Its busy time since it last finished a job.
   unfinished: Duration = 0s,
   // Where the time for its next finished jobs starts. It's none if its reports began, or began
@@ -50,24 +52,32 @@ pub fn Worker.state(self) -> State {
 pub fn Worker.record(edit self, report: WorkerReport, policy: Policy) -> Sample? {
   require @size < policy.sizes.size
 
-  // It's never taken to come up after a report that found it up.
-  claim if report.state is not :booting {
-    @ready_at <= report.at and (@ready_at == report.at or (old self).state() is not :booting)
+  // A job is never taken to begin after a report that found it, or before one that found no job.
+  claim if report.state is :busy | :draining {
+    @job_seen_at is some(seen_at)
+      and seen_at <= report.at
+      and (seen_at == report.at or (old self).state() is :busy | :draining)
+  } else {
+    @job_seen_at is none
   }
 
   sample = @measure(report, policy)
-  boot_time = policy.sizes[@size].boot_time
-  was_booting = @state() is :booting
-  if report.state is not :booting {
-    // If the clock was set back, it would otherwise seem to be just coming up until that caught up.
-    @ready_at = if was_booting { report.at } else { min(@ready_at, report.at) }
-  } else if not was_booting {
-    @ready_at = report.at + boot_time
+  @job_seen_at = @first_sight_of_job(report)
+  if report.state is :booting and @state() is not :booting {
+    @ready_at = report.at + policy.sizes[@size].boot_time
   }
 
   if report.state is :draining | :drained { @is_retiring = true }
   @latest = report
   sample
+}
+
+fn Worker.first_sight_of_job(self, report: WorkerReport) -> Moment? {
+  if not report.state.has_job() { return none }
+  if not @state().has_job() or @latest?.finished != report.finished { return report.at }
+
+  // The new report is the earlier one if the clock was set back.
+  min(@job_seen_at else report.at, report.at)
 }
 
 // A state is taken to last until the next report. Busy time is held back until a job ends, or a
@@ -163,18 +173,19 @@ pub fn Worker.capacity(self, policy: Policy, speeds: [Speed], now: Moment) -> Wo
 }
 
 // Whether it can be expected to take one of the jobs that were waiting at `counted_at`. One that
-// has come up since then may already have.
+// has been found at a new job since then may already have.
 pub fn Worker.will_take_a_job(self, counted_at: Moment, policy: Policy, now: Moment) -> Bool {
-  // A job is never left to a worker that's retired or lost, or that was busy when it was counted.
+  // A job is never left to a worker that's retired or lost, or still at one from before the count.
   claim if @is_retiring or @is_lost(policy, now) {
     not result
   } else if @state() is :busy {
-    result == (@ready_at > counted_at)
+    result == (@job_seen_at is some(seen_at) and seen_at > counted_at)
   } else if @state() is :booting | :idle {
     result
   }
 
-  @is_counted(policy, now) and (@state() is :booting | :idle or @ready_at > counted_at)
+  has_taken_one = @job_seen_at is some(seen_at) and seen_at > counted_at
+  @is_counted(policy, now) and (@state() is :booting | :idle or has_taken_one)
 }
 
 // The paid time that's given up if it's drained now, and stopped `stop_time` later. One that would

@@ -137,6 +137,15 @@ test "a machine that comes up idle isn't ordered again for the job that it then 
   expect sizer.decide(start + 70s).launch.is_empty()
 }
 
+test "a busy worker has taken one of the counted jobs only if it has finished its last" {
+  var sizer = sizer_for_slow_jobs()
+  join(edit sizer, start, "a", :busy)
+  tell_queue(edit sizer, start + 10s, 1)
+  finished = each(0, 1)
+  tell(edit sizer, start + 20s, "a", :busy, finished)
+  expect sizer.decide(start + 20s).launch.size == 1 - finished
+}
+
 test "a machine that comes up early and takes a job isn't counted on for the next one" {
   var sizer = sizer_for_slow_jobs()
   tell_queue(edit sizer, start, 1)
