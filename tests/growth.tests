@@ -55,6 +55,16 @@ test "a shortage is ordered once, all through the boot and well past it" {
   expect plan.lost.size == 2 and sizes(plan) == "large large"
 }
 
+test "a batch that falls in two periods isn't ordered for again once it has all come" {
+  var sizer = Sizer.new(sample_policy())
+  for minute in 0..=25 {
+    now = start + minute * 1m
+    tell_queue(edit sizer, now, 500 * (minute - 9).clamp(0, 2))
+    launch = sizer.decide(now).launch
+    if minute > 11 { expect launch.size == 0 }
+  }
+}
+
 test "a backlog that grows during the boot orders only the difference" {
   var sizer = Sizer.new(sample_policy())
   tell_queue(edit sizer, start, 250)

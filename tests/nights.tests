@@ -49,6 +49,13 @@ test "after a night of scheduled jobs, no job of the morning is late" {
   expect site.longest_wait <= 600
 }
 
+test "a batch that takes a minute to submit gets the same machines, whenever it begins" {
+  from = 600 + 30 * each(0..10)
+  var site = Site.new(2)
+  site.play(3600, second => if from < second <= from + 60 { 80 } else { 0 })
+  expect site.most_machines == 22 and site.longest_wait <= 600
+}
+
 test "a worker that's kept busy corrects a guess either way" {
   var sizer = sizer_guessing(each(900.0, 3600.0))
   report_busy_hours(edit sizer)
