@@ -67,3 +67,39 @@ test "a period that runs over, on reports just `stale_after` apart, gives the tr
 
   expect demand.sustained_rate() == 60.0
 }
+
+type JobsPerTick = Int where 0 <= it <= 5
+type Gap = Int where 1 <= it <= 4
+type Gaps = List<Gap> where 1 <= it.size <= 5
+type Tick = Int where 0 <= it <= 40
+
+// A tick is 30 seconds. The batch comes in parts, over reports that span no more than a period.
+test "a batch that's no longer than a period adds nothing to the trend, wherever it falls" (
+  steady: JobsPerTick,
+  gaps: Gaps,
+  batch_from: Tick,
+  parts: List<u16>,
+) {
+  var report = QueueReport { at: start, depth: 0, finished: 0 }
+  var demand = Demand.new(report), parts_left = copy parts
+  batch_start = start + batch_from * 30s
+  for round in 0..80 {
+    gap = gaps[round % gaps.size]
+    is_in_batch = batch_start <= report.at and report.at + gap * 30s <= batch_start + 5m
+    if is_in_batch and parts_left.pop() is some(jobs) { report.depth += jobs }
+    report.at += gap * 30s
+    report.finished += gap * steady
+    demand.record(report, sample_policy())
+
+    expected = if demand.peak_rate(sample_policy()) is none { 0 } else { steady * 120 }
+    expect demand.sustained_rate().round() == F64(expected)
+  }
+}
+
+test "batches that keep coming, at least once a period, are a trend" {
+  (apart, minutes) = (each(1..=5), each(15..40))
+  demand = after_arrivals(List.filled_by(minutes, at => if at % apart == 0 { 100 } else { 0 }))
+
+  // A period holds a whole number of them, and each adds 1,200 an hour.
+  expect F64(5 / apart) <= demand.sustained_rate() / 1200.0 <= F64(5.ceil_div(apart))
+}
