@@ -34,7 +34,8 @@
 - A backlog is planned for afresh at each decision, so one that has slipped isn't hurried.
 - Without a fresh queue report, the fleet grows only to its minimum.
 - Arrivals are planned for once they've lasted two periods of `measure_over`, at the lower of the
-  two rates. Shrinking allows for the highest recent rate.
+  two rates. A batch whose reports span no more than one period isn't a trend, even if it falls in
+  two. Shrinking allows for the highest recent rate.
 - A gap in the queue's reports, a restart of its counter or a new Sizer holds up shrinking for two
   periods.
 - Nothing is retired as surplus while a worker is booting, or if fewer workers would stay than have

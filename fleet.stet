@@ -322,7 +322,7 @@ spec fn Sizer.has_current_reports(self, now: Moment) -> Bool {
   }
 }
 
-fn Sizer.fresh_demand(self, now: Moment) -> Demand? {
+fn Sizer.fresh_demand(self, now: Moment) -> read Demand? {
   demand = try @demand
   if @policy.is_fresh(demand.latest.at, now) { demand } else { none }
 }

@@ -16,11 +16,16 @@ pub data QueueReport {
 pub type Demand {
   pub readonly latest: QueueReport,
   period_start: QueueReport,
+  // The reports of this period and the last, with one for each moment.
+  recent: List<QueueReport>,
   last_rate: F64? = none,
   rate_before: F64? = none,
+  trend: F64 = 0.0,
 }
 
-pub fn Demand.new(first: QueueReport) -> Demand { Demand { latest: first, period_start: first } }
+pub fn Demand.new(first: QueueReport) -> Demand {
+  Demand { latest: first, period_start: first, recent: [first] }
+}
 
 pub fn Demand.record(edit self, report: QueueReport, policy: Policy) {
   claim @latest == report
@@ -32,30 +37,52 @@ pub fn Demand.record(edit self, report: QueueReport, policy: Policy) {
     return
   }
 
+  if report.at > @latest.at { @recent.push(report) }
   @latest = report
-  elapsed = report.at - @period_start.at
-  if elapsed >= policy.measure_over {
-    @rate_before = @last_rate
-    @last_rate = @arrivals_this_period() / hours_in(elapsed)
-    @period_start = report
+  if report.at - @period_start.at >= policy.measure_over { @end_period(policy.measure_over) }
+}
+
+fn Demand.end_period(edit self, measure_over: Duration) {
+  began_at = @period_start.at
+  rate = arrivals(@period_start, @latest) / hours_in(@latest.at - began_at)
+  if @last_rate is some(last) {
+    // One batch can fall in two periods, but not in three.
+    lasting = max(@rate_before else 0.0, rate_apart_from_batch(@recent, measure_over))
+    @trend = min(min(rate, last), lasting)
   }
+
+  @rate_before = @last_rate
+  @last_rate = rate
+  @period_start = @latest
+  @recent.retain(report => report.at >= began_at)
+}
+
+// The lowest rate that's left if any one stretch of `batch_time` is taken out of the reports.
+fn rate_apart_from_batch(reports: [QueueReport], batch_time: Duration) -> F64 {
+  [first, .., last] = reports else panic("a period has a report at each end")
+  var lowest = F64.infinity()
+  for from in reports {
+    until =
+      reports.get(reports.partition_point(report => report.at - from.at < batch_time)) else break
+    jobs = arrivals(first, from) + arrivals(until, last)
+    lowest = min(lowest, jobs / hours_in((from.at - first.at) + (last.at - until.at)))
+  }
+
+  lowest
 }
 
 // Each job that arrives is either waiting or finished. More may leave than that, if some are
 // deleted.
-fn Demand.arrivals_this_period(self) -> F64 {
-  finished = i128(@latest.finished) - @period_start.finished
-  F64(max(finished + @latest.depth - @period_start.depth, 0))
+fn arrivals(from: QueueReport, until: QueueReport) -> F64 {
+  F64(max(i128(until.finished) - from.finished + until.depth - from.depth, 0))
 }
 
 // The rate to grow for. It has to last for two periods, so that one large batch, which is already
 // in the backlog, isn't also taken for a trend.
-pub fn Demand.sustained_rate(self) -> F64 {
-  if @last_rate is some(last) and @rate_before is some(before) { min(last, before) } else { 0.0 }
-}
+pub fn Demand.sustained_rate(self) -> F64 { @trend }
 
 // The rate to stay ready for. It's none until two whole periods have been measured.
 pub fn Demand.peak_rate(self, policy: Policy) -> F64? {
-  so_far = @arrivals_this_period() / hours_in(policy.measure_over)
+  so_far = arrivals(@period_start, @latest) / hours_in(policy.measure_over)
   max(max(try @last_rate, try @rate_before), so_far)
 }
