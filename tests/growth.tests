@@ -103,6 +103,17 @@ test "a quiet worker isn't replaced until it's lost, and a draining one is at on
   expect sizes(sizer.decide(start + after)) == expected
 }
 
+test "a backlog isn't left for ever to a busy worker that finishes nothing" {
+  var sizer = Sizer.new(sample_policy())
+  join(edit sizer, start, "a", :busy)
+  for minute in 0..=20 {
+    now = start + minute * 1m
+    tell(edit sizer, now, "a", :busy)
+    tell_queue(edit sizer, now, 25)
+    expect sizes(sizer.decide(now)) == if minute == 11 { "small" } else { "" }
+  }
+}
+
 test "a draining machine uses up room until it's removed" {
   var sizer = Sizer.new(sample_policy(0, 1))
   join(edit sizer, start, "a", :draining)
