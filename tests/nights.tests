@@ -127,6 +127,20 @@ test "whatever work came before, the machines that are ordered can really clear 
   expect plan.jobs_per_hour[0] <= 1.05 * 3600.0 / F64(job_seconds)
 }
 
+type ShortJobSeconds = Int where 1 <= it <= 60
+
+test "a backlog clears on time, however many of the workers hung before it came" (
+  job_seconds: ShortJobSeconds,
+  workers: Workers,
+  hung: Workers,
+  jobs: u8,
+) {
+  var site = Site.new(job_seconds, workers)
+  for at in 0..min(hung, workers) { site.hang(at) }
+  site.play(1800, second => if second == 900 { jobs } else { 0 })
+  expect site.longest_wait <= 600
+}
+
 test "a scheduled job that outlasts the reports that catch it doesn't look shorter" {
   var site = Site.new(50)
   site.play(3600, second => if second % 60 == 5 { 1 } else { 0 })

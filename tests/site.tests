@@ -77,6 +77,9 @@ pub fn Site.new(job_seconds: Int, workers: Int = 1) -> Site {
 
 pub fn Site.now(self) -> Moment { start + @second * 1s }
 
+// Gives a machine a job that never ends.
+pub fn Site.hang(edit self, at: Size) { @machines[at].job_ends_at = Int.max_value() }
+
 // Runs up to the time of the next reports. `arrivals` gives the jobs that come in each second.
 pub fn Site.work(edit self, arrivals: fn(Int) -> Int) {
   for _ in 0..seconds_per_report {
