@@ -44,6 +44,8 @@
 - A drain is never taken back. A worker that reports `draining` or `drained` unasked is retired too.
 - A lost worker adds no capacity, so a backlog replaces it. It counts toward both limits until it's
   removed, and it's never stopped unheard.
+- A worker is stalled once its reports show one job lasting longer than `lost_after`, and longer
+  than five jobs should. It adds no capacity until that job ends, so a backlog gets other machines.
 - Above the minimum, no more machines are ordered than there are waiting jobs with no idle or
   booting worker to take them.
 - The minimum is filled with the cheapest size that leaves the backlog coverable. Once half of the

@@ -140,6 +140,19 @@ pub fn Worker.is_counted(self, policy: Policy, now: Moment) -> Bool {
   not @is_retiring and not @is_lost(policy, now)
 }
 
+// Jobs vary, so one is only out of the ordinary once it has taken as long as this many should.
+const stalled_after_jobs = 5.0
+
+// Whether its reports show one job going on for so long that the size's speed says nothing about
+// when it will be free. A speed only falls when a job ends, and this one may never end.
+fn Worker.is_stalled(self, policy: Policy, jobs_per_hour: F64) -> Bool {
+  seen_at = @job_seen_at else return false
+  @latest is some(report)
+    and report.state is :busy
+    and report.at - seen_at > policy.lost_after
+    and jobs_per_hour * hours_in(report.at - seen_at) > stalled_after_jobs
+}
+
 // The work that it can do within `clear_within`, after whatever is left of its boot.
 pub fn Worker.capacity(self, policy: Policy, speeds: [Speed], now: Moment) -> Work {
   require @size < speeds.size and @size < policy.sizes.size
@@ -151,13 +164,16 @@ pub fn Worker.capacity(self, policy: Policy, speeds: [Speed], now: Moment) -> Wo
   // From its order on, it counts for all but its boot at least, and never for more than it can do.
   claim if @is_retiring or @is_lost(policy, now) {
     result == 0
+  } else if @state() is :busy and @is_stalled(policy, speed) {
+    result == 0
   } else if @state() is not :booting {
     result == when_running
   } else if 0s <= boot_time < policy.clear_within {
     work_in(policy.clear_within - boot_time, speed) <= result <= when_running
   }
 
-  if not @is_counted(policy, now) { return 0 }
+  jobs_per_hour = speeds[@size].jobs_per_hour()
+  if not @is_counted(policy, now) or @is_stalled(policy, jobs_per_hour) { return 0 }
   boot_left = min(max(@ready_at - now, 0s), policy.sizes[@size].boot_time)
   wait = if @state() is :booting { boot_left } else { 0s }
   prove if 0s <= boot_time < policy.clear_within {
@@ -169,7 +185,7 @@ pub fn Worker.capacity(self, policy: Policy, speeds: [Speed], now: Moment) -> Wo
     more_time_does_no_less(policy.clear_within - wait, policy.clear_within, speed)
   }
 
-  work_in(policy.clear_within - wait, speeds[@size].jobs_per_hour())
+  work_in(policy.clear_within - wait, jobs_per_hour)
 }
 
 // Whether it can be expected to take one of the jobs that were waiting at `counted_at`. One that

@@ -114,6 +114,15 @@ test "a backlog isn't left for ever to a busy worker that finishes nothing" {
   }
 }
 
+test "a slow job stalls its worker after five jobs' time, across silences, and until it ends" {
+  var sizer = sizer_for_slow_jobs()
+  join(edit sizer, start, "a", :busy)
+  for (after, finished, jobs) in [(10h, 0, 0.25), (601m, 0, 0.0), (11h, 0, 0.0), (12h, 1, 0.25)] {
+    tell(edit sizer, start + after, "a", :busy, finished)
+    expect sizer.decide(start + after).capacity_jobs == jobs
+  }
+}
+
 test "a draining machine uses up room until it's removed" {
   var sizer = Sizer.new(sample_policy(0, 1))
   join(edit sizer, start, "a", :draining)
