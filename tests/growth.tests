@@ -41,6 +41,12 @@ test "the limits bound the order, and steer its sizes" {
   expect sizes(plan_for(300, 3, 3)) == "small small large"
 }
 
+test "the minimum isn't filled with a dearer size because that's billed by the second" {
+  metered = MachineSize { ..small(), name: "metered", price_per_hour: 19, billing_period: 1s }
+  var sizer = Sizer.new(Policy { ..sample_policy(2, 2), sizes: [small(), metered] })
+  expect sizes(sizer.decide(start)) == "small small"
+}
+
 test "a shortage is ordered once, all through the boot and well past it" {
   var sizer = Sizer.new(sample_policy())
   for minute in 0..=15 {
