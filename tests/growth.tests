@@ -47,6 +47,25 @@ test "the minimum isn't filled with a dearer size because that's billed by the s
   expect sizes(sizer.decide(start)) == "small small"
 }
 
+type Positive = Int where 1 <= it <= 5000
+data Terms { jobs_per_hour: Positive, price_per_hour: u8, billing_seconds: Positive }
+type Catalog = List<Terms> where 1 <= it.size <= 5
+
+test "with no backlog, the minimum costs the least that it can for each hour" (catalog: Catalog) {
+  machines = List.filled_by(catalog.size, at => MachineSize {
+    ..small(),
+    name: "{at}",
+    jobs_per_hour: F64(catalog[at].jobs_per_hour),
+    price_per_hour: catalog[at].price_per_hour,
+    billing_period: catalog[at].billing_seconds * 1s,
+  })
+
+  var sizer = Sizer.new(Policy { ..sample_policy(1), sizes: machines })
+  name = sizes(sizer.decide(start))
+  chosen = machines.first_where(machine => machine.name == name) else panic("{name} isn't a size")
+  expect machines.all(other => chosen.price_per_hour <= other.price_per_hour)
+}
+
 test "a shortage is ordered once, all through the boot and well past it" {
   var sizer = Sizer.new(sample_policy())
   for minute in 0..=15 {
