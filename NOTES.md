@@ -48,8 +48,8 @@
   than five jobs should. It adds no capacity until that job ends, so a backlog gets other machines.
 - Above the minimum, no more machines are ordered than there are waiting jobs with no idle or
   booting worker to take them.
-- The minimum is filled with the cheapest size that leaves the backlog coverable. Once half of the
-  maximum is in use, shortages get only the size that would finish the most jobs in time.
+- The minimum is filled at the lowest price per hour that leaves the backlog coverable. Once half of
+  the maximum is in use, shortages get only the size that would finish the most jobs in time.
 - An idle machine at the end of its paid time is exchanged for a cheaper size if that's enough, and
   there's room under the maximum. Machines are never exchanged for larger ones.
 - An ordered machine's paid time counts from its order. A worker is taken to stop `stop_time` after

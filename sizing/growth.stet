@@ -148,7 +148,7 @@ fn Sizer.grow(edit self, now: Moment) -> List<Order> {
 // A backlog that builds slowly is always short by one small machine. So the second half of the
 // limit is kept for the fastest size, or small ones would fill it and leave no way to grow.
 fn Sizer.aim(self, requested: Int) -> Aim {
-  if requested < @policy.min_workers { return :lowest_cost }
+  if requested < @policy.min_workers { return :cheapest_to_keep }
   if @workers.size < @policy.max_workers.ceil_div(2) { :best_value } else { :most_work }
 }
 

@@ -55,7 +55,7 @@ proof fn more_jobs_are_no_less_work(few: F64, many: F64) {
 pub fn jobs_in(work: i128) -> F64 { F64(work) / F64(work_per_job) }
 
 // What a machine that's ordered now would do in the time allowed, and what it would be billed.
-pub data Offer { work: Work, cost: F64 }
+pub data Offer { work: Work, cost: F64, price_per_hour: Int }
 
 pub fn Offer.of(size: MachineSize, jobs_per_hour: F64, clear_within: Duration) -> Offer {
   require size.billing_period > 0s
@@ -64,10 +64,12 @@ pub fn Offer.of(size: MachineSize, jobs_per_hour: F64, clear_within: Duration) -
   Offer {
     work: work_in(clear_within - size.boot_time, jobs_per_hour),
     cost: F64(size.price_per_hour) * hours_in(billed),
+    price_per_hour: size.price_per_hour,
   }
 }
 
-pub type Aim = lowest_cost | best_value | most_work
+// A machine that fills the minimum stays for good, so its first bill says little about its cost.
+pub type Aim = cheapest_to_keep | best_value | most_work
 
 // Returns the offer that best meets the aim, given that only `slots` more machines can be ordered.
 pub fn choose(offers: [Offer], shortage: i128, slots: Int, aim: Aim) -> Size {
@@ -109,7 +111,7 @@ fn find_fastest(offers: [Offer]) -> Size {
 
 fn is_better(offer: Offer, other: Offer, shortage: i128, aim: Aim) -> Bool {
   match aim {
-    :lowest_cost => offer.cost < other.cost
+    :cheapest_to_keep => (offer.price_per_hour, offer.cost) < (other.price_per_hour, other.cost)
     :best_value => cost_of_useful_work(offer, shortage) < cost_of_useful_work(other, shortage)
     :most_work => false
   }

@@ -1,11 +1,16 @@
 import ./samples { large, small }
 
-const offers = [Offer { work: 10, cost: 1.0 }, Offer { work: 100, cost: 6.0 }]
+fn hourly(work: Work, price_per_hour: Int) -> Offer {
+  Offer { work, cost: F64(price_per_hour), price_per_hour }
+}
+
+const offers = [hourly(10, 1), hourly(100, 6)]
 
 test "an offer leaves out the boot, and is billed for whole periods" {
-  expect Offer.of(small(), 60.0, 30m) == Offer { work: 28_000, cost: 10.0 }
+  expect Offer.of(small(), 60.0, 30m) == hourly(28_000, 10)
   by_the_second = MachineSize { ..large(), billing_period: 1s }
-  expect Offer.of(by_the_second, 600.0, 30m) == Offer { work: 250_000, cost: 30.0 }
+  expect Offer.of(by_the_second, 600.0, 30m)
+    == Offer { work: 250_000, cost: 30.0, price_per_hour: 60 }
 }
 
 test "the best value depends on the shortage" {
@@ -14,19 +19,19 @@ test "the best value depends on the shortage" {
 }
 
 test "with few slots, a dearer size is chosen if only that can cover the shortage" {
-  aim = each(Aim.lowest_cost, Aim.best_value)
+  aim = each(Aim.cheapest_to_keep, Aim.best_value)
   expect choose(offers, 10, 1, aim) == 0
   expect choose(offers, each(11, 5000), 1, aim) == 1
 }
 
 test "the cheapest is chosen when nothing is short" {
-  expect choose(offers, -5, 3, :lowest_cost) == 0
+  expect choose(offers, -5, 3, :cheapest_to_keep) == 0
 }
 
 test "the cheaper of two equally fast sizes is chosen" {
-  expect choose([offers[1], Offer { work: 100, cost: 5.0 }], 1, 9, :most_work) == 1
+  expect choose([offers[1], hourly(100, 5)], 1, 9, :most_work) == 1
 }
 
 test "a size that does nothing in time is never the best value, even if it's free" {
-  expect choose([Offer { work: 0, cost: 0.0 }, offers[0]], 5, 9, :best_value) == 1
+  expect choose([hourly(0, 0), offers[0]], 5, 9, :best_value) == 1
 }
