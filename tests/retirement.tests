@@ -246,3 +246,21 @@ test "after the clock is set back, a machine is neither lost nor surplus until i
     expect sizer.decide(now).drain.has("a") == (hours == 24)
   }
 }
+
+test "an hour-old report isn't fresh again when a clock that was set back catches up with it" {
+  members = [Member { id: "a", age: 53m }, Member { id: "b", state: :drained }]
+  var sizer = fleet_of(sample_policy(), members)
+  for minute in 0..70 {
+    plan = sizer.decide(start - 1h + minute * 1m)
+    expect plan.drain.is_empty() and plan.stop.is_empty()
+  }
+}
+
+test "a machine that dies as the clock is set back doesn't hold up a backlog until it catches up" {
+  var sizer = fleet_of(sample_policy(), [Member { id: "a", age: 48h }])
+  for minute in 0..=20 {
+    now = start - 24h + minute * 1m
+    tell_queue(edit sizer, now, 20)
+    expect sizer.decide(now).launch.size == if minute == 11 { 1 } else { 0 }
+  }
+}
