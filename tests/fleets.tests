@@ -76,3 +76,23 @@ test "the workers that stay cover the highest recent rate, its headroom and what
   for_arrivals = (peak * (100 + headroom_percent)).ceil_div(5 * 100)
   expect sizer.decide(start).requested == for_arrivals + waiting
 }
+
+type Minute = Int where 0 <= it <= 60
+type FarBack = Int where 4 <= it <= 60
+
+// Nothing is reported after `start`. The test keeps the true time, and the Sizer gets the clock's.
+test "silence never shrinks a fleet, and ends with all of it lost, whenever the clock is set back" (
+  machines: Machines,
+  set_at: Minute,
+  minutes_back: FarBack,
+) {
+  members = List.filled_by(machines.size, at => machines[at].member("{at}"))
+  var sizer = fleet_of(sample_policy(), members + [Member { id: "done", state: :drained }])
+  for minute in 0..=80 {
+    plan = sizer.decide(start + (if minute < set_at { minute } else { minute - minutes_back }) * 1m)
+    if minute > 2 { expect plan.drain.is_empty() and plan.stop.is_empty() }
+
+    // That's the longest boot, and then `lost_after`.
+    if minute > set_at + 15 { expect plan.lost.size == machines.size + 1 }
+  }
+}
