@@ -13,10 +13,10 @@
 - **Is a short job that the reports always catch a long one?** It's taken for one, since the reports
   are the same as a slow worker's. That orders too many machines, where ignoring it could order too
   few. README.md has the rule.
-- **What if the clock is set back a long way?** Times from before then are taken as they stand. So
-  until the clock catches up with them, a machine that's silent or stuck booting isn't lost, and one
-  that was launched in that time isn't surplus. That costs money, and a dead one can make a backlog
-  late. Calling them lost at once would order every booting machine twice.
+- **What if the clock jumps?** A plan that finds it set back by more than `stale_after` forgets every
+  report, as a restart would, and keeps the drains and speeds. Launch times aren't moved, unless
+  they're now in the future, so paid time is misjudged by up to a period. A jump forward looks like
+  time passing, so one of over `lost_after` orders the booting machines again.
 
 ## Rules that must always hold
 1. One shortage is never ordered twice: a machine counts as capacity from the moment it's ordered.

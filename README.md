@@ -121,9 +121,11 @@ and the reports that it was given, and they stop at its C interface.
   was counted. Each drain names a worker that was in service. Neither list has an ID twice, and no
   other worker changes. `Stop`, `Lost` and `DrainAgain` name all the workers that they should, and
   no others.
-- **Stale measurements.** If the report of the queue, or of any worker in service, is missing, stale
-  or from before the clock was set far back, no more workers are drained than the fleet is over its
-  maximum.
+- **Stale measurements.** If the report of the queue, or of any worker in service, is missing or
+  stale, no more workers are drained than the fleet is over its maximum.
+- **A clock that's set back.** A plan that's dated more than `StaleAfter` before an earlier plan or a
+  held report first forgets every report, and takes any later launch to be now. It keeps every
+  worker and drain. The other rules then apply to the fleet as that leaves it.
 - **Draining.** A worker is stopped only if the report that's held for it is fresh and says that it
   has drained. Such a worker is never counted as requested, and a drain is never taken back.
 - **Reports.** A valid report or adoption is always accepted, and a refused one changes nothing. A

@@ -3,7 +3,7 @@
 // A panic would cost the controller its Sizer, and with it the record of what's been ordered.
 must only panic explicitly
 
-part sizing/growth, sizing/retirement, proofs/boots
+part sizing/clock, sizing/growth, sizing/retirement, proofs/boots
 
 import ./sizing/demand { Demand, QueueReport }
 import ./sizing/offers {
@@ -24,6 +24,8 @@ pub type Sizer {
   speeds: List<Speed>,
   demand: Demand? = none,
   next_number: Int,
+  // The latest `now` of any plan since the clock was last set back.
+  decided_at: Moment? = none,
 }
   claim @speeds.size == @policy.sizes.size
   claim @policy.is_usable()
@@ -67,11 +69,7 @@ export fn Sizer.adopt(edit self, now: Moment, id: Str, size_name: Str, launched_
   if id.is_empty() { fail :no_name }
   if @workers.has(id) { fail :known_worker }
   size = @policy.find_size(size_name) else fail :unknown_size
-
-  // An old machine isn't late just because we've only begun to listen.
-  boot_time = @policy.sizes[size].boot_time
-  ready_at = max(now, min(launched_at, now) + boot_time)
-  @workers[id] = Worker { size, launched_at, ready_at }
+  @workers[id] = Worker.unheard(size, launched_at, @policy, now)
 }
 
 // Forgets a machine that has been stopped, has died, or was ordered and refused.
@@ -163,6 +161,7 @@ export fn Sizer.report_queue(edit self, now: Moment, report: QueueReport) fails 
 export fn Sizer.decide(edit self, now: Moment) -> Plan {
   spec before = (old self).requested()
   spec excess = max(before - (old @policy).max_workers, 0)
+  spec known = if (old self).is_set_back(now) { (old self).without_reports(now) } else { old self }
 
   // The count stays within the owner's limits. Draining machines only overflow them to keep the
   // minimum.
@@ -175,40 +174,48 @@ export fn Sizer.decide(edit self, now: Moment) -> Plan {
   // Without current measurements, only what's over the limit is drained.
   claim if not (old self).has_current_reports(now) { result.drain.size == excess }
 
+  // Nothing from before the clock was set back is left to look fresh when it catches up.
+  claim if old @decided_at is some(then) and then - now > @policy.stale_after { @has_no_reports() }
+  claim @decided_at is some(then) and then >= now
+  claim not @is_set_back(now)
+
   // The fleet grows only for a shortage, and none is left that it could have grown for.
-  claim result.requested <= before or before < @policy.min_workers or (old self).is_short(now)
+  claim result.requested <= before or before < @policy.min_workers or known.is_short(now)
   claim not @is_short(now)
 
   // It stops growing as soon as it can, and no choice of sizes wastes room that the backlog needs.
   claim result.requested <= max(before, @policy.min_workers)
-    or (result.launch.size <= (old self).unclaimed_jobs(now) and @needs_last(result.launch, now))
-  claim if (old self).has_room_to_cover(now) {
+    or (result.launch.size <= known.unclaimed_jobs(now) and @needs_last(result.launch, now))
+  claim if known.has_room_to_cover(now) {
     total_capacity(@workers, @policy, @speeds, now) >= @needed(now)
   }
 
   // Nothing is launched for any other reason until the last launch has been heard from.
   claim result.launch.is_empty() or @has_unheard_worker()
-  claim if (old self).has_unheard_worker() and not result.launch.is_empty() {
-    result.requested > before
-  }
+  claim if known.has_unheard_worker() and not result.launch.is_empty() { result.requested > before }
 
   // Only a limit can take away capacity that's needed.
   claim result.drain.size <= excess
     or total_capacity(@workers, @policy, @speeds, now) >= @needed(now)
   claim result.drain.size <= excess
-    or ((old self).capacity_to_keep(now) is some(keep)
+    or (known.capacity_to_keep(now) is some(keep)
       and total_capacity(@workers, @policy, @speeds, now) >= keep)
-  claim result.requested >= min(before - excess, (old self).workers_with_a_job())
+  claim result.requested >= min(before - excess, known.workers_with_a_job())
 
   // Only a limit can give up paid time, and no surplus worker is kept past the end of it.
-  claim (old self).are_nearly_unpaid(result.drain, excess, now)
-  claim if result.launch.is_empty() and (old self).capacity_to_keep(now) is some(keep) {
+  claim known.are_nearly_unpaid(result.drain, excess, now)
+  claim if result.launch.is_empty() and known.capacity_to_keep(now) is some(keep) {
     not @has_surplus(keep, now)
   }
 
   // A controller that carries out the plan has just the fleet that was counted.
-  claim @follows_from(old self, result.launch, result.drain, now)
-  claim identical(self, Sizer { ..old self, workers: @workers, next_number: @next_number })
+  claim @follows_from(known, result.launch, result.drain, now)
+  claim identical(self, Sizer {
+    ..known,
+    workers: @workers,
+    next_number: @next_number,
+    decided_at: @decided_at,
+  })
 
   // No job is cut off.
   claim every id in result.stop {
@@ -219,14 +226,17 @@ export fn Sizer.decide(edit self, now: Moment) -> Plan {
   }
 
   // No machine is left running unnoticed, and no other is named.
-  claim (old self).names_just(result.stop, worker => {
+  claim known.names_just(result.stop, worker => {
     worker.state() is :drained and worker.latest is some(report) and @is_recent(report.at, now)
   })
 
-  claim (old self).names_just(result.lost, worker => worker.is_lost(@policy, now))
-  claim (old self).names_just(result.drain_again, worker => {
+  claim known.names_just(result.lost, worker => worker.is_lost(@policy, now))
+  claim known.names_just(result.drain_again, worker => {
     worker.is_retiring and worker.state() is :booting | :idle | :busy
   })
+
+  if @is_set_back(now) { self = @without_reports(now) }
+  @decided_at = max(@decided_at else now, now)
 
   stop = @ids_where(worker => worker.may_stop(@policy, now))
   lost = @ids_where(worker => worker.is_lost(@policy, now))

@@ -40,7 +40,7 @@ pub data Policy {
 // The part of `check` that the proofs rely on.
 pub spec fn Policy.is_usable(self) -> Bool {
   0 <= @min_workers <= @max_workers
-    and @lost_after > 0s
+    and 0s < @stale_after <= @lost_after
     and @sizes.size > 0
     and every size in @sizes {
       size.billing_period > 0s and 0s <= size.boot_time < @clear_within
@@ -84,9 +84,11 @@ pub fn Policy.is_fresh(self, at: Moment, now: Moment) -> Bool {
   (now - at).abs() <= @stale_after
 }
 
+pub fn Policy.is_far_ahead(self, at: Moment, now: Moment) -> Bool { at - now > @stale_after }
+
 // Reports may arrive out of order, and a late one mustn't undo a newer one. But a report from
 // before the clock was set back has to give way, or it would shut out the others until the clock
 // caught up.
 pub fn Policy.supersedes(self, at: Moment, held_at: Moment, now: Moment) -> Bool {
-  at >= held_at or held_at - now > @stale_after
+  at >= held_at or @is_far_ahead(held_at, now)
 }

@@ -42,6 +42,14 @@ pub fn Worker.ordered(size: Size, policy: Policy, now: Moment) -> Worker {
   Worker { size, launched_at: now, ready_at: now + policy.sizes[size].boot_time }
 }
 
+// An old machine isn't late just because we've only begun to listen.
+pub fn Worker.unheard(size: Size, launched_at: Moment, policy: Policy, now: Moment) -> Worker {
+  require size < policy.sizes.size
+
+  ready_at = max(now, min(launched_at, now) + policy.sizes[size].boot_time)
+  Worker { size, launched_at, ready_at }
+}
+
 pub fn Worker.state(self) -> State {
   claim if @latest is some(report) { result == report.state } else { result is :booting }
 

@@ -88,11 +88,13 @@ test "silence never shrinks a fleet, and ends with all of it lost, whenever the 
 ) {
   members = List.filled_by(machines.size, at => machines[at].member("{at}"))
   var sizer = fleet_of(sample_policy(), members + [Member { id: "done", state: :drained }])
+  var fleet_size = machines.size + 1
   for minute in 0..=80 {
     plan = sizer.decide(start + (if minute < set_at { minute } else { minute - minutes_back }) * 1m)
+    fleet_size += plan.launch.size
     if minute > 2 { expect plan.drain.is_empty() and plan.stop.is_empty() }
 
     // That's the longest boot, and then `lost_after`.
-    if minute > set_at + 15 { expect plan.lost.size == machines.size + 1 }
+    if minute > set_at + 15 { expect plan.lost.size == fleet_size }
   }
 }

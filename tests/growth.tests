@@ -219,6 +219,18 @@ test "after the clock is set back, a busy worker isn't counted on for a waiting 
   expect sizer.decide(start).launch.size == 1
 }
 
+test "machines that are booting as the clock is set back aren't ordered again" {
+  var sizer = Sizer.new(sample_policy())
+  tell_queue(edit sizer, start, 500)
+  expect sizes(sizer.decide(start)) == "large large"
+
+  set_to = start - each(1m, 3m, 24h)
+  for minute in 0..=15 {
+    tell_queue(edit sizer, set_to + minute * 1m, 500)
+    expect sizer.decide(set_to + minute * 1m).launch.is_empty()
+  }
+}
+
 test "a waiting job is only left to a worker that's in service, and idle or booting" {
   (state, after) = (each(State.all), each(5m, 20m))
   var sizer = sizer_for_slow_jobs()

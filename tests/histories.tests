@@ -29,6 +29,7 @@ type World {
   min_workers: Int,
   max_workers: Int,
   now: Moment = start,
+  decided_at: Moment? = none,
   queue_at: Moment? = none,
   finished: Int = 0,
   ledger: List<Entry> = [],
@@ -77,6 +78,20 @@ fn World.play(edit self, step: Step) {
   }
 }
 
+// Once the clock is set far back, nothing that was heard counts, and no launch is still to come.
+fn World.read_clock(edit self) {
+  if @decided_at is some(then) and then - @now > 2m {
+    @decided_at = none
+    @queue_at = none
+    for edit entry in @ledger {
+      entry.heard = none
+      entry.launched_at = min(entry.launched_at, @now)
+    }
+  }
+
+  @decided_at = max(@decided_at else @now, @now)
+}
+
 fn World.judge(edit self, plan: Plan) {
   in_service = @ledger.filter(entry => not entry.is_retired)
   excess = max(in_service.size - @max_workers, 0)
@@ -119,6 +134,7 @@ test "every plan keeps the rules, whatever came before" (
   var world = World { sizer, min_workers: fewest, max_workers: fewest + more }
   for step in steps {
     world.play(step)
+    world.read_clock()
     world.judge(world.sizer.decide(world.now))
   }
 }

@@ -232,18 +232,18 @@ test "the dearest machine is exchanged first, unless its replacement would be no
   expect plan.drain == [expected] and plan.launch.map(order => order.size) == ["small"]
 }
 
-test "after the clock is set back, a machine is neither lost nor surplus until it has caught up" {
+test "after the clock is set back past a launch, its paid time counts from the next plan" {
   var sizer = Sizer.new(sample_policy())
-  sizer.adopt(start + 24h, "a", "small", start + 24h)
-  tell(edit sizer, start + 24h, "a", :idle)
-  silent = sizer.decide(start + 1h)
-  expect silent.lost.is_empty() and silent.capacity_jobs == 30.0
+  sizer.adopt(start + 24h + 20m, "a", "small", start + 24h + 20m)
+  tell(edit sizer, start + 24h + 20m, "a", :idle)
+  unheard = sizer.decide(start)
+  expect unheard.lost.is_empty() and unheard.capacity_jobs == 28.0
 
-  for hours in [1, 23, 24] {
-    now = start + hours * 1h + 55m
-    steady_queue(edit sizer, now)
+  for minute in 1..=54 {
+    now = start + minute * 1m
+    tell_queue(edit sizer, now, 0)
     tell(edit sizer, now, "a", :idle)
-    expect sizer.decide(now).drain.has("a") == (hours == 24)
+    expect sizer.decide(now).drain.has("a") == (minute == 54)
   }
 }
 
