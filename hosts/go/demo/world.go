@@ -13,8 +13,9 @@ import (
 // policy says, both to boot and to work.
 type World struct {
 	Now       time.Time
-	Blackout  bool    // No measurement gets through.
-	FaultRate float64 // The share of requests and heartbeats that go wrong.
+	Blackout  bool          // No measurement gets through.
+	FaultRate float64       // The share of requests and heartbeats that go wrong.
+	Latency   time.Duration // How long a measurement takes. A tick's must add up to under a second.
 
 	Finished    int64
 	LongestWait time.Duration
@@ -50,7 +51,7 @@ func (w *World) Submit(jobs int) {
 
 // Step passes a second, in which jobs arrive at random at the given rate.
 func (w *World) Step(jobsPerHour float64) {
-	w.Now = w.Now.Add(time.Second)
+	w.Now = w.Now.Truncate(time.Second).Add(time.Second)
 	for left := jobsPerHour/3600 - w.random.ExpFloat64(); left > 0; left -= w.random.ExpFloat64() {
 		w.Submit(1)
 	}
@@ -110,11 +111,13 @@ func (w *World) Machines() (list []Machine) {
 }
 
 func (w *World) Queue() (fleet.QueueReport, bool) {
+	w.Now = w.Now.Add(w.Latency)
 	report := fleet.QueueReport{At: w.Now, Depth: int64(w.Depth()), Finished: w.Finished}
 	return report, !w.Blackout && !w.goesWrong()
 }
 
 func (w *World) Heartbeats() map[string]fleet.WorkerReport {
+	w.Now = w.Now.Add(w.Latency)
 	reports := map[string]fleet.WorkerReport{}
 	for _, m := range w.machines {
 		if !w.Blackout && !w.goesWrong() {
