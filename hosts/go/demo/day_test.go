@@ -8,6 +8,7 @@ import (
 
 // playDay checks the rules after every tick. The events are what to do at certain times of day.
 func playDay(t *testing.T, world *World, events map[string]func(restart func())) {
+	world.Latency = 100 * time.Millisecond
 	var controller *Controller
 	restart := func() {
 		if controller != nil {
