@@ -31,38 +31,41 @@ type Machine struct {
 }
 
 type Controller struct {
+	now   func() time.Time
 	cloud Cloud
 	sizer *fleet.Sizer
 }
 
 // NewController takes over the machines that already exist, so that they aren't ordered again.
-func NewController(now time.Time, policy fleet.Policy, cloud Cloud) (*Controller, error) {
+// A real one is given time.Now as its clock.
+func NewController(now func() time.Time, policy fleet.Policy, cloud Cloud) (*Controller, error) {
 	sizer, err := fleet.New(policy)
 	if err != nil {
 		return nil, err
 	}
 	for _, machine := range cloud.Machines() {
-		if err := sizer.Adopt(now, machine.ID, machine.Size, machine.LaunchedAt); err != nil {
+		if err := sizer.Adopt(now(), machine.ID, machine.Size, machine.LaunchedAt); err != nil {
 			sizer.Close()
 			return nil, err
 		}
 	}
-	return &Controller{cloud, sizer}, nil
+	return &Controller{now, cloud, sizer}, nil
 }
 
 func (c *Controller) Close() { c.sizer.Close() }
 
 // Tick reports what has been heard, and carries out the plan. One error doesn't hold up the rest.
-func (c *Controller) Tick(now time.Time) (fleet.Plan, error) {
+func (c *Controller) Tick() (fleet.Plan, error) {
+	// The clock is read after each measurement, since a report that's dated later is refused.
 	var errs []error
 	if report, ok := c.cloud.Queue(); ok {
-		errs = append(errs, c.sizer.ReportQueue(now, report))
+		errs = append(errs, c.sizer.ReportQueue(c.now(), report))
 	}
 	for id, report := range c.cloud.Heartbeats() {
-		errs = append(errs, c.sizer.ReportWorker(now, id, report))
+		errs = append(errs, c.sizer.ReportWorker(c.now(), id, report))
 	}
 
-	plan, err := c.sizer.Decide(now)
+	plan, err := c.sizer.Decide(c.now())
 	errs = append(errs, err)
 
 	for _, order := range plan.Launch {

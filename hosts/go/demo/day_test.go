@@ -15,7 +15,7 @@ func playDay(t *testing.T, world *World, events map[string]func(restart func()))
 			controller.Close()
 		}
 		var err error
-		if controller, err = NewController(world.Now, policy, world); err != nil {
+		if controller, err = NewController(world.Clock, policy, world); err != nil {
 			t.Fatal(err)
 		}
 	}
@@ -28,7 +28,7 @@ func playDay(t *testing.T, world *World, events map[string]func(restart func()))
 		if event, ok := events[clock]; ok {
 			event(restart)
 		}
-		plan, err := controller.Tick(world.Now)
+		plan, err := controller.Tick()
 		if err != nil && world.FaultRate == 0 {
 			t.Fatalf("%s: %v", clock, err)
 		}

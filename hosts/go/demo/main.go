@@ -52,7 +52,7 @@ func advance(world *World) {
 
 func main() {
 	world := NewWorld(midnight, policy.Sizes, 1)
-	controller, err := NewController(world.Now, policy, world)
+	controller, err := NewController(world.Clock, policy, world)
 	if err != nil {
 		log.Fatal(err)
 	}
@@ -60,7 +60,7 @@ func main() {
 
 	fmt.Printf("time   jobs/h  waiting  %-32s%s\n", "machines (# large, o small)", "not shrinking because")
 	for ; world.Now.Before(midnight.Add(24 * time.Hour)); advance(world) {
-		plan, err := controller.Tick(world.Now)
+		plan, err := controller.Tick()
 		if err != nil {
 			log.Print(err)
 		}

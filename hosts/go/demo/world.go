@@ -45,6 +45,8 @@ func NewWorld(now time.Time, sizes []fleet.MachineSize, seed uint64) *World {
 	return w
 }
 
+func (w *World) Clock() time.Time { return w.Now }
+
 func (w *World) Submit(jobs int) {
 	w.waiting = append(w.waiting, slices.Repeat([]time.Time{w.Now}, jobs)...)
 }
