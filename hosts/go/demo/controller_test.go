@@ -1,8 +1,11 @@
 package main
 
 import (
+	"errors"
 	"testing"
 	"time"
+
+	"fleet"
 )
 
 func newController(t *testing.T, world *World) *Controller {
@@ -22,5 +25,25 @@ func TestBacklogIsSeenThoughMeasuringTakesTime(t *testing.T) {
 	plan, err := newController(t, world).Tick()
 	if err != nil || plan.NeededJobs != 2400 {
 		t.Fatalf("planned for %v jobs, with the error %v", plan.NeededJobs, err)
+	}
+}
+
+func TestMachinesThatWereNotListedAtARestartAreRetired(t *testing.T) {
+	world := NewWorld(midnight, policy.Sizes, 1)
+	world.ListingLag = time.Minute
+	world.Submit(2000)
+	if _, err := newController(t, world).Tick(); err != nil {
+		t.Fatal(err)
+	}
+
+	restarted := newController(t, world)
+	for ; world.Now.Hour() < 3; advance(world) {
+		// Until a machine is listed, its heartbeats are errors.
+		if _, err := restarted.Tick(); err != nil && !errors.Is(err, fleet.ErrUnknownWorker) {
+			t.Fatal(err)
+		}
+	}
+	if left := len(world.Machines()); left != policy.MinWorkers {
+		t.Fatalf("still paying for %d machines", left)
 	}
 }

@@ -12,10 +12,11 @@ import (
 // World is a pretend cloud and queue that runs a second at a time. Its machines are slower than the
 // policy says, both to boot and to work.
 type World struct {
-	Now       time.Time
-	Blackout  bool          // No measurement gets through.
-	FaultRate float64       // The share of requests and heartbeats that go wrong.
-	Latency   time.Duration // How long a measurement takes. A tick's must add up to under a second.
+	Now        time.Time
+	Blackout   bool          // No measurement gets through.
+	FaultRate  float64       // The share of requests and heartbeats that go wrong.
+	Latency    time.Duration // How long a measurement takes. A tick's must add up to under a second.
+	ListingLag time.Duration // How long a new machine is left out of Machines.
 
 	Finished    int64
 	LongestWait time.Duration
@@ -107,7 +108,9 @@ func (w *World) find(id string) int {
 
 func (w *World) Machines() (list []Machine) {
 	for _, m := range w.machines {
-		list = append(list, m.Machine)
+		if w.Now.Sub(m.LaunchedAt) >= w.ListingLag {
+			list = append(list, m.Machine)
+		}
 	}
 	return list
 }
