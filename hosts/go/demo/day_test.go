@@ -39,7 +39,9 @@ func playDay(t *testing.T, world *World, events map[string]func(restart func()))
 		if darkFor > policy.StaleAfter && len(plan.Drain)+len(plan.Stop) > 0 {
 			t.Fatalf("%s: shrank without measurements: %+v", clock, plan)
 		}
-		if plan.Requested < policy.MinWorkers || len(world.Machines()) > policy.MaxWorkers {
+		// Orders that aren't listed at a restart are made again, so for a while too many may exist.
+		tooManyExist := world.ListingLag == 0 && len(world.Machines()) > policy.MaxWorkers
+		if plan.Requested < policy.MinWorkers || plan.Requested > policy.MaxWorkers || tooManyExist {
 			t.Fatalf("%s: outside the limits: %+v", clock, plan)
 		}
 	}
@@ -78,6 +80,17 @@ func TestDayOfFaults(t *testing.T) {
 				"10:00:00": func(func()) { world.Crash() },
 				"17:00:00": func(restart func()) { restart() },
 			})
+		})
+	}
+}
+
+func TestDayWithALaggingListAndARestart(t *testing.T) {
+	for ticks := range time.Duration(10) {
+		restartAt := midnight.Add(8*time.Hour + ticks*tick).Format(time.TimeOnly)
+		t.Run(restartAt, func(t *testing.T) {
+			world := NewWorld(midnight, policy.Sizes, uint64(ticks))
+			world.FaultRate, world.ListingLag = 0.1, 3*time.Minute
+			playDay(t, world, map[string]func(func()){restartAt: func(restart func()) { restart() }})
 		})
 	}
 }
