@@ -73,7 +73,8 @@ func main() {
 | When | Call |
 |-|-|
 | The controller starts | `Adopt` for every machine that exists, before the first `Decide` |
-| A measurement comes | `ReportQueue` or `ReportWorker`. If none comes, call nothing |
+| A measurement comes | `ReportQueue` or `ReportWorker`, with a `now` that's read after it. If none comes, call nothing |
+| A machine that exists gets `ErrUnknownWorker` | `Adopt`, once the cloud lists it |
 | Each tick, such as every 30 s | `Decide`, and carry out its `Launch`, `Drain`, `DrainAgain` and `Stop` |
 | A machine is stopped or dead, or its order is refused | `Remove` |
 

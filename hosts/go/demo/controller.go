@@ -9,7 +9,7 @@ import (
 
 // Cloud is all that the controller needs from the outside world.
 type Cloud interface {
-	// Machines lists the fleet's machines. It's only used when the controller starts.
+	// Machines lists the fleet's machines. It may lag behind their launches.
 	Machines() []Machine
 	// Queue measures the queue, if it can.
 	Queue() (report fleet.QueueReport, ok bool)
@@ -43,13 +43,23 @@ func NewController(now func() time.Time, policy fleet.Policy, cloud Cloud) (*Con
 	if err != nil {
 		return nil, err
 	}
-	for _, machine := range cloud.Machines() {
-		if err := sizer.Adopt(now(), machine.ID, machine.Size, machine.LaunchedAt); err != nil {
-			sizer.Close()
-			return nil, err
+	c := &Controller{now, cloud, sizer}
+	if err := c.adopt(func(string) bool { return true }); err != nil {
+		c.Close()
+		return nil, err
+	}
+	return c, nil
+}
+
+// adopt takes over the listed machines whose IDs match.
+func (c *Controller) adopt(matches func(id string) bool) error {
+	var errs []error
+	for _, machine := range c.cloud.Machines() {
+		if matches(machine.ID) {
+			errs = append(errs, c.sizer.Adopt(c.now(), machine.ID, machine.Size, machine.LaunchedAt))
 		}
 	}
-	return &Controller{now, cloud, sizer}, nil
+	return errors.Join(errs...)
 }
 
 func (c *Controller) Close() { c.sizer.Close() }
@@ -61,8 +71,18 @@ func (c *Controller) Tick() (fleet.Plan, error) {
 	if report, ok := c.cloud.Queue(); ok {
 		errs = append(errs, c.sizer.ReportQueue(c.now(), report))
 	}
+	strangers := map[string]bool{}
 	for id, report := range c.cloud.Heartbeats() {
-		errs = append(errs, c.sizer.ReportWorker(c.now(), id, report))
+		err := c.sizer.ReportWorker(c.now(), id, report)
+		if errors.Is(err, fleet.ErrUnknownWorker) && !c.cloud.IsGone(id) {
+			strangers[id] = true
+		}
+		errs = append(errs, err)
+	}
+
+	// A machine that was ordered just before a restart may not have been listed then.
+	if len(strangers) > 0 {
+		errs = append(errs, c.adopt(func(id string) bool { return strangers[id] }))
 	}
 
 	plan, err := c.sizer.Decide(c.now())

@@ -36,6 +36,7 @@ func TestMachinesThatWereNotListedAtARestartAreRetired(t *testing.T) {
 		t.Fatal(err)
 	}
 
+	advance(world)
 	restarted := newController(t, world)
 	for ; world.Now.Hour() < 3; advance(world) {
 		// Until a machine is listed, its heartbeats are errors.
