@@ -17,6 +17,21 @@
   report, as a restart would, and keeps the drains and speeds. Launch times aren't moved, unless
   they're now in the future, so paid time is misjudged by up to a period. A jump forward looks like
   time passing, so one of over `lost_after` orders the booting machines again.
+- **Should a backlog that has slipped be hurried?** It isn't, since reports don't give a job's age.
+  Each plan allows a whole `clear_within` again, so with a guess that's twice the true speed, a
+  10-minute target takes 13. A fixed deadline would need the oldest job's age in the queue's report.
+- **Can jobs be longer than `clear_within`?** They're taken to be much shorter. Behind 40 workers
+  that have just begun 2-hour jobs, two more wait for 105 minutes, though there's room to grow.
+  Counting no capacity for such workers would give nearly every waiting job a machine.
+- **Should a stalled worker be named as lost?** It isn't, since a controller might kill a job that's
+  only long. So one that hangs is paid for until someone notices. If every job hangs, as when a
+  database is down, a backlog grows the fleet to its maximum.
+- **Should several machines be exchanged at once?** One is, and its boot holds up all retiring. So a
+  minimum of 20 large machines that were launched together takes six hours to become small ones.
+  Exchanging them all would leave none in service during the boot.
+- **Should orders outlast a restart?** Nothing is saved, so an order that the cloud doesn't list yet
+  can be made again, and more than the maximum can exist until both are adopted and drained. To
+  prevent that, the controller has to save each order before it makes it, and adopt those too.
 
 ## Rules that must always hold
 1. One shortage is never ordered twice: a machine counts as capacity from the moment it's ordered.
@@ -30,8 +45,7 @@
 
 ## Other rules
 - The time to clear a backlog counts from when it's reported, and is about when jobs start. It
-  assumes first come, first served, and jobs that are much shorter than that time.
-- A backlog is planned for afresh at each decision, so one that has slipped isn't hurried.
+  assumes first come, first served.
 - Without a fresh queue report, the fleet grows only to its minimum.
 - Arrivals are planned for once they've lasted two periods of `measure_over`, at the lower of the
   two rates. A batch whose reports span no more than one period isn't a trend, even if it falls in
@@ -47,7 +61,7 @@
 - A worker is stalled once its reports show one job lasting longer than `lost_after`, and longer
   than five jobs should. It adds no capacity until that job ends, so a backlog gets other machines.
 - Above the minimum, no more machines are ordered than there are waiting jobs with no idle or
-  booting worker to take them.
+  booting worker to take them. One that's found at a new job after the queue's report has taken one.
 - The minimum is filled at the lowest price per hour that leaves the backlog coverable. Once half of
   the maximum is in use, shortages get only the size that would finish the most jobs in time.
 - An idle machine at the end of its paid time is exchanged for a cheaper size if that's enough, and
@@ -62,5 +76,4 @@
   while others are waiting.
 - A report that's dated after `now` is refused. One that's older than the last is ignored, unless
   the clock has been set back by more than `stale_after`.
-- Nothing is saved. After a restart, an order that the cloud doesn't list yet can be made again, and
-  a drain that never reached its worker is forgotten.
+- After a restart, a drain that never reached its worker is forgotten.

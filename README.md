@@ -93,6 +93,8 @@ the finer rules.
 - **To lower it,** a busy report counts as work until the next report. The jobs that can't raise
   it are set against that time, so light traffic at random roughly evens out. No more than twice
   `MeasureOver` of such work is kept in hand for later.
+- **A job is measured when it ends.** Until then it doesn't change the speed. But once it has lasted
+  longer than `LostAfter`, and than five jobs should, its worker is stalled and adds no capacity.
 
 So workers that are kept busy correct a guess either way, and so do long jobs, whatever the queue's
 depth. A night of jobs that come and go between reports leaves the speed as it was. Arrivals count
@@ -131,11 +133,13 @@ and the reports that it was given, and they stop at its C interface.
   has drained. Such a worker is never counted as requested, and a drain is never taken back.
 - **Reports.** A valid report or adoption is always accepted, and a refused one changes nothing. A
   report always replaces an older one. A late one changes nothing, unless the clock was set back.
-- **No double orders.** From its order until it's lost or retired, a machine counts for at least the
-  work that it can do after its boot. Deciding twice at the same moment never raises the count, and
-  only one of the two plans launches anything. Nor does a later plan raise it, after a new queue
-  report, if no worker is lost and the need is within the capacity that the first plan left.
-  Workers' reports between the two plans are only tested.
+- **No double orders.** From its order until it's lost, stalled or retired, a machine counts for at
+  least the work that it can do after its boot. Deciding twice at the same moment never raises the
+  count, and only one of the two plans launches anything. Nor does a later plan raise it, after a
+  new queue report, if no worker is lost and the need is within the capacity that the first plan
+  left. A worker's report that's dated after the queue's, and leaves it in service and not lost,
+  never adds to the waiting jobs that machines may be ordered for. The other effects of workers'
+  reports, and that one batch doesn't raise the need twice, are only tested.
 - **Capacity.** The need includes every job in a fresh queue report. Above the minimum, the count
   rises only if the capacity is less than the need. It then rises until that's covered, the maximum
   is reached, or every waiting job has a worker coming, and no further. If filling that room with
@@ -158,14 +162,15 @@ and the reports that it was given, and they stop at its C interface.
 - The rest of how speed is measured. On drawn histories with silences and restarted counters, the
   jobs that can raise a speed are never charged less time than they took. From a right guess, drawn
   nights of scheduled jobs and lost reports never leave it more than 5% above the true speed.
-- Adding up the workers that are about to take a job, when a boot is due to end, and when the
-  queue's history is long enough to shrink on.
+- Adding up the workers that are about to take a job, when a boot is due to end, when a worker is
+  stalled, and when the queue's history is long enough to shrink on.
 - The order of retiring: idle before busy, and then by paid time and price.
 - That an idle machine is exchanged for a cheaper one, and that the sizes chosen are cheap. The
   choice is greedy, so the mix may not be the cheapest.
 - That a sensible policy is accepted, and the reasons and estimates that a plan gives for
   information: `Hold`, `NeededJobs` and the like.
-- The Go package, including calls from several goroutines, and a fleet of 100,000.
+- The Go package, including calls from several goroutines and a fleet of 100,000, and the demo's
+  controller.
 
 ## What's checked at run time
 Policies and reports are checked as they come in, and a bad one is refused with an error. The Go
