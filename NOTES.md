@@ -1,6 +1,13 @@
 # Notes
 
 ## Open questions about the spec
+- **Can jobs be longer than `clear_within`?** They're taken to be much shorter. Behind 40 workers
+  that have just begun 2-hour jobs, two more wait for 105 minutes, though there's room to grow.
+  Counting no capacity for such workers would give nearly every waiting job a machine.
+- **Should a stalled worker be named as lost?** It isn't, since a controller might kill a job that's
+  only long. So one that hangs is paid for until someone notices.
+
+## Decided by the owner
 - **What does "on time" mean?** The spec gives no deadline. Here the owner sets `clear_within`, and
   the fleet is sized to get through the backlog, and the jobs that keep coming, in that time.
 - **Does one silent worker stop all shrinking?** Yes, on the strictest reading of "missing or stale
@@ -20,12 +27,8 @@
 - **Should a backlog that has slipped be hurried?** It isn't, since reports don't give a job's age.
   Each plan allows a whole `clear_within` again, so with a guess that's twice the true speed, a
   10-minute target takes 13. A fixed deadline would need the oldest job's age in the queue's report.
-- **Can jobs be longer than `clear_within`?** They're taken to be much shorter. Behind 40 workers
-  that have just begun 2-hour jobs, two more wait for 105 minutes, though there's room to grow.
-  Counting no capacity for such workers would give nearly every waiting job a machine.
-- **Should a stalled worker be named as lost?** It isn't, since a controller might kill a job that's
-  only long. So one that hangs is paid for until someone notices. If every job hangs, as when a
-  database is down, a backlog grows the fleet to its maximum.
+- **What if every job hangs,** as when a database is down? A backlog may grow the fleet to its
+  maximum.
 - **Should several machines be exchanged at once?** One is, and its boot holds up all retiring. So a
   minimum of 20 large machines that were launched together takes six hours to become small ones.
   Exchanging them all would leave none in service during the boot.
