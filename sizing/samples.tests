@@ -41,3 +41,16 @@ pub fn sample_policy(min_workers: Int = 0, max_workers: Int = 100) -> Policy {
     headroom_percent: 0,
   }
 }
+
+// The policy in README.md.
+pub fn readme_policy(min_workers: Int = 0) -> Policy {
+  Policy {
+    ..sample_policy(min_workers, 40),
+    sizes: [
+      MachineSize { ..small(), jobs_per_hour: 120.0 },
+      MachineSize { ..large(), price_per_hour: 40, boot_time: 4m },
+    ],
+    clear_within: 20m,
+    headroom_percent: 20,
+  }
+}

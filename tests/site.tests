@@ -36,6 +36,7 @@ pub fn sizer_guessing(jobs_per_hour: F64, workers: Int = 1) -> Sizer {
 // Its times, like the Site's, are in seconds from `start`.
 data Machine {
   id: Text,
+  launched_at: Int = 0,
   ready_at: Int = 0,
   job_ends_at: Int? = none,
   finished: Int = 0,
@@ -55,12 +56,15 @@ pub data Site {
   sizer: Sizer,
   job_seconds: Int,
   machines: List<Machine>,
+  seconds_to_boot: Int = boot_seconds,
   second: Int = 0,
   // When each waiting job arrived.
   waiting: Deque<Int> = Deque(),
   finished: Int = 0,
   longest_wait: Int = 0,
   most_machines: Int = 0,
+  // The minutes that its machines have begun.
+  paid_minutes: Int = 0,
 }
 
 // Every job takes the same time, and the policy's guess is right.
@@ -88,6 +92,7 @@ pub fn Site.work(edit self, arrivals: fn(Int) -> Int) {
     if @waiting.first() is some(oldest) { @longest_wait = max(@longest_wait, @second - oldest) }
 
     for edit machine in @machines {
+      if (@second - machine.launched_at) % 60 == 1 { @paid_minutes += 1 }
       if machine.job_ends_at == @second {
         machine.job_ends_at = none
         machine.finished += 1
@@ -116,7 +121,8 @@ pub fn Site.play(edit self, until: Int, arrivals: fn(Int) -> Int) {
     @report()
     plan = @sizer.decide(@now())
     for order in plan.launch {
-      @machines.push(Machine { id: order.id, ready_at: @second + boot_seconds })
+      ready_at = @second + @seconds_to_boot
+      @machines.push(Machine { id: order.id, launched_at: @second, ready_at })
     }
 
     @most_machines = max(@most_machines, @machines.size)

@@ -1,0 +1,70 @@
+// Jobs that take longer than `clear_within`.
+
+import ../fleet { Sizer }
+import ../sizing/policy { MachineSize, Policy }
+import ../sizing/samples { readme_policy, small, start }
+import ./helpers { Member, fleet_of, join, tell, tell_queue }
+import ./site { Site }
+
+// A render takes two hours, and should start within 20 minutes.
+fn render_policy(max_workers: Int = 200) -> Policy {
+  size = MachineSize { ..small(), jobs_per_hour: 0.5, billing_period: 1m }
+  Policy { ..readme_policy(), sizes: [size], max_workers, measure_over: 4h }
+}
+
+fn render_site() -> Site {
+  Site { sizer: Sizer.new(render_policy()), job_seconds: 7200, machines: [], seconds_to_boot: 120 }
+}
+
+// Forty workers begin their renders at `start`, and two more jobs first show at `shown_at`.
+fn two_jobs_behind_forty(shown_at: Moment, max_workers: Int = 200) -> Sizer {
+  var sizer = Sizer.new(render_policy(max_workers)), now = start - 30s
+  for n in 0..40 { join(edit sizer, now, "w{n}", :idle) }
+  while now < shown_at {
+    expect sizer.decide(now).requested == 40
+    now += 30s
+    tell_queue(edit sizer, now, if now == shown_at { 2 } else { 0 })
+    for n in 0..40 { tell(edit sizer, now, "w{n}", :busy) }
+  }
+
+  sizer
+}
+
+test "jobs that wait behind long ones get a machine each, once, as far as there's room" {
+  (max_workers, expected) = each((200, 2), (41, 1))
+  var sizer = two_jobs_behind_forty(start + 15m, max_workers)
+  expect sizer.decide(start + 15m).launch.size == expected
+  expect sizer.decide(start + 15m + each(0s, 30s)).launch.is_empty()
+}
+
+test "busy workers are counted on from the moment that their jobs are due within `clear_within`" {
+  (after, expected) = each((99m + 30s, 2), (100m, 0), (3h, 0))
+  var sizer = two_jobs_behind_forty(start + after)
+  expect sizer.decide(start + after).launch.size == expected
+}
+
+test "a second batch of long jobs doesn't wait for the first" {
+  var site = render_site()
+  site.play(3 * 3600, second => if second == 30 { 100 } else if second == 630 { 10 } else { 0 })
+  expect site.longest_wait <= 20 * 60
+  expect site.finished == 110 and site.most_machines == 110
+}
+
+test "steady long jobs start on time, and keep no crowd of idle machines" {
+  day = 24 * 3600
+  var site = render_site()
+  site.play(day, second => if second % 180 == 1 { 1 } else { 0 })
+  site.play(2 * day, second => if second % 720 == 1 { 1 } else { 0 })
+  expect site.longest_wait <= 20 * 60
+  expect site.paid_minutes * 10 <= 17_500 * 60
+  expect site.machines.size <= 15
+}
+
+test "the only idle worker isn't retired while a job waits behind a crowd of long ones" {
+  busy = List.filled_by(180, n => Member { id: "w{n}", state: :busy })
+  policy = Policy { ..render_policy(), measure_over: 5m }
+  var sizer = fleet_of(policy, busy + [Member { id: "idle" }])
+  depth = each(0, 1)
+  tell_queue(edit sizer, start, depth)
+  expect sizer.decide(start).drain.size == 1 - depth
+}
