@@ -183,6 +183,13 @@ export fn Sizer.decide(edit self, now: Moment) -> Plan {
   claim result.requested <= before or before < @policy.min_workers or known.is_short(now)
   claim not @is_short(now)
 
+  // While there's room, no waiting job is left to a worker whose own job isn't due in time. Nor
+  // does a drain leave one so.
+  claim @free_workers_suffice(now)
+    or @unclaimed_jobs(now) <= 0
+    or @workers.size >= @policy.max_workers
+  claim @free_workers_suffice(now) or result.drain.size <= excess
+
   // It stops growing as soon as it can, and no choice of sizes wastes room that the backlog needs.
   claim result.requested <= max(before, @policy.min_workers)
     or (result.launch.size <= known.unclaimed_jobs(now) and @needs_last(result.launch, now))

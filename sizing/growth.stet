@@ -55,6 +55,18 @@ spec fn Sizer.is_short(self, now: Moment) -> Bool {
     and @unclaimed_jobs(now) > 0
 }
 
+// Whether the workers that aren't tied up have the capacity for all the jobs that are waiting.
+spec fn Sizer.free_workers_suffice(self, now: Moment) -> Bool {
+  queue = @fresh_demand(now)?.latest else return true
+  queue.depth * work_per_job <= @workers.values().sum(worker => {
+    if worker.is_tied_up(queue.at, @policy, @speeds, now) {
+      0
+    } else {
+      worker.capacity(@policy, @speeds, now)
+    }
+  })
+}
+
 // What a machine of this size would do after its boot, at the speed that's been measured.
 spec fn Sizer.work_after_boot(self, size: Int) -> Int {
   require 0 <= size < @speeds.size

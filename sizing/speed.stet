@@ -67,6 +67,11 @@ pub fn Speed.guess(jobs_per_hour: F64, measure_over: Duration) -> Speed {
 
 pub fn Speed.jobs_per_hour(self) -> F64 { @estimate }
 
+// How long one job should take. If that's too long for a Duration, it's the longest one.
+pub fn Speed.job_time(self) -> Duration {
+  Duration.from_float_seconds(3600.0 / @estimate) else Duration.from_seconds(Int.max_value())
+}
+
 // Whether the jobs that can raise it are the same as before, though the oldest may have given way.
 pub spec fn Speed.has_no_new_timed_jobs(self, before: Speed) -> Bool {
   (identical(@full.cautious, before.full.cautious)

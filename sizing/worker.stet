@@ -212,6 +212,30 @@ pub fn Worker.will_take_a_job(self, counted_at: Moment, policy: Policy, now: Mom
   @is_counted(policy, now) and (@state() is :booting | :idle or has_taken_one)
 }
 
+// Whether it's at a job that isn't due within `clear_within`, and so is no use to the jobs that
+// were waiting at `counted_at`. A job that was found since then may be one of those.
+pub fn Worker.is_tied_up(
+  self,
+  counted_at: Moment,
+  policy: Policy,
+  speeds: [Speed],
+  now: Moment,
+) -> Bool {
+  require @size < speeds.size
+
+  // A job is due one job's time after the first report that found it.
+  claim if @job_seen_at is some(seen_at) and seen_at <= counted_at <= now {
+    result == (speeds[@size].job_time() - (now - seen_at) > policy.clear_within)
+  }
+
+  // A job that's no longer than `clear_within` ties up nobody, even if times come out of order.
+  claim if result { speeds[@size].job_time() > policy.clear_within }
+
+  seen_at = @job_seen_at else return false
+  due_in = speeds[@size].job_time() - max(now - seen_at, 0s)
+  seen_at <= counted_at and due_in > policy.clear_within
+}
+
 // The paid time that's given up if it's drained now, and stopped `stop_time` later. One that would
 // just miss the end of its period gives up nearly all of the next.
 pub fn Worker.paid_time_left(self, policy: Policy, now: Moment) -> Duration {

@@ -4,16 +4,17 @@ import ../fleet { Sizer }
 import ../sizing/policy { MachineSize, Policy }
 import ../sizing/samples { readme_policy, small, start }
 import ./helpers { Member, fleet_of, join, tell, tell_queue }
-import ./site { Site }
+import ./site { Site, seconds_per_report }
 
 // A render takes two hours, and should start within 20 minutes.
-fn render_policy(max_workers: Int = 200) -> Policy {
-  size = MachineSize { ..small(), jobs_per_hour: 0.5, billing_period: 1m }
+fn render_policy(max_workers: Int = 200, job_minutes: Int = 120) -> Policy {
+  size = MachineSize { ..small(), jobs_per_hour: 60.0 / F64(job_minutes), billing_period: 1m }
   Policy { ..readme_policy(), sizes: [size], max_workers, measure_over: 4h }
 }
 
-fn render_site() -> Site {
-  Site { sizer: Sizer.new(render_policy()), job_seconds: 7200, machines: [], seconds_to_boot: 120 }
+fn render_site(job_minutes: Int = 120) -> Site {
+  sizer = Sizer.new(render_policy(job_minutes: job_minutes))
+  Site { sizer, job_seconds: job_minutes * 60, machines: [], seconds_to_boot: 120 }
 }
 
 // Forty workers begin their renders at `start`, and two more jobs first show at `shown_at`.
@@ -67,4 +68,25 @@ test "the only idle worker isn't retired while a job waits behind a crowd of lon
   depth = each(0, 1)
   tell_queue(edit sizer, start, depth)
   expect sizer.decide(start).drain.size == 1 - depth
+}
+
+type JobMinutes = Int where 21 <= it <= 120
+type BatchSize = Int where 1 <= it <= 30
+type Second = Int where 1 <= it <= 2 * 3600
+data Batch { at: Second, jobs: BatchSize }
+type Batches = List<Batch> where it.size <= 5
+
+test "long jobs start on time and get no more than a machine each, however they come" (
+  job_minutes: JobMinutes,
+  batches: Batches,
+) {
+  var site = render_site(job_minutes)
+  site.play(150 * 60, second => batches.sum(batch => if batch.at == second {
+    batch.jobs
+  } else {
+    0
+  }))
+
+  expect site.longest_wait <= 20 * 60 + seconds_per_report
+  expect site.most_machines <= batches.sum(batch => Int(batch.jobs))
 }
