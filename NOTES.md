@@ -1,9 +1,6 @@
 # Notes
 
 ## Open questions about the spec
-- **Can jobs be longer than `clear_within`?** They're taken to be much shorter. Behind 40 workers
-  that have just begun 2-hour jobs, two more wait for 105 minutes, though there's room to grow.
-  Counting no capacity for such workers would give nearly every waiting job a machine.
 - **Should a stalled worker be named as lost?** It isn't, since a controller might kill a job that's
   only long. So one that hangs is paid for until someone notices.
 
@@ -45,6 +42,8 @@
    whatever light work came before it.
 6. I don't pay for idle machines, and I don't give up time that I've already paid for.
 7. Jobs that no report caught running never raise a size's speed by themselves.
+8. While my limits leave room, a waiting job is never left to a worker whose own job isn't due
+   within `clear_within`.
 
 ## Other rules
 - The time to clear a backlog counts from when it's reported, and is about when jobs start. It
@@ -65,6 +64,9 @@
   than five jobs should. It adds no capacity until that job ends, so a backlog gets other machines.
 - Above the minimum, no more machines are ordered than there are waiting jobs with no idle or
   booting worker to take them. One that's found at a new job after the queue's report has taken one.
+- A worker whose job isn't due within `clear_within` is no help in clearing what's waiting within a
+  minute either. But one that's found at its job after the queue's report counts in full until the
+  next, since its job may be one of those that were counted.
 - The minimum is filled at the lowest price per hour that leaves the backlog coverable. Once half of
   the maximum is in use, shortages get only the size that would finish the most jobs in time.
 - An idle machine at the end of its paid time is exchanged for a cheaper size if that's enough, and

@@ -83,6 +83,20 @@ Watch `Plan.Lost`, since one silent worker holds up all shrinking until it repor
 will take no more. [types.go](hosts/go/types.go) describes every field, and [NOTES.md](NOTES.md) has
 the finer rules.
 
+## Jobs that are longer than `ClearWithin`
+**A busy worker whose job is due more than `ClearWithin` from now isn't counted on for the jobs that
+are waiting.** A job is due one job's time, at its size's measured speed, after the first report
+that found it. A worker whose job is due in just that time or less, or is overdue but not stalled,
+counts in full.
+
+So behind long jobs, nearly every waiting job gets a machine. The busy workers still count for the
+jobs that are expected, so steady traffic keeps no crowd of idle machines. They're also still in
+`CapacityJobs`, so a plan can launch machines though that's above `NeededJobs`.
+
+**The limit** is that reports can't say when a job will really end. If it runs longer than most, a
+job that was left to its worker waits until it ends or stalls. If it ends early, or began before a
+restart of the controller, a machine may be ordered that wasn't needed.
+
 ## How speed is measured
 **A size's speed rises only as far as the reports prove, and falls as soon as they suggest it.**
 
@@ -144,6 +158,10 @@ and the reports that it was given, and they stop at its C interface.
   rises only if the capacity is less than the need. It then rises until that's covered, the maximum
   is reached, or every waiting job has a worker coming, and no further. If filling that room with
   a single size would cover the need at its measured speed, the plan covers it.
+- **Long jobs.** Leave out the workers that were found at a job by the time of a fresh queue report,
+  and whose job isn't due within `ClearWithin`. After each plan, the others have the capacity for
+  all the waiting jobs, or the maximum is reached, or every waiting job has a worker coming. No
+  surplus worker is drained unless they have that capacity without it.
 - **Retiring.** Apart from as many as the fleet is over its maximum, a worker is drained only within
   `RetireWindow` of the end of its paid time, reckoning that it stops `StopTime` later. Such a drain
   leaves enough capacity for the need and for the reserve, and never takes the count below the
@@ -155,8 +173,9 @@ and the reports that it was given, and they stop at its C interface.
 
 ## What's only tested
 - The estimates of speed and arrivals, the headroom, the reserve that shrinking keeps for bursts and
-  waiting jobs, and turning a speed into work. So it's only tested that backlogs really clear on
-  time. In the simulated days no job waits longer than `ClearWithin`, with machines that take 20%
+  waiting jobs, and turning a speed into work or a job's time. So it's only tested that steady long
+  jobs keep no crowd of idle machines, and that backlogs really clear on time.
+  In the simulated days no job waits longer than `ClearWithin`, with machines that take 20%
   longer than the policy says, restarts, crashes and one request in ten going wrong. That isn't a
   guarantee: errors that add up to more than the headroom make jobs late.
 - The rest of how speed is measured. On drawn histories with silences and restarted counters, the

@@ -244,19 +244,37 @@ export fn Sizer.decide(edit self, now: Moment) -> Plan {
 
   if @is_set_back(now) { self = @without_reports(now) }
   @decided_at = max(@decided_at else now, now)
+  prove not @is_set_back(now)
+  prove if (old self).is_set_back(now) { @has_no_reports() }
 
   stop = @ids_where(worker => worker.may_stop(@policy, now))
   lost = @ids_where(worker => worker.is_lost(@policy, now))
   drain_again =
     @ids_where(worker => worker.is_retiring and worker.state() is not :draining | :drained)
 
+  prove every id in stop {
+    (old @workers).get(id) is some(worker) and worker.may_stop(@policy, now)
+  }
+
   var launch = @grow(now)
   hold = @hold(now)
+  keep = @capacity_to_keep(now)
+  prove if hold is none { launch.is_empty() and keep == known.capacity_to_keep(now) }
   var drain = @shrink(now)
-  if hold is none and @downsize(now) is some(exchange) {
+  prove known.are_nearly_unpaid(drain, excess, now)
+  if keep is some(least) and @downsize(least, now) is some(exchange) {
+    prove known.are_nearly_unpaid([exchange.retired], 0, now)
     drain.push(exchange.retired)
     launch.push(exchange.ordered)
+    prove known.are_nearly_unpaid(drain, excess, now)
   }
+
+  prove @follows_from(known, launch, drain, now)
+  prove every id, worker in @workers {
+    worker.latest is none or (known.workers.get(id) is some(was) and worker.latest == was.latest)
+  }
+
+  prove not @is_set_back(now)
 
   Plan {
     launch,
@@ -266,7 +284,7 @@ export fn Sizer.decide(edit self, now: Moment) -> Plan {
     lost,
     requested: @requested(),
     hold,
-    needed_jobs: jobs_in(@needed(now)),
+    needed_jobs: jobs_in(@work_due(now)),
     capacity_jobs: jobs_in(@capacity(now)),
     jobs_per_hour: @speeds.map(speed => speed.jobs_per_hour()),
     arrivals_per_hour: @fresh_demand(now)?.sustained_rate() else 0.0,

@@ -2,9 +2,11 @@
 
 part of fleet
 
-// The work that's due within `clear_within`: the backlog, and the jobs that will keep coming.
+// The capacity that the fleet should have. Workers that are tied up do nothing for the backlog, so
+// it needs its own on top of theirs. They do count for the jobs that keep coming, or steady traffic
+// of long jobs would need a second fleet that stood idle.
 fn Sizer.needed(self, now: Moment) -> i128 {
-  claim -(1 << 80) <= result <= 1 << 80  // So that a capacity can be subtracted from it.
+  claim -(1 << 80) <= result <= 1 << 120  // So that a capacity can be subtracted from it.
 
   // Every waiting job is provided for, and nothing is without a fresh report.
   claim if @demand is some(demand) and @is_recent(demand.latest.at, now) {
@@ -13,12 +15,46 @@ fn Sizer.needed(self, now: Moment) -> i128 {
     result == 0
   }
 
-  demand = @fresh_demand(now) else return 0
-  backlog = demand.latest.depth
+  // A fleet that has this much leaves none of them to a worker that's tied up.
+  claim if total_capacity(@workers, @policy, @speeds, now) >= result { @free_workers_suffice(now) }
 
+  demand = @fresh_demand(now) else return 0
+  max(@work_due(now), @work_for_backlog(demand.latest.depth) + @tied_up_capacity(now))
+}
+
+// The work that's due within `clear_within`: the backlog, and the jobs that will keep coming.
+fn Sizer.work_due(self, now: Moment) -> i128 {
+  demand = @fresh_demand(now) else return 0
+  @work_for_backlog(demand.latest.depth) + work_in(@policy.clear_within, demand.sustained_rate())
+}
+
+fn Sizer.work_for_backlog(self, depth: Int) -> i128 {
   // By the time a new machine turns out to be slower than expected, it's too late to order another.
-  headroom = work_of(@policy.headroom_on(F64(backlog)))
-  i128(backlog) * work_per_job + headroom + work_in(@policy.clear_within, demand.sustained_rate())
+  i128(depth) * work_per_job + work_of(@policy.headroom_on(F64(depth)))
+}
+
+// The part of the capacity that the waiting jobs can't count on, if any are waiting.
+fn Sizer.tied_up_capacity(self, now: Moment) -> i128 {
+  claim 0 <= result <= 1 << 119 and result == @total_tied_up(now)
+
+  queue = @fresh_demand(now)?.latest else return 0
+  if queue.depth == 0 { return 0 }
+  @workers.values().sum(worker => {
+    is_tied_up = worker.is_tied_up(queue.at, @policy, @speeds, now)
+    i128(if is_tied_up { worker.capacity(@policy, @speeds, now) } else { 0 })
+  })
+}
+
+spec fn Sizer.total_tied_up(self, now: Moment) -> Int {
+  queue = @fresh_demand(now)?.latest else return 0
+  if queue.depth == 0 { return 0 }
+  @workers.values().sum(worker => {
+    if worker.is_tied_up(queue.at, @policy, @speeds, now) {
+      worker.capacity(@policy, @speeds, now)
+    } else {
+      0
+    }
+  })
 }
 
 // The work that the fleet can do within `clear_within`, counting the machines that are booting.
@@ -57,6 +93,8 @@ spec fn Sizer.is_short(self, now: Moment) -> Bool {
 
 // Whether the workers that aren't tied up have the capacity for all the jobs that are waiting.
 spec fn Sizer.free_workers_suffice(self, now: Moment) -> Bool {
+  opaque
+
   queue = @fresh_demand(now)?.latest else return true
   queue.depth * work_per_job <= @workers.values().sum(worker => {
     if worker.is_tied_up(queue.at, @policy, @speeds, now) {
@@ -122,6 +160,7 @@ fn Sizer.grow(edit self, now: Moment) -> List<Order> {
     invariant identical(self, Sizer { ..old self, workers: @workers, next_number: @next_number })
     invariant requested == @requested() and requested == (old self).requested() + orders.size
     invariant @workers.size == (old @workers).size + orders.size
+    invariant @total_tied_up(now) == (old self).total_tied_up(now)
     invariant shortage == max(needed - total_capacity(@workers, @policy, @speeds, now), 0)
     invariant room == min(@policy.max_workers - @workers.size, @unclaimed_jobs(now))
       or (room <= 0 and @fresh_demand(now) is none)

@@ -35,7 +35,12 @@ fn Sizer.capacity_to_keep(self, now: Moment) -> i128? {
   arrivals = try demand.peak_rate(@policy)
   headroom = @policy.headroom_on(arrivals)
   backlog = F64(demand.latest.depth) / hours_in(catch_up_within)
-  max(i128(work_in(@policy.clear_within, arrivals + headroom + backlog)), @needed(now))
+  reserve = max(
+    i128(work_in(@policy.clear_within, arrivals + headroom + backlog)),
+    @tied_up_capacity(now) + work_in(@policy.clear_within, backlog),
+  )
+
+  max(reserve, @needed(now))
 }
 
 // All the workers' IDs, with the best one to retire first.
@@ -86,6 +91,7 @@ fn Sizer.shrink(edit self, now: Moment) -> List<Text> {
     or ((old self).capacity_to_keep(now) is some(keep)
       and total_capacity(@workers, @policy, @speeds, now) >= keep
       and @requested() >= (old self).workers_with_a_job())
+  claim @needed(now) <= (old self).needed(now)
   claim (old self).are_nearly_unpaid(result, excess, now)
   claim if (old self).capacity_to_keep(now) is some(keep) { not @has_surplus(keep, now) }
   claim if result.is_empty() { identical(self, old self) }
@@ -104,6 +110,7 @@ fn Sizer.shrink(edit self, now: Moment) -> List<Text> {
     invariant every other: Text { @workers.has(other) == (old @workers).has(other) }
     invariant requested == @requested() and requested == before - drain.size
     invariant capacity == total_capacity(@workers, @policy, @speeds, now)
+    invariant @total_tied_up(now) <= (old self).total_tied_up(now)
     invariant requested >= min(before, @policy.min_workers)
     invariant drain.size <= excess
       or (keep is some(least) and capacity >= least and requested >= fewest)
@@ -145,17 +152,18 @@ data Exchange { retired: Text, ordered: Order }
 
 // The last machines can't be surplus, so a large one would serve a trickle of jobs all night. This
 // trades one that's idle and nearly out of paid time for a cheaper size, if that would be enough.
-fn Sizer.downsize(edit self, now: Moment) -> Exchange? {
+fn Sizer.downsize(edit self, keep: i128, now: Moment) -> Exchange? {
+  require keep >= 0
+
   claim identical(self, Sizer { ..old self, workers: @workers, next_number: @next_number })
   claim if result is none {
     identical(self, old self)
   } else {
-    (old self).hold(now) is none
-      and @has_unheard_worker()
+    @has_unheard_worker()
       and @requested() == (old self).requested()
       and @workers.size <= @policy.max_workers
-      and (old self).capacity_to_keep(now) is some(keep)
       and total_capacity(@workers, @policy, @speeds, now) >= keep
+      and @needed(now) <= (old self).needed(now)
   }
 
   claim if result is some(exchange) {
@@ -163,7 +171,6 @@ fn Sizer.downsize(edit self, now: Moment) -> Exchange? {
       and (old self).are_nearly_unpaid([exchange.retired], 0, now)
   }
 
-  keep = try @capacity_to_keep(now)
   if @workers.size >= @policy.max_workers { return none }
   capacity = @capacity(now)
 

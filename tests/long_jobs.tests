@@ -70,6 +70,29 @@ test "the only idle worker isn't retired while a job waits behind a crowd of lon
   expect sizer.decide(start).drain.size == 1 - depth
 }
 
+test "a worker that takes one of the counted jobs doesn't cause an order for the others" {
+  var sizer = two_jobs_behind_forty(start + 100m)
+  for n in 14..40 { sizer.remove("w{n}") }
+  join(edit sizer, start + 100m, "idle", :idle)
+  expect sizer.decide(start + 100m).launch.is_empty()
+  tell(edit sizer, start + 100m + 10s, "idle", :busy)
+  expect sizer.decide(start + 100m + 10s).launch.is_empty()
+}
+
+test "jobs of just `clear_within` tie up nobody, even if the plan's time is before the reports'" {
+  job_minutes = each(3..=120)
+  policy = Policy { ..render_policy(job_minutes: job_minutes), clear_within: job_minutes * 1m }
+  var sizer = fleet_of(policy, List.filled_by(3, n => Member { id: "w{n}", state: :busy }))
+  tell_queue(edit sizer, start, 2)
+  expect sizer.decide(start - each(0s, 1m)).launch.is_empty()
+}
+
+test "the plan's estimates are of the whole fleet and the queue, whoever is tied up" {
+  var sizer = two_jobs_behind_forty(start + 15m, 40)
+  plan = sizer.decide(start + 15m)
+  expect plan.needed_jobs == 2.4 and plan.capacity_jobs == 6.68
+}
+
 type JobMinutes = Int where 21 <= it <= 120
 type BatchSize = Int where 1 <= it <= 30
 type Second = Int where 1 <= it <= 2 * 3600
