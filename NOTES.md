@@ -1,8 +1,9 @@
 # Notes
 
 ## Open questions about the spec
-- **Should a stalled worker be named as lost?** It isn't, since a controller might kill a job that's
-  only long. So one that hangs is paid for until someone notices.
+- **Is a worker still stalled if its size's speed falls,** so that five jobs now take longer than
+  its one has? Yes, since it's to be named until its job ends. Judging it afresh in each plan would
+  let one slow job that did end take the other hung workers off the list for a while.
 
 ## Decided by the owner
 - **What does "on time" mean?** The spec gives no deadline. Here the owner sets `clear_within`, and
@@ -44,6 +45,7 @@
 7. Jobs that no report caught running never raise a size's speed by themselves.
 8. While my limits leave room, a waiting job is never left to a worker whose own job isn't due
    within `clear_within`.
+9. Every plan names just the workers that are stalled and not lost.
 
 ## Other rules
 - The time to clear a backlog counts from when it's reported, and is about when jobs start. It
@@ -61,7 +63,10 @@
 - A lost worker adds no capacity, so a backlog replaces it. It counts toward both limits until it's
   removed, and it's never stopped unheard.
 - A worker is stalled once its reports show one job lasting longer than `lost_after`, and longer
-  than five jobs should. It adds no capacity until that job ends, so a backlog gets other machines.
+  than five jobs should, whether it's busy or draining. A drain doesn't start that time again. Until
+  the job ends, it's named unless it's lost, and adds no capacity, so a backlog gets other machines.
+- A restart, or a clock that's set back, forgets stalls with the reports, so each job's time starts
+  again. So does a worker's counter that restarts, which looks like a new job.
 - Above the minimum, no more machines are ordered than there are waiting jobs with no idle or
   booting worker to take them. One that's found at a new job after the queue's report has taken one.
 - A worker whose job isn't due within `clear_within` is no help in clearing what's waiting within a

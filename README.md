@@ -79,9 +79,15 @@ func main() {
 | A machine is stopped or dead, or its order is refused | `Remove` |
 
 Watch `Plan.Lost`, since one silent worker holds up all shrinking until it reports or is removed.
-`Plan.Hold` says what's holding it up. A worker must report `Drained` only once it has no job and
-will take no more. [types.go](hosts/go/types.go) describes every field, and [NOTES.md](NOTES.md) has
-the finer rules.
+`Plan.Hold` says what's holding it up.
+
+Watch `Plan.Stalled` too. It names each worker, busy or draining, whose job has lasted longer than
+`LostAfter` and than five jobs should, until that job ends or the worker is lost or removed. No
+worker is stopped for being stalled, since its job may only be long. So you pay for one that has
+hung until you end its job, or stop the machine and call `Remove`.
+
+A worker must report `Drained` only once it has no job and will take no more.
+[types.go](hosts/go/types.go) describes every field, and [NOTES.md](NOTES.md) has the finer rules.
 
 ## Jobs that are longer than `ClearWithin`
 **A busy worker whose job is due more than `ClearWithin` from now isn't counted on for the jobs that
@@ -136,8 +142,8 @@ and the reports that it was given, and they stop at its C interface.
   of machines, with the draining ones, over the maximum only to get back to the minimum.
 - **The plan is what was counted.** Each launch has an ID that isn't in the fleet, and the size that
   was counted. Each drain names a worker that was in service. Neither list has an ID twice, and no
-  other worker changes. `Stop`, `Lost` and `DrainAgain` name all the workers that they should, and
-  no others.
+  other worker changes, except to be found stalled. `Stop`, `Lost` and `DrainAgain` name all the
+  workers that they should, and no others.
 - **Stale measurements.** If the report of the queue, or of any worker in service, is missing or
   stale, no more workers are drained than the fleet is over its maximum.
 - **A clock that's set back.** A plan that's dated more than `StaleAfter` before an earlier plan or a
@@ -145,6 +151,10 @@ and the reports that it was given, and they stop at its C interface.
   worker and drain. The other rules then apply to the fleet as that leaves it.
 - **Draining.** A worker is stopped only if the report that's held for it is fresh and says that it
   has drained. Such a worker is never counted as requested, and a drain is never taken back.
+- **Stalls.** `Stalled` names, once each, just the workers that have been found stalled and aren't
+  lost. A stall lasts until a report shows that its job has ended, or the clock is set back, and
+  draining doesn't start a job's time again. A stalled worker is never stopped. The threshold for
+  finding one is only tested.
 - **Reports.** A valid report or adoption is always accepted, and a refused one changes nothing. A
   report always replaces an older one. A late one changes nothing, unless the clock was set back.
 - **No double orders.** From its order until it's lost, stalled or retired, a machine counts for at

@@ -3,7 +3,7 @@
 // A panic would cost the controller its Sizer, and with it the record of what's been ordered.
 must only panic explicitly
 
-part sizing/clock, sizing/growth, sizing/retirement, proofs/boots
+part sizing/clock, sizing/growth, sizing/retirement, sizing/stalls, proofs/boots
 
 import ./sizing/demand { Demand, QueueReport }
 import ./sizing/offers {
@@ -35,6 +35,9 @@ pub type Sizer {
   claim every _, worker in @workers {
     worker.is_retiring or worker.state() is not :draining | :drained
   }
+
+  // A stall ends with its job.
+  claim every _, worker in @workers { not worker.is_stalled or worker.state() is :busy | :draining }
 
 export fn Sizer.new(take policy: Policy) -> Sizer fails Problem {
   claim if succeeds {
@@ -161,7 +164,8 @@ export fn Sizer.report_queue(edit self, now: Moment, report: QueueReport) fails 
 export fn Sizer.decide(edit self, now: Moment) -> Plan {
   spec before = (old self).requested()
   spec excess = max(before - (old @policy).max_workers, 0)
-  spec known = if (old self).is_set_back(now) { (old self).without_reports(now) } else { old self }
+  spec heard = if (old self).is_set_back(now) { (old self).without_reports(now) } else { old self }
+  spec known = heard.with_stalls_found()
 
   // The count stays within the owner's limits. Draining machines only overflow them to keep the
   // minimum.
@@ -242,13 +246,22 @@ export fn Sizer.decide(edit self, now: Moment) -> Plan {
     worker.is_retiring and worker.state() is :booting | :idle | :busy
   })
 
+  // Each stalled worker is named once, whether this plan found the stall or an earlier one did.
+  claim result.stalled.all_distinct(id => id) and @has_no_new_stalls()
+  claim known.names_just(
+    result.stalled,
+    worker => worker.is_stalled and not worker.is_lost(@policy, now),
+  )
+
   if @is_set_back(now) { self = @without_reports(now) }
+  self = @with_stalls_found()
   @decided_at = max(@decided_at else now, now)
   prove not @is_set_back(now)
   prove if (old self).is_set_back(now) { @has_no_reports() }
 
   stop = @ids_where(worker => worker.may_stop(@policy, now))
   lost = @ids_where(worker => worker.is_lost(@policy, now))
+  stalled = @ids_where(worker => worker.is_stalled and not worker.is_lost(@policy, now))
   drain_again =
     @ids_where(worker => worker.is_retiring and worker.state() is not :draining | :drained)
 
@@ -271,10 +284,19 @@ export fn Sizer.decide(edit self, now: Moment) -> Plan {
 
   prove @follows_from(known, launch, drain, now)
   prove every id, worker in @workers {
+    worker.latest is none
+      or (known.workers.get(id) is some(was)
+        and worker == Worker { ..was, is_retiring: worker.is_retiring })
+  }
+
+  prove @has_no_new_stalls()
+  prove every id, worker in @workers {
     worker.latest is none or (known.workers.get(id) is some(was) and worker.latest == was.latest)
   }
 
   prove not @is_set_back(now)
+  prove if (old self).is_set_back(now) { known.has_no_reports() and @has_no_reports() }
+  prove known.speeds.size == known.policy.sizes.size and @speeds.size == @policy.sizes.size
 
   Plan {
     launch,
@@ -282,6 +304,7 @@ export fn Sizer.decide(edit self, now: Moment) -> Plan {
     drain_again,
     stop,
     lost,
+    stalled,
     requested: @requested(),
     hold,
     needed_jobs: jobs_in(@work_due(now)),
@@ -365,7 +388,7 @@ fn Sizer.fresh_demand(self, now: Moment) -> read Demand? {
 fn Sizer.requested(self) -> Int { @workers.values().count(worker => not worker.is_retiring) }
 
 fn Sizer.ids_where(self, matches: fn(Worker) -> Bool) -> List<Text> {
-  claim @names_just(result, matches)
+  claim @names_just(result, matches) and result.all_distinct(id => id)
 
   var ids = List<Text>()
   for id, worker in @workers {

@@ -18,6 +18,7 @@ pub fn deciding_later_adds_nothing(
   spec provided = total_capacity(sizer.workers, sizer.policy, sizer.speeds, now)
   sizer.report_queue(later, queue) catch _ {}
   spec waiting = sizer
+  prove identical(waiting.with_stalls_found(), waiting)
   second = sizer.decide(later)
 
   prove if now <= later and second.lost.is_empty() {

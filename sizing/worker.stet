@@ -27,6 +27,8 @@ pub data Worker {
   latest: WorkerReport? = none,
   // If it has a job, the time of the first report that found it at that one.
   job_seen_at: Moment? = none,
+  // Whether a plan has found it stalled on that job.
+  is_stalled: Bool = false,
   // Its busy time since it last finished a job.
   unfinished: Duration = 0s,
   // Where the time for its next finished jobs starts. It's none if its reports began, or began
@@ -69,8 +71,19 @@ pub fn Worker.record(edit self, report: WorkerReport, policy: Policy) -> Sample?
     @job_seen_at is none
   }
 
+  // A job's time and its stall last until the job ends, whether or not the worker is draining.
+  spec goes_on = (old @latest) is some(held)
+    and held.state is :busy | :draining
+    and report.state is :busy | :draining
+    and held.finished == report.finished
+  claim @is_stalled == (old @is_stalled and goes_on)
+  claim if goes_on and old @job_seen_at is some(seen_at) and seen_at <= report.at {
+    @job_seen_at == seen_at
+  }
+
   sample = @measure(report, policy)
   @job_seen_at = @first_sight_of_job(report)
+  if not @is_at_same_job(report) { @is_stalled = false }
   if report.state is :booting and @state() is not :booting {
     @ready_at = report.at + policy.sizes[@size].boot_time
   }
@@ -80,9 +93,13 @@ pub fn Worker.record(edit self, report: WorkerReport, policy: Policy) -> Sample?
   sample
 }
 
+fn Worker.is_at_same_job(self, report: WorkerReport) -> Bool {
+  @state().has_job() and report.state.has_job() and @latest?.finished == report.finished
+}
+
 fn Worker.first_sight_of_job(self, report: WorkerReport) -> Moment? {
   if not report.state.has_job() { return none }
-  if not @state().has_job() or @latest?.finished != report.finished { return report.at }
+  if not @is_at_same_job(report) { return report.at }
 
   // The new report is the earlier one if the clock was set back.
   min(@job_seen_at else report.at, report.at)
@@ -153,12 +170,14 @@ const stalled_after_jobs = 5.0
 
 // Whether its reports show one job going on for so long that the size's speed says nothing about
 // when it will be free. A speed only falls when a job ends, and this one may never end.
-fn Worker.is_stalled(self, policy: Policy, jobs_per_hour: F64) -> Bool {
+pub fn Worker.looks_stalled(self, policy: Policy, speeds: [Speed]) -> Bool {
+  require @size < speeds.size
+
   seen_at = @job_seen_at else return false
   @latest is some(report)
-    and report.state is :busy
+    and report.state.has_job()
     and report.at - seen_at > policy.lost_after
-    and jobs_per_hour * hours_in(report.at - seen_at) > stalled_after_jobs
+    and speeds[@size].jobs_per_hour() * hours_in(report.at - seen_at) > stalled_after_jobs
 }
 
 // The work that it can do within `clear_within`, after whatever is left of its boot.
@@ -170,9 +189,7 @@ pub fn Worker.capacity(self, policy: Policy, speeds: [Speed], now: Moment) -> Wo
   spec when_running = work_in(policy.clear_within, speed)
 
   // From its order on, it counts for all but its boot at least, and never for more than it can do.
-  claim if @is_retiring or @is_lost(policy, now) {
-    result == 0
-  } else if @state() is :busy and @is_stalled(policy, speed) {
+  claim if @is_retiring or @is_lost(policy, now) or @is_stalled {
     result == 0
   } else if @state() is not :booting {
     result == when_running
@@ -181,7 +198,7 @@ pub fn Worker.capacity(self, policy: Policy, speeds: [Speed], now: Moment) -> Wo
   }
 
   jobs_per_hour = speeds[@size].jobs_per_hour()
-  if not @is_counted(policy, now) or @is_stalled(policy, jobs_per_hour) { return 0 }
+  if not @is_counted(policy, now) or @is_stalled { return 0 }
   boot_left = min(max(@ready_at - now, 0s), policy.sizes[@size].boot_time)
   wait = if @state() is :booting { boot_left } else { 0s }
   prove if 0s <= boot_time < policy.clear_within {

@@ -108,6 +108,7 @@ func goPlan(from *C.fleet_Plan) Plan {
 		DrainAgain:   goStrings(from.drain_again),
 		Stop:         goStrings(from.stop),
 		Lost:         goStrings(from.lost),
+		Stalled:      goStrings(from.stalled),
 		Requested:    int(from.requested),
 		NeededJobs:   float64(from.needed_jobs),
 		CapacityJobs: float64(from.capacity_jobs),

@@ -102,6 +102,18 @@ func TestWorkerIsDrainedBeforeItIsStopped(t *testing.T) {
 	expect(t, named(decide(t, sizer, start)), "[] [] []")
 }
 
+func TestStalledWorkerIsNamedUntilItIsLost(t *testing.T) {
+	sizer := newSizer(t, samplePolicy())
+	must(t, sizer.Adopt(start, "a", "small", start))
+	now := start.Add(11 * time.Minute)
+	must(t, sizer.ReportWorker(now, "a", fleet.WorkerReport{At: start, State: fleet.Busy}))
+	must(t, sizer.ReportWorker(now, "a", fleet.WorkerReport{At: now, State: fleet.Draining}))
+	named := func(plan fleet.Plan) string { return fmt.Sprint(plan.Stalled, plan.Lost, plan.Stop) }
+
+	expect(t, named(decide(t, sizer, now)), "[a] [] []")
+	expect(t, named(decide(t, sizer, now.Add(11*time.Minute))), "[] [a] []")
+}
+
 // The library's proofs stop at its C interface, so a field that's dropped or swapped shows only here.
 func TestPaidTimeAndMinimumReachTheLibrary(t *testing.T) {
 	policy := samplePolicy()
