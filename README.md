@@ -16,7 +16,8 @@ You need Go 1.24 or later, and a C compiler for cgo.
     go run ./demo
 
 The demo runs [a small controller](hosts/go/demo/controller.go), which you can copy, against a
-pretend cloud. The day has a batch of jobs at 08:00, and a monitoring outage in the evening.
+pretend cloud. The day has a batch of jobs at 08:00, a worker that hangs for two hours from 13:30,
+and a monitoring outage in the evening.
 
 ## Call it from Go
 Add `require fleet v0.0.0` and `replace fleet => PATH/hosts/go` to your go.mod.

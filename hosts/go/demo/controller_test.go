@@ -2,6 +2,7 @@ package main
 
 import (
 	"errors"
+	"strings"
 	"testing"
 	"time"
 
@@ -46,5 +47,30 @@ func TestMachinesThatWereNotListedAtARestartAreRetired(t *testing.T) {
 	}
 	if left := len(world.Machines()); left != policy.MinWorkers {
 		t.Fatalf("still paying for %d machines", left)
+	}
+}
+
+func TestHungWorkerIsNamedAndLeftToFinish(t *testing.T) {
+	world := NewWorld(midnight, policy.Sizes, 1)
+	world.Submit(2000)
+	controller := newController(t, world)
+	var hung string
+	var hungAt time.Time
+	for ; world.Now.Hour() < 3; advance(world) {
+		// The very first job hangs, just before the first report that finds it.
+		if hung == "" && len(world.machines) > 0 && world.machines[0].hasJob {
+			hung, hungAt = world.Hang(2*time.Hour), world.Now
+		}
+		plan, err := controller.Tick()
+		want := ""
+		if age := world.Now.Sub(hungAt); policy.LostAfter < age && age < 2*time.Hour {
+			want = hung
+		}
+		if got := strings.Join(plan.Stalled, " "); err != nil || got != want {
+			t.Fatalf("%s: got %q and the error %v, want %q", world.Now, got, err, want)
+		}
+	}
+	if world.JobsCutOff > 0 {
+		t.Errorf("%d jobs were cut off", world.JobsCutOff)
 	}
 }

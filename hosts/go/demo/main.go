@@ -58,8 +58,11 @@ func main() {
 	}
 	defer controller.Close()
 
-	fmt.Printf("time   jobs/h  waiting  %-32s%s\n", "machines (# large, o small)", "not shrinking because")
+	fmt.Printf("time   jobs/h  waiting  %-32s%-23s%s\n", "machines (# large, o small)", "not shrinking because", "stalled")
 	for ; world.Now.Before(midnight.Add(24 * time.Hour)); advance(world) {
+		if world.Now.Format(time.TimeOnly) == "13:30:00" {
+			world.Hang(2 * time.Hour)
+		}
 		plan, err := controller.Tick()
 		if err != nil {
 			log.Print(err)
@@ -78,7 +81,8 @@ func printRow(world *World, plan fleet.Plan) {
 		counts[machine.Size]++
 	}
 	picture := strings.Repeat("#", counts["large"]) + strings.Repeat("o", counts["small"])
-	row := fmt.Sprintf("%s  %6.0f  %7d  %-32s%s",
-		world.Now.Format("15:04"), jobsPerHour[world.Now.Hour()], world.Depth(), picture, plan.Hold)
+	row := fmt.Sprintf("%s  %6.0f  %7d  %-32s%-23s%s",
+		world.Now.Format("15:04"), jobsPerHour[world.Now.Hour()], world.Depth(), picture, plan.Hold,
+		strings.Join(plan.Stalled, " "))
 	fmt.Println(strings.TrimRight(row, " "))
 }

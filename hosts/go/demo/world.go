@@ -84,6 +84,13 @@ func (w *World) Step(jobsPerHour float64) {
 // Crash kills the oldest machine without a word.
 func (w *World) Crash() { w.machines = w.machines[1:] }
 
+// Hang holds up the oldest busy machine's job, and returns its ID. It goes on reporting as usual.
+func (w *World) Hang(delay time.Duration) string {
+	m := w.machines[slices.IndexFunc(w.machines, func(m *machine) bool { return m.hasJob })]
+	m.jobEndsAt = w.Now.Add(delay)
+	return m.ID
+}
+
 func (w *World) Depth() int { return len(w.waiting) }
 
 func (w *World) state(m *machine) fleet.State {
