@@ -57,6 +57,28 @@ test "a worker stays stalled when another's slow job lowers their size's speed" 
   expect plan.jobs_per_hour[0] < 12.0 and plan.stalled == ["hung"]
 }
 
+test "a hung worker that's draining doesn't keep an idle machine running" {
+  var sizer = Sizer.new(readme_policy())
+  sizer.adopt(start, "a", "small", start - 30m)
+  sizer.adopt(start, "b", "small", start)
+  for tick in 0..=24 * 120 {
+    after = tick * 30s
+    now = start + after
+    tell_queue(edit sizer, now, 0)
+    tell(edit sizer, now, "a", if after <= 24m { :busy } else { :draining })
+    if after <= 54m + 30s {
+      tell(edit sizer, now, "b", if after <= 54m { :idle } else { :drained })
+    }
+
+    plan = sizer.decide(now)
+    expect plan.drain.join(" ") == if after == 24m { "a" } else if after == 54m { "b" } else { "" }
+    expect plan.stop.join(" ") == if after == 54m + 30s { "b" } else { "" }
+    expect plan.stalled.join(" ") == if after > 10m { "a" } else { "" }
+    expect plan.launch.is_empty()
+    for id in plan.stop { sizer.remove(id) }
+  }
+}
+
 type JobsPerHour = Int where 1 <= it <= 120
 type Minutes = Int where 0 <= it <= 12
 type Name = a | b | c
