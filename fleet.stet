@@ -211,7 +211,7 @@ export fn Sizer.decide(edit self, now: Moment) -> Plan {
   claim result.drain.size <= excess
     or (known.capacity_to_keep(now) is some(keep)
       and total_capacity(@workers, @policy, @speeds, now) >= keep)
-  claim result.requested >= min(before - excess, known.workers_with_a_job())
+  claim result.requested >= min(before - excess, known.jobs_under_way())
 
   // Only a limit can give up paid time, and no surplus worker is kept past the end of it.
   claim known.are_nearly_unpaid(result.drain, excess, now)

@@ -54,8 +54,8 @@ fn Sizer.retirement_order(self, now: Moment) -> List<Text> {
   })
 }
 
-spec fn Sizer.workers_with_a_job(self) -> Int {
-  @workers.values().count(worker => worker.state() is :busy | :draining)
+spec fn Sizer.jobs_under_way(self) -> Int {
+  @workers.values().count(worker => worker.state() is :busy | :draining and not worker.is_stalled)
 }
 
 // Whether these workers, apart from the first few, are near the end of their paid time.
@@ -69,7 +69,7 @@ spec fn Sizer.are_nearly_unpaid(self, ids: [Text], apart_from: Int, now: Moment)
 
 // Whether a worker whose paid time is nearly over could go, and leave enough workers and capacity.
 spec fn Sizer.has_surplus(self, keep: Int, now: Moment) -> Bool {
-  @requested() > max(@policy.min_workers, @workers_with_a_job()) and any _, worker in @workers {
+  @requested() > max(@policy.min_workers, @jobs_under_way()) and any _, worker in @workers {
     not worker.is_retiring
       and worker.paid_time_left(@policy, now) <= @policy.retire_window
       and total_capacity(@workers, @policy, @speeds, now) - worker.capacity(@policy, @speeds, now)
@@ -90,7 +90,7 @@ fn Sizer.shrink(edit self, now: Moment) -> List<Text> {
   claim result.size == excess
     or ((old self).capacity_to_keep(now) is some(keep)
       and total_capacity(@workers, @policy, @speeds, now) >= keep
-      and @requested() >= (old self).workers_with_a_job())
+      and @requested() >= (old self).jobs_under_way())
   claim @needed(now) <= (old self).needed(now)
   claim (old self).are_nearly_unpaid(result, excess, now)
   claim if (old self).capacity_to_keep(now) is some(keep) { not @has_surplus(keep, now) }
@@ -114,7 +114,7 @@ fn Sizer.shrink(edit self, now: Moment) -> List<Text> {
     invariant requested >= min(before, @policy.min_workers)
     invariant drain.size <= excess
       or (keep is some(least) and capacity >= least and requested >= fewest)
-    invariant fewest == max(@policy.min_workers, @workers_with_a_job())
+    invariant fewest == max(@policy.min_workers, @jobs_under_way())
     invariant (old self).are_nearly_unpaid(drain, excess, now)
     invariant if keep is some(least) and requested > fewest {
       every i in 0..at {

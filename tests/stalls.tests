@@ -4,7 +4,7 @@ import ../fleet { Sizer }
 import ../sizing/policy { MachineSize, Policy }
 import ../sizing/samples { readme_policy, small, start }
 import ../sizing/worker { State }
-import ./helpers { join, tell, tell_queue }
+import ./helpers { Member, fleet_of, join, tell, tell_queue }
 
 // Worker a reports one job from `start` until `until`.
 fn hung_until(until: Moment) -> Sizer {
@@ -77,6 +77,19 @@ test "a hung worker that's draining doesn't keep an idle machine running" {
     expect plan.launch.is_empty()
     for id in plan.stop { sizer.remove(id) }
   }
+}
+
+test "as many workers stay as have a job that hasn't stalled, however many have one that has" {
+  (hung, working, state) = (each(0..=3), each(0..=3), each(State.busy, State.draining))
+  var sizer = fleet_of(readme_policy(), List.filled_by(4, n => Member { id: "idle{n}" }))
+  for n in 0..hung + working {
+    sizer.adopt(start, "w{n}", "small", start - 55m)
+    if n < hung { tell(edit sizer, start - 11m, "w{n}", :busy) }
+    tell(edit sizer, start, "w{n}", state)
+  }
+
+  plan = sizer.decide(start)
+  expect plan.requested == working and plan.stalled.size == hung and plan.stop.is_empty()
 }
 
 type JobsPerHour = Int where 1 <= it <= 120
