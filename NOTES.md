@@ -57,7 +57,8 @@
 - A gap in the queue's reports, a restart of its counter or a new Sizer holds up shrinking for two
   periods.
 - Nothing is retired as surplus while a worker is booting, or if fewer workers would stay than have
-  a job, or if those that stay couldn't clear what's waiting within a minute.
+  a job that hasn't stalled, or if those that stay couldn't clear what's waiting within a minute. A
+  stalled worker that's in service is one of those that stay, and counts toward the minimum.
 - A worker that has already drained is still stopped when other measurements are stale.
 - A drain is never taken back. A worker that reports `draining` or `drained` unasked is retired too.
 - A lost worker adds no capacity, so a backlog replaces it. It counts toward both limits until it's

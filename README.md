@@ -176,8 +176,8 @@ and the reports that it was given, and they stop at its C interface.
 - **Retiring.** Apart from as many as the fleet is over its maximum, a worker is drained only within
   `RetireWindow` of the end of its paid time, reckoning that it stops `StopTime` later. Such a drain
   leaves enough capacity for the need and for the reserve, and never takes the count below the
-  number of workers that have a job. If nothing holds up shrinking, a plan that launches nothing
-  drains workers until no more can go on those terms and keep the minimum.
+  number of workers that have a job and aren't stalled. If nothing holds up shrinking, a plan that
+  launches nothing drains workers until no more can go on those terms and keep the minimum.
 - **Unseen jobs.** A worker's report raises a speed, or adds to the jobs that can raise it later,
   only for its own size, and only if it shows jobs finished, follows the last report within
   `StaleAfter`, and one of the two says that the worker has a job.

@@ -99,9 +99,11 @@ fn Sizer.shrink(edit self, now: Moment) -> List<Text> {
 
   keep = @capacity_to_keep(now)
 
-  // However small the estimate is, there's a use for as many workers as have a job right now.
-  fewest =
-    max(@policy.min_workers, @workers.count((_, worker) => worker.state() is :busy | :draining))
+  // However small the estimate is, there's a use for as many workers as have a job right now. But a
+  // stalled job may never end, and says nothing about the work that's coming.
+  jobs =
+    @workers.count((_, worker) => worker.state() is :busy | :draining and not worker.is_stalled)
+  fewest = max(@policy.min_workers, jobs)
   var capacity = @capacity(now), requested = @requested()
   var drain = List<Text>()
 
