@@ -178,6 +178,8 @@ and the reports that it was given, and they stop at its C interface.
   leaves enough capacity for the need and for the reserve, and never takes the count below the
   number of workers that have a job and aren't stalled. If nothing holds up shrinking, a plan that
   launches nothing drains workers until no more can go on those terms and keep the minimum.
+- **Old arrivals.** When a period of `MeasureOver` ends, the queue's reports from before it are
+  dropped.
 - **Unseen jobs.** A worker's report raises a speed, or adds to the jobs that can raise it later,
   only for its own size, and only if it shows jobs finished, follows the last report within
   `StaleAfter`, and one of the two says that the worker has a job.

@@ -43,6 +43,9 @@ pub fn Demand.record(edit self, report: QueueReport, policy: Policy) {
 }
 
 fn Demand.end_period(edit self, measure_over: Duration) {
+  // Older periods would dilute the trend, and pile up for as long as the controller runs.
+  claim every report in @recent { report.at >= old @period_start.at }
+
   began_at = @period_start.at
   rate = arrivals(@period_start, @latest) / hours_in(@latest.at - began_at)
   if @last_rate is some(last) {

@@ -103,3 +103,15 @@ test "batches that keep coming, at least once a period, are a trend" {
   // A period holds a whole number of them, and each adds 1,200 an hour.
   expect F64(5 / apart) <= demand.sustained_rate() / 1200.0 <= F64(5.ceil_div(apart))
 }
+
+test "a rate that has lasted two periods is the trend whatever came before, which isn't kept" (
+  earlier_periods: List<u8>,
+  per_minute: u8,
+) {
+  earlier = earlier_periods.flat_map(jobs => List.filled(5, Int(jobs)))
+  demand = after_arrivals(earlier + List.filled(10, Int(per_minute)))
+  expect demand.sustained_rate().round() == F64(Int(per_minute) * 60)
+
+  // Two periods have eleven reports.
+  expect demand.recent.size <= 11
+}

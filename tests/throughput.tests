@@ -1,6 +1,6 @@
 import ../fleet { Sizer }
 import ../sizing/demand { QueueReport }
-import ../sizing/samples { sample_policy, start }
+import ../sizing/samples { readme_policy, sample_policy, start }
 import ../sizing/worker { WorkerReport }
 import ./helpers { join, steady_queue, tell, tell_queue }
 
@@ -72,6 +72,15 @@ test "arrivals are known while the queue's report is fresh, and a late report ch
   sizer.report_queue(start, QueueReport { at: start - 1s, depth: 999, finished: 0 })
   expect sizer.decide(start + 2m).arrivals_per_hour == 180.0
   expect sizer.decide(start + 3m).arrivals_per_hour == 0.0
+}
+
+test "arrivals are planned for in full after two periods, though a quiet hour came before" {
+  var sizer = Sizer.new(readme_policy())
+  for tick in -120..=20 {
+    now = start + tick * 30s
+    tell_queue(edit sizer, now, 0, 10 * max(tick, 0))
+    expect sizer.decide(now).arrivals_per_hour == if now == start + 10m { 1200.0 } else { 0.0 }
+  }
 }
 
 test "an impossible queue report is refused" {
