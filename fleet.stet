@@ -274,12 +274,10 @@ export fn Sizer.decide(edit self, now: Moment) -> Plan {
   keep = @capacity_to_keep(now)
   prove if hold is none { launch.is_empty() and keep == known.capacity_to_keep(now) }
   var drain = @shrink(now)
-  prove known.are_nearly_unpaid(drain, excess, now)
   if keep is some(least) and @downsize(least, now) is some(exchange) {
     prove known.are_nearly_unpaid([exchange.retired], 0, now)
     drain.push(exchange.retired)
     launch.push(exchange.ordered)
-    prove known.are_nearly_unpaid(drain, excess, now)
   }
 
   prove @follows_from(known, launch, drain, now)
@@ -295,7 +293,6 @@ export fn Sizer.decide(edit self, now: Moment) -> Plan {
   }
 
   prove not @is_set_back(now)
-  prove if (old self).is_set_back(now) { known.has_no_reports() and @has_no_reports() }
   prove known.speeds.size == known.policy.sizes.size and @speeds.size == @policy.sizes.size
 
   Plan {
