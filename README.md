@@ -94,7 +94,8 @@ A worker must report `Drained` only once it has no job and will take no more.
 **A busy worker whose job is due more than `ClearWithin` from now isn't counted on for the jobs that
 are waiting.** A job is due one job's time, at its size's measured speed, after the first report
 that found it. A worker whose job is due in just that time or less, or is overdue but not stalled,
-counts in full.
+counts in full. So does one that's found at its job after the queue's latest report, since that may
+be one of the jobs that were counted.
 
 So behind long jobs, nearly every waiting job gets a machine. The busy workers still count for the
 jobs that are expected, so steady traffic keeps no crowd of idle machines. They're also still in
@@ -165,10 +166,11 @@ and the reports that it was given, and they stop at its C interface.
   left. A worker's report that's dated after the queue's, and leaves it in service and not lost,
   never adds to the waiting jobs that machines may be ordered for. The other effects of workers'
   reports, and that one batch doesn't raise the need twice, are only tested.
-- **Capacity.** The need includes every job in a fresh queue report. Above the minimum, the count
-  rises only if the capacity is less than the need. It then rises until that's covered, the maximum
-  is reached, or every waiting job has a worker coming, and no further. If filling that room with
-  a single size would cover the need at its measured speed, the plan covers it.
+- **Capacity.** The need includes every job in a fresh queue report, on top of the capacity that
+  long jobs keep from them. Above the minimum, the count rises only if the capacity is less than the
+  need. It then rises until that's covered, the maximum is reached, or every waiting job has a
+  worker coming, and no further. If filling that room with a single size would cover the need at its
+  measured speed, the plan covers it.
 - **Long jobs.** Leave out the workers that were found at a job by the time of a fresh queue report,
   and whose job isn't due within `ClearWithin`. After each plan, the others have the capacity for
   all the waiting jobs, or the maximum is reached, or every waiting job has a worker coming. No
@@ -178,8 +180,8 @@ and the reports that it was given, and they stop at its C interface.
   leaves enough capacity for the need and for the reserve, and never takes the count below the
   number of workers that have a job and aren't stalled. If nothing holds up shrinking, a plan that
   launches nothing drains workers until no more can go on those terms and keep the minimum.
-- **Old arrivals.** When a period of `MeasureOver` ends, the queue's reports from before it are
-  dropped.
+- **Old arrivals.** When a period of `MeasureOver` ends, the queue's reports from before it began
+  are dropped.
 - **Unseen jobs.** A worker's report raises a speed, or adds to the jobs that can raise it later,
   only for its own size, and only if it shows jobs finished, follows the last report within
   `StaleAfter`, and one of the two says that the worker has a job.
@@ -187,10 +189,10 @@ and the reports that it was given, and they stop at its C interface.
 ## What's only tested
 - The estimates of speed and arrivals, the headroom, the reserve that shrinking keeps for bursts and
   waiting jobs, and turning a speed into work or a job's time. So it's only tested that steady long
-  jobs keep no crowd of idle machines, and that backlogs really clear on time.
-  In the simulated days no job waits longer than `ClearWithin`, with machines that take 20%
-  longer than the policy says, restarts, crashes and one request in ten going wrong. That isn't a
-  guarantee: errors that add up to more than the headroom make jobs late.
+  jobs keep no crowd of idle machines, and that backlogs really clear on time. In the simulated days
+  no job waits longer than `ClearWithin`, with machines that take 20% longer than the policy says,
+  restarts, crashes and one request in ten going wrong. That isn't a guarantee: errors that add up
+  to more than the headroom make jobs late.
 - The rest of how speed is measured. On drawn histories with silences and restarted counters, the
   jobs that can raise a speed are never charged less time than they took. From a right guess, drawn
   nights of scheduled jobs and lost reports never leave it more than 5% above the true speed.

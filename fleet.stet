@@ -280,6 +280,7 @@ export fn Sizer.decide(edit self, now: Moment) -> Plan {
     launch.push(exchange.ordered)
   }
 
+  // Orders and drains change no report, so they bring no new stall and don't set the clock back.
   prove @follows_from(known, launch, drain, now)
   prove every id, worker in @workers {
     worker.latest is none
