@@ -1,9 +1,12 @@
 # Notes
 
 ## Open questions about the spec
-- **Is a worker still stalled if its size's speed falls,** so that five jobs now take longer than
-  its one has? Yes, since it's to be named until its job ends. Judging it afresh in each plan would
-  let one slow job that did end take the other hung workers off the list for a while.
+- **Does an adopted machine that comes up start its size's doubling again?** No, even if it was
+  launched after the pause began. "Ordered" is taken to mean by this sizer, as it does for failures.
+- **Has a machine come up if only a late report says so?** No. A report that's older than the one
+  that's held is ignored, as before, so that machine's order can still fail.
+- **Can a machine be refused after a plan has found it lost?** Yes, if it has never come up. It
+  leaves the fleet, but its order has failed already, so no pause begins.
 
 ## Decided by the owner
 - **What does "on time" mean?** The spec gives no deadline. Here the owner sets `clear_within`, and
@@ -33,19 +36,25 @@
 - **Should orders outlast a restart?** Nothing is saved, so an order that the cloud doesn't list yet
   can be made again, and more than the maximum can exist until both are adopted and drained. To
   prevent that, the controller has to save each order before it makes it, and adopt those too.
+- **Is a worker still stalled if its size's speed falls,** so that five jobs now take longer than
+  its one has? Yes, since it's to be named until its job ends. Judging it afresh in each plan would
+  let one slow job that did end take the other hung workers off the list for a while.
 
 ## Rules that must always hold
 1. One shortage is never ordered twice: a machine counts as capacity from the moment it's ordered.
 2. Missing or stale measurements never make the fleet shrink.
-3. The requested worker count stays within my limits.
+3. The requested worker count stays within my minimum and maximum, whatever the cloud refuses.
 4. No job is cut off: a worker is stopped only after it says that it has drained.
-5. A backlog gets the capacity to clear it on time, as far as my limits allow, and keeps it,
-   whatever light work came before it.
+5. A backlog gets the capacity to clear it on time, as far as my limits and the open sizes allow,
+   and keeps it, whatever light work came before it. No shortage is left while an open size is
+   allowed to help. A size is open if it isn't paused and is under its own limit.
 6. I don't pay for idle machines, and I don't give up time that I've already paid for.
 7. Jobs that no report caught running never raise a size's speed by themselves.
-8. While my limits leave room, a waiting job is never left to a worker whose own job isn't due
-   within `clear_within`.
+8. While my limits leave room and a size is open, a waiting job is never left to a worker whose own
+   job isn't due within `clear_within`.
 9. Every plan names just the workers that are stalled and not lost.
+10. No plan orders a size that's paused or at its limit, except to keep my minimum.
+11. An order fails once at most, and only if its machine has never come up.
 
 ## Other rules
 - The time to clear a backlog counts from when it's reported, and is about when jobs start. It
@@ -61,8 +70,8 @@
   stalled worker that's in service is one of those that stay, and counts toward the minimum.
 - A worker that has already drained is still stopped when other measurements are stale.
 - A drain is never taken back. A worker that reports `draining` or `drained` unasked is retired too.
-- A lost worker adds no capacity, so a backlog replaces it. It counts toward both limits until it's
-  removed, and it's never stopped unheard.
+- A lost worker adds no capacity, so a backlog replaces it. It counts toward the minimum, the
+  maximum and its size's limit until it's removed, and it's never stopped unheard.
 - A worker is stalled once its reports show one job lasting longer than `lost_after`, and longer
   than five jobs should, whether it's busy or draining. A drain doesn't start that time again. Until
   the job ends, it's named unless it's lost, and adds no capacity, so a backlog gets other machines.
@@ -73,10 +82,11 @@
 - A worker whose job isn't due within `clear_within` is no help in clearing what's waiting within a
   minute either. But one that's found at its job after the queue's report counts in full until the
   next, since its job may be one of those that were counted.
-- The minimum is filled at the lowest price per hour that leaves the backlog coverable. Once half of
-  the maximum is in use, shortages get only the size that would finish the most jobs in time.
-- An idle machine at the end of its paid time is exchanged for a cheaper size if that's enough, and
-  there's room under the maximum. Machines are never exchanged for larger ones.
+- The minimum is filled with the open size that has the lowest price per hour and leaves the backlog
+  coverable. Once half of the maximum is in use, shortages get only the open size that would finish
+  the most jobs in time.
+- An idle machine at the end of its paid time is exchanged for a cheaper open size if that's enough,
+  and there's room under the maximum. Machines are never exchanged for larger ones.
 - An ordered machine's paid time counts from its order. A worker is taken to stop `stop_time` after
   it's drained, so a busy one whose job runs longer can begin another paid period.
 - Over the maximum, lost workers are drained first, then idle ones, then booting ones. One whose idle
@@ -88,3 +98,9 @@
 - A report that's dated after `now` is refused. One that's older than the last is ignored, unless
   the clock has been set back by more than `stale_after`.
 - After a restart, a drain that never reached its worker is forgotten.
+- Pauses are forgotten by the plan that finds the clock set back, so that includes one from a
+  refusal just before it. A pause that began more than `stale_after` after a plan's time shows that
+  the clock was set back, as a report would. Which orders can still fail isn't forgotten.
+- A machine that's ordered at the very moment that a pause begins wasn't ordered later, so it doesn't
+  start the doubling again.
+- After a restart, every machine is an adopted one, so an order from before then can't fail.
