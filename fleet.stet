@@ -7,7 +7,8 @@ part sizing/clock, sizing/growth, sizing/retirement, sizing/stalls, proofs/boots
 
 import ./sizing/demand { Demand, QueueReport }
 import ./sizing/offers {
-  Aim, Offer, Work, choose, jobs_in, more_time_does_no_less, work_in, work_of, work_per_job,
+  Aim, Offer, Work, choose, choose_for_minimum, jobs_in, more_time_does_no_less, work_in, work_of,
+  work_per_job,
 }
 import ./sizing/plan { Hold, Order, Plan }
 import ./sizing/policy { Policy }
@@ -185,13 +186,14 @@ export fn Sizer.decide(edit self, now: Moment) -> Plan {
 
   // The fleet grows only for a shortage, and none is left that it could have grown for.
   claim result.requested <= before or before < @policy.min_workers or known.is_short(now)
-  claim not @is_short(now)
+  claim not @is_short(now) or not @has_open_size()
 
   // While there's room, no waiting job is left to a worker whose own job isn't due in time. Nor
   // does a drain leave one so.
   claim @free_workers_suffice(now)
     or @unclaimed_jobs(now) <= 0
     or @workers.size >= @policy.max_workers
+    or not @has_open_size()
   claim @free_workers_suffice(now) or result.drain.size <= excess
 
   // It stops growing as soon as it can, and no choice of sizes wastes room that the backlog needs.

@@ -84,11 +84,27 @@ fn Sizer.unclaimed_jobs(self, now: Moment) -> i128 {
     - @workers.values().count(worker => worker.will_take_a_job(queue.at, @policy, now))
 }
 
-// Whether there's a shortage that another machine is allowed and able to help with.
+// Whether there's a shortage that another machine is allowed and able to help with, if there's a
+// size to order.
 spec fn Sizer.is_short(self, now: Moment) -> Bool {
   total_capacity(@workers, @policy, @speeds, now) < @needed(now)
     and @workers.size < @policy.max_workers
     and @unclaimed_jobs(now) > 0
+}
+
+spec fn Sizer.machines_of(self, size: Int) -> Int {
+  @workers.values().count(worker => worker.size == size)
+}
+
+// How many more machines of this size could be ordered for a shortage.
+spec fn Sizer.available(self, size: Int) -> Int {
+  require 0 <= size < @policy.sizes.size
+
+  max(@policy.sizes[size].most_machines() - @machines_of(size), 0)
+}
+
+spec fn Sizer.has_open_size(self) -> Bool {
+  any size in 0..@policy.sizes.size { @available(size) > 0 }
 }
 
 // Whether the workers that aren't tied up have the capacity for all the jobs that are waiting.
@@ -116,7 +132,9 @@ spec fn Sizer.work_after_boot(self, size: Int) -> Int {
 spec fn Sizer.has_room_to_cover(self, now: Moment) -> Bool {
   room = min(@policy.max_workers - @workers.size, @unclaimed_jobs(now))
   shortage = @needed(now) - total_capacity(@workers, @policy, @speeds, now)
-  room > 0 and any size in 0..@speeds.size { shortage <= room * @work_after_boot(size) }
+  room > 0 and any size in 0..@speeds.size {
+    shortage <= min(room, @available(size)) * @work_after_boot(size)
+  }
 }
 
 // Whether the fleet would be short without the last of these orders.
@@ -135,12 +153,13 @@ fn Sizer.grow(edit self, now: Moment) -> List<Order> {
   claim identical(self, Sizer { ..old self, workers: @workers, next_number: @next_number })
   claim @requested() == (old self).requested() + result.size
   claim @workers.size == (old @workers).size + result.size
-  claim @requested() >= @policy.min_workers and not @is_short(now)
+  claim @requested() >= @policy.min_workers and not (@is_short(now) and @has_open_size())
   claim result.is_empty()
     or @workers.size <= @policy.max_workers
     or @requested() == @policy.min_workers
   claim result.is_empty()
-    == ((old self).requested() >= @policy.min_workers and not (old self).is_short(now))
+    == ((old self).requested() >= @policy.min_workers
+      and not ((old self).is_short(now) and (old self).has_open_size()))
   claim if result.is_empty() { identical(self, old self) } else { @has_unheard_worker() }
   claim @follows_from(old self, result, [], now)
   claim result.is_empty()
@@ -150,7 +169,7 @@ fn Sizer.grow(edit self, now: Moment) -> List<Order> {
     total_capacity(@workers, @policy, @speeds, now) >= @needed(now)
   }
 
-  offers = @offers()
+  var offers = @offers()
   needed = @needed(now)
   var shortage = needed - min(@capacity(now), needed), requested = @requested()
   var room = min(i128(@policy.max_workers) - @workers.size, @unclaimed_jobs(now))
@@ -186,7 +205,13 @@ fn Sizer.grow(edit self, now: Moment) -> List<Order> {
     }
 
     slots = Int(max(room, i128(@policy.min_workers - requested)))
-    size = choose(offers, shortage, slots, @aim(requested))
+    var choice = choose(offers, shortage, slots, @aim(requested))
+    if choice is none and requested < @policy.min_workers {
+      choice = choose_for_minimum(offers) else panic("the sizes' limits have room for the minimum")
+    }
+
+    size = choice else break
+    offers[size].room -= 1
     shortage -= min(i128(@new_capacity(size, now)), shortage)
     requested += 1
     room -= 1
@@ -207,9 +232,16 @@ fn Sizer.offers(self) -> List<Offer> {
   claim result.size == @speeds.size
   claim every size, offer in result { offer.work == @work_after_boot(size) }
 
-  List.filled_by(@speeds.size, size => {
+  var offers = List.filled_by(@speeds.size, size => {
     Offer.of(@policy.sizes[size], @speeds[size].jobs_per_hour(), @policy.clear_within)
   })
+
+  for _, worker in @workers {
+    offers[worker.size].room -= 1
+    if worker.is_retiring { offers[worker.size].draining += 1 }
+  }
+
+  offers
 }
 
 fn Sizer.new_capacity(self, size: Size, now: Moment) -> Work {

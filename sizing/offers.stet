@@ -55,8 +55,17 @@ proof fn more_jobs_are_no_less_work(few: F64, many: F64) {
 pub fn jobs_in(work: i128) -> F64 { F64(work) / F64(work_per_job) }
 
 // What a machine that's ordered now would do in the time allowed, and what it would be billed.
-pub data Offer { work: Work, cost: F64, price_per_hour: Int }
+pub data Offer {
+  work: Work,
+  cost: F64,
+  price_per_hour: Int,
+  // The machines that its size's limit has room for. It's negative if the size is over its limit.
+  room: Int,
+  // The machines that use up some of that room, though they're no longer requested.
+  draining: Size = 0,
+}
 
+// The offer to a fleet that has no machines.
 pub fn Offer.of(size: MachineSize, jobs_per_hour: F64, clear_within: Duration) -> Offer {
   require size.billing_period > 0s
 
@@ -65,41 +74,76 @@ pub fn Offer.of(size: MachineSize, jobs_per_hour: F64, clear_within: Duration) -
     work: work_in(clear_within - size.boot_time, jobs_per_hour),
     cost: F64(size.price_per_hour) * hours_in(billed),
     price_per_hour: size.price_per_hour,
+    room: size.most_machines(),
   }
 }
+
+pub fn Offer.is_open(self) -> Bool { @room > 0 }
 
 // A machine that fills the minimum stays for good, so its first bill says little about its cost.
 pub type Aim = cheapest_to_keep | best_value | most_work
 
-// Returns the offer that best meets the aim, given that only `slots` more machines can be ordered.
-pub fn choose(offers: [Offer], shortage: i128, slots: Int, aim: Aim) -> Size {
-  require offers.size > 0 and slots > 0
-  claim result < offers.size
+// Returns the open offer that best meets the aim, given that only `slots` more machines can be
+// ordered.
+pub fn choose(offers: [Offer], shortage: i128, slots: Int, aim: Aim) -> Size? {
+  require slots > 0
+  claim if result is some(at) {
+    at < offers.size and offers[at].is_open()
+  } else {
+    every offer in offers { not offer.is_open() }
+  }
 
   // Saving money never uses up a slot that the backlog needs.
   claim every other in offers {
-    if shortage <= slots * other.work {
-      any next in offers { shortage <= offers[result].work + (slots - 1) * next.work }
+    if other.is_open() and other.room >= slots and shortage <= slots * other.work {
+      result is some(at) and shortage <= offers[at].work + most_work(offers, slots - 1)
     }
   }
 
-  fastest = find_fastest(offers)
-  from_the_rest = i128(slots - 1) * offers[fastest].work
+  fastest = try find_fastest(offers)
+
+  // It's safe to count the chosen machine among the rest too. If it's one of them, then it's one of
+  // the fastest that are left, and no plan could do better than to order it.
+  from_the_rest = if offers[fastest].room >= slots {
+    i128(slots - 1) * offers[fastest].work
+  } else {
+    most_work(offers, slots - 1)
+  }
+
   var best = fastest
   for at, offer in offers {
-    is_enough = from_the_rest + offer.work >= shortage
+    is_enough = offer.is_open() and from_the_rest + offer.work >= shortage
     if is_enough and is_better(offer, offers[best], shortage, aim) { best = at }
   }
 
   best
 }
 
-fn find_fastest(offers: [Offer]) -> Size {
-  require offers.size > 0
-  claim result < offers.size and every offer in offers { offer.work <= offers[result].work }
+// The most work that so many machines of the open sizes could do.
+fn most_work(offers: [Offer], slots: Int) -> i128 {
+  var work: i128 = 0, left = slots
+  for offer in offers.sorted_by(each => -each.work) {
+    count = if offer.is_open() { min(left, offer.room) } else { 0 }
+    work += i128(count) * offer.work
+    left -= count
+  }
 
-  var fastest = 0
+  work
+}
+
+fn find_fastest(offers: [Offer]) -> Size? {
+  claim if result is some(at) {
+    at < offers.size
+      and offers[at].is_open()
+      and every offer in offers { not offer.is_open() or offer.work <= offers[at].work }
+  } else {
+    every offer in offers { not offer.is_open() }
+  }
+
+  var fastest = try offers.find_where(offer => offer.is_open())
   for at, offer in offers {
+    if not offer.is_open() { continue }
+
     best = offers[fastest]
     if offer.work > best.work or (offer.work == best.work and offer.cost < best.cost) {
       fastest = at
@@ -107,6 +151,21 @@ fn find_fastest(offers: [Offer]) -> Size {
   }
 
   fastest
+}
+
+// The minimum has to be reached even if no size is open.
+pub fn choose_for_minimum(offers: [Offer]) -> Size? {
+  find_cheapest(offers, offer => offer.room > -offer.draining)
+}
+
+// Returns the first of the matching offers that have the lowest price per hour.
+fn find_cheapest(offers: [Offer], matches: fn(Offer) -> Bool) -> Size? {
+  var cheapest = try offers.find_where(offer => matches(offer))
+  for at, offer in offers {
+    if matches(offer) and offer.price_per_hour < offers[cheapest].price_per_hour { cheapest = at }
+  }
+
+  cheapest
 }
 
 fn is_better(offer: Offer, other: Offer, shortage: i128, aim: Aim) -> Bool {

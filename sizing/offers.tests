@@ -1,7 +1,7 @@
 import ./samples { large, small }
 
 fn hourly(work: Work, price_per_hour: Int) -> Offer {
-  Offer { work, cost: F64(price_per_hour), price_per_hour }
+  Offer { work, cost: F64(price_per_hour), price_per_hour, room: Int.max_value() }
 }
 
 const offers = [hourly(10, 1), hourly(100, 6)]
@@ -10,7 +10,7 @@ test "an offer leaves out the boot, and is billed for whole periods" {
   expect Offer.of(small(), 60.0, 30m) == hourly(28_000, 10)
   by_the_second = MachineSize { ..large(), billing_period: 1s }
   expect Offer.of(by_the_second, 600.0, 30m)
-    == Offer { work: 250_000, cost: 30.0, price_per_hour: 60 }
+    == Offer { work: 250_000, cost: 30.0, price_per_hour: 60, room: Int.max_value() }
 }
 
 test "the best value depends on the shortage" {

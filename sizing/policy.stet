@@ -12,6 +12,12 @@ pub data MachineSize {
   boot_time: Duration,
   // A period that has begun is paid for in full.
   billing_period: Duration,
+  // The most machines of this size that the fleet may have, in any state. 0 means no limit.
+  limit: Int = 0,
+}
+
+pub fn MachineSize.most_machines(self) -> Int {
+  if @limit == 0 { Int.max_value() } else { @limit }
 }
 
 pub data Policy {
@@ -43,8 +49,9 @@ pub spec fn Policy.is_usable(self) -> Bool {
     and 0s < @stale_after <= @lost_after
     and @sizes.size > 0
     and every size in @sizes {
-      size.billing_period > 0s and 0s <= size.boot_time < @clear_within
+      size.billing_period > 0s and 0s <= size.boot_time < @clear_within and size.limit >= 0
     }
+    and @sizes.sum(size => size.most_machines()) >= @min_workers
 }
 
 pub fn Policy.check(self) fails Problem {
@@ -62,12 +69,15 @@ pub fn Policy.check(self) fails Problem {
     size.check(@clear_within)
     if @find_size(size.name) != at { fail :duplicate_size }
   }
+
+  if @sizes.sum(size => i128(size.most_machines())) < @min_workers { fail :no_room_for_minimum }
 }
 
 fn MachineSize.check(self, clear_within: Duration) fails Problem {
   if @name.is_empty() { fail :no_name }
   if not (@jobs_per_hour.is_finite() and @jobs_per_hour > 0.0) { fail :bad_speed }
   if @billing_period <= 0s or @price_per_hour < 0 { fail :bad_billing }
+  if @limit < 0 { fail :bad_size_limit }
 
   // Such a machine could never help in time, so a shortage would order it up to the limit.
   if not (0s <= @boot_time < clear_within) { fail :bad_boot_time }

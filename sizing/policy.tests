@@ -30,6 +30,21 @@ test "a size that makes no sense is refused, with the reason" {
   expect with_size(MachineSize { ..small(), jobs_per_hour: speed }).check() fails :bad_speed
   expect with_size(MachineSize { ..small(), price_per_hour: -1 }).check() fails :bad_billing
   expect with_size(MachineSize { ..small(), billing_period: 0s }).check() fails :bad_billing
+  expect with_size(MachineSize { ..small(), limit: -1 }).check() fails :bad_size_limit
   expect with_size(MachineSize { ..small(), boot_time: each(-1s, 30m) })
     .check() fails :bad_boot_time
+}
+
+fn with_limits(small_limit: Int, large_limit: Int) -> Policy {
+  sizes = [
+    MachineSize { ..small(), limit: small_limit },
+    MachineSize { ..large(), limit: large_limit },
+  ]
+  Policy { ..sample_policy(5), sizes }
+}
+
+test "the sizes' limits have to leave room for the minimum" {
+  expect with_limits(2, 2).check() fails :no_room_for_minimum
+  with_limits(2, each(3, 0)).check()
+  with_limits(Int.max_value(), Int.max_value()).check()
 }

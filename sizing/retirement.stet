@@ -153,7 +153,7 @@ fn Sizer.shrink(edit self, now: Moment) -> List<Text> {
 data Exchange { retired: Text, ordered: Order }
 
 // The last machines can't be surplus, so a large one would serve a trickle of jobs all night. This
-// trades one that's idle and nearly out of paid time for a cheaper size, if that would be enough.
+// trades one that's idle and nearly out of paid time for a cheaper open size, if that's enough.
 fn Sizer.downsize(edit self, keep: i128, now: Moment) -> Exchange? {
   require keep >= 0
 
@@ -175,6 +175,7 @@ fn Sizer.downsize(edit self, keep: i128, now: Moment) -> Exchange? {
 
   if @workers.size >= @policy.max_workers { return none }
   capacity = @capacity(now)
+  offers = @offers()
 
   for id in @retirement_order(now) {
     invariant identical(self, old self)
@@ -184,7 +185,7 @@ fn Sizer.downsize(edit self, keep: i128, now: Moment) -> Exchange? {
     if not worker.is_nearly_unpaid(@policy, now) { continue }
 
     without = capacity - worker.capacity(@policy, @speeds, now)
-    size = @cheapest_size_for(keep - without, now) else continue
+    size = @cheapest_size_for(offers, keep - without, now) else continue
     if @policy.sizes[size].price_per_hour < @policy.sizes[worker.size].price_per_hour {
       @workers[id].is_retiring = true
       return Exchange { retired: id, ordered: @order(size, now) }
@@ -194,12 +195,15 @@ fn Sizer.downsize(edit self, keep: i128, now: Moment) -> Exchange? {
   none
 }
 
-fn Sizer.cheapest_size_for(self, work: i128, now: Moment) -> Size? {
-  claim if result is some(size) { size < @speeds.size and @new_capacity(size, now) >= work }
+fn Sizer.cheapest_size_for(self, offers: [Offer], work: i128, now: Moment) -> Size? {
+  require offers.size == @speeds.size
+  claim if result is some(size) {
+    size < @speeds.size and offers[size].is_open() and @new_capacity(size, now) >= work
+  }
 
   var cheapest: Size? = none
   for size, machine in @policy.sizes {
-    if @new_capacity(size, now) < work { continue }
+    if not offers[size].is_open() or @new_capacity(size, now) < work { continue }
     if cheapest is some(best) and @policy.sizes[best].price_per_hour <= machine.price_per_hour {
       continue
     }

@@ -1,5 +1,6 @@
 import ../fleet { Sizer }
 import ../sizing/demand { QueueReport }
+import ../sizing/plan { Plan }
 import ../sizing/policy { Policy }
 import ../sizing/samples { start }
 import ../sizing/worker { State, WorkerReport }
@@ -39,4 +40,11 @@ pub fn fleet_of(take policy: Policy, members: [Member], jobs_per_minute: Int = 0
   }
 
   sizer
+}
+
+// A plan's orders by size, such as "4 large, 23 small".
+pub fn orders_of(plan: Plan) -> Text {
+  var counts = Map<Text, Int>()
+  for order in plan.launch { counts.increment(order.size) }
+  counts.map((size, count) => "{count} {size}").join(", ")
 }
