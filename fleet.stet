@@ -187,6 +187,7 @@ export fn Sizer.decide(edit self, now: Moment) -> Plan {
   // The fleet grows only for a shortage, and none is left that it could have grown for.
   claim result.requested <= before or before < @policy.min_workers or known.is_short(now)
   claim not @is_short(now) or not @has_open_size()
+  claim result.wants_a_size == @is_short(now)
 
   // While there's room, no waiting job is left to a worker whose own job isn't due in time. Nor
   // does a drain leave one so.
@@ -271,7 +272,8 @@ export fn Sizer.decide(edit self, now: Moment) -> Plan {
     (old @workers).get(id) is some(worker) and worker.may_stop(@policy, now)
   }
 
-  var launch = @grow(now)
+  growth = @grow(now)
+  var launch = growth.orders
   hold = @hold(now)
   keep = @capacity_to_keep(now)
   prove if hold is none { launch.is_empty() and keep == known.capacity_to_keep(now) }
@@ -307,6 +309,7 @@ export fn Sizer.decide(edit self, now: Moment) -> Plan {
     stalled,
     requested: @requested(),
     hold,
+    wants_a_size: growth.wants_a_size,
     needed_jobs: jobs_in(@work_due(now)),
     capacity_jobs: jobs_in(@capacity(now)),
     jobs_per_hour: @speeds.map(speed => speed.jobs_per_hour()),

@@ -149,22 +149,25 @@ spec fn Sizer.has_unheard_worker(self) -> Bool {
   @workers.values().count(worker => not worker.is_retiring and worker.latest is none) > 0
 }
 
-fn Sizer.grow(edit self, now: Moment) -> List<Order> {
+data Growth { orders: List<Order>, wants_a_size: Bool }
+
+fn Sizer.grow(edit self, now: Moment) -> Growth {
   claim identical(self, Sizer { ..old self, workers: @workers, next_number: @next_number })
-  claim @requested() == (old self).requested() + result.size
-  claim @workers.size == (old @workers).size + result.size
+  claim @requested() == (old self).requested() + result.orders.size
+  claim @workers.size == (old @workers).size + result.orders.size
   claim @requested() >= @policy.min_workers and not (@is_short(now) and @has_open_size())
-  claim result.is_empty()
+  claim result.wants_a_size == @is_short(now)
+  claim result.orders.is_empty()
     or @workers.size <= @policy.max_workers
     or @requested() == @policy.min_workers
-  claim result.is_empty()
+  claim result.orders.is_empty()
     == ((old self).requested() >= @policy.min_workers
       and not ((old self).is_short(now) and (old self).has_open_size()))
-  claim if result.is_empty() { identical(self, old self) } else { @has_unheard_worker() }
-  claim @follows_from(old self, result, [], now)
-  claim result.is_empty()
+  claim if result.orders.is_empty() { identical(self, old self) } else { @has_unheard_worker() }
+  claim @follows_from(old self, result.orders, [], now)
+  claim result.orders.is_empty()
     or @requested() == @policy.min_workers
-    or (result.size <= (old self).unclaimed_jobs(now) and @needs_last(result, now))
+    or (result.orders.size <= (old self).unclaimed_jobs(now) and @needs_last(result.orders, now))
   claim if (old self).has_room_to_cover(now) {
     total_capacity(@workers, @policy, @speeds, now) >= @needed(now)
   }
@@ -218,7 +221,7 @@ fn Sizer.grow(edit self, now: Moment) -> List<Order> {
     orders.push(@order(size, now))
   }
 
-  orders
+  Growth { orders, wants_a_size: shortage > 0 and room > 0 }
 }
 
 // A backlog that builds slowly is always short by one small machine. So the second half of the

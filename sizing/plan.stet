@@ -26,6 +26,8 @@ pub data Plan {
   // The workers that are booting or in service once this plan is carried out.
   requested: Int,
   hold: Hold?,
+  // Whether it leaves a shortage that it would have ordered for, if any size had been open.
+  wants_a_size: Bool,
   // The backlog and its headroom, plus the jobs expected within `clear_within`, or 0 if unknown.
   needed_jobs: F64,
   // What the requested workers can finish within `clear_within`.

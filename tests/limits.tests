@@ -24,11 +24,21 @@ fn plan_for(take policy: Policy, depth: Int) -> Plan {
 test "a size that reaches its limit leaves the rest of a shortage to another" {
   plan = plan_for(limited_to(0, 4), 1200)
   expect orders_of(plan) == "4 large, 23 small" and plan.capacity_jobs >= plan.needed_jobs
+  expect not plan.wants_a_size
 }
 
 test "if no mix covers the need, every size is ordered up to its limit" {
-  plan = plan_for(Policy { ..limited_to(10, 4), max_workers: each(14, 40) }, 1200)
-  expect orders_of(plan) == "4 large, 10 small"
+  (max_workers, wants_a_size) = each((40, true), (15, true), (14, false))
+  plan = plan_for(Policy { ..limited_to(10, 4), max_workers }, 1200)
+  expect orders_of(plan) == "4 large, 10 small" and plan.wants_a_size == wants_a_size
+}
+
+test "no size is wanted once the need is covered, or every waiting job has a machine coming" {
+  expect not plan_for(limited_to(1, 1), 160).wants_a_size
+
+  var slow = limited_to(1, 1)
+  for edit size in slow.sizes { size.jobs_per_hour = 0.5 }
+  expect not plan_for(slow, 2).wants_a_size and plan_for(slow, 3).wants_a_size
 }
 
 test "a cheap size doesn't take a slot that's needed because the fastest will run out" {
