@@ -37,6 +37,9 @@ pub type Sizer {
     worker.is_retiring or worker.state() is not :draining | :drained
   }
 
+  // A machine that could have a job can't be refused.
+  claim every _, worker in @workers { worker.delivery is :settled or worker.state() is :booting }
+
   // A stall ends with its job.
   claim every _, worker in @workers { not worker.is_stalled or worker.state() is :busy | :draining }
 
@@ -66,6 +69,7 @@ export fn Sizer.adopt(edit self, now: Moment, id: Str, size_name: Str, launched_
       and worker.launched_at == launched_at
       and not worker.is_retiring
       and worker.latest is none
+      and worker.delivery is :settled
   }
 
   claim @is_same_but_for(id, old self) and identical(@speeds, old @speeds)
@@ -76,13 +80,25 @@ export fn Sizer.adopt(edit self, now: Moment, id: Str, size_name: Str, launched_
   @workers[id] = Worker.unheard(size, launched_at, @policy, now)
 }
 
-// Forgets a machine that has been stopped, has died, or was ordered and refused.
+// Forgets a machine that has been stopped or has died.
 export fn Sizer.remove(edit self, id: Str) fails Problem {
   claim fails == not (old @workers).has(id)
   claim not @workers.has(id)
   claim @is_same_but_for(id, old self) and identical(@speeds, old @speeds)
 
   if @workers.swap_remove(id) is none { fail :unknown_worker }
+}
+
+// Forgets a machine that the cloud has refused to supply.
+export fn Sizer.report_refusal(edit self, id: Str) fails Problem {
+  claim if fails { identical(self, old self) }
+  claim succeeds == ((old @workers).get(id) is some(was) and was.delivery is not :settled)
+  claim if succeeds { not @workers.has(id) }
+  claim @is_same_but_for(id, old self) and identical(@speeds, old @speeds)
+
+  worker = @workers.get(id) else fail :unknown_worker
+  if worker.delivery is :settled { fail :not_awaited }
+  _ = @workers.swap_remove(id)
 }
 
 // Records a worker's state. A report that's older than the one that's held is ignored.
@@ -104,11 +120,13 @@ export fn Sizer.report_worker(edit self, now: Moment, id: Str, report: WorkerRep
     if report.at < held.at and held.at - now <= @policy.stale_after { identical(self, old self) }
   }
 
-  // A drain is never taken back, and a report only begins one by saying so.
+  // A drain is never taken back, and a report only begins one by saying so. An order is settled
+  // for good when its machine comes up.
   claim if (old @workers).get(id) is some(was) and @workers.get(id) is some(worker) {
     worker.is_retiring == (was.is_retiring or worker.state() is :draining | :drained)
       and worker.size == was.size
       and worker.launched_at == was.launched_at
+      and worker.delivery == if worker.state() is :booting { was.delivery } else { :settled }
   }
 
   // The queue's count still includes a job that was taken after it. So news of a worker that stays
@@ -364,6 +382,7 @@ spec fn Sizer.has_ordered(self, order: Order, now: Moment) -> Bool {
       size: worker.size,
       launched_at: now,
       ready_at: now + @policy.sizes[worker.size].boot_time,
+      delivery: :awaited,
     }
 }
 

@@ -16,7 +16,7 @@ spec fn Sizer.has_no_reports(self) -> Bool {
 }
 
 // Once the clock has been set back, a report's date no longer tells its age. So this is the fleet
-// as if it had just been adopted, but with its drains and its measured speeds.
+// as if it had just been adopted, but with its orders, its drains and its measured speeds.
 fn Sizer.without_reports(self, now: Moment) -> Sizer {
   claim identical(result, Sizer { ..self, workers: result.workers, demand: none, decided_at: none })
   claim result.has_no_reports() and result.requested() == @requested()
@@ -24,6 +24,7 @@ fn Sizer.without_reports(self, now: Moment) -> Sizer {
   claim every id, was in @workers {
     result.workers.get(id) is some(worker)
       and worker.size == was.size
+      and worker.delivery == was.delivery
       and worker.is_retiring == was.is_retiring
       and worker.launched_at == min(was.launched_at, now)
       and not worker.is_lost(@policy, now)
@@ -32,7 +33,7 @@ fn Sizer.without_reports(self, now: Moment) -> Sizer {
   var workers = copy @workers
   for _, edit worker in workers {
     unheard = Worker.unheard(worker.size, min(worker.launched_at, now), @policy, now)
-    worker = Worker { ..unheard, is_retiring: worker.is_retiring }
+    worker = Worker { ..unheard, delivery: worker.delivery, is_retiring: worker.is_retiring }
   }
 
   Sizer { ..copy self, workers, demand: none, decided_at: none }

@@ -17,6 +17,7 @@ pub table Problem     | message: Str {
   from_the_future     | "the report is dated later than now"
   bad_size_limit      | "a size's limit can't be negative"
   no_room_for_minimum | "the sizes' limits add up to less than the minimum"
+  not_awaited         | "that machine was adopted or has come up, so its order can't be refused"
 }
 
 Problem is Shown {

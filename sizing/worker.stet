@@ -17,6 +17,10 @@ pub data WorkerReport {
   finished: Int,
 }
 
+// What has become of a machine's order. It's settled once the machine has come up, and for one that
+// was adopted.
+pub type Delivery = awaited | settled
+
 pub data Worker {
   // Its position in the policy's sizes.
   size: Size,
@@ -24,6 +28,7 @@ pub data Worker {
   launched_at: Moment,
   // While it's booting, when it's expected to come up.
   ready_at: Moment,
+  delivery: Delivery,
   latest: WorkerReport? = none,
   // If it has a job, the time of the first report that found it at that one.
   job_seen_at: Moment? = none,
@@ -41,7 +46,12 @@ pub data Worker {
 pub fn Worker.ordered(size: Size, policy: Policy, now: Moment) -> Worker {
   require size < policy.sizes.size
 
-  Worker { size, launched_at: now, ready_at: now + policy.sizes[size].boot_time }
+  Worker {
+    size,
+    launched_at: now,
+    ready_at: now + policy.sizes[size].boot_time,
+    delivery: :awaited,
+  }
 }
 
 // An old machine isn't late just because we've only begun to listen.
@@ -49,7 +59,7 @@ pub fn Worker.unheard(size: Size, launched_at: Moment, policy: Policy, now: Mome
   require size < policy.sizes.size
 
   ready_at = max(now, min(launched_at, now) + policy.sizes[size].boot_time)
-  Worker { size, launched_at, ready_at }
+  Worker { size, launched_at, ready_at, delivery: :settled }
 }
 
 pub fn Worker.state(self) -> State {
@@ -88,6 +98,7 @@ pub fn Worker.record(edit self, report: WorkerReport, policy: Policy) -> Sample?
     @ready_at = report.at + policy.sizes[@size].boot_time
   }
 
+  if report.state is not :booting { @delivery = :settled }
   if report.state is :draining | :drained { @is_retiring = true }
   @latest = report
   sample
