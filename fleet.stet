@@ -3,14 +3,15 @@
 // A panic would cost the controller its Sizer, and with it the record of what's been ordered.
 must only panic explicitly
 
-part sizing/clock, sizing/growth, sizing/retirement, sizing/stalls, proofs/boots
+part sizing/clock, sizing/failures, sizing/growth, sizing/retirement, sizing/stalls, proofs/boots
 
 import ./sizing/demand { Demand, QueueReport }
 import ./sizing/offers {
   Aim, Offer, Work, choose, choose_for_minimum, jobs_in, more_time_does_no_less, work_in, work_of,
   work_per_job,
 }
-import ./sizing/plan { Hold, Order, Plan }
+import ./sizing/pauses { Pauses }
+import ./sizing/plan { Hold, Order, PausedSize, Plan }
 import ./sizing/policy { Policy }
 import ./sizing/problem { Problem }
 import ./sizing/speed { Speed, hours_in }
@@ -24,6 +25,7 @@ pub type Sizer {
   // There's one for each of the policy's sizes.
   speeds: List<Speed>,
   demand: Demand? = none,
+  pauses: Pauses = Pauses {},
   next_number: Int,
   // The latest `now` of any plan since the clock was last set back.
   decided_at: Moment? = none,
@@ -47,6 +49,8 @@ export fn Sizer.new(take policy: Policy) -> Sizer fails Problem {
   claim if succeeds {
     identical(result.policy, old policy) and result.workers.is_empty() and result.demand is none
   }
+
+  claim if succeeds { result.pauses.latest.is_empty() }
 
   policy.check()
   speeds = policy.sizes.map(size => Speed.guess(size.jobs_per_hour, policy.measure_over))
@@ -73,6 +77,7 @@ export fn Sizer.adopt(edit self, now: Moment, id: Str, size_name: Str, launched_
   }
 
   claim @is_same_but_for(id, old self) and identical(@speeds, old @speeds)
+  claim identical(@pauses, old @pauses)
 
   if id.is_empty() { fail :no_name }
   if @workers.has(id) { fail :known_worker }
@@ -80,24 +85,32 @@ export fn Sizer.adopt(edit self, now: Moment, id: Str, size_name: Str, launched_
   @workers[id] = Worker.unheard(size, launched_at, @policy, now)
 }
 
-// Forgets a machine that has been stopped or has died.
+// Forgets a machine that has been stopped or has died. That's never a failed order.
 export fn Sizer.remove(edit self, id: Str) fails Problem {
   claim fails == not (old @workers).has(id)
   claim not @workers.has(id)
   claim @is_same_but_for(id, old self) and identical(@speeds, old @speeds)
+  claim identical(@pauses, old @pauses)
 
   if @workers.swap_remove(id) is none { fail :unknown_worker }
 }
 
-// Forgets a machine that the cloud has refused to supply.
-export fn Sizer.report_refusal(edit self, id: Str) fails Problem {
+// Forgets a machine that the cloud has refused to supply, and pauses its size.
+export fn Sizer.report_refusal(edit self, now: Moment, id: Str) fails Problem {
   claim if fails { identical(self, old self) }
   claim succeeds == ((old @workers).get(id) is some(was) and was.delivery is not :settled)
   claim if succeeds { not @workers.has(id) }
   claim @is_same_but_for(id, old self) and identical(@speeds, old @speeds)
+  claim if (old @workers).get(id) is some(was) and was.delivery is :awaited {
+    @pauses.show_failure(old @pauses, was.size, now, @policy.retry_after)
+      and @pauses.are_same_but_for(was.size, old @pauses)
+  } else {
+    identical(@pauses, old @pauses)
+  }
 
   worker = @workers.get(id) else fail :unknown_worker
   if worker.delivery is :settled { fail :not_awaited }
+  @pauses.record_failure(worker.size, now, @policy.retry_after)
   _ = @workers.swap_remove(id)
 }
 
@@ -129,6 +142,16 @@ export fn Sizer.report_worker(edit self, now: Moment, id: Str, report: WorkerRep
       and worker.delivery == if worker.state() is :booting { was.delivery } else { :settled }
   }
 
+  // Only an ordered machine's coming up starts the doubling again, and no report ends a pause.
+  claim if (old @workers).get(id) is some(was) and @workers.get(id) is some(worker) {
+    if worker.delivery == was.delivery {
+      identical(@pauses, old @pauses)
+    } else {
+      @pauses.show_delivery(old @pauses, was.size, was.launched_at)
+        and @pauses.are_same_but_for(was.size, old @pauses)
+    }
+  }
+
   // The queue's count still includes a job that was taken after it. So news of a worker that stays
   // in service never leaves one more of those jobs to order a machine for.
   claim if @demand is some(demand) and report.at > demand.latest.at {
@@ -149,6 +172,10 @@ export fn Sizer.report_worker(edit self, now: Moment, id: Str, report: WorkerRep
   if report.finished < 0 { fail :negative_count }
   edit worker = @workers.get(id) else fail :unknown_worker
   if worker.latest is some(held) and not @policy.supersedes(report.at, held.at, now) { return }
+
+  if worker.delivery is not :settled and report.state is not :booting {
+    @pauses.record_delivery(worker.size, worker.launched_at)
+  }
 
   if worker.record(report, @policy) is some(sample) {
     @speeds[worker.size].add(sample, report.at, @policy.measure_over)
@@ -204,7 +231,7 @@ export fn Sizer.decide(edit self, now: Moment) -> Plan {
 
   // The fleet grows only for a shortage, and none is left that it could have grown for.
   claim result.requested <= before or before < @policy.min_workers or known.is_short(now)
-  claim not @is_short(now) or not @has_open_size()
+  claim not @is_short(now) or not @has_open_size(now)
   claim result.wants_a_size == @is_short(now)
 
   // While there's room, no waiting job is left to a worker whose own job isn't due in time. Nor
@@ -212,7 +239,7 @@ export fn Sizer.decide(edit self, now: Moment) -> Plan {
   claim @free_workers_suffice(now)
     or @unclaimed_jobs(now) <= 0
     or @workers.size >= @policy.max_workers
-    or not @has_open_size()
+    or not @has_open_size(now)
   claim @free_workers_suffice(now) or result.drain.size <= excess
 
   // It stops growing as soon as it can, and no choice of sizes wastes room that the backlog needs.
@@ -327,6 +354,7 @@ export fn Sizer.decide(edit self, now: Moment) -> Plan {
     stalled,
     requested: @requested(),
     hold,
+    paused: @paused_sizes(now),
     wants_a_size: growth.wants_a_size,
     needed_jobs: jobs_in(@work_due(now)),
     capacity_jobs: jobs_in(@capacity(now)),

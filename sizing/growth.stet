@@ -97,14 +97,15 @@ spec fn Sizer.machines_of(self, size: Int) -> Int {
 }
 
 // How many more machines of this size could be ordered for a shortage.
-spec fn Sizer.available(self, size: Int) -> Int {
+spec fn Sizer.available(self, size: Int, now: Moment) -> Int {
   require 0 <= size < @policy.sizes.size
 
+  if @is_paused(size, now) { return 0 }
   max(@policy.sizes[size].most_machines() - @machines_of(size), 0)
 }
 
-spec fn Sizer.has_open_size(self) -> Bool {
-  any size in 0..@policy.sizes.size { @available(size) > 0 }
+spec fn Sizer.has_open_size(self, now: Moment) -> Bool {
+  any size in 0..@policy.sizes.size { @available(size, now) > 0 }
 }
 
 // Whether the workers that aren't tied up have the capacity for all the jobs that are waiting.
@@ -133,7 +134,7 @@ spec fn Sizer.has_room_to_cover(self, now: Moment) -> Bool {
   room = min(@policy.max_workers - @workers.size, @unclaimed_jobs(now))
   shortage = @needed(now) - total_capacity(@workers, @policy, @speeds, now)
   room > 0 and any size in 0..@speeds.size {
-    shortage <= min(room, @available(size)) * @work_after_boot(size)
+    shortage <= min(room, @available(size, now)) * @work_after_boot(size)
   }
 }
 
@@ -155,14 +156,14 @@ fn Sizer.grow(edit self, now: Moment) -> Growth {
   claim identical(self, Sizer { ..old self, workers: @workers, next_number: @next_number })
   claim @requested() == (old self).requested() + result.orders.size
   claim @workers.size == (old @workers).size + result.orders.size
-  claim @requested() >= @policy.min_workers and not (@is_short(now) and @has_open_size())
+  claim @requested() >= @policy.min_workers and not (@is_short(now) and @has_open_size(now))
   claim result.wants_a_size == @is_short(now)
   claim result.orders.is_empty()
     or @workers.size <= @policy.max_workers
     or @requested() == @policy.min_workers
   claim result.orders.is_empty()
     == ((old self).requested() >= @policy.min_workers
-      and not ((old self).is_short(now) and (old self).has_open_size()))
+      and not ((old self).is_short(now) and (old self).has_open_size(now)))
   claim if result.orders.is_empty() { identical(self, old self) } else { @has_unheard_worker() }
   claim @follows_from(old self, result.orders, [], now)
   claim result.orders.is_empty()
@@ -172,7 +173,7 @@ fn Sizer.grow(edit self, now: Moment) -> Growth {
     total_capacity(@workers, @policy, @speeds, now) >= @needed(now)
   }
 
-  var offers = @offers()
+  var offers = @offers(now)
   needed = @needed(now)
   var shortage = needed - min(@capacity(now), needed), requested = @requested()
   var room = min(i128(@policy.max_workers) - @workers.size, @unclaimed_jobs(now))
@@ -231,12 +232,13 @@ fn Sizer.aim(self, requested: Int) -> Aim {
   if @workers.size < @policy.max_workers.ceil_div(2) { :best_value } else { :most_work }
 }
 
-fn Sizer.offers(self) -> List<Offer> {
+fn Sizer.offers(self, now: Moment) -> List<Offer> {
   claim result.size == @speeds.size
   claim every size, offer in result { offer.work == @work_after_boot(size) }
 
   var offers = List.filled_by(@speeds.size, size => {
-    Offer.of(@policy.sizes[size], @speeds[size].jobs_per_hour(), @policy.clear_within)
+    offer = Offer.of(@policy.sizes[size], @speeds[size].jobs_per_hour(), @policy.clear_within)
+    Offer { ..offer, is_paused: @pauses.end_of(size, now) is not none }
   })
 
   for _, worker in @workers {

@@ -63,9 +63,10 @@ pub data Offer {
   room: Int,
   // The machines that use up some of that room, though they're no longer requested.
   draining: Size = 0,
+  is_paused: Bool = false,
 }
 
-// The offer to a fleet that has no machines.
+// The offer to a fleet that has no machines and no pauses.
 pub fn Offer.of(size: MachineSize, jobs_per_hour: F64, clear_within: Duration) -> Offer {
   require size.billing_period > 0s
 
@@ -78,7 +79,7 @@ pub fn Offer.of(size: MachineSize, jobs_per_hour: F64, clear_within: Duration) -
   }
 }
 
-pub fn Offer.is_open(self) -> Bool { @room > 0 }
+pub fn Offer.is_open(self) -> Bool { @room > 0 and not @is_paused }
 
 // A machine that fills the minimum stays for good, so its first bill says little about its cost.
 pub type Aim = cheapest_to_keep | best_value | most_work
@@ -153,9 +154,11 @@ fn find_fastest(offers: [Offer]) -> Size? {
   fastest
 }
 
-// The minimum has to be reached even if no size is open.
+// The minimum has to be reached even if no size is open. Then a pause gives way before a limit
+// does.
 pub fn choose_for_minimum(offers: [Offer]) -> Size? {
-  find_cheapest(offers, offer => offer.room > -offer.draining)
+  find_cheapest(offers, offer => offer.room > 0)
+    else find_cheapest(offers, offer => offer.room > -offer.draining)
 }
 
 // Returns the first of the matching offers that have the lowest price per hour.

@@ -6,6 +6,12 @@ pub data Order {
   size: Text,
 }
 
+pub data PausedSize {
+  size: Text,
+  // It can be ordered again from this moment on.
+  until: Moment,
+}
+
 // Why no surplus can be retired. A report that never came counts as stale.
 pub type Hold = queue_stale | queue_history_short | worker_booting | worker_stale
 
@@ -26,6 +32,8 @@ pub data Plan {
   // The workers that are booting or in service once this plan is carried out.
   requested: Int,
   hold: Hold?,
+  // The sizes that aren't being ordered because an order failed, in the policy's order.
+  paused: List<PausedSize>,
   // Whether it leaves a shortage that it would have ordered for, if any size had been open.
   wants_a_size: Bool,
   // The backlog and its headroom, plus the jobs expected within `clear_within`, or 0 if unknown.

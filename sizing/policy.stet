@@ -41,6 +41,8 @@ pub data Policy {
   retire_window: Duration,
   // A margin for error. It's added to the backlog when growing, and to the arrivals when shrinking.
   headroom_percent: Int,
+  // How long a size is paused when an order for it first fails. 0 means no pauses.
+  retry_after: Duration = 0s,
 }
 
 // The part of `check` that the proofs rely on.
@@ -60,7 +62,7 @@ pub fn Policy.check(self) fails Problem {
   if @name.is_empty() { fail :no_name }
   if not (0 <= @min_workers <= @max_workers) { fail :bad_limits }
   times = [@clear_within, @measure_over, @stale_after, @retire_window]
-  if times.any(time => time <= 0s) or @stop_time < 0s { fail :bad_timing }
+  if times.any(time => time <= 0s) or @stop_time < 0s or @retry_after < 0s { fail :bad_timing }
   if @lost_after < @stale_after { fail :lost_too_soon }
   if @headroom_percent < 0 { fail :bad_headroom }
   if @sizes.is_empty() { fail :no_sizes }

@@ -18,6 +18,7 @@ test "a policy that makes no sense is refused, with the reason" {
   expect Policy { ..good, stale_after: 0s }.check() fails :bad_timing
   expect Policy { ..good, retire_window: 0s }.check() fails :bad_timing
   expect Policy { ..good, stop_time: -1s }.check() fails :bad_timing
+  expect Policy { ..good, retry_after: -1us }.check() fails :bad_timing
   expect Policy { ..good, lost_after: 1m }.check() fails :lost_too_soon
   expect Policy { ..good, headroom_percent: -1 }.check() fails :bad_headroom
   expect Policy { ..good, sizes: [] }.check() fails :no_sizes

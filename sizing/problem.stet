@@ -2,7 +2,7 @@
 pub table Problem     | message: Str {
   no_name             | "the fleet's name, a size's name or a worker's ID is empty"
   bad_limits          | "the limits must satisfy 0 <= minimum <= maximum"
-  bad_timing          | "the policy's times must be positive, though the stop time may be 0"
+  bad_timing          | "the policy's times must be positive, though the stop and retry times may be 0"
   lost_too_soon       | "a worker can't count as lost before its report is stale"
   bad_headroom        | "the headroom can't be negative"
   no_sizes            | "the policy needs at least one machine size"

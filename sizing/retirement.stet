@@ -175,7 +175,7 @@ fn Sizer.downsize(edit self, keep: i128, now: Moment) -> Exchange? {
 
   if @workers.size >= @policy.max_workers { return none }
   capacity = @capacity(now)
-  offers = @offers()
+  offers = @offers(now)
 
   for id in @retirement_order(now) {
     invariant identical(self, old self)

@@ -54,3 +54,7 @@ pub fn readme_policy(min_workers: Int = 0) -> Policy {
     headroom_percent: 20,
   }
 }
+
+pub fn retrying_policy(min_workers: Int = 0) -> Policy {
+  Policy { ..readme_policy(min_workers), retry_after: 5m }
+}

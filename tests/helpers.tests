@@ -48,3 +48,17 @@ pub fn orders_of(plan: Plan) -> Text {
   for order in plan.launch { counts.increment(order.size) }
   counts.map((size, count) => "{count} {size}").join(", ")
 }
+
+// A plan's pauses, such as "large until 08:05:00". `start` is 08:00.
+pub fn pauses_of(plan: Plan) -> Text {
+  plan.paused.map(pause => "{pause.size} until {time_of_day(pause.until)}").join(", ")
+}
+
+fn time_of_day(at: Moment) -> Text { "{at}"[11..19] }
+
+// Makes a plan, and reports that the cloud refused all of its orders.
+pub fn refused_plan(edit sizer: Sizer, now: Moment) -> Plan {
+  plan = sizer.decide(now)
+  for order in plan.launch { sizer.report_refusal(now, order.id) }
+  plan
+}
