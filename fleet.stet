@@ -110,7 +110,10 @@ export fn Sizer.report_refusal(edit self, now: Moment, id: Str) fails Problem {
 
   worker = @workers.get(id) else fail :unknown_worker
   if worker.delivery is :settled { fail :not_awaited }
-  @pauses.record_failure(worker.size, now, @policy.retry_after)
+  if worker.delivery is :awaited {
+    @pauses.record_failure(worker.size, now, @policy.retry_after)
+  }
+
   _ = @workers.swap_remove(id)
 }
 
@@ -211,7 +214,7 @@ export fn Sizer.decide(edit self, now: Moment) -> Plan {
   spec before = (old self).requested()
   spec excess = max(before - (old @policy).max_workers, 0)
   spec heard = if (old self).is_set_back(now) { (old self).without_reports(now) } else { old self }
-  spec known = heard.with_stalls_found()
+  spec known = heard.with_failures_found(now).with_stalls_found()
 
   // The count stays within the owner's limits. Draining machines only overflow them to keep the
   // minimum.
@@ -302,7 +305,7 @@ export fn Sizer.decide(edit self, now: Moment) -> Plan {
   )
 
   if @is_set_back(now) { self = @without_reports(now) }
-  self = @with_stalls_found()
+  self = @with_failures_found(now).with_stalls_found()
   @decided_at = max(@decided_at else now, now)
   prove not @is_set_back(now)
   prove if (old self).is_set_back(now) { @has_no_reports() }

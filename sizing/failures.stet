@@ -6,6 +6,49 @@ spec fn Sizer.is_paused(self, size: Size, now: Moment) -> Bool {
   @pauses.latest.get(size) is some(pause) and now < pause.ends_at
 }
 
+// An order fails if its machine is lost before it has ever come up. The machine stays in the fleet.
+fn Sizer.with_failures_found(take self, now: Moment) -> Sizer {
+  claim identical(result, Sizer { ..old self, workers: result.workers, pauses: result.pauses })
+  claim result.requested() == (old self).requested()
+  claim every id: Text { result.workers.has(id) == (old @workers).has(id) }
+  claim every id, was in old @workers {
+    result.workers.get(id)
+      == if was.delivery is :awaited and was.is_lost(result.policy, now) {
+        Worker { ..was, delivery: :failed }
+      } else {
+        was
+      }
+  }
+
+  // Just those machines' sizes are paused for it, from now.
+  claim every size: Size {
+    if any _, was in old @workers { was.size == size and was.is_failing(result.policy, now) } {
+      result.pauses.show_failure(old @pauses, size, now, result.policy.retry_after)
+    } else {
+      result.pauses.latest.get(size) == (old @pauses).latest.get(size)
+    }
+  }
+
+  // Looking again finds no more.
+  claim result.has_no_new_failures(now)
+  claim if (old self).has_no_new_failures(now) { identical(result, old self) }
+
+  var sizes = Set<Size>()
+  for _, edit worker in @workers {
+    if worker.is_failing(@policy, now) {
+      worker.delivery = :failed
+      sizes.add(worker.size)
+    }
+  }
+
+  for size in sizes { @pauses.record_failure(size, now, @policy.retry_after) }
+  self
+}
+
+spec fn Sizer.has_no_new_failures(self, now: Moment) -> Bool {
+  every _, worker in @workers { not worker.is_failing(@policy, now) }
+}
+
 fn Sizer.paused_sizes(self, now: Moment) -> List<PausedSize> {
   var paused = List<PausedSize>()
   for size, machine in @policy.sizes {

@@ -17,9 +17,9 @@ pub data WorkerReport {
   finished: Int,
 }
 
-// What has become of a machine's order. It's settled once the machine has come up, and for one that
-// was adopted.
-pub type Delivery = awaited | settled
+// What has become of a machine's order. It has failed once a plan has found the machine lost. It's
+// settled once the machine has come up, however late, and for one that was adopted.
+pub type Delivery = awaited | failed | settled
 
 pub data Worker {
   // Its position in the policy's sizes.
@@ -161,6 +161,10 @@ pub fn Worker.is_lost(self, policy: Policy, now: Moment) -> Bool {
   }
 
   now - since > policy.lost_after
+}
+
+pub fn Worker.is_failing(self, policy: Policy, now: Moment) -> Bool {
+  @delivery is :awaited and @is_lost(policy, now)
 }
 
 pub fn Worker.has_fresh_report(self, policy: Policy, now: Moment) -> Bool {
