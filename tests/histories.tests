@@ -1,12 +1,15 @@
 // Plays generated histories, and judges each plan by a ledger of what the controller has seen.
 
 import ../fleet { Sizer }
-import ../sizing/plan { Plan }
+import ../sizing/plan { PausedSize, Plan }
+import ../sizing/policy { Policy }
 import ../sizing/samples { sample_policy, start }
 import ../sizing/worker { State }
 import ./helpers { tell, tell_queue }
 
 type Few = Int where 0 <= it <= 5
+
+const both_sizes: List<Size> = [0, 1]
 
 type Step =
   | pass(u8)
@@ -15,19 +18,28 @@ type Step =
   | report(u8, State)
   | adopt(Bool, u8)
   | remove(u8)
+  | refuse(u8)
+  | refuse_all
   | quiet_spell(Few)
 
 data Entry {
   id: Text,
+  // Its position in the policy.
+  size: Size,
   launched_at: Moment,
+  can_be_refused: Bool = false,
+  has_failed: Bool = false,
   heard: (Moment, State)? = none,
   is_retired: Bool = false,
 }
 
+// A size's latest pause.
+data Spell { began_at: Moment, length: Duration, starts_again: Bool = false }
+
 type World {
   sizer: Sizer,
-  min_workers: Int,
-  max_workers: Int,
+  policy: Policy,
+  spells: [Spell?; 2] = [none, none],
   now: Moment = start,
   decided_at: Moment? = none,
   queue_at: Moment? = none,
@@ -46,6 +58,37 @@ fn World.hear(edit self, at: Size, state: State) {
   if entry.heard is some((held_at, _)) and is_ignored(@now, held_at) { return }
   entry.heard = (@now, state)
   if state is :draining | :drained { entry.is_retired = true }
+  if state is not :booting and replace(edit entry.can_be_refused, false) {
+    if edit @spells[entry.size] is some(spell) and entry.launched_at > spell.began_at {
+      spell.starts_again = true
+    }
+  }
+}
+
+fn World.pause_end(self, size: Size) -> Moment? {
+  spell = try @spells[size]
+  if @now < spell.began_at + spell.length { spell.began_at + spell.length } else { none }
+}
+
+fn World.fail_order(edit self, at: Size) {
+  size = @ledger[at].size
+  if replace(edit @ledger[at].has_failed, true) or @pause_end(size) is not none { return }
+  var length = @policy.retry_after
+  if @spells[size] is some(last) and not last.starts_again {
+    length = min(last.length * 2, length * 8)
+  }
+
+  if length > 0s { @spells[size] = Spell { began_at: @now, length } }
+}
+
+fn World.refuse(edit self, at: Size) {
+  if not @ledger[at].can_be_refused {
+    expect @sizer.report_refusal(@now, @ledger[at].id) fails :not_awaited
+    return
+  }
+
+  @fail_order(at)
+  @sizer.report_refusal(@now, @ledger.remove(at).id)
 }
 
 fn World.hear_queue(edit self, depth: Int) {
@@ -60,14 +103,17 @@ fn World.play(edit self, step: Step) {
     :queue(depth) => @hear_queue(depth)
     :report(pick, state) => if not @ledger.is_empty() { @hear(Int(pick) % @ledger.size, state) }
     :adopt(is_large, minutes) => {
-      entry = Entry { id: "old-{@used_ids.size}", launched_at: @now - Int(minutes) * 1m }
-      @sizer.adopt(@now, entry.id, if is_large { "large" } else { "small" }, entry.launched_at)
+      size = if is_large { 1 } else { 0 }
+      entry = Entry { id: "old-{@used_ids.size}", size, launched_at: @now - Int(minutes) * 1m }
+      @sizer.adopt(@now, entry.id, @policy.sizes[size].name, entry.launched_at)
       @used_ids.add(entry.id)
       @ledger.push(entry)
     }
     :remove(pick) => if not @ledger.is_empty() {
       @sizer.remove(@ledger.remove(Int(pick) % @ledger.size).id)
     }
+    :refuse(pick) => if not @ledger.is_empty() { @refuse(Int(pick) % @ledger.size) }
+    :refuse_all => for at in reverse 0..@ledger.size { @refuse(at) }
     // Random steps would seldom leave every measurement fresh, which shrinking needs.
     :quiet_spell(jobs_per_minute) => for _ in 0..55 {
       @now += 1m
@@ -83,6 +129,7 @@ fn World.read_clock(edit self) {
   if @decided_at is some(then) and then - @now > 2m {
     @decided_at = none
     @queue_at = none
+    @spells = [none, none]
     for edit entry in @ledger {
       entry.heard = none
       entry.launched_at = min(entry.launched_at, @now)
@@ -92,9 +139,36 @@ fn World.read_clock(edit self) {
   @decided_at = max(@decided_at else @now, @now)
 }
 
+// Whether the size's limit has room for another machine, beside those that are counted.
+fn World.has_room(self, size: Size, counts: fn(Entry) -> Bool) -> Bool {
+  limit = @policy.sizes[size].limit
+  limit == 0 or @ledger.count(entry => entry.size == size and counts(entry)) < limit
+}
+
+fn World.open_sizes(self) -> List<Size> {
+  both_sizes.filter(size => @pause_end(size) is none and @has_room(size, _ => true))
+}
+
+// Small is the cheaper, so it's the first choice.
+fn World.size_for_minimum(self) -> Size? {
+  both_sizes.first_where(size => @has_room(size, _ => true))
+    else both_sizes.first_where(size => @has_room(size, entry => not entry.is_retired))
+}
+
+fn World.judge_pauses(edit self, plan: Plan) {
+  for at in 0..@ledger.size {
+    if @ledger[at].can_be_refused and plan.lost.has(@ledger[at].id) { @fail_order(at) }
+  }
+
+  expect plan.paused == both_sizes.filter_map(size => {
+    @pause_end(size).map(until => PausedSize { size: @policy.sizes[size].name, until })
+  })
+}
+
 fn World.judge(edit self, plan: Plan) {
+  @judge_pauses(plan)
   in_service = @ledger.filter(entry => not entry.is_retired)
-  excess = max(in_service.size - @max_workers, 0)
+  excess = max(in_service.size - @policy.max_workers, 0)
   is_current = @queue_at is some(at)
     and @now - at <= 2m
     and in_service.all(entry => entry.heard is some((heard_at, _)) and @now - heard_at <= 2m)
@@ -117,21 +191,46 @@ fn World.judge(edit self, plan: Plan) {
   for order in plan.launch {
     expect not @used_ids.has(order.id)
     @used_ids.add(order.id)
-    @ledger.push(Entry { id: order.id, launched_at: @now })
+    size = if order.size == "large" { 1 } else { 0 }
+    if not @open_sizes().has(size) {
+      expect @open_sizes().is_empty() and size == @size_for_minimum()
+      expect plan.drain.is_empty() and plan.requested == @policy.min_workers
+    }
+
+    @ledger.push(Entry { id: order.id, size, launched_at: @now, can_be_refused: true })
   }
 
   requested = @ledger.count(entry => not entry.is_retired)
-  expect plan.requested == requested and @min_workers <= requested <= @max_workers
-  expect plan.launch.is_empty() or @ledger.size <= @max_workers or requested == @min_workers
+  expect plan.requested == requested and @policy.min_workers <= requested <= @policy.max_workers
+  expect plan.launch.is_empty()
+    or @ledger.size <= @policy.max_workers
+    or requested == @policy.min_workers
+  if plan.wants_a_size {
+    expect @open_sizes().is_empty() and @ledger.size < @policy.max_workers
+  }
 }
+
+data Supply { retry_minutes: Few, small_limit: Few, large_limit: Few }
 
 test "every plan keeps the rules, whatever came before" (
   fewest: Few,
   more: Few,
+  supply: Supply?,
   steps: List<Step>,
 ) {
-  sizer = Sizer.new(sample_policy(fewest, fewest + more))
-  var world = World { sizer, min_workers: fewest, max_workers: fewest + more }
+  var policy = sample_policy(fewest, fewest + more)
+  if supply is some(terms) {
+    policy.retry_after = terms.retry_minutes * 1m
+    policy.sizes[0].limit = terms.small_limit
+    policy.sizes[1].limit = terms.large_limit
+    if min(terms.small_limit, terms.large_limit) > 0
+        and terms.small_limit + terms.large_limit < fewest {
+      expect Sizer.new(policy) fails :no_room_for_minimum
+      return
+    }
+  }
+
+  var world = World { sizer: Sizer.new(policy), policy }
   for step in steps {
     world.play(step)
     world.read_clock()

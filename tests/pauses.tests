@@ -4,6 +4,7 @@ import ../fleet { Sizer }
 import ../sizing/policy { Policy }
 import ../sizing/samples { retrying_policy, start }
 import ./helpers { orders_of, pauses_of, refused_plan, tell, tell_queue }
+import ./site { Site }
 
 fn sizer_with_backlog(take policy: Policy, depth: Int) -> Sizer {
   var sizer = Sizer.new(policy)
@@ -25,6 +26,20 @@ test "a shortage that was refused is ordered in another size, once" {
   plan = sizer.decide(now)
   expect orders_of(plan) == "40 small" and pauses_of(plan) == "large until 08:05:00"
   expect sizer.decide(now).launch.is_empty()
+}
+
+test "a morning's batch starts on time though large is sold out" {
+  var site = Site {
+    sizer: Sizer.new(retrying_policy()),
+    job_seconds: 30,
+    machines: [],
+    seconds_to_boot: 120,
+    sold_out: "large",
+    second: -30,
+  }
+
+  site.play(3 * 3600, second => if second == 0 { 1200 } else { 0 })
+  expect site.finished == 1200 and site.longest_wait <= 20 * 60 and site.refused == 9
 }
 
 test "with no retry time, or after plain removals, the same size is ordered again" {

@@ -57,12 +57,15 @@ pub data Site {
   job_seconds: Int,
   machines: List<Machine>,
   seconds_to_boot: Int = boot_seconds,
+  // The cloud refuses every order for this size.
+  sold_out: Text? = none,
   second: Int = 0,
   // When each waiting job arrived.
   waiting: Deque<Int> = Deque(),
   finished: Int = 0,
   longest_wait: Int = 0,
   most_machines: Int = 0,
+  refused: Int = 0,
   // The minutes that its machines have begun.
   paid_minutes: Int = 0,
 }
@@ -121,6 +124,12 @@ pub fn Site.play(edit self, until: Int, arrivals: fn(Int) -> Int) {
     @report()
     plan = @sizer.decide(@now())
     for order in plan.launch {
+      if @sold_out == order.size {
+        @sizer.report_refusal(@now(), order.id)
+        @refused += 1
+        continue
+      }
+
       ready_at = @second + @seconds_to_boot
       @machines.push(Machine { id: order.id, launched_at: @second, ready_at })
     }
