@@ -4,6 +4,7 @@ package fleet
 import "C"
 
 import (
+	"cmp"
 	"errors"
 	"fmt"
 	"runtime"
@@ -57,6 +58,15 @@ func (a *arguments) state(s State) C.fleet_State {
 
 func duration(d time.Duration) C.fleet_Duration { return C.fleet_Duration(d.Microseconds()) }
 
+// The library's times are in whole microseconds. A shorter retry time mustn't become 0, which would
+// accept a negative one, and turn pauses off for a positive one.
+func retryTime(d time.Duration) C.fleet_Duration {
+	if duration(d) == 0 {
+		return C.fleet_Duration(cmp.Compare(d, 0))
+	}
+	return duration(d)
+}
+
 func (a *arguments) policy(p Policy) C.fleet_Policy {
 	sizes := make([]C.fleet_MachineSize, len(p.Sizes))
 	for i, size := range p.Sizes {
@@ -66,6 +76,7 @@ func (a *arguments) policy(p Policy) C.fleet_Policy {
 			price_per_hour: C.int64_t(size.PricePerHour),
 			boot_time:      duration(size.BootTime),
 			billing_period: duration(size.BillingPeriod),
+			limit:          C.int64_t(size.Limit),
 		}
 	}
 	a.pins.Pin(unsafe.SliceData(sizes))
@@ -81,6 +92,7 @@ func (a *arguments) policy(p Policy) C.fleet_Policy {
 		stop_time:        duration(p.StopTime),
 		retire_window:    duration(p.RetireWindow),
 		headroom_percent: C.int64_t(p.HeadroomPercent),
+		retry_after:      retryTime(p.RetryAfter),
 	}
 }
 
@@ -104,12 +116,16 @@ func goPlan(from *C.fleet_Plan) Plan {
 		Launch: goList(from.launch.data, from.launch.size, func(order C.fleet_Order) Order {
 			return Order{ID: goString(order.id), Size: goString(order.size)}
 		}),
-		Drain:        goStrings(from.drain),
-		DrainAgain:   goStrings(from.drain_again),
-		Stop:         goStrings(from.stop),
-		Lost:         goStrings(from.lost),
-		Stalled:      goStrings(from.stalled),
-		Requested:    int(from.requested),
+		Drain:      goStrings(from.drain),
+		DrainAgain: goStrings(from.drain_again),
+		Stop:       goStrings(from.stop),
+		Lost:       goStrings(from.lost),
+		Stalled:    goStrings(from.stalled),
+		Requested:  int(from.requested),
+		Paused: goList(from.paused.data, from.paused.size, func(pause C.fleet_PausedSize) PausedSize {
+			return PausedSize{Size: goString(pause.size), Until: time.UnixMicro(int64(pause.until))}
+		}),
+		WantsASize:   bool(from.wants_a_size),
 		NeededJobs:   float64(from.needed_jobs),
 		CapacityJobs: float64(from.capacity_jobs),
 		JobsPerHour: goList(from.jobs_per_hour.data, from.jobs_per_hour.size, func(speed C.double) float64 {

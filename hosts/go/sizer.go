@@ -59,12 +59,22 @@ func (s *Sizer) Adopt(now time.Time, id, size string, launchedAt time.Time) erro
 	})
 }
 
-// Remove forgets a machine that has been stopped, has died, or was ordered and refused.
+// Remove forgets a machine that has been stopped or has died. That's never a failed order.
 func (s *Sizer) Remove(id string) error {
 	var args arguments
 	cID := args.str(id)
 	return s.update(&args, func(c *C.session, result *C.fleet_NothingOrProblem) C.fleet_TryStatus {
 		return C.fleet_try_Sizer_remove(&c.heap, &c.sizer, cID, result)
+	})
+}
+
+// ReportRefusal forgets a machine that the cloud has refused to supply, and pauses its size. It
+// returns ErrNotAwaited for one that was adopted, or has ever reported any state but Booting.
+func (s *Sizer) ReportRefusal(now time.Time, id string) error {
+	var args arguments
+	cNow, cID := args.moment(now), args.str(id)
+	return s.update(&args, func(c *C.session, result *C.fleet_NothingOrProblem) C.fleet_TryStatus {
+		return C.fleet_try_Sizer_report_refusal(&c.heap, &c.sizer, cNow, cID, result)
 	})
 }
 

@@ -161,6 +161,23 @@ func TestPriceDecidesBetweenEqualSizes(t *testing.T) {
 	expect(t, decide(t, newSizer(t, policy), start).Launch[0].Size, "spot")
 }
 
+func TestRefusalsAndLimitsReachThePlan(t *testing.T) {
+	policy := samplePolicy()
+	policy.RetryAfter = 7 * time.Minute
+	policy.Sizes[0].Limit = 3
+	sizer := newSizer(t, policy)
+	must(t, sizer.ReportQueue(start, fleet.QueueReport{At: start, Depth: 200}))
+	first := decide(t, sizer, start)
+	expect(t, first.WantsASize, false)
+
+	now := start.Add(time.Second)
+	must(t, sizer.ReportRefusal(now, first.Launch[0].ID))
+	plan := decide(t, sizer, now)
+	expect(t, plan.Paused, []fleet.PausedSize{{Size: "large", Until: now.Add(7 * time.Minute)}})
+	expect(t, plan.WantsASize, true)
+	expect(t, plan.Requested, 3)
+}
+
 func TestBadCallsLeaveTheSizerUsable(t *testing.T) {
 	sizer := newSizer(t, samplePolicy())
 	must(t, sizer.Adopt(start, "a", "small", start))
@@ -171,6 +188,9 @@ func TestBadCallsLeaveTheSizerUsable(t *testing.T) {
 		{sizer.Adopt(start, "b", "small", time.Time{}), fleet.ErrInvalidArgument},
 		{sizer.Adopt(start, "b", "small", start.AddDate(20_000, 0, 0)), fleet.ErrInvalidArgument},
 		{sizer.Remove(""), fleet.ErrUnknownWorker},
+		{sizer.ReportRefusal(start, "b"), fleet.ErrUnknownWorker},
+		{sizer.ReportRefusal(start, "a"), fleet.ErrNotAwaited},
+		{sizer.ReportRefusal(time.Time{}, "a"), fleet.ErrInvalidArgument},
 		{sizer.ReportWorker(start, "a", fleet.WorkerReport{At: start}), fleet.ErrInvalidArgument},
 		{sizer.ReportQueue(start, fleet.QueueReport{At: start, Depth: -1}), fleet.ErrNegativeCount},
 		{sizer.ReportQueue(start, fleet.QueueReport{At: start.Add(time.Second)}), fleet.ErrFromTheFuture},
@@ -191,6 +211,11 @@ func TestBadPolicyIsExplained(t *testing.T) {
 	_, err := fleet.New(policy)
 	expect(t, fmt.Sprint(err), "fleet: the policy needs at least one machine size")
 	expect(t, fleet.Problem(255).Error(), "fleet: unknown problem")
+
+	policy = samplePolicy()
+	policy.RetryAfter = -time.Nanosecond
+	_, err = fleet.New(policy)
+	expect(t, fmt.Sprint(err), "fleet: the policy's times must be positive, though the stop and retry times may be 0")
 }
 
 func TestCallersAtOnceOrderOneShortageOnce(t *testing.T) {
@@ -219,6 +244,38 @@ func TestCallersAtOnceOrderOneShortageOnce(t *testing.T) {
 	expect(t, launched.Load(), 12)
 }
 
+func TestCallersAtOnceReplaceARefusedShortageOnce(t *testing.T) {
+	policy := samplePolicy()
+	policy.RetryAfter = 5 * time.Minute
+	sizer := newSizer(t, policy)
+	must(t, sizer.ReportQueue(start, fleet.QueueReport{At: start, Depth: 1250}))
+	orders := decide(t, sizer, start).Launch
+	var refused, launched atomic.Int64
+	var callers sync.WaitGroup
+	for range 8 {
+		callers.Add(1)
+		go func() {
+			defer callers.Done()
+			for _, order := range orders {
+				if sizer.ReportRefusal(start, order.ID) == nil {
+					refused.Add(1)
+				}
+				plan, err := sizer.Decide(start)
+				if err != nil {
+					t.Error(err)
+				}
+				launched.Add(int64(len(plan.Launch)))
+			}
+		}()
+	}
+	callers.Wait()
+
+	// Six large machines would have done the 1,500 jobs that are needed, and a small one does 28.
+	expect(t, refused.Load(), 6)
+	expect(t, launched.Load(), 54)
+	expect(t, decide(t, sizer, start).Paused, []fleet.PausedSize{{Size: "large", Until: start.Add(5 * time.Minute)}})
+}
+
 func TestHundredThousandWorkers(t *testing.T) {
 	policy := samplePolicy()
 	policy.MaxWorkers = 100_000
@@ -235,4 +292,19 @@ func TestHundredThousandWorkers(t *testing.T) {
 		must(t, sizer.ReportWorker(now, order.ID, fleet.WorkerReport{At: now, State: fleet.Idle}))
 	}
 	expect(t, len(decide(t, sizer, now).Drain), policy.MaxWorkers)
+}
+
+func TestHundredThousandRefusals(t *testing.T) {
+	policy := samplePolicy()
+	policy.MinWorkers, policy.MaxWorkers, policy.RetryAfter = 100_000, 100_000, time.Minute
+	policy.Sizes[0].Limit, policy.Sizes[1].Limit = 60_000, 60_000
+	sizer := newSizer(t, policy)
+	for range 2 {
+		counts := map[string]int{}
+		for _, order := range decide(t, sizer, start).Launch {
+			counts[order.Size]++
+			must(t, sizer.ReportRefusal(start, order.ID))
+		}
+		expect(t, counts, map[string]int{"small": 60_000, "large": 40_000})
+	}
 }

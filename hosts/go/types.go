@@ -15,6 +15,7 @@ type MachineSize struct {
 	PricePerHour  int64         // In any unit, as long as all sizes use the same one.
 	BootTime      time.Duration // The usual time from ordering a machine until it takes jobs.
 	BillingPeriod time.Duration // A period that has begun is paid for in full.
+	Limit         int           // The most machines of this size that the fleet may have, in any state. 0 means no limit.
 }
 
 // Policy is what the owner decides. It has no defaults.
@@ -30,6 +31,7 @@ type Policy struct {
 	StopTime        time.Duration // The time it takes to drain an idle worker and stop it.
 	RetireWindow    time.Duration // The most paid time to give up by retiring a surplus worker.
 	HeadroomPercent int           // A margin on the backlog when growing, and on arrivals when shrinking.
+	RetryAfter      time.Duration // How long a size is paused when an order first fails. 0 means no pauses.
 }
 
 // State is what a worker is doing.
@@ -89,6 +91,12 @@ type Order struct {
 	Size string
 }
 
+// PausedSize is a size that isn't being ordered, because an order for it failed.
+type PausedSize struct {
+	Size  string
+	Until time.Time // It can be ordered again from this moment on.
+}
+
 // Plan is what the controller should do now, and the estimates behind it.
 type Plan struct {
 	Launch     []Order  // Each is named once, and is in the fleet from now until it's removed.
@@ -99,6 +107,9 @@ type Plan struct {
 	Stalled    []string // These aren't lost, but have been at one job for too long. Look into them.
 	Requested  int      // The workers that are booting or in service once this plan is carried out.
 	Hold       Hold
+
+	Paused     []PausedSize // In the order of Policy.Sizes.
+	WantsASize bool         // A shortage is left that would have been ordered for, if any size had been open.
 
 	NeededJobs      float64   // The backlog and its headroom, plus the jobs expected within ClearWithin.
 	CapacityJobs    float64   // What the requested workers can finish within ClearWithin.
@@ -116,6 +127,7 @@ const (
 	ErrUnknownWorker Problem = C.fleet_Problem_unknown_worker
 	ErrNegativeCount Problem = C.fleet_Problem_negative_count
 	ErrFromTheFuture Problem = C.fleet_Problem_from_the_future
+	ErrNotAwaited    Problem = C.fleet_Problem_not_awaited
 )
 
 func (p Problem) Error() string {
