@@ -9,7 +9,6 @@ import ./helpers { tell_queue }
 type Few = Int where 0 <= it <= 3
 type Jobs = Int where 1 <= it <= 9
 type Room = Int where 0 <= it <= 8
-type Depth = Int where 0 <= it <= 50
 
 // A new machine does `jobs` in time. Those that were `adopted` are lost, so they do none.
 data Kind { jobs: Jobs, price: Jobs, limit: Few, adopted: Few }
@@ -29,10 +28,27 @@ fn most_jobs(kinds: [Kind], slots: Int) -> Int {
   most
 }
 
+// The maximum has room for `room` more machines, and the minimum needs `fewest`.
+fn judge(take sizer: Sizer, kinds: [Kind], room: Int, fewest: Int, depth: Int) {
+  tell_queue(edit sizer, start, depth)
+  plan = sizer.decide(start)
+  var jobs = 0, is_any_open = false
+  for at, kind in kinds {
+    count = plan.launch.count(order => order.size == "{at}")
+    jobs += count * kind.jobs
+    expect count <= kind.room(room)
+    if count < kind.room(room + 1) { is_any_open = true }
+  }
+
+  slots = max(min(room, depth), fewest)
+  expect fewest <= plan.launch.size <= slots
+  expect min(jobs, depth) == min(most_jobs(kinds, slots), depth)
+  expect plan.wants_a_size == (jobs < depth and plan.launch.size < slots and not is_any_open)
+}
+
 test "a plan covers the need if any mix would, and otherwise gets the most that any would" (
   catalog: Catalog,
   room: Room,
-  depth: Depth,
   below_minimum: Few,
 ) {
   var kinds: List<Kind> = [catalog.first, catalog.second, catalog.third]
@@ -54,18 +70,8 @@ test "a plan covers the need if any mix would, and otherwise gets the most that 
     for n in 0..kind.adopted { sizer.adopt(start - 1h, "{at}-{n}", "{at}", start - 1h) }
   }
 
-  tell_queue(edit sizer, start, depth)
-  plan = sizer.decide(start)
-  var jobs = 0, is_any_open = false
-  for at, kind in kinds {
-    count = plan.launch.count(order => order.size == "{at}")
-    jobs += count * kind.jobs
-    expect count <= kind.room(room)
-    if count < kind.room(room + 1) { is_any_open = true }
+  // The choice only matters when the need is close to the most that can be had.
+  for depth in 0..=most_jobs(kinds, room) + 1 {
+    judge(sizer, kinds, room, min_workers - adopted, depth)
   }
-
-  slots = max(min(room, depth), min_workers - adopted)
-  expect plan.launch.size <= slots and plan.requested >= min_workers
-  expect min(jobs, depth) == min(most_jobs(kinds, slots), depth)
-  expect plan.wants_a_size == (jobs < depth and plan.launch.size < slots and not is_any_open)
 }
