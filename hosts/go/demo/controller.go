@@ -92,7 +92,7 @@ func (c *Controller) Tick() (fleet.Plan, error) {
 		// After any other error the machine may exist, so it keeps counting until it's lost.
 		err := c.cloud.Launch(order)
 		if errors.Is(err, ErrRefused) {
-			errs = append(errs, c.sizer.Remove(order.ID))
+			errs = append(errs, c.sizer.ReportRefusal(c.now(), order.ID))
 		}
 		errs = append(errs, err)
 	}

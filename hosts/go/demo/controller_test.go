@@ -74,3 +74,26 @@ func TestHungWorkerIsNamedAndLeftToFinish(t *testing.T) {
 		t.Errorf("%d jobs were cut off", world.JobsCutOff)
 	}
 }
+
+func TestBatchIsDoneBySmallMachinesWhileLargeIsSoldOut(t *testing.T) {
+	world := NewWorld(midnight, policy.Sizes, 1)
+	world.SoldOut = "large"
+	world.Submit(1000)
+	controller := newController(t, world)
+	if _, err := controller.Tick(); !errors.Is(err, ErrRefused) {
+		t.Fatalf("got the error %v, want a refusal", err)
+	}
+	plan, err := controller.Tick()
+	if err != nil || len(plan.Paused) != 1 || !plan.Paused[0].Until.Equal(midnight.Add(policy.RetryAfter)) {
+		t.Fatalf("got the pauses %v, and the error %v", plan.Paused, err)
+	}
+
+	for ; world.Now.Hour() < 1; advance(world) {
+		if _, err := controller.Tick(); err != nil && !errors.Is(err, ErrRefused) {
+			t.Fatal(err)
+		}
+	}
+	if world.Finished < 1000 || world.LongestWait > policy.ClearWithin {
+		t.Errorf("%d jobs finished, and one waited for %v", world.Finished, world.LongestWait)
+	}
+}

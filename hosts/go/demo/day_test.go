@@ -1,6 +1,7 @@
 package main
 
 import (
+	"errors"
 	"fmt"
 	"testing"
 	"time"
@@ -29,7 +30,8 @@ func playDay(t *testing.T, world *World, events map[string]func(restart func()))
 			event(restart)
 		}
 		plan, err := controller.Tick()
-		if err != nil && world.FaultRate == 0 {
+		isSoldOut := world.SoldOut != "" && errors.Is(err, ErrRefused)
+		if err != nil && world.FaultRate == 0 && !isSoldOut {
 			t.Fatalf("%s: %v", clock, err)
 		}
 
@@ -79,6 +81,18 @@ func TestDayOfFaults(t *testing.T) {
 				"08:02:00": func(restart func()) { restart() },
 				"10:00:00": func(func()) { world.Crash() },
 				"17:00:00": func(restart func()) { restart() },
+			})
+		})
+	}
+}
+
+func TestDayWithLargeSoldOut(t *testing.T) {
+	for seed := range uint64(10) {
+		t.Run(fmt.Sprint(seed), func(t *testing.T) {
+			world := NewWorld(midnight, policy.Sizes, seed)
+			playDay(t, world, map[string]func(func()){
+				"12:00:00": func(func()) { world.SoldOut = "large" },
+				"15:00:00": func(func()) { world.SoldOut = "" },
 			})
 		})
 	}

@@ -1,9 +1,11 @@
-// Demo runs a controller through a simulated day, and prints the fleet for each hour.
+// Demo runs a controller through a simulated day, and prints the fleet for each hour, and when a
+// size is paused.
 package main
 
 import (
 	"fmt"
 	"log"
+	"slices"
 	"strings"
 	"time"
 
@@ -25,6 +27,7 @@ var policy = fleet.Policy{
 	StopTime:        time.Minute,
 	RetireWindow:    5 * time.Minute,
 	HeadroomPercent: 20,
+	RetryAfter:      5 * time.Minute,
 }
 
 const tick = 30 * time.Second
@@ -50,6 +53,14 @@ func advance(world *World) {
 	world.Blackout = "16:30:00" <= clock && clock < "18:30:00"
 }
 
+// soldOut returns the size that the cloud has run out of: large, from 12:00 to 15:00.
+func soldOut(now time.Time) string {
+	if clock := now.Format(time.TimeOnly); "12:00:00" <= clock && clock < "15:00:00" {
+		return "large"
+	}
+	return ""
+}
+
 func main() {
 	world := NewWorld(midnight, policy.Sizes, 1)
 	controller, err := NewController(world.Clock, policy, world)
@@ -58,18 +69,23 @@ func main() {
 	}
 	defer controller.Close()
 
-	fmt.Printf("time   jobs/h  waiting  %-32s%-23s%s\n", "machines (# large, o small)", "not shrinking because", "stalled")
+	fmt.Printf("time   jobs/h  waiting  %-32s%-23s%-19s%s\n",
+		"machines (# large, o small)", "not shrinking because", "paused", "stalled")
+	var paused []fleet.PausedSize
 	for ; world.Now.Before(midnight.Add(24 * time.Hour)); advance(world) {
 		if world.Now.Format(time.TimeOnly) == "13:30:00" {
 			world.Hang(2 * time.Hour)
 		}
+		world.SoldOut = soldOut(world.Now)
 		plan, err := controller.Tick()
 		if err != nil {
 			log.Print(err)
 		}
-		if world.Now.Format("04:05") == "10:00" {
+		isNewPause := len(plan.Paused) > 0 && !slices.Equal(plan.Paused, paused)
+		if isNewPause || world.Now.Format("04:05") == "10:00" {
 			printRow(world, plan)
 		}
+		paused = plan.Paused
 	}
 	fmt.Printf("\n%d jobs finished, %d cut off. The longest wait was %v, and the bill is $%.2f.\n",
 		world.Finished, world.JobsCutOff, world.LongestWait, float64(world.Bill)/100)
@@ -81,8 +97,12 @@ func printRow(world *World, plan fleet.Plan) {
 		counts[machine.Size]++
 	}
 	picture := strings.Repeat("#", counts["large"]) + strings.Repeat("o", counts["small"])
-	row := fmt.Sprintf("%s  %6.0f  %7d  %-32s%-23s%s",
+	var paused []string
+	for _, pause := range plan.Paused {
+		paused = append(paused, pause.Size+" until "+pause.Until.UTC().Format("15:04"))
+	}
+	row := fmt.Sprintf("%s  %6.0f  %7d  %-32s%-23s%-19s%s",
 		world.Now.Format("15:04"), jobsPerHour[world.Now.Hour()], world.Depth(), picture, plan.Hold,
-		strings.Join(plan.Stalled, " "))
+		strings.Join(paused, ", "), strings.Join(plan.Stalled, " "))
 	fmt.Println(strings.TrimRight(row, " "))
 }

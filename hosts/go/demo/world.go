@@ -14,6 +14,7 @@ import (
 type World struct {
 	Now        time.Time
 	Blackout   bool          // No measurement gets through.
+	SoldOut    string        // Every order for this size is refused.
 	FaultRate  float64       // The share of requests and heartbeats that go wrong.
 	Latency    time.Duration // How long a measurement takes. A tick's must add up to under a second.
 	ListingLag time.Duration // How long a new machine is left out of Machines.
@@ -142,7 +143,7 @@ func (w *World) Heartbeats() map[string]fleet.WorkerReport {
 func (w *World) IsGone(id string) bool { return w.find(id) < 0 }
 
 func (w *World) Launch(order fleet.Order) error {
-	if w.goesWrong() {
+	if order.Size == w.SoldOut || w.goesWrong() {
 		return ErrRefused
 	}
 	w.machines = append(w.machines, &machine{
