@@ -3,16 +3,23 @@
 // A panic would cost the controller its Sizer, and with it the record of what's been ordered.
 must only panic explicitly
 
-part sizing/clock, sizing/failures, sizing/growth, sizing/retirement, sizing/stalls, proofs/boots
+part sizing/clock
+part sizing/failures
+part sizing/growth
+part sizing/planning
+part sizing/retirement
+part sizing/stalls
+part proofs/boots
+part proofs/minimum
 
 import ./sizing/demand { Demand, QueueReport }
 import ./sizing/offers {
-  Aim, Offer, Work, choose, choose_for_minimum, jobs_in, more_time_does_no_less, work_in, work_of,
-  work_per_job,
+  Aim, Offer, Work, after_order, best_mix, bounds_of_best_mix, choose, choose_for_minimum, jobs_in,
+  more_time_does_no_less, work_in, work_of, work_per_job,
 }
 import ./sizing/pauses { Pauses }
 import ./sizing/plan { Hold, Order, PausedSize, Plan }
-import ./sizing/policy { Policy }
+import ./sizing/policy { MachineSize, Policy }
 import ./sizing/problem { Problem }
 import ./sizing/speed { Speed, hours_in }
 import ./sizing/worker { Worker, WorkerReport }
@@ -213,8 +220,7 @@ export fn Sizer.report_queue(edit self, now: Moment, report: QueueReport) fails 
 export fn Sizer.decide(edit self, now: Moment) -> Plan {
   spec before = (old self).requested()
   spec excess = max(before - (old @policy).max_workers, 0)
-  spec heard = if (old self).is_set_back(now) { (old self).without_reports(now) } else { old self }
-  spec known = heard.with_failures_found(now).with_stalls_found()
+  spec known = (old self).as_found(now)
 
   // The count stays within the owner's limits. Draining machines only overflow them to keep the
   // minimum.
@@ -231,9 +237,12 @@ export fn Sizer.decide(edit self, now: Moment) -> Plan {
   claim if old @decided_at is some(then) and then - now > @policy.stale_after { @has_no_reports() }
   claim @decided_at is some(then) and then >= now
   claim not @is_set_back(now)
+  claim if (old self).is_set_back(now) { @pauses.latest.is_empty() }
 
   // The fleet grows only for a shortage, and none is left that it could have grown for.
-  claim result.requested <= before or before < @policy.min_workers or known.is_short(now)
+  claim result.requested <= before
+    or before < @policy.min_workers
+    or (known.is_short(now) and known.has_open_size(now))
   claim not @is_short(now) or not @has_open_size(now)
   claim result.wants_a_size == @is_short(now)
 
@@ -248,9 +257,14 @@ export fn Sizer.decide(edit self, now: Moment) -> Plan {
   // It stops growing as soon as it can, and no choice of sizes wastes room that the backlog needs.
   claim result.requested <= max(before, @policy.min_workers)
     or (result.launch.size <= known.unclaimed_jobs(now) and @needs_last(result.launch, now))
-  claim if known.has_room_to_cover(now) {
-    total_capacity(@workers, @policy, @speeds, now) >= @needed(now)
+  claim if known.slots(now) > 0 {
+    total_capacity(@workers, @policy, @speeds, now) >= min(@needed(now), known.most_capacity(now))
   }
+
+  // Only the minimum gets a size that's paused or at its limit, and only once no size is open.
+  claim @grew_in_open_sizes(known, now)
+    or (before < result.requested == @policy.min_workers and not @has_open_size(now))
+  claim @grew_within_limits(known)
 
   // Nothing is launched for any other reason until the last launch has been heard from.
   claim result.launch.is_empty() or @has_unheard_worker()
@@ -297,6 +311,9 @@ export fn Sizer.decide(edit self, now: Moment) -> Plan {
     worker.is_retiring and worker.state() is :booting | :idle | :busy
   })
 
+  // Each order that's lost has been counted as a failure, and the plan tells of every pause.
+  claim @has_no_new_failures(now) and result.paused == pauses_among(@policy.sizes, @pauses, now)
+
   // Each stalled worker is named once, whether this plan found the stall or an earlier one did.
   claim result.stalled.all_distinct(id => id) and @has_no_new_stalls()
   claim known.names_just(
@@ -304,12 +321,7 @@ export fn Sizer.decide(edit self, now: Moment) -> Plan {
     worker => worker.is_stalled and not worker.is_lost(@policy, now),
   )
 
-  if @is_set_back(now) { self = @without_reports(now) }
-  self = @with_failures_found(now).with_stalls_found()
-  @decided_at = max(@decided_at else now, now)
-  prove not @is_set_back(now)
-  prove if (old self).is_set_back(now) { @has_no_reports() }
-
+  self = @as_found(now)
   stop = @ids_where(worker => worker.may_stop(@policy, now))
   lost = @ids_where(worker => worker.is_lost(@policy, now))
   stalled = @ids_where(worker => worker.is_stalled and not worker.is_lost(@policy, now))
@@ -320,45 +332,19 @@ export fn Sizer.decide(edit self, now: Moment) -> Plan {
     (old @workers).get(id) is some(worker) and worker.may_stop(@policy, now)
   }
 
-  growth = @grow(now)
-  var launch = growth.orders
-  hold = @hold(now)
-  keep = @capacity_to_keep(now)
-  prove if hold is none { launch.is_empty() and keep == known.capacity_to_keep(now) }
-  var drain = @shrink(now)
-  if keep is some(least) and @downsize(least, now) is some(exchange) {
-    prove known.are_nearly_unpaid([exchange.retired], 0, now)
-    drain.push(exchange.retired)
-    launch.push(exchange.ordered)
-  }
-
-  // Orders and drains change no report, so they bring no new stall and don't set the clock back.
-  prove @follows_from(known, launch, drain, now)
-  prove every id, worker in @workers {
-    worker.latest is none
-      or (known.workers.get(id) is some(was)
-        and worker == Worker { ..was, is_retiring: worker.is_retiring })
-  }
-
-  prove @has_no_new_stalls()
-  prove every id, worker in @workers {
-    worker.latest is none or (known.workers.get(id) is some(was) and worker.latest == was.latest)
-  }
-
-  prove not @is_set_back(now)
-  prove known.speeds.size == known.policy.sizes.size and @speeds.size == @policy.sizes.size
-
+  changes = @resize(now)
+  proof changes_bring_no_news(known, self, changes, now)
   Plan {
-    launch,
-    drain,
+    launch: changes.launch,
+    drain: changes.drain,
     drain_again,
     stop,
     lost,
     stalled,
     requested: @requested(),
-    hold,
+    hold: changes.hold,
     paused: @paused_sizes(now),
-    wants_a_size: growth.wants_a_size,
+    wants_a_size: changes.wants_a_size,
     needed_jobs: jobs_in(@work_due(now)),
     capacity_jobs: jobs_in(@capacity(now)),
     jobs_per_hour: @speeds.map(speed => speed.jobs_per_hour()),

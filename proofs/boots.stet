@@ -18,8 +18,22 @@ pub fn deciding_later_adds_nothing(
   spec provided = total_capacity(sizer.workers, sizer.policy, sizer.speeds, now)
   sizer.report_queue(later, queue) catch _ {}
   spec waiting = sizer
-  prove identical(waiting.with_stalls_found(), waiting)
+  prove waiting.has_no_new_stalls()
+  prove if now <= later { not waiting.is_set_back(later) }
   second = sizer.decide(later)
+
+  spec found = waiting.as_found(later)
+  prove if second.lost.is_empty() {
+    every _, worker in found.workers { not worker.is_lost(found.policy, later) }
+  }
+
+  prove if now <= later and second.lost.is_empty() {
+    every id, worker in waiting.workers {
+      found.workers.has(id) and not worker.is_lost(waiting.policy, later)
+    }
+  }
+
+  prove if now <= later and second.lost.is_empty() { waiting.is_up_to_date(later) }
 
   prove if now <= later and second.lost.is_empty() {
     provided <= total_capacity(waiting.workers, waiting.policy, waiting.speeds, later)

@@ -41,7 +41,12 @@ fn Sizer.with_failures_found(take self, now: Moment) -> Sizer {
     }
   }
 
-  for size in sizes { @pauses.record_failure(size, now, @policy.retry_after) }
+  prove every size: Size {
+    sizes.has(size)
+      == any _, was in old @workers { was.size == size and was.is_failing(@policy, now) }
+  }
+
+  @pauses.record_failures(sizes, now, @policy.retry_after)
   self
 }
 
@@ -50,12 +55,27 @@ spec fn Sizer.has_no_new_failures(self, now: Moment) -> Bool {
 }
 
 fn Sizer.paused_sizes(self, now: Moment) -> List<PausedSize> {
+  claim result == pauses_among(@policy.sizes, @pauses, now)
+
   var paused = List<PausedSize>()
   for size, machine in @policy.sizes {
+    invariant paused == pauses_among(@policy.sizes[..size], @pauses, now)
+
     if @pauses.end_of(size, now) is some(until) {
       paused.push(PausedSize { size: machine.name, until })
     }
   }
 
   paused
+}
+
+// The paused sizes, in the policy's order, each with the end of its pause.
+spec fn pauses_among(sizes: [MachineSize], pauses: Pauses, now: Moment) -> [PausedSize] {
+  last = sizes.last() else return []
+  earlier = pauses_among(sizes[..sizes.size - 1], pauses, now)
+  if pauses.latest.get(sizes.size - 1) is some(pause) and now < pause.ends_at {
+    earlier + [PausedSize { size: last.name, until: pause.ends_at }]
+  } else {
+    earlier
+  }
 }

@@ -96,6 +96,10 @@ spec fn Sizer.machines_of(self, size: Int) -> Int {
   @workers.values().count(worker => worker.size == size)
 }
 
+spec fn Sizer.draining_of(self, size: Int) -> Int {
+  @workers.values().count(worker => worker.size == size and worker.is_retiring)
+}
+
 // How many more machines of this size could be ordered for a shortage.
 spec fn Sizer.available(self, size: Int, now: Moment) -> Int {
   require 0 <= size < @policy.sizes.size
@@ -129,12 +133,39 @@ spec fn Sizer.work_after_boot(self, size: Int) -> Int {
   work_in(@policy.clear_within - @policy.sizes[size].boot_time, @speeds[size].jobs_per_hour())
 }
 
-// Whether the need would be met by ordering as many machines as are allowed, all of some one size.
-spec fn Sizer.has_room_to_cover(self, now: Moment) -> Bool {
+// How many machines may be ordered, whatever their sizes.
+spec fn Sizer.slots(self, now: Moment) -> Int {
   room = min(@policy.max_workers - @workers.size, @unclaimed_jobs(now))
-  shortage = @needed(now) - total_capacity(@workers, @policy, @speeds, now)
-  room > 0 and any size in 0..@speeds.size {
-    shortage <= min(room, @available(size, now)) * @work_after_boot(size)
+  max(room, @policy.min_workers - @requested())
+}
+
+// The capacity that the best mix of open sizes would give the fleet, or more.
+spec fn Sizer.most_capacity(self, now: Moment) -> Int {
+  total_capacity(@workers, @policy, @speeds, now) + best_mix(@offers(now), @slots(now))
+}
+
+// Whether each size has gained no more machines than it was open for.
+spec fn Sizer.grew_in_open_sizes(self, before: Sizer, now: Moment) -> Bool {
+  every size in 0..before.policy.sizes.size {
+    @machines_of(size) - before.machines_of(size) <= before.available(size, now)
+  }
+}
+
+// Whether each size that has gained a machine is within its limit, apart from the draining ones.
+spec fn Sizer.grew_within_limits(self, before: Sizer) -> Bool {
+  every size, machine in @policy.sizes {
+    @machines_of(size) <= before.machines_of(size)
+      or @machines_of(size) - @draining_of(size) <= machine.most_machines()
+  }
+}
+
+spec fn Sizer.is_offered(self, offers: [Offer], now: Moment) -> Bool {
+  offers.size == @speeds.size and every size, offer in offers {
+    offer.work == @work_after_boot(size)
+      and offer.price_per_hour == @policy.sizes[size].price_per_hour
+      and offer.is_paused == @is_paused(size, now)
+      and offer.room == @policy.sizes[size].most_machines() - @machines_of(size)
+      and offer.draining == @draining_of(size)
   }
 }
 
@@ -169,15 +200,22 @@ fn Sizer.grow(edit self, now: Moment) -> Growth {
   claim result.orders.is_empty()
     or @requested() == @policy.min_workers
     or (result.orders.size <= (old self).unclaimed_jobs(now) and @needs_last(result.orders, now))
-  claim if (old self).has_room_to_cover(now) {
-    total_capacity(@workers, @policy, @speeds, now) >= @needed(now)
+  claim if (old self).slots(now) > 0 {
+    total_capacity(@workers, @policy, @speeds, now)
+      >= min(@needed(now), (old self).most_capacity(now))
   }
+
+  claim @grew_in_open_sizes(old self, now)
+    or (@requested() == @policy.min_workers and not @has_open_size(now))
+  claim @grew_within_limits(old self)
 
   var offers = @offers(now)
   needed = @needed(now)
   var shortage = needed - min(@capacity(now), needed), requested = @requested()
   var room = min(i128(@policy.max_workers) - @workers.size, @unclaimed_jobs(now))
   var orders = List<Order>()
+  spec first_slots = @slots(now)
+  spec out_of_reach = max(needed - @most_capacity(now), 0)
 
   while requested < @policy.min_workers or (shortage > 0 and room > 0) {
     invariant identical(self, Sizer { ..old self, workers: @workers, next_number: @next_number })
@@ -202,24 +240,39 @@ fn Sizer.grow(edit self, now: Moment) -> Growth {
     invariant orders.is_empty()
       or requested <= @policy.min_workers
       or (room >= 0 and @needs_last(orders, now))
-    invariant if (old self).has_room_to_cover(now) {
-      any offer in offers {
-        shortage <= max(max(room, @policy.min_workers - requested), 0) * offer.work
-      }
+    invariant @is_offered(offers, now)
+    invariant max(room, @policy.min_workers - requested) == first_slots - orders.size
+    invariant if first_slots > 0 {
+      orders.size <= first_slots
+        and shortage <= out_of_reach + best_mix(offers, first_slots - orders.size)
     }
+
+    invariant every size in 0..offers.size { @machines_of(size) >= (old self).machines_of(size) }
+    invariant @grew_in_open_sizes(old self, now)
+      or (requested <= @policy.min_workers and not orders.is_empty() and not @has_open_size(now))
+    invariant @grew_within_limits(old self)
 
     slots = Int(max(room, i128(@policy.min_workers - requested)))
     var choice = choose(offers, shortage, slots, @aim(requested))
+    proof bounds_of_best_mix(offers, slots)
     if choice is none and requested < @policy.min_workers {
-      choice = choose_for_minimum(offers) else panic("the sizes' limits have room for the minimum")
+      proof minimum_has_room(self)
+      choice = choose_for_minimum(offers)
     }
 
     size = choice else break
+    spec rest = after_order(offers, size)
     offers[size].room -= 1
+    prove identical(offers[..], rest)
+    proof bounds_of_best_mix(offers, slots - 1)
     shortage -= min(i128(@new_capacity(size, now)), shortage)
     requested += 1
     room -= 1
     orders.push(@order(size, now))
+  }
+
+  prove if first_slots > 0 { shortage <= out_of_reach } by {
+    bounds_of_best_mix(offers, first_slots - orders.size)
   }
 
   Growth { orders, wants_a_size: shortage > 0 and room > 0 }
@@ -233,8 +286,7 @@ fn Sizer.aim(self, requested: Int) -> Aim {
 }
 
 fn Sizer.offers(self, now: Moment) -> List<Offer> {
-  claim result.size == @speeds.size
-  claim every size, offer in result { offer.work == @work_after_boot(size) }
+  claim @is_offered(result, now)
 
   var offers = List.filled_by(@speeds.size, size => {
     offer = Offer.of(@policy.sizes[size], @speeds[size].jobs_per_hour(), @policy.clear_within)

@@ -1,5 +1,7 @@
 // Chooses which size of machine to order next.
 
+part mixes
+
 import ./policy { MachineSize }
 import ./speed { hours_in }
 
@@ -95,10 +97,9 @@ pub fn choose(offers: [Offer], shortage: i128, slots: Int, aim: Aim) -> Size? {
   }
 
   // Saving money never uses up a slot that the backlog needs.
-  claim every other in offers {
-    if other.is_open() and other.room >= slots and shortage <= slots * other.work {
-      result is some(at) and shortage <= offers[at].work + most_work(offers, slots - 1)
-    }
+  claim if result is some(at) {
+    min(shortage, best_mix(offers, slots))
+      <= offers[at].work + best_mix(after_order(offers, at), slots - 1)
   }
 
   fastest = try find_fastest(offers)
@@ -111,24 +112,42 @@ pub fn choose(offers: [Offer], shortage: i128, slots: Int, aim: Aim) -> Size? {
     most_work(offers, slots - 1)
   }
 
+  prove from_the_rest <= best_mix(offers, slots - 1) by {
+    if offers[fastest].room >= slots { one_size_does_no_more(offers, fastest, slots - 1) }
+  }
+
   var best = fastest
   for at, offer in offers {
+    invariant best < offers.size and offers[best].is_open()
+    invariant best == fastest or from_the_rest + offers[best].work >= shortage
+
     is_enough = offer.is_open() and from_the_rest + offer.work >= shortage
     if is_enough and is_better(offer, offers[best], shortage, aim) { best = at }
   }
 
+  proof order_gives_up_nothing(offers, best, slots, shortage)
   best
 }
 
 // The most work that so many machines of the open sizes could do.
 fn most_work(offers: [Offer], slots: Int) -> i128 {
+  require slots >= 0
+  claim 0 <= result <= best_mix(offers, slots) and result <= slots * max_work
+
+  spec bar = best_bar(offers, slots, max_work)
+  fastest_first = offers.sorted_by(offer => -offer.work)
   var work: i128 = 0, left = slots
-  for offer in offers.sorted_by(each => -each.work) {
+  for at, offer in fastest_first {
+    invariant 0 <= left <= slots and 0 <= work <= (slots - left) * max_work
+    invariant work <= ceiling(fastest_first[..at], slots - left, bar)
+
     count = if offer.is_open() { min(left, offer.room) } else { 0 }
+    proof size_is_under_ceiling(offer, count, bar)
     work += i128(count) * offer.work
     left -= count
   }
 
+  proof permutation_sum(fastest_first, offers, offer => offer.work_above(bar))
   work
 }
 
@@ -157,14 +176,44 @@ fn find_fastest(offers: [Offer]) -> Size? {
 // The minimum has to be reached even if no size is open. Then a pause gives way before a limit
 // does.
 pub fn choose_for_minimum(offers: [Offer]) -> Size? {
+  claim if result is some(at) {
+    at < offers.size and offers[at].room + offers[at].draining > 0
+  } else {
+    every offer in offers { offer.room + offer.draining <= 0 }
+  }
+
+  claim if result is some(at) {
+    every other, offer in offers {
+      if offer.room + offer.draining > 0 {
+        (offers[at].room <= 0, offers[at].price_per_hour, at)
+          <= (offer.room <= 0, offer.price_per_hour, other)
+      }
+    }
+  }
+
   find_cheapest(offers, offer => offer.room > 0)
     else find_cheapest(offers, offer => offer.room > -offer.draining)
 }
 
 // Returns the first of the matching offers that have the lowest price per hour.
 fn find_cheapest(offers: [Offer], matches: fn(Offer) -> Bool) -> Size? {
+  claim if result is some(best) {
+    best < offers.size and matches(offers[best]) and every at, offer in offers {
+      not matches(offer) or (offers[best].price_per_hour, best) <= (offer.price_per_hour, at)
+    }
+  } else {
+    every offer in offers { not matches(offer) }
+  }
+
   var cheapest = try offers.find_where(offer => matches(offer))
   for at, offer in offers {
+    invariant cheapest < offers.size and matches(offers[cheapest])
+    invariant every i, other in offers {
+      if matches(other) and i < max(at, cheapest) {
+        (offers[cheapest].price_per_hour, cheapest) <= (other.price_per_hour, i)
+      }
+    }
+
     if matches(offer) and offer.price_per_hour < offers[cheapest].price_per_hour { cheapest = at }
   }
 

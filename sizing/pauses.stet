@@ -28,6 +28,31 @@ pub fn Pauses.record_failure(edit self, size: Size, now: Moment, retry_after: Du
   }
 }
 
+pub fn Pauses.record_failures(edit self, sizes: Set<Size>, now: Moment, retry_after: Duration) {
+  claim every size: Size {
+    if sizes.has(size) {
+      @show_failure(old self, size, now, retry_after)
+    } else {
+      @latest.get(size) == (old @latest).get(size)
+    }
+  }
+
+  claim if sizes.is_empty() { identical(self, old self) }
+
+  for size in sizes {
+    invariant if sizes.is_empty() { identical(self, old self) }
+    invariant every other: Size {
+      if sizes.has(other) and not _rest.has(other) {
+        @show_failure(old self, other, now, retry_after)
+      } else {
+        @latest.get(other) == (old @latest).get(other)
+      }
+    }
+
+    @record_failure(size, now, retry_after)
+  }
+}
+
 // A machine from before the latest pause says nothing about what the cloud can supply now.
 pub fn Pauses.record_delivery(edit self, size: Size, ordered_at: Moment) {
   claim @show_delivery(old self, size, ordered_at) and @are_same_but_for(size, old self)

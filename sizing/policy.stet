@@ -49,6 +49,7 @@ pub data Policy {
 pub spec fn Policy.is_usable(self) -> Bool {
   0 <= @min_workers <= @max_workers
     and 0s < @stale_after <= @lost_after
+    and @retry_after >= 0s
     and @sizes.size > 0
     and every size in @sizes {
       size.billing_period > 0s and 0s <= size.boot_time < @clear_within and size.limit >= 0

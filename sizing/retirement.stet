@@ -92,6 +92,13 @@ fn Sizer.shrink(edit self, now: Moment) -> List<Text> {
       and total_capacity(@workers, @policy, @speeds, now) >= keep
       and @requested() >= (old self).jobs_under_way())
   claim @needed(now) <= (old self).needed(now)
+  claim total_capacity(@workers, @policy, @speeds, now)
+    <= total_capacity(old @workers, @policy, @speeds, now)
+  claim every size: Int {
+    @machines_of(size) == (old self).machines_of(size)
+      and @draining_of(size) >= (old self).draining_of(size)
+  }
+
   claim (old self).are_nearly_unpaid(result, excess, now)
   claim if (old self).capacity_to_keep(now) is some(keep) { not @has_surplus(keep, now) }
   claim if result.is_empty() { identical(self, old self) }
@@ -113,6 +120,12 @@ fn Sizer.shrink(edit self, now: Moment) -> List<Text> {
     invariant requested == @requested() and requested == before - drain.size
     invariant capacity == total_capacity(@workers, @policy, @speeds, now)
     invariant @total_tied_up(now) <= (old self).total_tied_up(now)
+    invariant capacity <= total_capacity(old @workers, @policy, @speeds, now)
+    invariant every size: Int {
+      @machines_of(size) == (old self).machines_of(size)
+        and @draining_of(size) >= (old self).draining_of(size)
+    }
+
     invariant requested >= min(before, @policy.min_workers)
     invariant drain.size <= excess
       or (keep is some(least) and capacity >= least and requested >= fewest)
@@ -166,7 +179,10 @@ fn Sizer.downsize(edit self, keep: i128, now: Moment) -> Exchange? {
       and @workers.size <= @policy.max_workers
       and total_capacity(@workers, @policy, @speeds, now) >= keep
       and @needed(now) <= (old self).needed(now)
+      and (old self).has_open_size(now)
   }
+
+  claim @grew_in_open_sizes(old self, now) and @grew_within_limits(old self)
 
   claim if result is some(exchange) {
     @follows_from(old self, [exchange.ordered], [exchange.retired], now)

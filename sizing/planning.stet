@@ -1,0 +1,141 @@
+// The two halves of a plan: taking stock of the fleet, and changing it.
+
+part of fleet
+
+// The fleet as a plan finds it, before it orders or drains anything.
+fn Sizer.as_found(take self, now: Moment) -> Sizer {
+  spec was_set_back = (old self).is_set_back(now)
+  spec heard = if was_set_back { (old self).without_reports(now) } else { old self }
+
+  claim identical(result, Sizer {
+    ..heard.with_failures_found(now).with_stalls_found(),
+    decided_at: result.decided_at,
+  })
+
+  claim identical(result.policy, old @policy) and result.requested() == (old self).requested()
+  claim result.decided_at is some(then) and then >= now
+  claim result.is_up_to_date(now)
+  claim if was_set_back { result.has_no_reports() and result.pauses.latest.is_empty() }
+  claim if result.has_current_reports(now) { (old self).has_current_reports(now) }
+  claim every id, worker in result.workers {
+    worker.latest is none or ((old @workers).get(id) is some(was) and was.latest == worker.latest)
+  }
+
+  claim if not was_set_back {
+    every id, was in old @workers {
+      result.workers.get(id) is some(worker)
+        and worker.is_lost(result.policy, now) == was.is_lost(result.policy, now)
+    }
+  }
+
+  claim if (old self).is_up_to_date(now) {
+    identical(result, Sizer { ..old self, decided_at: result.decided_at })
+  }
+
+  if @is_set_back(now) { self = @without_reports(now) }
+  prove not @is_set_back(now)
+  prove if was_set_back { @has_no_new_failures(now) }
+  spec first = self
+  self = @with_failures_found(now)
+  spec second = self
+  prove every id, worker in @workers {
+    first.workers.get(id) is some(was) and worker == Worker { ..was, delivery: worker.delivery }
+  }
+
+  prove not @is_set_back(now)
+  prove if (old self).is_up_to_date(now) { identical(self, old self) }
+  self = @with_stalls_found()
+  prove every id, worker in @workers {
+    second.workers.get(id) is some(was)
+      and worker == Worker { ..was, is_stalled: worker.is_stalled }
+  }
+
+  prove @is_up_to_date(now)
+  @decided_at = max(@decided_at else now, now)
+  self
+}
+
+// Whether taking stock again would find nothing new.
+spec fn Sizer.is_up_to_date(self, now: Moment) -> Bool {
+  not @is_set_back(now) and @has_no_new_failures(now) and @has_no_new_stalls()
+}
+
+data Changes { launch: List<Order>, drain: List<Text>, hold: Hold?, wants_a_size: Bool }
+
+// Orders and drains machines. `decide` says what these claims are for.
+fn Sizer.resize(edit self, now: Moment) -> Changes {
+  spec known = old self
+  spec before = known.requested()
+  spec excess = max(before - known.policy.max_workers, 0)
+
+  claim identical(self, Sizer { ..known, workers: @workers, next_number: @next_number })
+  claim @follows_from(known, result.launch, result.drain, now)
+  claim @policy.min_workers <= @requested() <= @policy.max_workers
+  claim @requested() == before + result.launch.size - result.drain.size
+  claim result.launch.is_empty()
+    or @workers.size <= @policy.max_workers
+    or @requested() == @policy.min_workers
+  claim if not known.has_current_reports(now) { result.drain.size == excess }
+
+  claim @requested() <= before
+    or before < @policy.min_workers
+    or (known.is_short(now) and known.has_open_size(now))
+  claim not @is_short(now) or not @has_open_size(now)
+  claim result.wants_a_size == @is_short(now)
+  claim @requested() <= max(before, @policy.min_workers)
+    or (result.launch.size <= known.unclaimed_jobs(now) and @needs_last(result.launch, now))
+  claim if known.slots(now) > 0 {
+    total_capacity(@workers, @policy, @speeds, now) >= min(@needed(now), known.most_capacity(now))
+  }
+
+  claim @grew_in_open_sizes(known, now)
+    or (before < @requested() == @policy.min_workers and not @has_open_size(now))
+  claim @grew_within_limits(known)
+  claim result.launch.is_empty() or @has_unheard_worker()
+  claim if known.has_unheard_worker() and not result.launch.is_empty() { @requested() > before }
+
+  claim result.drain.size <= excess
+    or (known.capacity_to_keep(now) is some(keep)
+      and total_capacity(@workers, @policy, @speeds, now) >= max(keep, @needed(now)))
+  claim @requested() >= min(before - excess, known.jobs_under_way())
+  claim known.are_nearly_unpaid(result.drain, excess, now)
+  claim if result.launch.is_empty() and known.capacity_to_keep(now) is some(keep) {
+    not @has_surplus(keep, now)
+  }
+
+  growth = @grow(now)
+  var launch = growth.orders
+  hold = @hold(now)
+  keep = @capacity_to_keep(now)
+  prove if hold is none { launch.is_empty() and keep == known.capacity_to_keep(now) }
+  var drain = @shrink(now)
+  if keep is some(least) and @downsize(least, now) is some(exchange) {
+    prove known.are_nearly_unpaid([exchange.retired], 0, now)
+    drain.push(exchange.retired)
+    launch.push(exchange.ordered)
+  }
+
+  Changes { launch, drain, hold, wants_a_size: growth.wants_a_size }
+}
+
+// Orders and drains change no report, so they bring no new stall or failure, and don't set the
+// clock back.
+proof fn changes_bring_no_news(before: Sizer, after: Sizer, changes: Changes, now: Moment) {
+  require identical(after, Sizer {
+    ..before,
+    workers: after.workers,
+    next_number: after.next_number,
+  })
+
+  require after.follows_from(before, changes.launch, changes.drain, now)
+  require before.is_up_to_date(now)
+
+  claim after.is_up_to_date(now)
+  claim if before.has_no_reports() { after.has_no_reports() }
+
+  prove every id, worker in after.workers {
+    (worker.latest is none and worker.ready_at >= now)
+      or (before.workers.get(id) is some(was)
+        and worker == Worker { ..was, is_retiring: worker.is_retiring })
+  }
+}
