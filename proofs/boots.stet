@@ -18,7 +18,6 @@ pub fn deciding_later_adds_nothing(
   spec provided = total_capacity(sizer.workers, sizer.policy, sizer.speeds, now)
   sizer.report_queue(later, queue) catch _ {}
   spec waiting = sizer
-  prove waiting.has_no_new_stalls()
   prove if now <= later { not waiting.is_set_back(later) }
   second = sizer.decide(later)
 

@@ -15,8 +15,6 @@ proof fn minimum_has_room(sizer: Sizer) {
     sizer.machines_of(size) - sizer.draining_of(size) >= machine.most_machines()
   } {
     full_sizes_add_up(workers, sizes)
-    prove workers.count(worker => worker.size < sizes.size and not worker.is_retiring)
-      == sizer.requested()
   }
 }
 

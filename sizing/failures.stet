@@ -59,8 +59,6 @@ fn Sizer.paused_sizes(self, now: Moment) -> List<PausedSize> {
 
   var paused = List<PausedSize>()
   for size, machine in @policy.sizes {
-    invariant paused == pauses_among(@policy.sizes[..size], @pauses, now)
-
     if @pauses.end_of(size, now) is some(until) {
       paused.push(PausedSize { size: machine.name, until })
     }

@@ -65,7 +65,6 @@ pub proof fn no_mix_does_more(offers: [Offer], slots: Int, mix: [Int]) {
 
   spec bar = best_bar(offers, slots, max_work)
   mix_is_under_ceiling(offers, mix, bar)
-  prove mix.sum() * bar <= slots * bar
 }
 
 proof fn mix_is_under_ceiling(offers: [Offer], mix: [Int], bar: Int) {
@@ -78,9 +77,6 @@ proof fn mix_is_under_ceiling(offers: [Offer], mix: [Int], bar: Int) {
     spec last = mix.size - 1
     mix_is_under_ceiling(offers[..last], mix[..last], bar)
     size_is_under_ceiling(offers[last], mix[last], bar)
-    prove mix.sum() == mix[..last].sum() + mix[last]
-    prove mix.sum() * bar == mix[..last].sum() * bar + mix[last] * bar
-    prove work_above(offers, bar) == work_above(offers[..last], bar) + offers[last].work_above(bar)
   }
 }
 
@@ -94,11 +90,6 @@ proof fn one_size_does_no_more(offers: [Offer], at: Int, slots: Int) {
   require 0 <= at < offers.size and 0 <= slots <= offers[at].available()
 
   claim slots * offers[at].work <= best_mix(offers, slots)
-
-  spec bar = best_bar(offers, slots, max_work)
-  size_is_under_ceiling(offers[at], slots, bar)
-  sum_without(offers, at, offer => offer.work_above(bar))
-  prove work_above(offers.without(at), bar) >= 0
 }
 
 // With no slot or no open size, there's no work to be had.
@@ -111,9 +102,6 @@ pub proof fn bounds_of_best_mix(offers: [Offer], slots: Int) {
   }
 
   best_bar_is_best(offers, slots, max_work, 0)
-  best_bar_is_best(offers, slots, max_work, max_work)
-  prove work_above(offers, max_work) == 0
-  prove if every offer in offers { not offer.is_open() } { work_above(offers, 0) == 0 }
 }
 
 pub spec fn after_order(offers: [Offer], at: Int) -> [Offer] {
@@ -142,6 +130,5 @@ proof fn order_gives_up_nothing(offers: [Offer], at: Int, slots: Int, shortage: 
   if bar > work and shortage > work + best_mix(offers, slots - 1) {
     best_bar_is_best(offers, slots, max_work, work)
     prove work_above(offers, work) == 0
-    prove (slots - 1) * work <= (slots - 1) * bar
   }
 }

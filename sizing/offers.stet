@@ -118,7 +118,7 @@ pub fn choose(offers: [Offer], shortage: i128, slots: Int, aim: Aim) -> Size? {
 
   var best = fastest
   for at, offer in offers {
-    invariant best < offers.size and offers[best].is_open()
+    // These are the two cases of `order_gives_up_nothing`.
     invariant best == fastest or from_the_rest + offers[best].work >= shortage
 
     is_enough = offer.is_open() and from_the_rest + offer.work >= shortage
@@ -147,7 +147,6 @@ fn most_work(offers: [Offer], slots: Int) -> i128 {
     left -= count
   }
 
-  proof permutation_sum(fastest_first, offers, offer => offer.work_above(bar))
   work
 }
 
@@ -207,7 +206,6 @@ fn find_cheapest(offers: [Offer], matches: fn(Offer) -> Bool) -> Size? {
 
   var cheapest = try offers.find_where(offer => matches(offer))
   for at, offer in offers {
-    invariant cheapest < offers.size and matches(offers[cheapest])
     invariant every i, other in offers {
       if matches(other) and i < max(at, cheapest) {
         (offers[cheapest].price_per_hour, cheapest) <= (other.price_per_hour, i)

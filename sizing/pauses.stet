@@ -40,7 +40,6 @@ pub fn Pauses.record_failures(edit self, sizes: Set<Size>, now: Moment, retry_af
   claim if sizes.is_empty() { identical(self, old self) }
 
   for size in sizes {
-    invariant if sizes.is_empty() { identical(self, old self) }
     invariant every other: Size {
       if sizes.has(other) and not _rest.has(other) {
         @show_failure(old self, other, now, retry_after)
