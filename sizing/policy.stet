@@ -17,6 +17,11 @@ pub data MachineSize {
 }
 
 pub fn MachineSize.most_machines(self) -> Int {
+  claim if @limit > 0 { result == @limit }
+  claim if @limit == 0 {
+    every count: Int { count <= result }
+  }
+
   if @limit == 0 { Int.max_value() } else { @limit }
 }
 
