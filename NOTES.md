@@ -89,8 +89,8 @@
   and there's room under the maximum. Machines are never exchanged for larger ones.
 - An ordered machine's paid time counts from its order. A worker is taken to stop `stop_time` after
   it's drained, so a busy one whose job runs longer can begin another paid period.
-- Over the maximum, lost workers are drained first, then idle ones, then booting ones. One whose idle
-  report is stale counts as busy.
+- Over the maximum, lost workers are drained first, then idle ones, then booting ones. One whose
+  idle report is stale counts as busy.
 - A size's speed is per worker, and a worker is busy if it has any job. So one that runs many jobs
   at once looks slower while it's lightly loaded.
 - The queue's depth plays no part in a speed, so jobs that no report caught don't raise it even
@@ -101,6 +101,6 @@
 - Pauses are forgotten by the plan that finds the clock set back, so that includes one from a
   refusal just before it. A pause that began more than `stale_after` after a plan's time shows that
   the clock was set back, as a report would. Which orders can still fail isn't forgotten.
-- A machine that's ordered at the very moment that a pause begins wasn't ordered later, so it doesn't
-  start the doubling again.
+- A machine that's ordered at the very moment that a pause begins wasn't ordered later, so it
+  doesn't start the doubling again.
 - After a restart, every machine is an adopted one, so an order from before then can't fail.

@@ -6,7 +6,7 @@ controller keeps the clock and makes the cloud requests.
 
 It grows to clear the backlog within the time that you set, allowing for boot delays, and picks
 sizes by their measured speed and their price. It shrinks at the end of a paid period, idle workers
-first, and only on fresh measurements.
+first, and only on fresh measurements. When the cloud can't supply a size, it orders another.
 
 ## Build it, and watch a day
 You need Go 1.24 or later, and a C compiler for cgo.
@@ -16,8 +16,8 @@ You need Go 1.24 or later, and a C compiler for cgo.
     go run ./demo
 
 The demo runs [a small controller](hosts/go/demo/controller.go), which you can copy, against a
-pretend cloud. The day has a batch of jobs at 08:00, a worker that hangs for two hours from 13:30,
-and a monitoring outage in the evening.
+pretend cloud. The day has a batch of jobs at 08:00, large machines sold out from 12:00 to 15:00, a
+worker that hangs for two hours from 13:30, and a monitoring outage in the evening.
 
 ## Call it from Go
 Add `require fleet v0.0.0` and `replace fleet => PATH/hosts/go` to your go.mod.
@@ -49,6 +49,7 @@ func main() {
 		StopTime:        time.Minute,      // About two ticks: one to drain, and one to stop.
 		RetireWindow:    5 * time.Minute,  // Longer than a tick, or the window can be missed.
 		HeadroomPercent: 20,
+		RetryAfter:      5 * time.Minute, // A size's first pause, when an order for it fails.
 	})
 	if err != nil {
 		log.Fatal(err)
@@ -77,7 +78,8 @@ func main() {
 | A measurement comes | `ReportQueue` or `ReportWorker`, with a `now` that's read after it. If none comes, call nothing |
 | A machine that exists gets `ErrUnknownWorker` | `Adopt`, once the cloud lists it |
 | Each tick, such as every 30 s | `Decide`, and carry out its `Launch`, `Drain`, `DrainAgain` and `Stop` |
-| A machine is stopped or dead, or its order is refused | `Remove` |
+| The cloud refuses an order | `ReportRefusal` |
+| A machine is stopped or dead | `Remove` |
 
 Watch `Plan.Lost`, since one silent worker holds up all shrinking until it reports or is removed.
 `Plan.Hold` says what's holding it up.
@@ -89,6 +91,47 @@ hung until you end its job, or stop the machine and call `Remove`.
 
 A worker must report `Drained` only once it has no job and will take no more.
 [types.go](hosts/go/types.go) describes every field, and [NOTES.md](NOTES.md) has the finer rules.
+
+## When a size is sold out, or at your quota
+**Plans choose among the open sizes.** A size is open if it isn't paused and is under its limit,
+counting the plan's own orders. That goes for shortages, the minimum and exchanges. If any mix of
+open sizes would cover the need, within all your limits and one machine for each waiting job, the
+plan covers it. Otherwise it gets the most capacity that it can.
+
+**An order fails,** once at most, if its machine has never come up, which means reported any state
+but `Booting`, and one of these happens:
+
+- You call `ReportRefusal`, and the machine leaves the fleet. That's an error, and changes nothing,
+  for one that was adopted or has come up (`ErrNotAwaited`), or isn't in the fleet
+  (`ErrUnknownWorker`).
+- A plan finds the machine lost. That plan already orders around it, and the machine stays in the
+  fleet as lost.
+
+`Remove` is never a failure, and an adopted machine has no order to fail.
+
+**A failure pauses its size** for `RetryAfter`, and it can be ordered again at exactly the pause's
+end. A failure during a pause changes nothing about it. Each later pause is twice the one before, up
+to eight times `RetryAfter`: 5, 10, 20, 40 and 40 minutes above. That starts again once a machine of
+that size comes up that was ordered after its latest pause began, though a pause always runs to its
+end. A restart, or a clock that's set back, forgets pauses and their doubling. With a `RetryAfter`
+of 0, there are no pauses.
+
+**A size's `Limit`** counts all of its machines in the fleet: booting, draining, lost and adopted
+ones too. Being over it drains nothing, and 0 means no limit. A policy is refused if a limit or
+`RetryAfter` is negative, or if every size has a limit and they add up to less than `MinWorkers`.
+
+**The minimum outranks both.** Below it, with no size open, a plan still orders just enough to reach
+it. It takes a paused size that's under its limit or, failing that, any size that's under its limit
+without its draining machines. Among those it takes the cheapest by the hour, and then the first in
+the policy. So while the cloud refuses everything, every plan orders the minimum again.
+
+**The plan tells you.** `Plan.Paused` lists the paused sizes in the policy's order, each with the
+end of its pause. `Plan.WantsASize` is true if the plan would have ordered another machine for a
+shortage, but no size was open.
+
+Small machines that stand in for large ones can fill `MaxWorkers`. They aren't exchanged for large
+ones when those are back, so a backlog that they can't keep up with is late. To keep room for large
+ones, give small a `Limit`.
 
 ## Jobs that are longer than `ClearWithin`
 **A busy worker whose job is due more than `ClearWithin` from now isn't counted on for the jobs that
@@ -144,13 +187,14 @@ and the reports that it was given, and they stop at its C interface.
   of machines, with the draining ones, over the maximum only to get back to the minimum.
 - **The plan is what was counted.** Each launch has an ID that isn't in the fleet, and the size that
   was counted. Each drain names a worker that was in service. Neither list has an ID twice, and no
-  other worker changes, except to be found stalled. `Stop`, `Lost` and `DrainAgain` name all the
-  workers that they should, and no others.
+  other worker changes, except to be found stalled or to have its order fail. `Stop`, `Lost` and
+  `DrainAgain` name all the workers that they should, and no others.
 - **Stale measurements.** If the report of the queue, or of any worker in service, is missing or
   stale, no more workers are drained than the fleet is over its maximum.
-- **A clock that's set back.** A plan that's dated more than `StaleAfter` before an earlier plan or a
-  held report first forgets every report, and takes any later launch to be now. It keeps every
-  worker and drain. The other rules then apply to the fleet as that leaves it.
+- **A clock that's set back.** A plan that's dated more than `StaleAfter` before an earlier plan, a
+  held report or the start of a size's latest pause first forgets every report and pause, and takes
+  any later launch to be now. It keeps every worker and drain, and which orders can still fail. The
+  other rules then apply to the fleet as that leaves it.
 - **Draining.** A worker is stopped only if the report that's held for it is fresh and says that it
   has drained. Such a worker is never counted as requested, and a drain is never taken back.
 - **Stalls.** `Stalled` names, once each, just the workers that have been found stalled and aren't
@@ -168,13 +212,23 @@ and the reports that it was given, and they stop at its C interface.
   reports, and that one batch doesn't raise the need twice, are only tested.
 - **Capacity.** The need includes every job in a fresh queue report, on top of the capacity that
   long jobs keep from them. Above the minimum, the count rises only if the capacity is less than the
-  need. It then rises until that's covered, the maximum is reached, or every waiting job has a
-  worker coming, and no further. If filling that room with a single size would cover the need at its
-  measured speed, the plan covers it.
+  need. It then rises until that's covered, the maximum is reached, every waiting job has a worker
+  coming or no size is open, and no further. If any mix of open sizes that fits that room would
+  cover the need at their measured speeds, the plan covers it. Otherwise no such mix would give more
+  capacity. `WantsASize` is true just when a shortage is left for that last reason alone.
+- **Open sizes.** A plan orders no size that's paused, and none past its limit, unless it's getting
+  back to the minimum, goes no further, and leaves no size open. Even then, a size that it orders is
+  within its limit apart from its draining machines. A policy that's accepted has no negative limit
+  or retry time, and always has a size to fill the minimum with.
+- **Failed orders.** A refusal is accepted just for a machine that this sizer ordered and that has
+  never come up, and any other changes nothing. Such an order fails when it's refused or a plan
+  finds it lost, and only once. Nothing else begins a pause.
+- **Pauses.** They begin, double and start again as described above, and only for the machine's own
+  size. No report ends one. `Paused` lists just the paused sizes, in order, with their ends.
 - **Long jobs.** Leave out the workers that were found at a job by the time of a fresh queue report,
   and whose job isn't due within `ClearWithin`. After each plan, the others have the capacity for
-  all the waiting jobs, or the maximum is reached, or every waiting job has a worker coming. No
-  surplus worker is drained unless they have that capacity without it.
+  all the waiting jobs, or the maximum is reached, or every waiting job has a worker coming, or no
+  size is open. No surplus worker is drained unless they have that capacity without it.
 - **Retiring.** Apart from as many as the fleet is over its maximum, a worker is drained only within
   `RetireWindow` of the end of its paid time, reckoning that it stops `StopTime` later. Such a drain
   leaves enough capacity for the need and for the reserve, and never takes the count below the
@@ -200,7 +254,8 @@ and the reports that it was given, and they stop at its C interface.
   stalled, and when the queue's history is long enough to shrink on.
 - The order of retiring: idle before busy, and then by paid time and price.
 - That an idle machine is exchanged for a cheaper one, and that the sizes chosen are cheap. The
-  choice is greedy, so the mix may not be the cheapest.
+  choice is greedy, so the mix may not be the cheapest. Which size a plan takes for the minimum when
+  none is open.
 - That a sensible policy is accepted, and the reasons and estimates that a plan gives for
   information: `Hold`, `NeededJobs` and the like.
 - The Go package, including calls from several goroutines and a fleet of 100,000, and the demo's

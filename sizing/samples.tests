@@ -42,7 +42,7 @@ pub fn sample_policy(min_workers: Int = 0, max_workers: Int = 100) -> Policy {
   }
 }
 
-// The policy in README.md.
+// The policy in README.md, without its retry time.
 pub fn readme_policy(min_workers: Int = 0) -> Policy {
   Policy {
     ..sample_policy(min_workers, 40),
