@@ -288,17 +288,31 @@ fn Sizer.aim(self, requested: Int) -> Aim {
 fn Sizer.offers(self, now: Moment) -> List<Offer> {
   claim @is_offered(result, now)
 
-  var offers = List.filled_by(@speeds.size, size => {
+  machines = @count_by_size(_ => true)
+  draining = @count_by_size(worker => worker.is_retiring)
+  List.filled_by(@speeds.size, size => {
     offer = Offer.of(@policy.sizes[size], @speeds[size].jobs_per_hour(), @policy.clear_within)
-    Offer { ..offer, is_paused: @pauses.end_of(size, now) is not none }
+    Offer {
+      ..offer,
+      room: offer.room - machines[size],
+      draining: draining[size],
+      is_paused: @pauses.end_of(size, now) is not none,
+    }
   })
+}
 
-  for _, worker in @workers {
-    offers[worker.size].room -= 1
-    if worker.is_retiring { offers[worker.size].draining += 1 }
+fn Sizer.count_by_size(self, matches: fn(Worker) -> Bool) -> List<Size> {
+  claim result.size == @speeds.size
+  claim every size, count in result {
+    count == @workers.values().count(worker => worker.size == size and matches(worker))
   }
 
-  offers
+  var counts = List<Size>.filled(@speeds.size, 0)
+  for _, worker in @workers {
+    if matches(worker) { counts[worker.size] += 1 }
+  }
+
+  counts
 }
 
 fn Sizer.new_capacity(self, size: Size, now: Moment) -> Work {
