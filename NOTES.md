@@ -1,12 +1,16 @@
 # Notes
 
 ## Open questions about the spec
-- **Does an adopted machine that comes up start its size's doubling again?** No, even if it was
-  launched after the pause began. "Ordered" is taken to mean by this sizer, as it does for failures.
-- **Has a machine come up if only a late report says so?** No. A report that's older than the one
-  that's held is ignored, as before, so that machine's order can still fail.
-- **Can a machine be refused after a plan has found it lost?** Yes, if it has never come up. It
-  leaves the fleet, but its order has failed already, so no pause begins.
+- **Is a stuck machine retired if it's silent?** No. Rule 2 outranks giving up on it, so it needs a
+  fresh report that says it's booting. A missing or stale report of the queue, or of any other
+  worker in service, keeps it too.
+- **Does a machine that's booting, and doesn't report, delay a stuck one?** Yes, by its silence, and
+  that can cost another paid period. One that reports its boot doesn't, and nor does an order in the
+  same plan. So a controller should report each machine as booting from its launch.
+- **Does a stuck machine wait for two periods of the queue's history?** Yes, as any surplus worker
+  does after a gap in the queue's reports. The ticket lifts only the waits for jobs and boots.
+- **Who stops a stuck machine that never says it has drained?** The controller has to, by rule 4.
+  It's paid for until then, but holds up no other worker.
 
 ## Decided by the owner
 - **What does "on time" mean?** The spec gives no deadline. Here the owner sets `clear_within`, and
@@ -39,6 +43,12 @@
 - **Is a worker still stalled if its size's speed falls,** so that five jobs now take longer than
   its one has? Yes, since it's to be named until its job ends. Judging it afresh in each plan would
   let one slow job that did end take the other hung workers off the list for a while.
+- **Does an adopted machine that comes up start its size's doubling again?** No, even if it was
+  launched after the pause began. "Ordered" is taken to mean by this sizer, as it does for failures.
+- **Has a machine come up if only a late report says so?** No. A report that's older than the one
+  that's held is ignored, as before, so that machine's order can still fail.
+- **Can a machine be refused after a plan has found it lost?** Yes, if it has never come up. It
+  leaves the fleet, but its order has failed already, so no pause begins.
 
 ## Rules that must always hold
 1. One shortage is never ordered twice: a machine counts as capacity from the moment it's ordered.
@@ -55,6 +65,9 @@
 9. Every plan names just the workers that are stalled and not lost.
 10. No plan orders a size that's paused or at its limit, except to keep my minimum.
 11. An order fails once at most, and only if its machine has never come up.
+12. Neither a backlog nor a boot keeps a stuck machine in service past its paid time, unless my
+    minimum needs it. A machine is stuck while it's lost and still booting.
+13. Giving up on a machine never takes away capacity.
 
 ## Other rules
 - The time to clear a backlog counts from when it's reported, and is about when jobs start. It
@@ -65,13 +78,17 @@
   two. Shrinking allows for the highest recent rate.
 - A gap in the queue's reports, a restart of its counter or a new Sizer holds up shrinking for two
   periods.
-- Nothing is retired as surplus while a worker is booting, or if fewer workers would stay than have
-  a job that hasn't stalled, or if those that stay couldn't clear what's waiting within a minute. A
-  stalled worker that's in service is one of those that stay, and counts toward the minimum.
+- Only a stuck machine is retired as surplus while a worker is booting, or if fewer workers would
+  stay than have a job that hasn't stalled, or if those that stay couldn't clear what's waiting
+  within a minute. A stalled worker that's in service is one of those that stay, and counts toward
+  the minimum.
+- A plan's own orders count toward the minimum when it gives up on a stuck machine, so one plan can
+  order for a backlog and drain the stuck machine that was the whole minimum.
 - A worker that has already drained is still stopped when other measurements are stale.
 - A drain is never taken back. A worker that reports `draining` or `drained` unasked is retired too.
-- A lost worker adds no capacity, so a backlog replaces it. It counts toward the minimum, the
-  maximum and its size's limit until it's removed, and it's never stopped unheard.
+- A lost worker adds no capacity, so a backlog replaces it. It counts toward the minimum until it's
+  drained, and toward the maximum and its size's limit until it's removed. It's never stopped
+  unheard.
 - A worker is stalled once its reports show one job lasting longer than `lost_after`, and longer
   than five jobs should, whether it's busy or draining. A drain doesn't start that time again. Until
   the job ends, it's named unless it's lost, and adds no capacity, so a backlog gets other machines.
