@@ -12,7 +12,8 @@ pub data PausedSize {
   until: Moment,
 }
 
-// Why no surplus can be retired. A report that never came counts as stale.
+// Why no surplus can be retired. A report that never came counts as stale. A boot alone doesn't
+// keep a stuck machine.
 pub type Hold = queue_stale | queue_history_short | worker_booting | worker_stale
 
 pub data Plan {

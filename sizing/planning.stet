@@ -103,12 +103,14 @@ fn Sizer.resize(edit self, now: Moment) -> Changes {
     not @has_surplus(keep, now)
   }
 
+  // This comes before the orders, which can't have been heard from yet.
+  may_give_up = @is_measured(now)
   growth = @grow(now)
   var launch = growth.orders
   hold = @hold(now)
   keep = @capacity_to_keep(now)
   prove if hold is none { launch.is_empty() and keep == known.capacity_to_keep(now) }
-  var drain = @shrink(now)
+  var drain = @shrink(may_give_up, now)
   if keep is some(least) and @downsize(least, now) is some(exchange) {
     prove known.are_nearly_unpaid([exchange.retired], 0, now)
     drain.push(exchange.retired)

@@ -17,6 +17,12 @@ fn Sizer.hold(self, now: Moment) -> Hold? {
   none
 }
 
+// Whether nothing but a boot holds up shrinking.
+fn Sizer.is_measured(self, now: Moment) -> Bool {
+  (@fresh_demand(now)?.peak_rate(@policy)) is not none
+    and not @any_in_service(worker => not worker.has_fresh_report(@policy, now))
+}
+
 fn Sizer.any_in_service(self, matches: fn(Worker) -> Bool) -> Bool {
   @workers.any((_, worker) => not worker.is_retiring and matches(worker))
 }
@@ -78,8 +84,8 @@ spec fn Sizer.has_surplus(self, keep: Int, now: Moment) -> Bool {
 }
 
 // Drains the workers that are over the limit, and those that are surplus and nearly out of paid
-// time.
-fn Sizer.shrink(edit self, now: Moment) -> List<Text> {
+// time. A stuck machine does no work, so if the plan may give up on it, only the minimum needs it.
+fn Sizer.shrink(edit self, may_give_up: Bool, now: Moment) -> List<Text> {
   spec before = (old self).requested()
   spec excess = max(before - (old @policy).max_workers, 0)
 
@@ -147,7 +153,12 @@ fn Sizer.shrink(edit self, now: Moment) -> List<Text> {
     if worker.is_retiring { continue }
 
     without = capacity - worker.capacity(@policy, @speeds, now)
-    is_surplus = keep is some(least) and without >= least and requested > fewest
+    is_surplus = if worker.is_stuck(@policy, now) {
+      may_give_up and requested > @policy.min_workers
+    } else {
+      keep is some(least) and without >= least and requested > fewest
+    }
+
     if requested > @policy.max_workers or (is_surplus and worker.is_nearly_unpaid(@policy, now)) {
       worker.is_retiring = true
       capacity = without

@@ -163,6 +163,10 @@ pub fn Worker.is_lost(self, policy: Policy, now: Moment) -> Bool {
   now - since > policy.lost_after
 }
 
+pub fn Worker.is_stuck(self, policy: Policy, now: Moment) -> Bool {
+  @state() is :booting and @is_lost(policy, now)
+}
+
 pub fn Worker.is_failing(self, policy: Policy, now: Moment) -> Bool {
   @delivery is :awaited and @is_lost(policy, now)
 }

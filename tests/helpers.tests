@@ -54,7 +54,7 @@ pub fn pauses_of(plan: Plan) -> Text {
   plan.paused.map(pause => "{pause.size} until {time_of_day(pause.until)}").join(", ")
 }
 
-fn time_of_day(at: Moment) -> Text { "{at}"[11..19] }
+pub fn time_of_day(at: Moment) -> Text { "{at}"[11..19] }
 
 // Makes a plan, and reports that the cloud refused all of its orders.
 pub fn refused_plan(edit sizer: Sizer, now: Moment) -> Plan {

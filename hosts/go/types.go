@@ -68,6 +68,7 @@ type QueueReport struct {
 }
 
 // Hold is why no surplus can be retired. A report that never came counts as stale.
+// A boot alone doesn't keep a stuck machine, so a plan with WorkerBooting may drain one.
 type Hold string
 
 const (
