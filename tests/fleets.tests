@@ -3,7 +3,7 @@
 
 import ../sizing/policy { Policy }
 import ../sizing/samples { sample_policy, start }
-import ./helpers { Member, fleet_of, tell_queue }
+import ./helpers { Member, fleet_of, tell, tell_queue }
 
 type Few = Int where 0 <= it <= 4
 type JobsPerMinute = Int where 0 <= it <= 25
@@ -55,6 +55,45 @@ test "every surplus worker goes when its paid time ends, no other does, and idle
     expect machine.is_busy
       or not gone.any(other => other.is_busy and other.is_large == machine.is_large)
   }
+}
+
+type Several = Int where 0 <= it <= 12
+
+// Its minutes left are in its second hour, so it has had time to get stuck.
+data Stuck { is_large: Bool, minutes_left: MinutesLeft }
+type SomeStuck = List<Stuck> where it.size <= 5
+
+test "every stuck machine goes when its paid time ends, down to the minimum, and no other does" (
+  stuck: SomeStuck,
+  machines: Machines,
+  min_workers: Several,
+  room: Few,
+  depth: u8,
+) {
+  count = stuck.size + machines.size
+  members = List.filled_by(machines.size, at => machines[at].member("{at}"))
+  policy = sample_policy(min(min_workers, count + room), count + room)
+  var sizer = fleet_of(policy, members)
+  var due = List<(Text, Stuck)>()
+  for at, machine in stuck {
+    size = if machine.is_large { "large" } else { "small" }
+    sizer.adopt(start - 11m, "stuck-{at}", size, start - 2h + machine.minutes_left * 1m)
+    tell(edit sizer, start, "stuck-{at}", :booting)
+    if 1 <= machine.minutes_left <= 6 { due.push(("stuck-{at}", machine)) }
+  }
+
+  tell_queue(edit sizer, start, depth)
+  plan = sizer.decide(start)
+  if stuck.is_empty() { return }
+
+  // The dearest go first, and then those that are nearest the end.
+  due.sort_by(((_, machine)) => (not machine.is_large, machine.minutes_left))
+  spare = count + plan.launch.size - policy.min_workers
+  expect plan.drain == due.first_items(spare).map(((id, _)) => id)
+  expect depth > 0 or plan.launch.size == max(policy.min_workers - count, 0)
+
+  ordered = plan.launch.sum(order => if order.size == "large" { 250 } else { 28 })
+  expect plan.capacity_jobs == F64(machines.sum(machine => machine.jobs_in_time()) + ordered)
 }
 
 type Percent = Int where 0 <= it <= 100

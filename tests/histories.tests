@@ -10,6 +10,7 @@ import ./helpers { tell, tell_queue }
 type Few = Int where 0 <= it <= 5
 
 const both_sizes: List<Size> = [0, 1]
+const boot_times = [2m, 5m]
 
 type Step =
   | pass(u8)
@@ -21,17 +22,22 @@ type Step =
   | refuse(u8)
   | refuse_all
   | quiet_spell(Few)
+  | stuck_spell(Few, Few)
 
 data Entry {
   id: Text,
   // Its position in the policy.
   size: Size,
   launched_at: Moment,
+  // When its latest boot should end.
+  ready_at: Moment,
   can_be_refused: Bool = false,
   has_failed: Bool = false,
   heard: (Moment, State)? = none,
   is_retired: Bool = false,
 }
+
+fn Entry.is_booting(self) -> Bool { @heard is none | some((_, :booting)) }
 
 // A size's latest pause.
 data Spell { began_at: Moment, length: Duration, starts_again: Bool = false }
@@ -56,6 +62,7 @@ fn World.hear(edit self, at: Size, state: State) {
   edit entry = @ledger[at]
   tell(edit @sizer, @now, entry.id, state)
   if entry.heard is some((held_at, _)) and is_ignored(@now, held_at) { return }
+  if state is :booting and not entry.is_booting() { entry.ready_at = @now + boot_times[entry.size] }
   entry.heard = (@now, state)
   if state is :draining | :drained { entry.is_retired = true }
   if state is not :booting and replace(edit entry.can_be_refused, false) {
@@ -104,7 +111,9 @@ fn World.play(edit self, step: Step) {
     :report(pick, state) => if not @ledger.is_empty() { @hear(Int(pick) % @ledger.size, state) }
     :adopt(is_large, minutes) => {
       size = if is_large { 1 } else { 0 }
-      entry = Entry { id: "old-{@used_ids.size}", size, launched_at: @now - Int(minutes) * 1m }
+      launched_at = @now - Int(minutes) * 1m
+      ready_at = max(@now, launched_at + boot_times[size])
+      entry = Entry { id: "old-{@used_ids.size}", size, launched_at, ready_at }
       @sizer.adopt(@now, entry.id, @policy.sizes[size].name, entry.launched_at)
       @used_ids.add(entry.id)
       @ledger.push(entry)
@@ -121,6 +130,16 @@ fn World.play(edit self, step: Step) {
       @hear_queue(0)
       for at in 0..@ledger.size { @hear(at, :idle) }
     }
+    // The first few machines keep booting, and there's a plan every minute.
+    :stuck_spell(booting, depth) => for _ in 0..60 {
+      @now += 1m
+      @hear_queue(depth * 20)
+      for at in 0..@ledger.size {
+        @hear(at, if at < booting { :booting } else { :idle })
+      }
+
+      @plan()
+    }
   }
 }
 
@@ -133,6 +152,7 @@ fn World.read_clock(edit self) {
     for edit entry in @ledger {
       entry.heard = none
       entry.launched_at = min(entry.launched_at, @now)
+      entry.ready_at = max(@now, entry.launched_at + boot_times[entry.size])
     }
   }
 
@@ -165,6 +185,26 @@ fn World.judge_pauses(edit self, plan: Plan) {
   })
 }
 
+fn World.is_stuck(self, entry: Entry) -> Bool { entry.is_booting() and @now - entry.ready_at > 10m }
+
+fn World.is_due(self, entry: Entry) -> Bool {
+  54 * 60 <= (@now - entry.launched_at).seconds().floor_mod(3600) <= 59 * 60
+}
+
+// While a machine is booting, only stuck ones go, and they do unless the minimum needs them.
+fn World.judge_boots(self, plan: Plan, excess: Int, is_current: Bool) {
+  in_service = @ledger.filter(entry => not entry.is_retired)
+  if in_service.any(entry => entry.is_booting()) {
+    expect in_service.count(entry => plan.drain.has(entry.id) and not @is_stuck(entry)) <= excess
+  }
+
+  if is_current and plan.hold != :queue_history_short and plan.requested > @policy.min_workers {
+    for entry in in_service {
+      if @is_stuck(entry) and @is_due(entry) { expect plan.drain.has(entry.id) }
+    }
+  }
+}
+
 fn World.judge(edit self, plan: Plan) {
   @judge_pauses(plan)
   in_service = @ledger.filter(entry => not entry.is_retired)
@@ -173,17 +213,16 @@ fn World.judge(edit self, plan: Plan) {
     and @now - at <= 2m
     and in_service.all(entry => entry.heard is some((heard_at, _)) and @now - heard_at <= 2m)
   if not is_current { expect plan.drain.size == excess }
+  @judge_boots(plan, excess, is_current)
 
   drained = @ledger.filter(entry => entry.heard is some((at, :drained)) and (@now - at).abs() <= 2m)
   expect plan.stop.sorted() == drained.map(entry => entry.id).sorted()
 
   var retired_early = 0
   for id in plan.drain {
-    edit entry = @ledger.first_where(each => each.id == id) else panic("{id} isn't in the fleet")
-    expect not entry.is_retired
-    entry.is_retired = true
-    into_period = (@now - entry.launched_at).seconds().floor_mod(3600)
-    if not (54 * 60 <= into_period <= 59 * 60) { retired_early += 1 }
+    at = @ledger.find_where(entry => entry.id == id) else panic("{id} isn't in the fleet")
+    expect not replace(edit @ledger[at].is_retired, true)
+    if not @is_due(@ledger[at]) { retired_early += 1 }
   }
 
   expect retired_early <= excess
@@ -197,7 +236,8 @@ fn World.judge(edit self, plan: Plan) {
       expect plan.drain.is_empty() and plan.requested == @policy.min_workers
     }
 
-    @ledger.push(Entry { id: order.id, size, launched_at: @now, can_be_refused: true })
+    ready_at = @now + boot_times[size]
+    @ledger.push(Entry { id: order.id, size, launched_at: @now, ready_at, can_be_refused: true })
   }
 
   requested = @ledger.count(entry => not entry.is_retired)
@@ -208,6 +248,11 @@ fn World.judge(edit self, plan: Plan) {
   if plan.wants_a_size {
     expect @open_sizes().is_empty() and @ledger.size < @policy.max_workers
   }
+}
+
+fn World.plan(edit self) {
+  @read_clock()
+  @judge(@sizer.decide(@now))
 }
 
 data Supply { retry_minutes: Few, small_limit: Few, large_limit: Few }
@@ -233,8 +278,7 @@ test "every plan keeps the rules, whatever came before" (
   var world = World { sizer: Sizer.new(policy), policy }
   for step in steps {
     world.play(step)
-    world.read_clock()
-    world.judge(world.sizer.decide(world.now))
+    world.plan()
   }
 }
 
