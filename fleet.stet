@@ -221,6 +221,7 @@ export fn Sizer.decide(edit self, now: Moment) -> Plan {
   spec before = (old self).requested()
   spec excess = max(before - (old @policy).max_workers, 0)
   spec known = (old self).as_found(now)
+  spec has_stuck = known.has_stuck_machine(now)
 
   // The count stays within the owner's limits. Draining machines only overflow them to keep the
   // minimum.
@@ -252,7 +253,7 @@ export fn Sizer.decide(edit self, now: Moment) -> Plan {
     or @unclaimed_jobs(now) <= 0
     or @workers.size >= @policy.max_workers
     or not @has_open_size(now)
-  claim @free_workers_suffice(now) or result.drain.size <= excess
+  claim @free_workers_suffice(now) or known.are_stuck(result.drain, excess, now)
 
   // It stops growing as soon as it can, and no choice of sizes wastes room that the backlog needs.
   claim result.requested <= max(before, @policy.min_workers)
@@ -270,18 +271,38 @@ export fn Sizer.decide(edit self, now: Moment) -> Plan {
   claim result.launch.is_empty() or @has_unheard_worker()
   claim if known.has_unheard_worker() and not result.launch.is_empty() { result.requested > before }
 
-  // Only a limit can take away capacity that's needed.
-  claim result.drain.size <= excess
+  // Only a limit can take away capacity that's needed. A stuck machine has none.
+  claim known.are_stuck(result.drain, excess, now)
     or total_capacity(@workers, @policy, @speeds, now) >= @needed(now)
-  claim result.drain.size <= excess
+  claim known.are_stuck(result.drain, excess, now)
     or (known.capacity_to_keep(now) is some(keep)
       and total_capacity(@workers, @policy, @speeds, now) >= keep)
   claim result.requested >= min(before - excess, known.jobs_under_way())
+    or known.are_stuck(result.drain, excess, now)
 
   // Only a limit can give up paid time, and no surplus worker is kept past the end of it.
   claim known.are_nearly_unpaid(result.drain, excess, now)
   claim if result.launch.is_empty() and known.capacity_to_keep(now) is some(keep) {
     not @has_surplus(keep, now)
+  }
+
+  // Only the minimum or the measurements keep a stuck machine past the end of its paid time. It
+  // holds up every other worker, even in the plan that drains it.
+  claim if known.is_measured(now) { not @has_stuck_surplus(now) }
+  claim if has_stuck { known.are_stuck(result.drain, excess, now) }
+
+  // Giving up on a machine takes away no capacity.
+  claim if known.are_stuck(result.drain, 0, now) {
+    total_capacity(@workers, @policy, @speeds, now)
+      >= total_capacity(known.workers, @policy, @speeds, now)
+  }
+
+  // Nothing is ordered in exchange for it, so any orders just fill the minimum or meet a shortage.
+  claim if has_stuck and not result.launch.is_empty() {
+    before + result.launch.size == @policy.min_workers
+      or ((before < @policy.min_workers or (known.is_short(now) and known.has_open_size(now)))
+        and result.launch.size <= known.unclaimed_jobs(now)
+        and @needs_last(result.launch, now))
   }
 
   // A controller that carries out the plan has just the fleet that was counted.

@@ -200,6 +200,8 @@ fn Sizer.grow(edit self, now: Moment) -> Growth {
   claim result.orders.is_empty()
     or @requested() == @policy.min_workers
     or (result.orders.size <= (old self).unclaimed_jobs(now) and @needs_last(result.orders, now))
+  claim total_capacity(@workers, @policy, @speeds, now)
+    >= total_capacity(old @workers, @policy, @speeds, now)
   claim if (old self).slots(now) > 0 {
     total_capacity(@workers, @policy, @speeds, now)
       >= min(@needed(now), (old self).most_capacity(now))
@@ -222,6 +224,8 @@ fn Sizer.grow(edit self, now: Moment) -> Growth {
     invariant requested == @requested() and requested == (old self).requested() + orders.size
     invariant @workers.size == (old @workers).size + orders.size
     invariant @total_tied_up(now) == (old self).total_tied_up(now)
+    invariant total_capacity(@workers, @policy, @speeds, now)
+      >= total_capacity(old @workers, @policy, @speeds, now)
     invariant shortage == max(needed - total_capacity(@workers, @policy, @speeds, now), 0)
     invariant room == min(@policy.max_workers - @workers.size, @unclaimed_jobs(now))
       or (room <= 0 and @fresh_demand(now) is none)

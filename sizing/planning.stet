@@ -95,29 +95,123 @@ fn Sizer.resize(edit self, now: Moment) -> Changes {
   claim if known.has_unheard_worker() and not result.launch.is_empty() { @requested() > before }
 
   claim result.drain.size <= excess
+    or known.has_stuck_machine(now)
     or (known.capacity_to_keep(now) is some(keep)
       and total_capacity(@workers, @policy, @speeds, now) >= max(keep, @needed(now)))
-  claim @requested() >= min(before - excess, known.jobs_under_way())
+  claim @requested() >= min(before - excess, known.jobs_under_way()) or known.has_stuck_machine(now)
   claim known.are_nearly_unpaid(result.drain, excess, now)
   claim if result.launch.is_empty() and known.capacity_to_keep(now) is some(keep) {
     not @has_surplus(keep, now)
+  }
+
+  claim if known.is_measured(now) { not @has_stuck_surplus(now) }
+  claim if known.has_stuck_machine(now) { known.are_stuck(result.drain, excess, now) }
+  claim if known.are_stuck(result.drain, 0, now) {
+    total_capacity(@workers, @policy, @speeds, now)
+      >= total_capacity(known.workers, @policy, @speeds, now)
+  }
+
+  claim if known.has_stuck_machine(now) and not result.launch.is_empty() {
+    before + result.launch.size == @policy.min_workers
+      or ((before < @policy.min_workers or (known.is_short(now) and known.has_open_size(now)))
+        and result.launch.size <= known.unclaimed_jobs(now)
+        and @needs_last(result.launch, now))
   }
 
   // This comes before the orders, which can't have been heard from yet.
   may_give_up = @is_measured(now)
   growth = @grow(now)
   var launch = growth.orders
+  spec grown = self
   hold = @hold(now)
   keep = @capacity_to_keep(now)
   prove if hold is none { launch.is_empty() and keep == known.capacity_to_keep(now) }
+  prove if known.has_stuck_machine(now) { hold is not none }
+  prove if not launch.is_empty() { excess == 0 and hold is not none }
+  prove if known.has_unheard_worker() { not may_give_up }
   var drain = @shrink(may_give_up, now)
+  proof orders_are_not_stuck(known, grown, launch, drain, now)
+  prove if not launch.is_empty() { grown.are_stuck(drain, 0, now) }
+  proof orders_outlast_drains(known, grown, self, launch, drain, now)
+  prove @follows_from(known, launch, drain, now)
+  spec shrunk = self
   if keep is some(least) and @downsize(least, now) is some(exchange) {
     prove known.are_nearly_unpaid([exchange.retired], 0, now)
+    proof exchange_follows_drains(known, shrunk, self, drain, exchange, now)
+    prove not known.are_stuck(drain + [exchange.retired], 0, now)
     drain.push(exchange.retired)
     launch.push(exchange.ordered)
   }
 
   Changes { launch, drain, hold, wants_a_size: growth.wants_a_size }
+}
+
+// A machine that has only just been ordered isn't stuck.
+proof fn orders_are_not_stuck(
+  before: Sizer,
+  grown: Sizer,
+  launch: [Order],
+  drain: [Text],
+  now: Moment,
+) {
+  require identical(grown.policy, before.policy) and grown.follows_from(before, launch, [], now)
+
+  claim grown.has_stuck_machine(now) == before.has_stuck_machine(now)
+  claim every apart_from: Int {
+    grown.are_stuck(drain, apart_from, now) == before.are_stuck(drain, apart_from, now)
+  }
+
+  prove every id, worker in grown.workers {
+    if worker.is_stuck(grown.policy, now) { before.workers.get(id) == worker }
+  }
+
+  prove every id, worker in before.workers { grown.workers.get(id) == worker }
+}
+
+// So a plan that gives up on stuck machines keeps all of its own orders.
+proof fn orders_outlast_drains(
+  before: Sizer,
+  grown: Sizer,
+  after: Sizer,
+  launch: [Order],
+  drain: [Text],
+  now: Moment,
+) {
+  require identical(grown.policy, before.policy) and identical(after.policy, before.policy)
+  require grown.follows_from(before, launch, [], now) and after.follows_from(grown, [], drain, now)
+  require launch.is_empty() or before.are_stuck(drain, 0, now)
+
+  claim after.follows_from(before, launch, drain, now)
+  claim every order in launch { after.workers.get(order.id) == grown.workers.get(order.id) }
+  claim launch.is_empty() or after.has_unheard_worker()
+
+  prove every id in drain { before.workers.has(id) }
+  prove every order in launch { after.has_ordered(order, now) }
+  prove launch.is_empty() or after.has_ordered(launch[0], now)
+}
+
+proof fn exchange_follows_drains(
+  before: Sizer,
+  shrunk: Sizer,
+  after: Sizer,
+  drain: [Text],
+  exchange: Exchange,
+  now: Moment,
+) {
+  require identical(shrunk.policy, before.policy) and identical(after.policy, before.policy)
+  require shrunk.follows_from(before, [], drain, now)
+  require after.follows_from(shrunk, [exchange.ordered], [exchange.retired], now)
+  require not before.has_stuck_machine(now)
+
+  claim after.follows_from(before, [exchange.ordered], drain + [exchange.retired], now)
+  claim not after.has_stuck_machine(now)
+
+  prove every id: Text { shrunk.workers.has(id) == before.workers.has(id) }
+  prove not drain.has(exchange.retired)
+  prove not shrunk.has_stuck_machine(now)
+  prove every id, worker in after.workers {
+    id == exchange.ordered.id or worker.is_retiring or shrunk.workers.get(id) == worker
+  }
 }
 
 // Orders and drains change no report, so they bring no new stall or failure, and don't set the

@@ -19,6 +19,8 @@ fn Sizer.hold(self, now: Moment) -> Hold? {
 
 // Whether nothing but a boot holds up shrinking.
 fn Sizer.is_measured(self, now: Moment) -> Bool {
+  claim result == (@has_current_reports(now) and (@demand?.peak_rate(@policy)) is not none)
+
   (@fresh_demand(now)?.peak_rate(@policy)) is not none
     and not @any_in_service(worker => not worker.has_fresh_report(@policy, now))
 }
@@ -83,6 +85,26 @@ spec fn Sizer.has_surplus(self, keep: Int, now: Moment) -> Bool {
   }
 }
 
+// Whether these workers, apart from the first few, are stuck in their boot.
+spec fn Sizer.are_stuck(self, ids: [Text], apart_from: Int, now: Moment) -> Bool {
+  every at, id in ids {
+    at < apart_from or (@workers.get(id) is some(worker) and worker.is_stuck(@policy, now))
+  }
+}
+
+spec fn Sizer.has_stuck_machine(self, now: Moment) -> Bool {
+  any _, worker in @workers { not worker.is_retiring and worker.is_stuck(@policy, now) }
+}
+
+// Whether a stuck machine whose paid time is nearly over could go, and leave the minimum.
+spec fn Sizer.has_stuck_surplus(self, now: Moment) -> Bool {
+  @requested() > @policy.min_workers and any _, worker in @workers {
+    not worker.is_retiring
+      and worker.is_stuck(@policy, now)
+      and worker.paid_time_left(@policy, now) <= @policy.retire_window
+  }
+}
+
 // Drains the workers that are over the limit, and those that are surplus and nearly out of paid
 // time. A stuck machine does no work, so if the plan may give up on it, only the minimum needs it.
 fn Sizer.shrink(edit self, may_give_up: Bool, now: Moment) -> List<Text> {
@@ -92,8 +114,13 @@ fn Sizer.shrink(edit self, may_give_up: Bool, now: Moment) -> List<Text> {
   claim identical(self, Sizer { ..old self, workers: @workers })
   claim @workers.size == (old @workers).size and @requested() == before - result.size
   claim min(before, @policy.min_workers) <= @requested() <= @policy.max_workers
-  claim if (old self).hold(now) is not none { result.size == excess }
+  claim result.size >= excess
+  claim if (old self).hold(now) is not none {
+    if may_give_up { (old self).are_stuck(result, excess, now) } else { result.size == excess }
+  }
+
   claim result.size == excess
+    or (old self).has_stuck_machine(now)
     or ((old self).capacity_to_keep(now) is some(keep)
       and total_capacity(@workers, @policy, @speeds, now) >= keep
       and @requested() >= (old self).jobs_under_way())
@@ -107,6 +134,14 @@ fn Sizer.shrink(edit self, may_give_up: Bool, now: Moment) -> List<Text> {
 
   claim (old self).are_nearly_unpaid(result, excess, now)
   claim if (old self).capacity_to_keep(now) is some(keep) { not @has_surplus(keep, now) }
+  claim if may_give_up { not @has_stuck_surplus(now) }
+  claim if (old self).are_stuck(result, 0, now) {
+    total_capacity(@workers, @policy, @speeds, now)
+        == total_capacity(old @workers, @policy, @speeds, now)
+      and @needed(now) == (old self).needed(now)
+      and @unclaimed_jobs(now) == (old self).unclaimed_jobs(now)
+  }
+
   claim if result.is_empty() { identical(self, old self) }
   claim @follows_from(old self, [], result, now)
 
@@ -135,6 +170,14 @@ fn Sizer.shrink(edit self, may_give_up: Bool, now: Moment) -> List<Text> {
     invariant requested >= min(before, @policy.min_workers)
     invariant drain.size <= excess
       or (keep is some(least) and capacity >= least and requested >= fewest)
+      or (may_give_up and (old self).has_stuck_machine(now))
+    invariant if keep is none { (old self).are_stuck(drain, excess, now) }
+    invariant if (old self).are_stuck(drain, 0, now) {
+      capacity == total_capacity(old @workers, @policy, @speeds, now)
+        and @total_tied_up(now) == (old self).total_tied_up(now)
+        and @unclaimed_jobs(now) == (old self).unclaimed_jobs(now)
+    }
+
     invariant fewest == max(@policy.min_workers, @jobs_under_way())
     invariant (old self).are_nearly_unpaid(drain, excess, now)
     invariant if keep is some(least) and requested > fewest {
@@ -142,6 +185,14 @@ fn Sizer.shrink(edit self, may_give_up: Bool, now: Moment) -> List<Text> {
         @workers[order[i]].is_retiring
           or not @workers[order[i]].is_nearly_unpaid(@policy, now)
           or capacity - @workers[order[i]].capacity(@policy, @speeds, now) < least
+      }
+    }
+
+    invariant if may_give_up and requested > @policy.min_workers {
+      every i in 0..at {
+        @workers[order[i]].is_retiring
+          or not @workers[order[i]].is_nearly_unpaid(@policy, now)
+          or not @workers[order[i]].is_stuck(@policy, now)
       }
     }
 

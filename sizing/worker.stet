@@ -164,6 +164,8 @@ pub fn Worker.is_lost(self, policy: Policy, now: Moment) -> Bool {
 }
 
 pub fn Worker.is_stuck(self, policy: Policy, now: Moment) -> Bool {
+  claim result == (@state() is :booting and now - @ready_at > policy.lost_after)
+
   @state() is :booting and @is_lost(policy, now)
 }
 
