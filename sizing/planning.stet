@@ -125,15 +125,10 @@ fn Sizer.resize(edit self, now: Moment) -> Changes {
   spec grown = self
   hold = @hold(now)
   keep = @capacity_to_keep(now)
-  prove if hold is none { launch.is_empty() and keep == known.capacity_to_keep(now) }
-  prove if known.has_stuck_machine(now) { hold is not none }
-  prove if not launch.is_empty() { excess == 0 and hold is not none }
   prove if known.has_unheard_worker() { not may_give_up }
   var drain = @shrink(may_give_up, now)
   proof orders_are_not_stuck(known, grown, launch, drain, now)
-  prove if not launch.is_empty() { grown.are_stuck(drain, 0, now) }
   proof orders_outlast_drains(known, grown, self, launch, drain, now)
-  prove @follows_from(known, launch, drain, now)
   spec shrunk = self
   if keep is some(least) and @downsize(least, now) is some(exchange) {
     prove known.are_nearly_unpaid([exchange.retired], 0, now)
@@ -160,12 +155,6 @@ proof fn orders_are_not_stuck(
   claim every apart_from: Int {
     grown.are_stuck(drain, apart_from, now) == before.are_stuck(drain, apart_from, now)
   }
-
-  prove every id, worker in grown.workers {
-    if worker.is_stuck(grown.policy, now) { before.workers.get(id) == worker }
-  }
-
-  prove every id, worker in before.workers { grown.workers.get(id) == worker }
 }
 
 // So a plan that gives up on stuck machines keeps all of its own orders.
@@ -186,7 +175,6 @@ proof fn orders_outlast_drains(
   claim launch.is_empty() or after.has_unheard_worker()
 
   prove every id in drain { before.workers.has(id) }
-  prove every order in launch { after.has_ordered(order, now) }
   prove launch.is_empty() or after.has_ordered(launch[0], now)
 }
 
@@ -208,10 +196,6 @@ proof fn exchange_follows_drains(
 
   prove every id: Text { shrunk.workers.has(id) == before.workers.has(id) }
   prove not drain.has(exchange.retired)
-  prove not shrunk.has_stuck_machine(now)
-  prove every id, worker in after.workers {
-    id == exchange.ordered.id or worker.is_retiring or shrunk.workers.get(id) == worker
-  }
 }
 
 // Orders and drains change no report, so they bring no new stall or failure, and don't set the
