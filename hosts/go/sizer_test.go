@@ -294,6 +294,25 @@ func TestHundredThousandWorkers(t *testing.T) {
 	expect(t, len(decide(t, sizer, now).Drain), policy.MaxWorkers)
 }
 
+func TestHundredThousandStuckMachines(t *testing.T) {
+	policy := samplePolicy()
+	policy.MinWorkers, policy.MaxWorkers = 10, 100_000
+	sizer := newSizer(t, policy)
+	must(t, sizer.ReportQueue(start, fleet.QueueReport{At: start, Depth: 1 << 62}))
+	orders := decide(t, sizer, start).Launch
+
+	now := start.Add(55 * time.Minute)
+	for minute := -10; minute <= 0; minute++ {
+		must(t, sizer.ReportQueue(now, fleet.QueueReport{At: now.Add(time.Duration(minute) * time.Minute), Depth: 1 << 62}))
+	}
+	for _, order := range orders {
+		must(t, sizer.ReportWorker(now, order.ID, fleet.WorkerReport{At: now, State: fleet.Booting}))
+	}
+	plan := decide(t, sizer, now)
+	expect(t, []int{len(plan.Lost), len(plan.Drain), len(plan.Launch)}, []int{100_000, 99_990, 0})
+	expect(t, plan.Hold, fleet.WorkerBooting)
+}
+
 func TestHundredThousandRefusals(t *testing.T) {
 	policy := samplePolicy()
 	policy.MinWorkers, policy.MaxWorkers, policy.RetryAfter = 100_000, 100_000, time.Minute

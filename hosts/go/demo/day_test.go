@@ -98,6 +98,15 @@ func TestDayWithLargeSoldOut(t *testing.T) {
 	}
 }
 
+func TestDayWithAStuckMachine(t *testing.T) {
+	for seed := range uint64(10) {
+		t.Run(fmt.Sprint(seed), func(t *testing.T) {
+			world := NewWorld(midnight, policy.Sizes, seed)
+			playDay(t, world, map[string]func(func()){"08:00:30": func(func()) { world.Stick() }})
+		})
+	}
+}
+
 func TestDayWithALaggingListAndARestart(t *testing.T) {
 	for ticks := range time.Duration(10) {
 		restartAt := midnight.Add(8*time.Hour + ticks*tick).Format(time.TimeOnly)

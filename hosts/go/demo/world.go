@@ -33,7 +33,7 @@ type World struct {
 type machine struct {
 	Machine
 	readyAt, paidUntil, jobEndsAt time.Time
-	hasJob, isDraining            bool
+	hasJob, isDraining, isStuck   bool
 	finished                      int64
 }
 
@@ -92,11 +92,14 @@ func (w *World) Hang(delay time.Duration) string {
 	return m.ID
 }
 
+// Stick keeps the newest machine booting until it's drained.
+func (w *World) Stick() { w.machines[len(w.machines)-1].isStuck = true }
+
 func (w *World) Depth() int { return len(w.waiting) }
 
 func (w *World) state(m *machine) fleet.State {
 	switch {
-	case w.Now.Before(m.readyAt):
+	case w.Now.Before(m.readyAt), m.isStuck && !m.isDraining:
 		return fleet.Booting
 	case m.isDraining && m.hasJob:
 		return fleet.Draining
