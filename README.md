@@ -6,7 +6,8 @@ controller keeps the clock and makes the cloud requests.
 
 It grows to clear the backlog within the time that you set, allowing for boot delays, and picks
 sizes by their measured speed and their price. It shrinks at the end of a paid period, idle workers
-first, and only on fresh measurements. When the cloud can't supply a size, it orders another.
+first, and only on fresh measurements. When the cloud can't supply a size, it orders another. When
+a machine never finishes booting, it retires it.
 
 ## Build it, and watch a day
 You need Go 1.24 or later, and a C compiler for cgo.
@@ -91,6 +92,31 @@ hung until you end its job, or stop the machine and call `Remove`.
 
 A worker must report `Drained` only once it has no job and will take no more.
 [types.go](hosts/go/types.go) describes every field, and [NOTES.md](NOTES.md) has the finer rules.
+
+## When a machine is stuck in its boot
+**A machine is stuck while it's lost and still booting,** which is once it's more than `LostAfter`
+late, whether it was ordered, was adopted or is rebooting. If it comes up before it's retired, it's
+an ordinary worker again.
+
+- **It's drained within `RetireWindow` of the end of its paid time.** It does no work, so no backlog
+  or job keeps it, and nor does its own boot or another machine's.
+- **It stays if `MinWorkers` needs it,** counting the plan's own orders. Where only some can go, the
+  usual order of retiring decides. Nothing is ordered in exchange for it.
+- **It holds up the workers that aren't stuck,** up to and including the plan that drains it, whose
+  `Hold` is still `WorkerBooting`. They can go from the next plan on.
+- **Then it's like any other retired worker.** It's named in `DrainAgain` and `Lost` while it's
+  booting, and in `Stop` once it reports `Drained`. Retiring it is no new failure, and pauses
+  nothing.
+
+With the policy above, a small machine that's launched at 08:00 is stuck from just after 08:12, and
+drained at 08:54. Your controller has two parts to play:
+
+- **Keep reporting `Booting` for each machine, from its launch.** Missing or stale measurements
+  never shrink the fleet. So a stuck machine stays while its own report, the queue's or that of any
+  worker in service is missing or stale, even one that was ordered a tick ago. It also waits for two
+  unbroken periods of the queue's reports. If that makes it miss its window, it waits for the next.
+- **Finish the drain.** A stuck machine may never answer, and you pay for it until it's stopped.
+  Once you've made sure that it can take no job, report it `Drained`, or stop it and call `Remove`.
 
 ## When a size is sold out, or at your quota
 **Plans choose among the open sizes.** A size is open if it isn't paused and is under its limit,
@@ -228,12 +254,20 @@ and the reports that it was given, and they stop at its C interface.
 - **Long jobs.** Leave out the workers that were found at a job by the time of a fresh queue report,
   and whose job isn't due within `ClearWithin`. After each plan, the others have the capacity for
   all the waiting jobs, or the maximum is reached, or every waiting job has a worker coming, or no
-  size is open. No surplus worker is drained unless they have that capacity without it.
+  size is open. No surplus worker but a stuck one is drained unless they have that capacity without
+  it.
 - **Retiring.** Apart from as many as the fleet is over its maximum, a worker is drained only within
-  `RetireWindow` of the end of its paid time, reckoning that it stops `StopTime` later. Such a drain
-  leaves enough capacity for the need and for the reserve, and never takes the count below the
-  number of workers that have a job and aren't stalled. If nothing holds up shrinking, a plan that
-  launches nothing drains workers until no more can go on those terms and keep the minimum.
+  `RetireWindow` of the end of its paid time, reckoning that it stops `StopTime` later. Unless it's
+  stuck, such a drain leaves enough capacity for the need and for the reserve, and never takes the
+  count below the number of workers that have a job and aren't stalled. If nothing holds up
+  shrinking, a plan that launches nothing drains workers until no more can go on those terms and
+  keep the minimum.
+- **Stuck machines.** If the reports of the queue and of every worker in service are fresh, and the
+  queue's history is long enough, a plan leaves no stuck machine in service within its
+  `RetireWindow`, unless the count is at the minimum. That holds whatever is waiting or booting. A
+  plan that drains only stuck machines leaves at least the capacity that it found. A plan that finds
+  one in service drains no other worker, apart from as many as the fleet is over its maximum, and
+  orders only for the minimum or a shortage.
 - **Old arrivals.** When a period of `MeasureOver` ends, the queue's reports from before it began
   are dropped.
 - **Unseen jobs.** A worker's report raises a speed, or adds to the jobs that can raise it later,
@@ -252,7 +286,8 @@ and the reports that it was given, and they stop at its C interface.
   nights of scheduled jobs and lost reports never leave it more than 5% above the true speed.
 - Adding up the workers that are about to take a job, when a boot is due to end, when a worker is
   stalled, and when the queue's history is long enough to shrink on.
-- The order of retiring: idle before busy, and then by paid time and price.
+- The order of retiring: idle before busy, and then by paid time and price. That includes which
+  stuck machines go when only some can.
 - That an idle machine is exchanged for a cheaper one, and that the sizes chosen are cheap. The
   choice is greedy, so the mix may not be the cheapest. Which size a plan takes for the minimum when
   none is open.
