@@ -206,8 +206,21 @@ The exception is a guess that's too high, which scheduled work may leave as it i
 kept busy. They have to report `Busy` then: one that only reports between jobs is never measured.
 
 ## What's proved
-These hold for each call, whatever was reported before it. They're about the library's own estimates
-and the reports that it was given, and they stop at its C interface.
+These hold for each call, whatever was reported before it, and they stop at the library's C
+interface. A worker is *in service* from its order or adoption until it's drained, and the *count*
+is the number in service. *Capacity* is the work that they can do within `ClearWithin`, and the
+*need* is the work that's due in that time. The *reserve* is what shrinking keeps for bursts and
+waiting jobs.
+
+Two gaps run through these rules:
+
+- **They take the library's estimates as true.** It isn't proved that a backlog clears on time, or
+  that the need and the reserve aren't too large. A wrong speed can make jobs late while every rule
+  holds, and [REVIEWS.md](REVIEWS.md) has two such cases.
+- **When a boot is due to end is only tested.** That decides when a booting machine is lost or
+  stuck. One that's adopted after its boot was due is late only from its adoption.
+
+The rules are:
 
 - **Limits.** The requested count is between the minimum and the maximum. A launch takes the number
   of machines, with the draining ones, over the maximum only to get back to the minimum.
@@ -231,11 +244,11 @@ and the reports that it was given, and they stop at its C interface.
   report always replaces an older one. A late one changes nothing, unless the clock was set back.
 - **No double orders.** From its order until it's lost, stalled or retired, a machine counts for at
   least the work that it can do after its boot. Deciding twice at the same moment never raises the
-  count, and only one of the two plans launches anything. Nor does a later plan raise it, after a
-  new queue report, if no worker is lost and the need is within the capacity that the first plan
-  left. A worker's report that's dated after the queue's, and leaves it in service and not lost,
-  never adds to the waiting jobs that machines may be ordered for. The other effects of workers'
-  reports, and that one batch doesn't raise the need twice, are only tested.
+  count, and only one of the two plans launches anything. Nor does the plan after the next queue
+  report raise it, if no worker is lost and the earlier plan's capacity still covers the need. A
+  worker that takes a job after the queue was counted doesn't leave one more job to order a machine
+  for. The other effects of workers' reports, and that one batch doesn't raise the need twice, are
+  only tested.
 - **Capacity.** The need includes every job in a fresh queue report, on top of the capacity that
   long jobs keep from them. Above the minimum, the count rises only if the capacity is less than the
   need. It then rises until that's covered, the maximum is reached, every waiting job has a worker
@@ -251,23 +264,24 @@ and the reports that it was given, and they stop at its C interface.
   finds it lost, and only once. Nothing else begins a pause.
 - **Pauses.** They begin, double and start again as described above, and only for the machine's own
   size. No report ends one. `Paused` lists just the paused sizes, in order, with their ends.
-- **Long jobs.** Leave out the workers that were found at a job by the time of a fresh queue report,
-  and whose job isn't due within `ClearWithin`. After each plan, the others have the capacity for
-  all the waiting jobs, or the maximum is reached, or every waiting job has a worker coming, or no
-  size is open. No surplus worker but a stuck one is drained unless they have that capacity without
-  it.
+- **Long jobs.** A worker is tied up if it had been found at its job by the time of the queue's
+  report, and that job isn't due within `ClearWithin`. If that report is fresh, each plan leaves the
+  other workers the capacity for all the waiting jobs, unless the maximum is reached, every waiting
+  job has a worker coming or no size is open. No surplus worker but a stuck one is drained unless
+  they have that capacity without it.
 - **Retiring.** Apart from as many as the fleet is over its maximum, a worker is drained only within
   `RetireWindow` of the end of its paid time, reckoning that it stops `StopTime` later. Unless it's
-  stuck, such a drain leaves enough capacity for the need and for the reserve, and never takes the
-  count below the number of workers that have a job and aren't stalled. If nothing holds up
-  shrinking, a plan that launches nothing drains workers until no more can go on those terms and
-  keep the minimum.
-- **Stuck machines.** If the reports of the queue and of every worker in service are fresh, and the
-  queue's history is long enough, a plan leaves no stuck machine in service within its
-  `RetireWindow`, unless the count is at the minimum. That holds whatever is waiting or booting. A
-  plan that drains only stuck machines leaves at least the capacity that it found. A plan that finds
-  one in service drains no other worker, apart from as many as the fleet is over its maximum, and
-  orders only for the minimum or a shortage.
+  stuck, such a drain leaves enough capacity for the need and for the reserve, counting any machine
+  that's ordered in exchange. Nor does it take the count below the number of workers that have a job
+  and aren't stalled. If nothing holds up shrinking, a plan that launches nothing drains workers
+  until no more can go on those terms and keep the minimum.
+- **Stuck machines.** A plan drains each stuck machine that's within its `RetireWindow`, as far as
+  the minimum allows, whatever is waiting or booting. That needs enough of the queue's history, and
+  fresh reports of the queue and of every worker in service, including the stuck one and any other
+  that's booting. Draining it doesn't stop it, or end its bill. A plan that drains only stuck
+  machines leaves at least the capacity that it found. A plan that finds one in service drains no
+  worker that isn't stuck, apart from as many as the fleet is over its maximum, and orders only for
+  the minimum or a shortage.
 - **Old arrivals.** When a period of `MeasureOver` ends, the queue's reports from before it began
   are dropped.
 - **Unseen jobs.** A worker's report raises a speed, or adds to the jobs that can raise it later,
@@ -275,17 +289,17 @@ and the reports that it was given, and they stop at its C interface.
   `StaleAfter`, and one of the two says that the worker has a job.
 
 ## What's only tested
-- The estimates of speed and arrivals, the headroom, the reserve that shrinking keeps for bursts and
-  waiting jobs, and turning a speed into work or a job's time. So it's only tested that steady long
-  jobs keep no crowd of idle machines, and that backlogs really clear on time. In the simulated days
-  no job waits longer than `ClearWithin`, with machines that take 20% longer than the policy says,
-  restarts, crashes and one request in ten going wrong. That isn't a guarantee: errors that add up
-  to more than the headroom make jobs late.
+- The estimates of speed and arrivals, the headroom, the reserve, and turning a speed into work or a
+  job's time. So it's only tested that steady long jobs keep no crowd of idle machines, and that
+  backlogs really clear on time. In the simulated days no job waits longer than `ClearWithin`, with
+  machines that take 20% longer than the policy says, restarts, crashes and one request in ten going
+  wrong. That isn't a guarantee: errors that add up to more than the headroom make jobs late, and so
+  can a speed that's far too low, since slower machines may then fill the maximum.
 - The rest of how speed is measured. On drawn histories with silences and restarted counters, the
   jobs that can raise a speed are never charged less time than they took. From a right guess, drawn
   nights of scheduled jobs and lost reports never leave it more than 5% above the true speed.
-- Adding up the workers that are about to take a job, when a boot is due to end, when a worker is
-  stalled, and when the queue's history is long enough to shrink on.
+- Adding up the workers that are about to take a job, when a worker is stalled, and when the queue's
+  history is long enough to shrink on.
 - The order of retiring: idle before busy, and then by paid time and price. That includes which
   stuck machines go when only some can.
 - That an idle machine is exchanged for a cheaper one, and that the sizes chosen are cheap. The
