@@ -22,10 +22,10 @@ late.**
   README.md also says that doubt about a speed gives too many machines, and not too little capacity.
 - **What it did.** Large's speed is 47 an hour from 07:00. The 08:00 plan fills the maximum with 40
   small, which take 39½ minutes. It did the same on each of seven mornings, with large still at 47.
-  Nothing is paused, lost or stalled by then, and nothing is held up but by the boot.
-- **It isn't just a new Sizer.** Repeat the demo's day, with its only hang on a large machine, for
-  six hours from 15:30 on the first day. On the fourth day the longest wait was over 20 minutes for
-  9 seeds of 10. With seed 0 it went from 16 minutes on the first day to 32 on each later one.
+- **It isn't just a new Sizer.** Repeat the demo's day, with nothing sold out, and just one hang: a
+  large machine's, for six hours from 15:30 on the first day. On the fourth day the longest wait was
+  over 20 minutes for 9 seeds of 10. With seed 0 it was 16 minutes on the first day, and 32 on each
+  later one.
 
 **2. A night of short scheduled jobs on a large machine makes the morning late, in the same way.**
 
@@ -43,7 +43,7 @@ These are documented or look deliberate. I tried each, and each can cost money o
 
 1. **A stuck machine that's silent is never retired, and keeps all the others.** A machine that
    can't boot is unlikely to send heartbeats. README.md asks the controller to report `Booting` for
-   it, but the controller that it offers for copying only passes on heartbeats. The demo's day with
+   it, but the controller that it offers for copying only passes on heartbeats. A simulated day with
    a stuck machine costs 4,190. If booting machines send none, it costs 14,940, and 29 machines are
    still running at midnight, which is the ticket's own complaint. A dead worker keeps a stuck
    machine too. In both cases `Hold` is `WorkerBooting`, though it's the silence that keeps the
