@@ -207,9 +207,9 @@ kept busy. They have to report `Busy` then: one that only reports between jobs i
 
 ## What's proved
 These hold for each call, whatever was reported before it, and they stop at the library's C
-interface. A worker is *in service* from its order or adoption until it's drained, and the *count*
-is the number in service. *Capacity* is the work that they can do within `ClearWithin`, and the
-*need* is the work that's due in that time. The *reserve* is what shrinking keeps for bursts and
+interface. A worker is *in service* from its order or adoption until its drain begins, and the
+*count* is the number in service. *Capacity* is the work that they can do within `ClearWithin`, and
+the *need* is the work that's due in that time. The *reserve* is what shrinking keeps for bursts and
 waiting jobs.
 
 Two gaps run through these rules:
@@ -246,15 +246,15 @@ The rules are:
   least the work that it can do after its boot. Deciding twice at the same moment never raises the
   count, and only one of the two plans launches anything. Nor does the plan after the next queue
   report raise it, if no worker is lost and the earlier plan's capacity still covers the need. A
-  worker that takes a job after the queue was counted doesn't leave one more job to order a machine
-  for. The other effects of workers' reports, and that one batch doesn't raise the need twice, are
-  only tested.
+  worker that's found at a new job after the queue's report doesn't leave one more job to order a
+  machine for. The other effects of workers' reports, and that one batch doesn't raise the need
+  twice, are only tested.
 - **Capacity.** The need includes every job in a fresh queue report, on top of the capacity that
   long jobs keep from them. Above the minimum, the count rises only if the capacity is less than the
   need. It then rises until that's covered, the maximum is reached, every waiting job has a worker
   coming or no size is open, and no further. If any mix of open sizes that fits that room would
   cover the need at their measured speeds, the plan covers it. Otherwise no such mix would give more
-  capacity. `WantsASize` is true just when a shortage is left for that last reason alone.
+  capacity. `WantsASize` is true just when a shortage is left only because no size is open.
 - **Open sizes.** A plan orders no size that's paused, and none past its limit, unless it's getting
   back to the minimum, goes no further, and leaves no size open. Even then, a size that it orders is
   within its limit apart from its draining machines. A policy that's accepted has no negative limit
