@@ -1,0 +1,58 @@
+// Sizes that have been measured as slower than their guess, rightly or wrongly.
+
+import ../sizing/policy { MachineSize, Policy }
+import ../sizing/samples { readme_policy, small, start }
+import ./farm { Farm, midnight }
+
+test "after a large machine's job hangs for an hour, each morning's backlog is on time" {
+  var farm = Farm.new(readme_policy(), start - 2h)
+  farm.adopt("a", "large")
+  farm.submit(1, 60_000)
+  while farm.now <= start - 1h {
+    after = farm.now - (start - 2h)
+    plan = farm.round()
+    expect plan.stalled.has("a") == (10m < after < 1h)
+    expect plan.drain.has("a") == (after == 54m) and plan.stop.has("a") == (after == 1h)
+  }
+
+  for day in 0..2 { expect farm.wait_for_batch(start + day * 24h, 3000) <= 20m }
+}
+
+test "after a night of scheduled jobs on a large machine, each morning's backlog is on time" {
+  var farm = Farm.new(readme_policy(), midnight)
+  farm.adopt("a", "large")
+  until = start - each(0s, 2h)
+  while farm.now < until {
+    farm.submit(1)
+    _ = farm.round()
+  }
+
+  for day in 0..2 { expect farm.wait_for_batch(start + day * 24h, 3000) <= 20m }
+}
+
+test "that both sizes work at half their guesses is remembered next morning" {
+  var farm = Farm.new(readme_policy(), start)
+  for edit size in farm.sizes { size.jobs_per_hour /= 2.0 }
+  _ = farm.wait_for_batch(start, 1000)
+  expect farm.wait_for_batch(start + 24h, 1000) <= 20m
+}
+
+test "a size that's really slow isn't ordered next morning, if the other can be on time" {
+  var farm = Farm.new(readme_policy(), start)
+  farm.sizes[1].jobs_per_hour = 60.0
+  _ = farm.wait_for_batch(start, 3000)
+
+  // Forty small machines can just do 1,440, with no headroom.
+  expect farm.wait_for_batch(start + 24h, each(1000, 1440)) <= 20m
+  expect farm.ordered.keys() == ["small"]
+}
+
+test "jobs that were found stalled still correct a guess" {
+  var farm = Farm.new(Policy { ..readme_policy(), sizes: readme_policy().sizes[..1] }, start)
+  farm.sizes[0].jobs_per_hour = 4.0
+  farm.submit(200)
+  farm.play(start + 13m)
+  expect not farm.round().stalled.is_empty()
+  farm.play(start + 2h)
+  expect 3.6 <= farm.round().jobs_per_hour[0] <= 4.4
+}
