@@ -1,8 +1,9 @@
 // Sizes that have been measured as slower than their guess, rightly or wrongly.
 
-import ../sizing/policy { MachineSize, Policy }
-import ../sizing/samples { readme_policy, small, start }
+import ../sizing/policy { Policy }
+import ../sizing/samples { readme_policy, start }
 import ./farm { Farm, midnight }
+import ./helpers { tell }
 
 test "after a large machine's job hangs for an hour, each morning's backlog is on time" {
   var farm = Farm.new(readme_policy(), start - 2h)
@@ -55,4 +56,32 @@ test "jobs that were found stalled still correct a guess" {
   expect not farm.round().stalled.is_empty()
   farm.play(start + 2h)
   expect 3.6 <= farm.round().jobs_per_hour[0] <= 4.4
+}
+
+type Rounds = Int where 1 <= it <= 120
+type Jobs = Int where 0 <= it <= 5
+type Hundreds = Int where 1 <= it <= 60
+
+// A worker's reports, of which every so many show jobs finished. It's never faster than its guess.
+data Spell { is_large: Bool, is_busy: Bool, rounds: Rounds, finishes_every: Rounds, jobs: Jobs }
+type Spells = List<Spell> where it.size <= 6
+
+test "however slow a size has looked, a backlog that the limits allow is on time" (
+  spells: Spells,
+  hundreds: Hundreds,
+) {
+  var farm = Farm.new(readme_policy(), start), now = midnight
+  for spell in spells {
+    farm.sizer.adopt(now, "a", if spell.is_large { "large" } else { "small" }, now)
+    jobs = if spell.is_large { spell.jobs } else { min(spell.jobs, 1) }
+    for round in 0..=spell.rounds {
+      finished = jobs * (round / min(spell.finishes_every, spell.rounds))
+      tell(edit farm.sizer, now, "a", if spell.is_busy { :busy } else { :idle }, finished)
+      now += 30s
+    }
+
+    farm.sizer.remove("a")
+  }
+
+  expect farm.wait_for_batch(start, 100 * hundreds) <= 20m
 }
