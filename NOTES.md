@@ -99,6 +99,9 @@
 - A worker whose job isn't due within `clear_within` is no help in clearing what's waiting within a
   minute either. But one that's found at its job after the queue's report counts in full until the
   next, since its job may be one of those that were counted.
+- A size is chosen as if it were at least as fast as its guess when the measured speeds leave a
+  backlog late whatever is ordered. That's judged without the headroom, and never if every waiting
+  job can have a machine. Machines are still counted, and exchanged, by their measured speeds.
 - The minimum is filled with the open size that has the lowest price per hour and leaves the backlog
   coverable. Once half of the maximum is in use, shortages get only the open size that would finish
   the most jobs in time.

@@ -205,6 +205,22 @@ doubt, you get too many machines:
 The exception is a guess that's too high, which scheduled work may leave as it is until workers are
 kept busy. They have to report `Busy` then: one that only reports between jobs is never measured.
 
+## When a size only looks slow
+**If the measured speeds say that a backlog will be late whatever is ordered, sizes are chosen as if
+each were at least as fast as its guess.** Late means that no mix of open sizes that fits your
+limits could do the work in time, even with no headroom, or give each waiting job a machine.
+
+A hung job or a night of scheduled ones can make a size look slow, and it's only measured again if
+it's ordered. The machines are still counted at their measured speed, so you may get too many: with
+the policy above, 3,000 jobs get 40 large where 23 would do. Being kept busy then puts the speed
+right.
+
+**The limit** is that reports can't tell such a size from one that's really slow. That one is
+ordered too, each time that a backlog is bound to be late, which makes it later and dearer. So lower
+a guess that `Plan.JobsPerHour` shows to be far too high. And as long as each plan can cover its
+shortage at the measured speeds, it follows them. So a backlog that builds slowly can fill
+`MaxWorkers` with small machines before large is tried again, unless small has a `Limit`.
+
 ## What's proved
 These hold for each call, whatever was reported before it, and they stop at the library's C
 interface. A worker is *in service* from its order or adoption until its drain begins, and the

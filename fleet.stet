@@ -15,7 +15,7 @@ part proofs/minimum
 import ./sizing/demand { Demand, QueueReport }
 import ./sizing/offers {
   Aim, Offer, Work, after_order, best_mix, bounds_of_best_mix, choose, choose_for_minimum, jobs_in,
-  more_time_does_no_less, work_in, work_of, work_per_job,
+  more_time_does_no_less, most_work, work_in, work_of, work_per_job,
 }
 import ./sizing/pauses { Pauses }
 import ./sizing/plan { Hold, Order, PausedSize, Plan }

@@ -29,9 +29,11 @@ fn Sizer.work_due(self, now: Moment) -> i128 {
 }
 
 fn Sizer.work_for_backlog(self, depth: Int) -> i128 {
-  // By the time a new machine turns out to be slower than expected, it's too late to order another.
-  i128(depth) * work_per_job + work_of(@policy.headroom_on(F64(depth)))
+  i128(depth) * work_per_job + @headroom_for(depth)
 }
+
+// By the time a new machine turns out to be slower than expected, it's too late to order another.
+fn Sizer.headroom_for(self, depth: Int) -> Work { work_of(@policy.headroom_on(F64(depth))) }
 
 // The part of the capacity that the waiting jobs can't count on, if any are waiting.
 fn Sizer.tied_up_capacity(self, now: Moment) -> i128 {
@@ -211,7 +213,7 @@ fn Sizer.grow(edit self, now: Moment) -> Growth {
     or (@requested() == @policy.min_workers and not @has_open_size(now))
   claim @grew_within_limits(old self)
 
-  var offers = @offers(now)
+  var offers = @offers(now, trusts_guesses: @is_bound_to_be_late(now))
   needed = @needed(now)
   var shortage = needed - min(@capacity(now), needed), requested = @requested()
   var room = min(i128(@policy.max_workers) - @workers.size, @unclaimed_jobs(now))
@@ -289,13 +291,32 @@ fn Sizer.aim(self, requested: Int) -> Aim {
   if @workers.size < @policy.max_workers.ceil_div(2) { :best_value } else { :most_work }
 }
 
-fn Sizer.offers(self, now: Moment) -> List<Offer> {
+// Whether the measured speeds say that the backlog will be late whatever is ordered, even with no
+// headroom. A size may only look slow, and is never measured again unless it's ordered, so this is
+// when its guess is worth another try.
+fn Sizer.is_bound_to_be_late(self, now: Moment) -> Bool {
+  queue = @fresh_demand(now)?.latest else return false
+  slots = max(@policy.max_workers - @workers.size, @policy.min_workers - @requested())
+  0 < slots < @unclaimed_jobs(now)
+    and most_work(@offers(now), slots) < @needed(now) - @headroom_for(queue.depth) - @capacity(now)
+}
+
+// The speed that a size is chosen by. Its machines are always counted at the measured one.
+fn Sizer.offered_speed(self, size: Size, trusts_guesses: Bool) -> F64 {
+  require size < @speeds.size
+
+  measured = @speeds[size].jobs_per_hour()
+  if trusts_guesses { max(measured, @policy.sizes[size].jobs_per_hour) } else { measured }
+}
+
+fn Sizer.offers(self, now: Moment, trusts_guesses: Bool = false) -> List<Offer> {
   claim @is_offered(result, now)
 
   machines = @count_by_size(_ => true)
   draining = @count_by_size(worker => worker.is_retiring)
   List.filled_by(@speeds.size, size => {
-    offer = Offer.of(@policy.sizes[size], @speeds[size].jobs_per_hour(), @policy.clear_within)
+    offer =
+      Offer.of(@policy.sizes[size], @offered_speed(size, trusts_guesses), @policy.clear_within)
     Offer {
       ..offer,
       room: offer.room - machines[size],

@@ -130,7 +130,7 @@ pub fn choose(offers: [Offer], shortage: i128, slots: Int, aim: Aim) -> Size? {
 }
 
 // The most work that so many machines of the open sizes could do.
-fn most_work(offers: [Offer], slots: Int) -> i128 {
+pub fn most_work(offers: [Offer], slots: Int) -> i128 {
   require slots >= 0
   claim 0 <= result <= best_mix(offers, slots) and result <= slots * max_work
 

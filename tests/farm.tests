@@ -25,7 +25,9 @@ data Machine {
 
 fn Machine.has_job(self, now: Moment) -> Bool { @started > 0 and now < @free_at }
 
-fn Machine.finished(self, now: Moment) -> Int { @started - if @has_job(now) { 1 } else { 0 } }
+fn Machine.finished(self, now: Moment) -> Int {
+  @started - if @has_job(now) { 1 } else { 0 }
+}
 
 fn Machine.state(self, now: Moment) -> State {
   if now < @ready_at { return :booting }

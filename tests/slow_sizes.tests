@@ -1,9 +1,10 @@
 // Sizes that have been measured as slower than their guess, rightly or wrongly.
 
+import ../fleet { Sizer }
 import ../sizing/policy { Policy }
 import ../sizing/samples { readme_policy, start }
 import ./farm { Farm, midnight }
-import ./helpers { tell }
+import ./helpers { orders_of, tell, tell_queue }
 
 test "after a large machine's job hangs for an hour, each morning's backlog is on time" {
   var farm = Farm.new(readme_policy(), start - 2h)
@@ -84,4 +85,24 @@ test "however slow a size has looked, a backlog that the limits allow is on time
   }
 
   expect farm.wait_for_batch(start, 100 * hundreds) <= 20m
+}
+
+test "a guess is only tried again if some waiting job would have no machine" {
+  (depth, expected) = each((40, "40 small"), (41, "40 large"))
+  var policy = readme_policy()
+  policy.sizes[0].jobs_per_hour = 1.0
+  policy.sizes[1].jobs_per_hour = 2.0
+  var sizer = Sizer.new(policy)
+
+  // Large turns out to take four hours for a job.
+  sizer.adopt(start - 48h, "a", "large", start - 48h)
+  for minute in 0..=48 * 60 {
+    tell(edit sizer, start - 48h + minute * 1m, "a", :busy, minute / 240)
+  }
+
+  sizer.remove("a")
+
+  tell_queue(edit sizer, start, depth)
+  plan = sizer.decide(start)
+  expect orders_of(plan) == expected and plan.jobs_per_hour[1] < 0.5
 }
