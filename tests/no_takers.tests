@@ -96,3 +96,123 @@ test "the time doesn't begin while a worker is booting, though it was idle befor
 
   expect times.first() == 24m + 30s
 }
+
+type Ticks = Int where 1 <= it <= 24
+type Batch = Int where 1 <= it <= 1000
+
+// It reports idle once in so many ticks, and booting in between.
+data Broken { is_large: Bool, idle_every: Ticks }
+type SomeBroken = List<Broken> where it.size <= 8
+
+test "however many workers take no jobs, a backlog is late by no more than it takes to find them" (
+  broken: SomeBroken,
+  jobs: Batch,
+) {
+  var farm = Farm.new(readme_policy(), start)
+  for n, worker in broken {
+    farm.sizer.adopt(start, "w{n}", if worker.is_large { "large" } else { "small" }, start)
+  }
+
+  farm.submit(jobs)
+  for tick in 0..100 {
+    for n, worker in broken {
+      state: State = if tick % worker.idle_every == 0 { :idle } else { :booting }
+      tell(edit farm.sizer, farm.now, "w{n}", state)
+    }
+
+    _ = farm.round()
+  }
+
+  expect farm.longest_wait <= 10m + 30s + 20m
+}
+
+type Counter = same | one_more | back_to_0 | back_to_1
+
+// One thing that happens to the reports. Each lasts for its minutes, and then they're back to an
+// idle worker and a backlog for as many more.
+type Upset =
+  | empty_queue
+  | silent_queue
+  | silent_worker
+  | queue_counter_restarts
+  | state(State)
+  | counter(Counter)
+
+type Minutes = Int where 0 <= it <= 12
+type Few = Int where 1 <= it <= 4
+data Spell { upset: Upset, minutes: Few, then_usual: Minutes, is_queue_first: Bool }
+type Spells = List<Spell> where it.size <= 12
+
+// The times are in minutes from `start`.
+data Heard { at: Int, state: State, has_finished_one: Bool }
+data Counted { at: Int, depth: Int }
+data Ledger { worker: List<Heard> = [], queue: List<Counted> = [], is_stalled: Bool = false }
+
+// The rule as the owner worded it, tried from each idle report.
+fn Ledger.shows_stall(self) -> Bool {
+  until = min(@worker.last()?.at else return false, @queue.last()?.at else return false)
+  for first, idle in @worker {
+    if idle.state is not :idle or until - idle.at <= 10 { continue }
+    from = @queue.find_last_where(count => count.at <= idle.at) else continue
+    var is_shown = @queue[from..].all(count => count.depth > 0)
+    for at in from + 1..@queue.size {
+      if @queue[at].at - @queue[at - 1].at > 2 { is_shown = false }
+    }
+
+    for at in first + 1..@worker.size {
+      if @worker[at].at - @worker[at - 1].at > 2 or @worker[at].ends_stall() { is_shown = false }
+    }
+
+    if is_shown { return true }
+  }
+
+  false
+}
+
+fn Heard.ends_stall(self) -> Bool { @has_finished_one or @state is :busy | :draining | :drained }
+
+test "a worker with no job is named just from when reports show it passing jobs over" (
+  spells: Spells,
+) {
+  var sizer = Sizer.new(Policy { ..readme_policy(1), max_workers: 1 }), ledger = Ledger {}
+  var minute = 0, finished = 5, queue_finished = 1000
+  sizer.adopt(start, "a", "large", start)
+  for spell in spells {
+    for step in 0..spell.minutes + spell.then_usual {
+      minute += 1
+      now = start + minute * 1m
+      upset = if step < spell.minutes { spell.upset } else { Upset.counter(:same) }
+      depth = if upset is :empty_queue { 0 } else { 150 }
+      if upset is :queue_counter_restarts { queue_finished -= 1 }
+      if upset is not :silent_queue {
+        ledger.queue.push(Counted { at: minute, depth })
+        if spell.is_queue_first { tell_queue(edit sizer, now, depth, queue_finished) }
+      }
+
+      if upset is not :silent_worker {
+        before = finished
+        finished = match upset {
+          :counter(:one_more) => finished + 1
+          :counter(:back_to_0) => 0
+          :counter(:back_to_1) => 1
+          else => finished
+        }
+
+        state = if upset is :state(other) { other } else { State.idle }
+        heard = Heard { at: minute, state, has_finished_one: finished != before and finished > 0 }
+        ledger.worker.push(heard)
+        if heard.ends_stall() { ledger.is_stalled = false }
+        tell(edit sizer, now, "a", state, finished)
+      }
+
+      if upset is not :silent_queue and not spell.is_queue_first {
+        tell_queue(edit sizer, now, depth, queue_finished)
+      }
+
+      if ledger.shows_stall() { ledger.is_stalled = true }
+      plan = sizer.decide(now)
+      if ledger.worker.last()?.state is some(:busy | :draining) { continue }
+      expect plan.stalled.has("a") == (ledger.is_stalled and not plan.lost.has("a"))
+    }
+  }
+}
