@@ -94,8 +94,12 @@
   the job ends, it's named unless it's lost, and adds no capacity, so a backlog gets other machines.
 - A restart, or a clock that's set back, forgets stalls with the reports, so each job's time starts
   again. So does a worker's counter that restarts, which looks like a new job.
+- For a worker with no job, a counter that restarts shows a finished job only if it's above 0. The
+  queue's counter restarting doesn't break its run of waiting jobs.
+- Stalls are found by plans. So a worker that has taken no jobs isn't stalled if the queue empties
+  before a plan sees that it has been too long.
 - Above the minimum, no more machines are ordered than there are waiting jobs with no idle or
-  booting worker to take them. One that's found at a new job after the queue's report has taken one.
+  booting worker to take them, apart from stalled ones. One that's found at a new job after the queue's report has taken one.
 - A worker whose job isn't due within `clear_within` is no help in clearing what's waiting within a
   minute either. But one that's found at its job after the queue's report counts in full until the
   next, since its job may be one of those that were counted.
@@ -109,8 +113,8 @@
   and there's room under the maximum. Machines are never exchanged for larger ones.
 - An ordered machine's paid time counts from its order. A worker is taken to stop `stop_time` after
   it's drained, so a busy one whose job runs longer can begin another paid period.
-- Over the maximum, lost workers are drained first, then idle ones, then booting ones. One whose
-  idle report is stale counts as busy.
+- Over the maximum, workers that are lost, or stalled with no job, are drained first, then idle ones,
+  then booting ones. One whose idle report is stale counts as busy.
 - A size's speed is per worker, and a worker is busy if it has any job. So one that runs many jobs
   at once looks slower while it's lightly loaded.
 - The queue's depth plays no part in a speed, so jobs that no report caught don't raise it even

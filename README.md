@@ -93,6 +93,19 @@ hung until you end its job, or stop the machine and call `Remove`.
 A worker must report `Drained` only once it has no job and will take no more.
 [types.go](hosts/go/types.go) describes every field, and [NOTES.md](NOTES.md) has the finer rules.
 
+## When a worker takes no jobs
+**A worker is also stalled once, for over `LostAfter`, unbroken reports have shown jobs waiting
+while it had none and finished none.** That time begins at an `Idle` report, and a reboot doesn't
+start it again. An empty queue does, and so does a gap of over `StaleAfter` in the worker's reports
+or the queue's.
+
+Until it has a job, finishes one or has drained, it adds no capacity, isn't expected to take a job,
+and is named in `Plan.Stalled` unless it's lost. So the backlog gets other machines. It can be
+retired as surplus, though not while it or another worker is booting.
+
+**The limit** is that reports can't say whose fault it is. Jobs that no worker can take stall each
+new machine in turn, and may grow the fleet to its maximum.
+
 ## When a machine is stuck in its boot
 **A machine is stuck while it's lost and still booting,** which is once it's more than `LostAfter`
 late, whether it was ordered, was adopted or is rebooting. If it comes up before it's retired, it's

@@ -49,8 +49,10 @@ pub type Sizer {
   // A machine that could have a job can't be refused.
   claim every _, worker in @workers { worker.delivery is :settled or worker.state() is :booting }
 
-  // A stall ends with its job.
-  claim every _, worker in @workers { not worker.is_stalled or worker.state() is :busy | :draining }
+  // A worker that's stalled has been heard from, and hasn't drained.
+  claim every _, worker in @workers {
+    not worker.is_stalled or (worker.latest is some(report) and report.state is not :drained)
+  }
 
 export fn Sizer.new(take policy: Policy) -> Sizer fails Problem {
   claim if succeeds {
@@ -187,7 +189,7 @@ export fn Sizer.report_worker(edit self, now: Moment, id: Str, report: WorkerRep
     @pauses.record_delivery(worker.size, worker.launched_at)
   }
 
-  if worker.record(report, @policy) is some(sample) {
+  if worker.record(report, @policy, @demand?.waiting_since) is some(sample) {
     @speeds[worker.size].add(sample, report.at, @policy.measure_over)
   }
 }

@@ -15,6 +15,8 @@ pub data QueueReport {
 // An unbroken run of reports, cut into periods of `measure_over`. Rates are in jobs per hour.
 pub type Demand {
   pub readonly latest: QueueReport,
+  // The first of the unbroken reports that have all shown jobs waiting, if the latest does.
+  pub readonly waiting_since: Moment?,
   period_start: QueueReport,
   // The reports of this period and the last, with one for each moment.
   recent: List<QueueReport>,
@@ -24,16 +26,20 @@ pub type Demand {
 }
 
 pub fn Demand.new(first: QueueReport) -> Demand {
-  Demand { latest: first, period_start: first, recent: [first] }
+  waiting_since = if first.depth > 0 { first.at } else { none }
+  Demand { latest: first, waiting_since, period_start: first, recent: [first] }
 }
 
 pub fn Demand.record(edit self, report: QueueReport, policy: Policy) {
   claim @latest == report
 
+  is_unbroken = policy.is_unbroken(@latest.at, report.at)
+  if not is_unbroken or report.depth == 0 { @waiting_since = none }
+  if report.depth > 0 { @waiting_since = @waiting_since else report.at }
+
   // An average across a gap could hide a peak, so measuring begins again.
-  is_unbroken = 0s <= report.at - @latest.at <= policy.stale_after
   if not is_unbroken or report.finished < @latest.finished {
-    self = Demand.new(report)
+    self = Demand { ..Demand.new(report), waiting_since: @waiting_since }
     return
   }
 

@@ -27,8 +27,9 @@ pub data Plan {
   stop: List<Text>,
   // Workers that have been silent or booting for too long. Someone has to look into these.
   lost: List<Text>,
-  // Workers that have been at one job for too long, and aren't lost. Each is named until that job
-  // ends, even if it's draining. Someone has to look into these too.
+  // Workers that aren't lost, but have been at one job for too long, or have taken none while jobs
+  // waited. Each is named until that ends, even if it's draining. Someone has to look into these
+  // too.
   stalled: List<Text>,
   // The workers that are booting or in service once this plan is carried out.
   requested: Int,

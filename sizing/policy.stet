@@ -102,6 +102,11 @@ pub fn Policy.is_fresh(self, at: Moment, now: Moment) -> Bool {
   (now - at).abs() <= @stale_after
 }
 
+// Whether one report follows another with no silence between them.
+pub fn Policy.is_unbroken(self, earlier: Moment, later: Moment) -> Bool {
+  0s <= later - earlier <= @stale_after
+}
+
 pub fn Policy.is_far_ahead(self, at: Moment, now: Moment) -> Bool { at - now > @stale_after }
 
 // Reports may arrive out of order, and a late one mustn't undo a newer one. But a report from

@@ -1,5 +1,6 @@
 // What's known about one machine, from its order until its removal.
 
+import ./demand { Demand }
 import ./offers { Work, more_time_does_no_less, work_in }
 import ./policy { Policy }
 import ./speed { Sample, Speed, hours_in }
@@ -32,7 +33,9 @@ pub data Worker {
   latest: WorkerReport? = none,
   // If it has a job, the time of the first report that found it at that one.
   job_seen_at: Moment? = none,
-  // Whether a plan has found it stalled on that job.
+  // If it has none, the first idle report since which it has left waiting jobs alone.
+  passing_over_since: Moment? = none,
+  // Whether a plan has found it stalled, on that job or without one.
   is_stalled: Bool = false,
   // Its busy time since it last finished a job.
   unfinished: Duration = 0s,
@@ -68,8 +71,14 @@ pub fn Worker.state(self) -> State {
   @latest?.state else :booting
 }
 
-// Returns the work that the report shows to be finished, if any.
-pub fn Worker.record(edit self, report: WorkerReport, policy: Policy) -> Sample? {
+// Returns the work that the report shows to be finished, if any. The queue has shown jobs waiting
+// from `waiting_since` on.
+pub fn Worker.record(
+  edit self,
+  report: WorkerReport,
+  policy: Policy,
+  waiting_since: Moment? = none,
+) -> Sample? {
   require @size < policy.sizes.size
 
   // A job is never taken to begin after a report that found it, or before one that found no job.
@@ -86,14 +95,21 @@ pub fn Worker.record(edit self, report: WorkerReport, policy: Policy) -> Sample?
     and held.state is :busy | :draining
     and report.state is :busy | :draining
     and held.finished == report.finished
-  claim @is_stalled == (old @is_stalled and goes_on)
   claim if goes_on and old @job_seen_at is some(seen_at) and seen_at <= report.at {
     @job_seen_at == seen_at
   }
 
+  // A stall with no job lasts until it has one, finishes one or has drained, even if it reboots.
+  spec takes_none = (old @latest) is some(held)
+    and held.state is :booting | :idle
+    and report.state is :booting | :idle
+    and (report.finished == held.finished or report.finished == 0)
+  claim @is_stalled == (old @is_stalled and (goes_on or takes_none))
+
   sample = @measure(report, policy)
   @job_seen_at = @first_sight_of_job(report)
-  if not @is_at_same_job(report) { @is_stalled = false }
+  @passing_over_since = @first_sight_of_passing_over(report, policy, waiting_since)
+  if not (@is_at_same_job(report) or @has_taken_no_job(report)) { @is_stalled = false }
   if report.state is :booting and @state() is not :booting {
     @ready_at = report.at + policy.sizes[@size].boot_time
   }
@@ -116,12 +132,39 @@ fn Worker.first_sight_of_job(self, report: WorkerReport) -> Moment? {
   min(@job_seen_at else report.at, report.at)
 }
 
+// A counter that has started again shows a finished job only if it's above 0.
+fn Worker.has_taken_no_job(self, report: WorkerReport) -> Bool {
+  @latest is some(held)
+    and held.state is :booting | :idle
+    and report.state is :booting | :idle
+    and (report.finished == held.finished or report.finished == 0)
+}
+
+fn Worker.first_sight_of_passing_over(
+  self,
+  report: WorkerReport,
+  policy: Policy,
+  waiting_since: Moment?,
+) -> Moment? {
+  from = try waiting_since
+  if @latest is some(held)
+      and @has_taken_no_job(report)
+      and policy.is_unbroken(held.at, report.at) {
+    if @passing_over_since is some(since) and since >= from { return since }
+
+    // The queue's report of that moment may have been passed on after this worker's.
+    if held.state is :idle and held.at >= from { return held.at }
+  }
+
+  if report.state is :idle and report.at >= from { report.at } else { none }
+}
+
 // A state is taken to last until the next report. Busy time is held back until a job ends, or a
 // crowd of workers that have just begun their first jobs would seem to be doing nothing.
 fn Worker.measure(edit self, report: WorkerReport, policy: Policy) -> Sample? {
   previous = try @latest
   elapsed = report.at - previous.at
-  if not (0s <= elapsed <= policy.stale_after) or report.finished < previous.finished {
+  if not policy.is_unbroken(previous.at, report.at) or report.finished < previous.finished {
     @unfinished = 0s
     @timed_from = none
     return none
@@ -189,9 +232,25 @@ pub fn Worker.is_counted(self, policy: Policy, now: Moment) -> Bool {
 // Jobs vary, so one is only out of the ordinary once it has taken as long as this many should.
 const stalled_after_jobs = 5.0
 
+pub fn Worker.looks_stalled(self, policy: Policy, speeds: [Speed], demand: Demand?) -> Bool {
+  require @size < speeds.size
+
+  @looks_hung(policy, speeds) or (demand is some(queue) and @passes_jobs_over(policy, queue))
+}
+
+// Whether its reports and the queue's both show it leaving waiting jobs alone for too long.
+fn Worker.passes_jobs_over(self, policy: Policy, queue: Demand) -> Bool {
+  since = @passing_over_since else return false
+  @latest is some(report)
+    and report.state is :booting | :idle
+    and queue.waiting_since is some(from)
+    and from <= since
+    and min(report.at, queue.latest.at) - since > policy.lost_after
+}
+
 // Whether its reports show one job going on for so long that the size's speed says nothing about
 // when it will be free. A speed only falls when a job ends, and this one may never end.
-pub fn Worker.looks_stalled(self, policy: Policy, speeds: [Speed]) -> Bool {
+fn Worker.looks_hung(self, policy: Policy, speeds: [Speed]) -> Bool {
   require @size < speeds.size
 
   seen_at = @job_seen_at else return false
@@ -237,8 +296,9 @@ pub fn Worker.capacity(self, policy: Policy, speeds: [Speed], now: Moment) -> Wo
 // Whether it can be expected to take one of the jobs that were waiting at `counted_at`. One that
 // has been found at a new job since then may already have.
 pub fn Worker.will_take_a_job(self, counted_at: Moment, policy: Policy, now: Moment) -> Bool {
-  // A job is never left to a worker that's retired or lost, or still at one from before the count.
-  claim if @is_retiring or @is_lost(policy, now) {
+  // A job is never left to a worker that's retired, lost or stalled, or still at one from before
+  // the count.
+  claim if @is_retiring or @is_lost(policy, now) or @is_stalled {
     not result
   } else if @state() is :busy {
     result == (@job_seen_at is some(seen_at) and seen_at > counted_at)
@@ -247,7 +307,7 @@ pub fn Worker.will_take_a_job(self, counted_at: Moment, policy: Policy, now: Mom
   }
 
   has_taken_one = @job_seen_at is some(seen_at) and seen_at > counted_at
-  @is_counted(policy, now) and (@state() is :booting | :idle or has_taken_one)
+  @is_counted(policy, now) and not @is_stalled and (@state() is :booting | :idle or has_taken_one)
 }
 
 // Whether it's at a job that isn't due within `clear_within`, and so is no use to the jobs that
@@ -311,6 +371,7 @@ pub fn Worker.retirement_rank(
 
   usefulness = match @state() {
     _ if @is_lost(policy, now) => 0
+    :idle | :booting if @is_stalled => 0
     :idle if @has_fresh_report(policy, now) => 1
     :booting => 2
     else => 3

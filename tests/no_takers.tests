@@ -97,6 +97,20 @@ test "the time doesn't begin while a worker is booting, though it was idle befor
   expect times.first() == 24m + 30s
 }
 
+test "of two idle workers, the stalled one is retired first" {
+  var sizer = Sizer.new(readme_policy(1))
+  sizer.adopt(start, "dear", "large", start)
+  sizer.adopt(start, "stalled", "small", start)
+  for minute in 0..=54 {
+    now = start + minute * 1m
+    tell_queue(edit sizer, now, if minute <= 11 { 1 } else { 0 })
+    tell(edit sizer, now, "dear", :idle, min(minute, 11))
+    tell(edit sizer, now, "stalled", :idle)
+    plan = sizer.decide(now)
+    expect plan.drain.first() == if minute == 54 { "stalled" } else { none }
+  }
+}
+
 type Ticks = Int where 1 <= it <= 24
 type Batch = Int where 1 <= it <= 1000
 

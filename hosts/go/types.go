@@ -105,7 +105,7 @@ type Plan struct {
 	DrainAgain []string // An earlier plan drained these, and their reports don't show it yet.
 	Stop       []string // These have drained. Stop them, and then call Remove.
 	Lost       []string // These have been silent or booting for too long. Look into them.
-	Stalled    []string // These aren't lost, but have been at one job for too long. Look into them.
+	Stalled    []string // These aren't lost, but have been at one job, or taken none, for too long. Look into them.
 	Requested  int      // The workers that are booting or in service once this plan is carried out.
 	Hold       Hold
 
