@@ -1,7 +1,10 @@
 // Speeds that quick jobs have left too high.
 
+import ../fleet { Sizer }
+import ../sizing/policy { Policy }
 import ../sizing/samples { readme_policy, start }
 import ./farm { Farm }
+import ./helpers { tell }
 
 test "after a batch of quick jobs, an ordinary one soon has the right speed and more machines" {
   var farm = Farm.new(readme_policy(), start - 2h)
@@ -13,4 +16,48 @@ test "after a batch of quick jobs, an ordinary one soon has the right speed and 
   farm.play(start + 2h)
   expect farm.longest_wait <= 35m
   expect 108.0 <= farm.round().jobs_per_hour[0] <= 132.0
+}
+
+type Workers = Int where 1 <= it <= 4
+type Rounds = Int where 1 <= it <= 70
+type Gap = Int where 5 <= it <= 120
+type Period = Int where 1 <= it <= 900
+type Pace = Int where 1 <= it <= 20
+
+data Spell { rounds: Rounds, is_busy: Bool, jobs_per_round: u16 }
+type Spells = List<Spell> where it.size <= 4
+
+// The workers report every `gap` seconds, one after another, and the measuring period is in
+// seconds.
+test "whatever came before, two periods at a steady pace bring the speed down to it" (
+  spells: Spells,
+  at_first: u16,
+  workers: Workers,
+  gap: Gap,
+  period: Period,
+  jobs_per_round: Pace,
+) {
+  var sizer = Sizer.new(Policy { ..readme_policy(), measure_over: period * 1s })
+  var now = start, finished = 0
+  for n in 0..workers { sizer.adopt(now, "w{n}", "small", now) }
+  for spell in spells + [Spell { rounds: 1, is_busy: true, jobs_per_round: at_first }] {
+    for _ in 0..spell.rounds {
+      now += gap * 1s
+      finished += spell.jobs_per_round
+      for n in 0..workers {
+        tell(edit sizer, now + n * 1s, "w{n}", if spell.is_busy { :busy } else { :idle }, finished)
+      }
+    }
+  }
+
+  steady_from = now
+  pace = 3600.0 * F64(jobs_per_round) / F64(gap)
+  while now - steady_from < 3 * period * 1s + 2m {
+    now += gap * 1s
+    finished += jobs_per_round
+    for n in 0..workers { tell(edit sizer, now + n * 1s, "w{n}", :busy, finished) }
+    if now - steady_from >= 2 * period * 1s {
+      expect sizer.decide(now + workers * 1s).jobs_per_hour[0] <= 1.1 * pace
+    }
+  }
 }
