@@ -117,6 +117,9 @@
   then booting ones. One whose idle report is stale counts as busy.
 - A size's speed is per worker, and a worker is busy if it has any job. So one that runs many jobs
   at once looks slower while it's lightly loaded.
+- A steady pace replaces a size's earlier measurements only if its speed is over a twentieth above
+  it. A worker of that size that finishes a job without being kept busy starts the two periods
+  again, but one that's idle and finishes nothing doesn't.
 - The queue's depth plays no part in a speed, so jobs that no report caught don't raise it even
   while others are waiting.
 - A report that's dated after `now` is refused. One that's older than the last is ignored, unless

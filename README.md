@@ -197,6 +197,11 @@ restart of the controller, a machine may be ordered that wasn't needed.
 - **To lower it,** a busy report counts as work until the next report. The jobs that can't raise
   it are set against that time, so light traffic at random roughly evens out. No more than twice
   `MeasureOver` of such work is kept in hand for later.
+- **A steady pace outweighs the past.** Once a size's workers have all been busy for two periods of
+  `MeasureOver`, each finishing a job at least every `StaleAfter`, its speed is no more than a tenth
+  above their pace. One worker is enough. So a batch of quick jobs leaves the next one short of
+  machines for about that long. If the next one's jobs are longer than `StaleAfter`, the quick ones
+  only give way once up to 120 reports have shown those finishing.
 - **A job is measured when it ends.** Until then it doesn't change the speed. But once it has lasted
   longer than `LostAfter`, and than five jobs should, its worker is stalled and adds no capacity.
 

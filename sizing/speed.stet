@@ -5,6 +5,8 @@
 // only rises to the cautious one, and only falls to the hopeful one. They agree for workers that
 // are kept busy, and light work moves them apart, which leaves the speed as it was.
 
+import ./pace { Run }
+
 // The jobs that one report shows to be finished.
 pub data Sample {
   jobs: F64,
@@ -13,6 +15,9 @@ pub data Sample {
   // All the time in which they could have run. They're untimed if no report caught the worker at
   // them, or if their start is unknown.
   longest_hours: F64? = none,
+  // If this report and the last both found the worker busy, the time that they count for in its
+  // pace.
+  kept_busy_for: Duration? = none,
 }
 
 data Tally { jobs: F64 = 0.0, hours: F64 = 0.0 }
@@ -48,6 +53,7 @@ pub type Speed {
   filling: Batch = Batch {},
   filling_since: Moment? = none,
   sightings_due: Size = batch_sightings,
+  run: Run? = none,
 }
 
 // Busy time is only known from the states that heartbeats happen to catch, so a batch is mostly
@@ -56,6 +62,9 @@ const batch_sightings = 60
 
 // The owner's guess weighs at least as much as this many jobs.
 const guess_jobs = 5.0
+
+// A pace is only known to within a job or so, which is no reason to forget the readings.
+const pace_tolerance = 1.05
 
 pub fn hours_in(time: Duration) -> F64 { time.float_seconds() / 3600.0 }
 
@@ -81,9 +90,12 @@ pub spec fn Speed.has_no_new_timed_jobs(self, before: Speed) -> Bool {
 }
 
 pub fn Speed.add(edit self, sample: Sample, at: Moment, measure_over: Duration) {
-  // Untimed jobs don't raise it, and aren't saved up to raise it later.
+  // Untimed jobs don't raise it, and aren't saved up to raise it later. A worker that's kept busy
+  // can replace the readings, but only with lower ones.
   claim if sample.longest_hours is none {
-    not (@estimate > old @estimate) and @has_no_new_timed_jobs(old self)
+    not (@estimate > old @estimate)
+      and (@has_no_new_timed_jobs(old self)
+        or (sample.kept_busy_for is not none and @estimate < old @estimate))
   }
 
   claim if @estimate > old @estimate { @estimate <= rate_of(@full.cautious, @filling.cautious) }
@@ -96,6 +108,7 @@ pub fn Speed.add(edit self, sample: Sample, at: Moment, measure_over: Duration) 
     @filling.hopeful.jobs += min(sample.jobs, @filling.room_for_untimed(@estimate, measure_over))
   }
 
+  @extend_run(sample, at, measure_over)
   if sample.busy_hours == 0.0 { return }
   @count_sighting(at, measure_over)
 
@@ -103,6 +116,23 @@ pub fn Speed.add(edit self, sample: Sample, at: Moment, measure_over: Duration) 
   hopeful = rate_of(@full.hopeful, @filling.hopeful)
   if sample.longest_hours is not none and cautious > @estimate { @estimate = cautious }
   if hopeful < @estimate { @estimate = hopeful }
+
+  // A few workers take a long time to fill two batches, and until then quick jobs that are long
+  // over would outweigh theirs. So the readings start again, with their pace as the guess.
+  if @run?.pace(measure_over) is some(pace) and pace * pace_tolerance < @estimate {
+    self = Speed { ..Speed.guess(pace, measure_over), run: @run }
+  }
+}
+
+fn Speed.extend_run(edit self, sample: Sample, at: Moment, measure_over: Duration) {
+  length = sample.kept_busy_for else {
+    @run = none
+    return
+  }
+
+  from = at - length
+  if not (@run is some(run) and run.reaches(from, at)) { @run = Run.new(from) }
+  if edit @run is some(run) { run.add(sample.jobs, from, at, measure_over) }
 }
 
 fn Speed.count_sighting(edit self, at: Moment, measure_over: Duration) {
@@ -110,6 +140,6 @@ fn Speed.count_sighting(edit self, at: Moment, measure_over: Duration) {
   @filling_since = since
   if @sightings_due > 0 { @sightings_due -= 1 }
   if @sightings_due == 0 and at - since >= measure_over {
-    self = Speed { estimate: @estimate, full: @filling }
+    self = Speed { estimate: @estimate, full: @filling, run: @run }
   }
 }

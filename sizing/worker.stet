@@ -178,6 +178,12 @@ fn Worker.measure(edit self, report: WorkerReport, policy: Policy) -> Sample? {
     busy_hours: hours_in(replace(edit @unfinished, 0s)),
   }
 
+  // A job that lasts longer may have hung, so only its end can be part of a steady pace.
+  if report.state.has_job() and @job_seen_at is some(seen_at) {
+    is_short = policy.is_unbroken(seen_at, report.at)
+    sample.kept_busy_for = if is_short { report.at - seen_at } else { elapsed }
+  }
+
   if @timed_from is some(from) {
     was_caught = previous.state.has_job() or report.state.has_job()
     if was_caught and from < report.at { sample.longest_hours = hours_in(report.at - from) }

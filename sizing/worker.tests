@@ -16,6 +16,11 @@ fn one_job(busy: Duration, longest: Duration? = none) -> Sample {
   Sample { jobs: 1.0, busy_hours: hours_in(busy), longest_hours: longest.map(hours_in) }
 }
 
+// The same, for a worker that's busy again at once.
+fn one_of_many(busy: Duration, longest: Duration? = none) -> Sample {
+  Sample { ..one_job(busy, longest), kept_busy_for: busy }
+}
+
 test "a job that was caught is charged back to the last idle report, even while draining" {
   state = each(State.busy, State.draining)
   expect sample_after([
@@ -36,7 +41,7 @@ test "after a silence, a restarted counter or a clock that's set back, the earli
   (second, finished) = each((181, 5), (90, 0), (-3600, 5))
   before: List<(Int, State, Int)> = [(0, :idle, 5), (30, :busy, 5), (60, :busy, 5)]
   expect sample_after(before + [(second, :busy, finished), (second + 10, :busy, finished + 1)])
-    == one_job(10s)
+    == one_of_many(10s)
 }
 
 test "a gap of just `stale_after` isn't a silence, and nor is a repeated report" {
@@ -46,12 +51,18 @@ test "a gap of just `stale_after` isn't a silence, and nor is a repeated report"
 }
 
 test "the job after an untimed one is charged from the earliest that it could have begun" {
-  expect sample_after([(0, :busy, 0), (30, :busy, 1)]) == one_job(30s)
-  expect sample_after([(0, :busy, 0), (30, :busy, 1), (60, :busy, 2)]) == one_job(30s, 1m)
+  expect sample_after([(0, :busy, 0), (30, :busy, 1)]) == one_of_many(30s)
+  expect sample_after([(0, :busy, 0), (30, :busy, 1), (60, :busy, 2)]) == one_of_many(30s, 1m)
 }
 
 test "a job that's finished between two reports of the same moment is untimed" {
-  expect sample_after([(0, :idle, 0), (30, :busy, 1), (30, :busy, 2)]) == one_job(0s)
+  expect sample_after([(0, :idle, 0), (30, :busy, 1), (30, :busy, 2)]) == one_of_many(0s)
+}
+
+test "a job counts in a pace from when it was found, unless that's over `stale_after` ago" {
+  (second, expected) = each((120, 2m), (121, 31s))
+  sample = sample_after([(0, :busy, 0), (90, :busy, 0), (second, :busy, 1)])
+  expect sample?.kept_busy_for == expected
 }
 
 type JobTicks = Int where 1 <= it <= 20

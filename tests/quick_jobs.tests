@@ -61,3 +61,34 @@ test "whatever came before, two periods at a steady pace bring the speed down to
     }
   }
 }
+
+test "jobs needn't end between every two reports, so long as one does within `stale_after`" {
+  var farm = Farm.new(readme_policy(), start - 2h)
+  farm.submit(500, 1)
+  farm.play(start)
+  percent_of_usual = each(70, 130, 250, 390)
+  farm.submit(300, percent_of_usual)
+  farm.play(start + 15m)
+  expect farm.round().jobs_per_hour[0] <= 1.1 * 12_000.0 / F64(percent_of_usual)
+}
+
+test "one long job among quick ones isn't a steady pace" {
+  var farm = Farm.new(Policy { ..readme_policy(1), max_workers: 1 }, start)
+  farm.adopt("a", "large")
+  farm.submit(600)
+  farm.submit(1, 9000)
+  farm.submit(600)
+  farm.play(start + 70m)
+  expect farm.round().jobs_per_hour[1] > 400.0
+}
+
+test "a steady pace counts from the report before a long job's end" {
+  var sizer = Sizer.new(readme_policy())
+  sizer.adopt(start, "a", "small", start)
+  for tick in 0..=20 { tell(edit sizer, start + tick * 30s, "a", :busy, 100 * tick) }
+  for tick in 21..=50 {
+    tell(edit sizer, start + tick * 30s, "a", :busy, 2000 + max(tick - 30, 0))
+  }
+
+  expect sizer.decide(start + 25m).jobs_per_hour[0] <= 132.0
+}
