@@ -1,8 +1,9 @@
-// Jobs that take longer than `clear_within`.
+// Jobs that take much of `clear_within`, or longer.
 
 import ../fleet { Sizer }
 import ../sizing/policy { MachineSize, Policy }
 import ../sizing/samples { readme_policy, small, start }
+import ./farm { Farm }
 import ./helpers { Member, fleet_of, join, tell, tell_queue }
 import ./site { Site, seconds_per_report }
 
@@ -91,6 +92,28 @@ test "the plan's estimates are of the whole fleet and the queue, whoever is tied
   var sizer = two_jobs_behind_forty(start + 15m, 40)
   plan = sizer.decide(start + 15m)
   expect plan.needed_jobs == 2.4 and plan.capacity_jobs == 6.68
+}
+
+test "workers that have just begun 15-minute jobs are counted on for one more each" {
+  (jobs, expected) = each((11, 3), (5, 0))
+  size = MachineSize { ..small(), jobs_per_hour: 4.0 }
+  var farm = Farm.new(Policy { ..readme_policy(), sizes: [size], measure_over: 1h }, start)
+  farm.submit(10)
+  farm.play(start + 3m)
+  expect farm.machines.size == 10 and farm.waiting.is_empty()
+
+  farm.submit(jobs)
+  expect farm.round().launch.size == expected
+  farm.play(start + 2h)
+  expect farm.longest_wait <= 20m and farm.ordered.get("small") == 10 + expected
+}
+
+test "steady jobs that are a little shorter than `clear_within` keep no crowd of idle machines" {
+  (job_minutes, seconds_apart) = (each(7, 11, 15, 19), each(20, 90))
+  var site = render_site(job_minutes)
+  site.play(12 * 3600, second => if second % seconds_apart == 1 { 1 } else { 0 })
+  expect site.longest_wait <= 20 * 60 + seconds_per_report
+  expect site.paid_minutes * 100 <= site.finished * job_minutes * 115
 }
 
 type JobMinutes = Int where 21 <= it <= 120
