@@ -116,13 +116,13 @@ test "steady jobs that are a little shorter than `clear_within` keep no crowd of
   expect site.paid_minutes * 100 <= site.finished * job_minutes * 115
 }
 
-type JobMinutes = Int where 21 <= it <= 120
+type JobMinutes = Int where 1 <= it <= 120
 type BatchSize = Int where 1 <= it <= 30
 type Second = Int where 1 <= it <= 2 * 3600
 data Batch { at: Second, jobs: BatchSize }
 type Batches = List<Batch> where it.size <= 5
 
-test "long jobs start on time and get no more than a machine each, however they come" (
+test "jobs of any length start on time and get no more than a machine each, however they come" (
   job_minutes: JobMinutes,
   batches: Batches,
 ) {
@@ -135,4 +135,38 @@ test "long jobs start on time and get no more than a machine each, however they 
 
   expect site.longest_wait <= 20 * 60 + seconds_per_report
   expect site.most_machines <= batches.sum(batch => Int(batch.jobs))
+}
+
+type Length = Int where 1 <= it <= 30
+type Ages = List<Length> where it.size <= 12
+
+// The jobs that a worker starts in the next 20 minutes, if it's first free at this minute.
+fn starts_in_time(free_at: Int, job_minutes: Int) -> Int {
+  var starts = 0
+  for _ in free_at..=20 by job_minutes { starts += 1 }
+  starts
+}
+
+test "the workers that a plan leaves are due to start every waiting job in time" (
+  job_minutes: Length,
+  ages: Ages,
+) {
+  policy = Policy { ..render_policy(1000, job_minutes), headroom_percent: 0 }
+  var sizer = Sizer.new(policy), from_the_busy = 0
+  for n, age in ages {
+    // A job that's overdue is due now, until it's stalled.
+    minutes = age - 1
+    join(edit sizer, start - minutes * 1m, "w{n}", :busy)
+    tell(edit sizer, start, "w{n}", :busy)
+    if minutes <= max(10, 5 * job_minutes) {
+      from_the_busy += starts_in_time(max(job_minutes - minutes, 0), job_minutes)
+    }
+  }
+
+  for depth in 0..=from_the_busy + 3 {
+    var tried = copy sizer
+    tell_queue(edit tried, start, depth)
+    ordered = tried.decide(start).launch.size
+    expect from_the_busy + ordered * starts_in_time(2, job_minutes) >= depth
+  }
 }
