@@ -60,8 +60,8 @@
    allowed to help. A size is open if it isn't paused and is under its own limit.
 6. I don't pay for idle machines, and I don't give up time that I've already paid for.
 7. Jobs that no report caught running never raise a size's speed by themselves.
-8. While my limits leave room and a size is open, a waiting job is never left to a worker whose own
-   job isn't due within `clear_within`.
+8. While my limits leave room and a size is open, a waiting job is never left to a worker that's
+   stalled, or isn't due to start it within `clear_within`.
 9. Every plan names just the workers that are stalled and not lost.
 10. No plan orders a size that's paused or at its limit, except to keep my minimum.
 11. An order fails once at most, and only if its machine has never come up.
@@ -100,9 +100,10 @@
   before a plan sees that it has been too long.
 - Above the minimum, no more machines are ordered than there are waiting jobs with no idle or
   booting worker to take them, apart from stalled ones. One that's found at a new job after the queue's report has taken one.
-- A worker whose job isn't due within `clear_within` is no help in clearing what's waiting within a
-  minute either. But one that's found at its job after the queue's report counts in full until the
-  next, since its job may be one of those that were counted.
+- The capacity that a busy worker's own job keeps from the waiting jobs is no help in clearing them
+  within a minute either.
+- A busy worker is never counted on for more than its speed gives in `clear_within`, even if it's
+  due to start more jobs than that.
 - A size is chosen as if it were at least as fast as its guess when the measured speeds leave a
   backlog late whatever is ordered. That's judged without the headroom, and never if every waiting
   job can have a machine. Machines are still counted, and exchanged, by their measured speeds.

@@ -172,14 +172,15 @@ Small machines that stand in for large ones can fill `MaxWorkers`. They aren't e
 ones when those are back, so a backlog that they can't keep up with is late. To keep room for large
 ones, give small a `Limit`.
 
-## Jobs that are longer than `ClearWithin`
-**A busy worker whose job is due more than `ClearWithin` from now isn't counted on for the jobs that
-are waiting.** A job is due one job's time, at its size's measured speed, after the first report
-that found it. A worker whose job is due in just that time or less, or is overdue but not stalled,
-counts in full. So does one that's found at its job after the queue's latest report, since that may
-be one of the jobs that were counted.
+## Long jobs
+**A busy worker is counted on for no more waiting jobs than it's due to start within
+`ClearWithin`.** Its own job is due one job's time, at its size's measured speed, after the first
+report that found it, or now if it's overdue but not stalled. Each later one takes one job's time,
+and a start at exactly `ClearWithin` is in time. But a worker that's found at its job after the
+queue's latest report counts in full, since that may be one of the jobs that were counted.
 
-So behind long jobs, nearly every waiting job gets a machine. The busy workers still count for the
+So a worker that has just begun a 15-minute job is good for one more in 20 minutes, and behind
+longer jobs, nearly every waiting job gets a machine. The busy workers still count in full for the
 jobs that are expected, so steady traffic keeps no crowd of idle machines. They're also still in
 `CapacityJobs`, so a plan can launch machines though that's above `NeededJobs`.
 

@@ -249,8 +249,8 @@ export fn Sizer.decide(edit self, now: Moment) -> Plan {
   claim not @is_short(now) or not @has_open_size(now)
   claim result.wants_a_size == @is_short(now)
 
-  // While there's room, no waiting job is left to a worker whose own job isn't due in time. Nor
-  // does a drain leave one so.
+  // While there's room, no waiting job is left to a worker that's stalled, or isn't due to start
+  // it in time. Nor does a drain leave one so.
   claim @free_workers_suffice(now)
     or @unclaimed_jobs(now) <= 0
     or @workers.size >= @policy.max_workers

@@ -2,9 +2,9 @@
 
 part of fleet
 
-// The capacity that the fleet should have. Workers that are tied up do nothing for the backlog, so
-// it needs its own on top of theirs. They do count for the jobs that keep coming, or steady traffic
-// of long jobs would need a second fleet that stood idle.
+// The capacity that the fleet should have. What's tied up in busy workers' own jobs does nothing
+// for the backlog, so it needs its own on top of that. It does count for the jobs that keep coming,
+// or steady traffic of long jobs would need a second fleet that stood idle.
 fn Sizer.needed(self, now: Moment) -> i128 {
   claim -(1 << 80) <= result <= 1 << 120  // So that a capacity can be subtracted from it.
 
@@ -15,7 +15,7 @@ fn Sizer.needed(self, now: Moment) -> i128 {
     result == 0
   }
 
-  // A fleet that has this much leaves none of them to a worker that's tied up.
+  // A fleet that has this much leaves none of them to a worker that isn't due to start it in time.
   claim if total_capacity(@workers, @policy, @speeds, now) >= result { @free_workers_suffice(now) }
 
   demand = @fresh_demand(now) else return 0
@@ -42,8 +42,8 @@ fn Sizer.tied_up_capacity(self, now: Moment) -> i128 {
   queue = @fresh_demand(now)?.latest else return 0
   if queue.depth == 0 { return 0 }
   @workers.values().sum(worker => {
-    is_tied_up = worker.is_tied_up(queue.at, @policy, @speeds, now)
-    i128(if is_tied_up { worker.capacity(@policy, @speeds, now) } else { 0 })
+    i128(worker.capacity(@policy, @speeds, now))
+      - worker.backlog_capacity(queue.at, @policy, @speeds, now)
   })
 }
 
@@ -51,11 +51,8 @@ spec fn Sizer.total_tied_up(self, now: Moment) -> Int {
   queue = @fresh_demand(now)?.latest else return 0
   if queue.depth == 0 { return 0 }
   @workers.values().sum(worker => {
-    if worker.is_tied_up(queue.at, @policy, @speeds, now) {
-      worker.capacity(@policy, @speeds, now)
-    } else {
-      0
-    }
+    worker.capacity(@policy, @speeds, now)
+      - worker.backlog_capacity(queue.at, @policy, @speeds, now)
   })
 }
 
@@ -114,18 +111,13 @@ spec fn Sizer.has_open_size(self, now: Moment) -> Bool {
   any size in 0..@policy.sizes.size { @available(size, now) > 0 }
 }
 
-// Whether the workers that aren't tied up have the capacity for all the jobs that are waiting.
+// Whether the capacity that isn't tied up covers all the jobs that are waiting.
 spec fn Sizer.free_workers_suffice(self, now: Moment) -> Bool {
   opaque
 
   queue = @fresh_demand(now)?.latest else return true
-  queue.depth * work_per_job <= @workers.values().sum(worker => {
-    if worker.is_tied_up(queue.at, @policy, @speeds, now) {
-      0
-    } else {
-      worker.capacity(@policy, @speeds, now)
-    }
-  })
+  queue.depth * work_per_job
+    <= @workers.values().sum(worker => worker.backlog_capacity(queue.at, @policy, @speeds, now))
 }
 
 // What a machine of this size would do after its boot, at the speed that's been measured.

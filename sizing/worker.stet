@@ -1,7 +1,7 @@
 // What's known about one machine, from its order until its removal.
 
 import ./demand { Demand }
-import ./offers { Work, more_time_does_no_less, work_in }
+import ./offers { Work, more_time_does_no_less, work_in, work_per_job }
 import ./policy { Policy }
 import ./speed { Sample, Speed, hours_in }
 
@@ -316,28 +316,45 @@ pub fn Worker.will_take_a_job(self, counted_at: Moment, policy: Policy, now: Mom
   @is_counted(policy, now) and not @is_stalled and (@state() is :booting | :idle or has_taken_one)
 }
 
-// Whether it's at a job that isn't due within `clear_within`, and so is no use to the jobs that
-// were waiting at `counted_at`. A job that was found since then may be one of those.
-pub fn Worker.is_tied_up(
+// The part of its capacity that the jobs that were waiting at `counted_at` can count on. If it's
+// busy, that's no more of them than it's due to start within `clear_within`. But a job that was
+// found since then may be one of those, so that leaves it all.
+pub fn Worker.backlog_capacity(
   self,
   counted_at: Moment,
   policy: Policy,
   speeds: [Speed],
   now: Moment,
-) -> Bool {
-  require @size < speeds.size
+) -> Work {
+  require @size < speeds.size and @size < policy.sizes.size
 
-  // A job is due one job's time after the first report that found it.
-  claim if @job_seen_at is some(seen_at) and seen_at <= counted_at <= now {
-    result == (speeds[@size].job_time() - (now - seen_at) > policy.clear_within)
+  spec in_full = @capacity(policy, speeds, now)
+  spec each_job = speeds[@size].job_time().micros()
+  claim result <= in_full
+
+  // Its job is due one job's time after the first report that found it, or now if that has passed.
+  // The last job that it's counted on for starts in time, and it's left out only for late ones.
+  claim if @job_seen_at is some(seen_at) and seen_at <= counted_at and each_job > 0 {
+    spec due_in = max(each_job - max((now - seen_at).micros(), 0), 0)
+    spec jobs = result.ceil_div(work_per_job)
+    (jobs == 0 or due_in + (jobs - 1) * each_job <= policy.clear_within.micros())
+      and (result == in_full
+        or (result == jobs * work_per_job
+          and due_in + jobs * each_job > policy.clear_within.micros()))
+  } else {
+    result == in_full
   }
 
-  // A job that's no longer than `clear_within` ties up nobody, even if times come out of order.
-  claim if result { speeds[@size].job_time() > policy.clear_within }
+  capacity = @capacity(policy, speeds, now)
+  job_time = speeds[@size].job_time()
+  seen_at = @job_seen_at else return capacity
 
-  seen_at = @job_seen_at else return false
-  due_in = speeds[@size].job_time() - max(now - seen_at, 0s)
-  seen_at <= counted_at and due_in > policy.clear_within
+  // A job of under a microsecond holds up no other.
+  if seen_at > counted_at or job_time <= 0s { return capacity }
+  due_in = max(job_time - max(now - seen_at, 0s), 0s)
+  if due_in > policy.clear_within { return 0 }
+  starts = (policy.clear_within - due_in) / job_time + 1
+  Work(min(i128(capacity), i128(starts) * work_per_job))
 }
 
 // The paid time that's given up if it's drained now, and stopped `stop_time` later. One that would
