@@ -104,9 +104,7 @@
   within a minute either.
 - A busy worker is never counted on for more than its speed gives in `clear_within`, even if it's
   due to start more jobs than that.
-- A size is chosen as if it were at least as fast as its guess when the measured speeds leave a
-  backlog late whatever is ordered. That's judged without the headroom, and never if every waiting
-  job can have a machine. Machines are still counted, and exchanged, by their measured speeds.
+- Exchanges always go by the measured speeds, even for a size that looks slower than its guess.
 - The minimum is filled with the open size that has the lowest price per hour and leaves the backlog
   coverable. Once half of the maximum is in use, shortages get only the open size that would finish
   the most jobs in time.

@@ -225,8 +225,8 @@ The exception is a guess that's too high, which scheduled work may leave as it i
 kept busy. They have to report `Busy` then: one that only reports between jobs is never measured.
 
 ## When a size only looks slow
-**If the measured speeds say that a backlog will be late whatever is ordered, sizes are chosen as if
-each were at least as fast as its guess.** Late means that no mix of open sizes that fits your
+**If the measured speeds say that a backlog will be late whatever is ordered, it gets the fastest
+open sizes, taking each to be at least as fast as its guess.** Late means that no mix of open sizes that fits your
 limits could do the work in time, even with no headroom, or give each waiting job a machine.
 
 A hung job or a night of scheduled ones can make a size look slow, and it's only measured again if

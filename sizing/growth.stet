@@ -205,7 +205,8 @@ fn Sizer.grow(edit self, now: Moment) -> Growth {
     or (@requested() == @policy.min_workers and not @has_open_size(now))
   claim @grew_within_limits(old self)
 
-  var offers = @offers(now, trusts_guesses: @is_bound_to_be_late(now))
+  is_late = @is_bound_to_be_late(now)
+  var offers = @offers(now, trusts_guesses: is_late)
   needed = @needed(now)
   var shortage = needed - min(@capacity(now), needed), requested = @requested()
   var room = min(i128(@policy.max_workers) - @workers.size, @unclaimed_jobs(now))
@@ -251,7 +252,7 @@ fn Sizer.grow(edit self, now: Moment) -> Growth {
     invariant @grew_within_limits(old self)
 
     slots = Int(max(room, i128(@policy.min_workers - requested)))
-    var choice = choose(offers, shortage, slots, @aim(requested))
+    var choice = choose(offers, shortage, slots, if is_late { :most_work } else { @aim(requested) })
     proof bounds_of_best_mix(offers, slots)
     if choice is none and requested < @policy.min_workers {
       proof minimum_has_room(self)

@@ -106,3 +106,15 @@ test "a guess is only tried again if some waiting job would have no machine" {
   plan = sizer.decide(start)
   expect orders_of(plan) == expected and plan.jobs_per_hour[1] < 0.5
 }
+
+test "a backlog that's bound to be late gets the fastest size, even for the minimum" {
+  var sizer = Sizer.new(readme_policy(10))
+  sizer.adopt(start - 1h, "a", "large", start - 1h)
+  for minute in 0..=60 {
+    tell(edit sizer, start - 1h + minute * 1m, "a", :busy, minute / 60)
+  }
+
+  sizer.remove("a")
+  tell_queue(edit sizer, start, 3000)
+  expect orders_of(sizer.decide(start)) == "40 large"
+}
