@@ -4,7 +4,8 @@ import ../fleet { Sizer }
 import ../sizing/plan { Plan }
 import ../sizing/policy { MachineSize, Policy }
 import ../sizing/samples { readme_policy, small, start }
-import ./helpers { tell }
+import ../sizing/worker { State }
+import ./helpers { tell, tell_queue }
 
 fn guessing(jobs_per_hour: F64, measure_over: Duration = 2h) -> Policy {
   Policy { ..readme_policy(), sizes: [MachineSize { ..small(), jobs_per_hour }], measure_over }
@@ -24,4 +25,40 @@ test "a guess of just that is accepted, and its plans are finite" {
   sizer.adopt(start, "a", "small", start)
   for round in 0..3 { tell(edit sizer, start + round * 30s, "a", :busy, round) }
   expect is_finite(sizer.decide(start + 1m))
+}
+
+type Exponent = Int where -323 <= it <= 308
+type Count = Int where it >= 0
+type Micros = Int where 1 <= it <= 1 << 50
+type Step = pass(Micros) | tick | queue(Count, Count) | worker(State, Count) | busy_spell
+
+test "whatever policy is accepted and whatever is reported, every number in a plan is finite" (
+  exponent: Exponent,
+  period: Micros,
+  is_in_hours: Bool,
+  headroom_percent: Count,
+  steps: List<Step>,
+) {
+  measure_over = period * if is_in_hours { 1h } else { 1us }
+  policy = Policy { ..guessing(10.0.pow(F64(exponent)), measure_over), headroom_percent }
+  if exponent > 12 {
+    _ = Sizer.new(policy) catch :bad_speed { return }
+  }
+
+  var sizer = Sizer.new(policy), now = start
+  sizer.adopt(now, "a", "small", now)
+  for step in steps {
+    match step {
+      :pass(micros) => now += micros * 1us
+      :tick => now += 30s
+      :queue(depth, finished) => tell_queue(edit sizer, now, depth, finished)
+      :worker(state, finished) => tell(edit sizer, now, "a", state, finished)
+      :busy_spell => for finished in 0..3 {
+        now += 30s
+        tell(edit sizer, now, "a", :busy, finished)
+      }
+    }
+
+    expect is_finite(sizer.decide(now))
+  }
 }
