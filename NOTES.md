@@ -68,6 +68,7 @@
 12. Neither a backlog nor a boot keeps a stuck machine in service past its paid time, unless my
     minimum needs it. A machine is stuck while it's lost and still booting.
 13. Giving up on a machine never takes away capacity.
+14. Every number in a plan is finite.
 
 ## Other rules
 - The time to clear a backlog counts from when it's reported, and is about when jobs start. It

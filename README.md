@@ -346,5 +346,6 @@ The rules are:
   controller.
 
 ## What's checked at run time
-Policies and reports are checked as they come in, and a bad one is refused with an error. The Go
-package checks times, states and text before it passes them on.
+Policies and reports are checked as they come in, and a bad one is refused with an error. That
+includes a guess of over a million million jobs an hour. The Go package checks times, states and text
+before it passes them on.

@@ -2,6 +2,9 @@
 
 import ./problem { Problem }
 
+// In jobs per hour. A guess is multiplied by a time, so a far higher one could overflow.
+const highest_guess = 1e12
+
 pub data MachineSize {
   name: Text,
   // A first guess at one busy worker's speed. Measurements replace it.
@@ -83,7 +86,7 @@ pub fn Policy.check(self) fails Problem {
 
 fn MachineSize.check(self, clear_within: Duration) fails Problem {
   if @name.is_empty() { fail :no_name }
-  if not (@jobs_per_hour.is_finite() and @jobs_per_hour > 0.0) { fail :bad_speed }
+  if not (0.0 < @jobs_per_hour <= highest_guess) { fail :bad_speed }
   if @billing_period <= 0s or @price_per_hour < 0 { fail :bad_billing }
   if @limit < 0 { fail :bad_size_limit }
 

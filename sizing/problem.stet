@@ -7,7 +7,7 @@ pub table Problem     | message: Str {
   bad_headroom        | "the headroom can't be negative"
   no_sizes            | "the policy needs at least one machine size"
   duplicate_size      | "two machine sizes have the same name"
-  bad_speed           | "a size's jobs per hour must be positive and finite"
+  bad_speed           | "a size's jobs per hour must be positive and finite, and at most a million million"
   bad_billing         | "a size needs a positive billing period, and a price that isn't negative"
   bad_boot_time       | "a size's boot time must be at least 0, and less than the time to clear a backlog"
   unknown_size        | "the policy has no machine size of that name"

@@ -42,7 +42,8 @@ test "whatever policy is accepted and whatever is reported, every number in a pl
   measure_over = period * if is_in_hours { 1h } else { 1us }
   policy = Policy { ..guessing(10.0.pow(F64(exponent)), measure_over), headroom_percent }
   if exponent > 12 {
-    _ = Sizer.new(policy) catch :bad_speed { return }
+    expect Sizer.new(policy) fails :bad_speed
+    return
   }
 
   var sizer = Sizer.new(policy), now = start

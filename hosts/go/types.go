@@ -11,7 +11,7 @@ import (
 // MachineSize is a kind of machine that the Sizer may order.
 type MachineSize struct {
 	Name          string
-	JobsPerHour   float64       // A first guess at one busy worker's speed. Measurements replace it.
+	JobsPerHour   float64       // A first guess at one busy worker's speed, above 0 and up to 1e12. Measurements replace it.
 	PricePerHour  int64         // In any unit, as long as all sizes use the same one.
 	BootTime      time.Duration // The usual time from ordering a machine until it takes jobs.
 	BillingPeriod time.Duration // A period that has begun is paid for in full.
