@@ -1,30 +1,30 @@
 // Measures the latest pace of a size's workers, while they're all kept busy.
 
-import ./speed { hours_in }
+part of speed
 
 // Samples that began at about the same time. They're added up so that a large fleet takes no more
 // memory than a small one.
-data Stretch { from: Moment, jobs: F64 = 0.0, hours: F64 = 0.0 }
+data Stretch { from: Moment, tally: Tally = Tally {} }
 
 const stretches_per_period = 4
 
 // A run of samples with no gap in it, which all found their workers kept busy.
-pub type Run {
+type Run {
   since: Moment,
   until: Moment,
   // Those that began in the last two periods.
   stretches: List<Stretch> = [],
 }
 
-pub fn Run.new(since: Moment) -> Run { Run { since, until: since } }
+fn Run.new(since: Moment) -> Run { Run { since, until: since } }
 
 // Whether a sample carries on from the run. One that ends before its latest stretch began is from
 // a clock that was set back, or came far too late.
-pub fn Run.reaches(self, from: Moment, until: Moment) -> Bool {
+fn Run.reaches(self, from: Moment, until: Moment) -> Bool {
   from <= @until and until >= (@stretches.last()?.from else @since)
 }
 
-pub fn Run.add(edit self, jobs: F64, from: Moment, until: Moment, measure_over: Duration) {
+fn Run.add(edit self, jobs: F64, from: Moment, until: Moment, measure_over: Duration) {
   @until = max(@until, until)
   @stretches.retain(stretch => until - stretch.from <= measure_over * 2)
 
@@ -34,13 +34,14 @@ pub fn Run.add(edit self, jobs: F64, from: Moment, until: Moment, measure_over: 
     _ = @stretches.pop()
   }
 
-  stretch.jobs += jobs
-  stretch.hours += hours_in(until - from)
+  stretch.tally.add(jobs, hours_in(until - from))
   @stretches.push(stretch)
 }
 
-// One worker's jobs per hour in the last two periods. It's none until the run has lasted that long.
-pub fn Run.pace(self, measure_over: Duration) -> F64? {
+// The work of the last two periods. It's none until the run has lasted that long.
+fn Run.tally(self, measure_over: Duration) -> Tally? {
   if @until - @since < measure_over * 2 { return none }
-  @stretches.sum(stretch => stretch.jobs) / @stretches.sum(stretch => stretch.hours)
+  var total = Tally {}
+  for stretch in @stretches { total.add(stretch.tally.jobs, stretch.tally.hours) }
+  total
 }

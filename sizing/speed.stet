@@ -5,7 +5,7 @@
 // only rises to the cautious one, and only falls to the hopeful one. They agree for workers that
 // are kept busy, and light work moves them apart, which leaves the speed as it was.
 
-import ./pace { Run }
+part pace
 
 // The jobs that one report shows to be finished.
 pub data Sample {
@@ -118,9 +118,11 @@ pub fn Speed.add(edit self, sample: Sample, at: Moment, measure_over: Duration) 
   if hopeful < @estimate { @estimate = hopeful }
 
   // A few workers take a long time to fill two batches, and until then quick jobs that are long
-  // over would outweigh theirs. So the readings start again, with their pace as the guess.
-  if @run?.pace(measure_over) is some(pace) and pace * pace_tolerance < @estimate {
-    self = Speed { ..Speed.guess(pace, measure_over), run: @run }
+  // over would outweigh theirs. So the readings start again from what they've just done.
+  steady = @run?.tally(measure_over) else return
+  pace = rate_of(steady, Tally {})
+  if 0.0 < pace * pace_tolerance < @estimate {
+    self = Speed { estimate: pace, full: Batch { cautious: steady, hopeful: steady }, run: @run }
   }
 }
 
