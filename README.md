@@ -272,15 +272,16 @@ The rules are:
 - **Draining.** A worker is stopped only if the report that's held for it is fresh and says that it
   has drained. Such a worker is never counted as requested, and a drain is never taken back.
 - **Stalls.** `Stalled` names, once each, just the workers that have been found stalled and aren't
-  lost. A stall lasts until a report shows that its job has ended, or the clock is set back, and
-  draining doesn't start a job's time again. A stalled worker is never stopped. The threshold for
-  finding one is only tested.
+  lost. A stall lasts until the clock is set back, or a report shows that its job has ended or, if it
+  had none, that it has one, has finished one or has drained. Draining doesn't start a job's time
+  again. A stalled worker is never stopped, adds no capacity and isn't expected to take a job. When a
+  worker is found stalled, with a job or without, is only tested.
 - **Reports.** A valid report or adoption is always accepted, and a refused one changes nothing. A
   report always replaces an older one. A late one changes nothing, unless the clock was set back.
 - **No double orders.** From its order until it's lost, stalled or retired, a machine counts for at
   least the work that it can do after its boot. Deciding twice at the same moment never raises the
   count, and only one of the two plans launches anything. Nor does the plan after the next queue
-  report raise it, if no worker is lost and the earlier plan's capacity still covers the need. A
+  report raise it, if no worker is lost or newly stalled and the earlier plan's capacity still covers the need. A
   worker that's found at a new job after the queue's report doesn't leave one more job to order a
   machine for. The other effects of workers' reports, and that one batch doesn't raise the need
   twice, are only tested.
@@ -288,8 +289,9 @@ The rules are:
   long jobs keep from them. Above the minimum, the count rises only if the capacity is less than the
   need. It then rises until that's covered, the maximum is reached, every waiting job has a worker
   coming or no size is open, and no further. If any mix of open sizes that fits that room would
-  cover the need at their measured speeds, the plan covers it. Otherwise no such mix would give more
-  capacity. `WantsASize` is true just when a shortage is left only because no size is open.
+  cover the need at their measured speeds, the plan covers it. If none would, and the backlog is
+  bound to be late as described above, no such mix would do more if each size were at least as fast
+  as its guess. Otherwise none would give more capacity. `WantsASize` is true just when a shortage is left only because no size is open.
 - **Open sizes.** A plan orders no size that's paused, and none past its limit, unless it's getting
   back to the minimum, goes no further, and leaves no size open. Even then, a size that it orders is
   within its limit apart from its draining machines. A policy that's accepted has no negative limit
@@ -299,11 +301,12 @@ The rules are:
   finds it lost, and only once. Nothing else begins a pause.
 - **Pauses.** They begin, double and start again as described above, and only for the machine's own
   size. No report ends one. `Paused` lists just the paused sizes, in order, with their ends.
-- **Long jobs.** A worker is tied up if it had been found at its job by the time of the queue's
-  report, and that job isn't due within `ClearWithin`. If that report is fresh, each plan leaves the
-  other workers the capacity for all the waiting jobs, unless the maximum is reached, every waiting
-  job has a worker coming or no size is open. No surplus worker but a stuck one is drained unless
-  they have that capacity without it.
+- **Long jobs.** A worker that had been found at its job by the time of the queue's report is counted
+  on for no waiting job that it isn't due to start within `ClearWithin`, unless a job takes under a
+  microsecond. If that report is fresh, each plan leaves the workers enough capacity on those terms
+  for all the waiting jobs, unless the maximum is reached, every waiting job has a worker coming or
+  no size is open. No surplus worker but a stuck one is drained unless they have that capacity
+  without it.
 - **Retiring.** Apart from as many as the fleet is over its maximum, a worker is drained only within
   `RetireWindow` of the end of its paid time, reckoning that it stops `StopTime` later. Unless it's
   stuck, such a drain leaves enough capacity for the need and for the reserve, counting any machine

@@ -4,8 +4,8 @@
 part of fleet
 
 // The queue goes on reporting a backlog all through the boot of the machines that were ordered for
-// it. While it needs no more than the first plan provided, and no worker is lost, no more are
-// added.
+// it. While it needs no more than the first plan provided, and no worker is lost or newly
+// stalled, no more are added.
 pub fn deciding_later_adds_nothing(
   edit sizer: Sizer,
   now: Moment,
@@ -32,7 +32,9 @@ pub fn deciding_later_adds_nothing(
     }
   }
 
-  prove if now <= later and second.lost.is_empty() { waiting.is_up_to_date(later) }
+  prove if now <= later and second.lost.is_empty() and waiting.has_no_new_stalls() {
+    waiting.is_up_to_date(later)
+  }
 
   prove if now <= later and second.lost.is_empty() {
     provided <= total_capacity(waiting.workers, waiting.policy, waiting.speeds, later)
@@ -41,8 +43,8 @@ pub fn deciding_later_adds_nothing(
   }
 
   proof_only(
-    if now <= later and second.lost.is_empty() and waiting.needed(later) <= provided {
-      second.requested <= first.requested
+    if now <= later and second.lost.is_empty() and waiting.has_no_new_stalls() {
+      waiting.needed(later) > provided or second.requested <= first.requested
     }
   )
 }

@@ -127,6 +127,25 @@ spec fn Sizer.work_after_boot(self, size: Int) -> Int {
   work_in(@policy.clear_within - @policy.sizes[size].boot_time, @speeds[size].jobs_per_hour())
 }
 
+// The same, if it were at least as fast as its guess.
+spec fn work_by_guess(size: Int, policy: Policy, speeds: [Speed]) -> Int {
+  require 0 <= size < speeds.size and size < policy.sizes.size
+
+  speed = max(speeds[size].jobs_per_hour(), policy.sizes[size].jobs_per_hour)
+  work_in(policy.clear_within - policy.sizes[size].boot_time, speed)
+}
+
+spec fn Sizer.total_by_guesses(self) -> Int {
+  @workers.values().sum(worker => work_by_guess(worker.size, @policy, @speeds))
+}
+
+// Whether the machines that it has gained do as much as any mix of open sizes could have, if each
+// size is at least as fast as its guess.
+spec fn Sizer.grew_most_by_guesses(self, before: Sizer, now: Moment) -> Bool {
+  @total_by_guesses() - before.total_by_guesses()
+    >= best_mix(before.offers(now, true), before.slots(now))
+}
+
 // How many machines may be ordered, whatever their sizes.
 spec fn Sizer.slots(self, now: Moment) -> Int {
   room = min(@policy.max_workers - @workers.size, @unclaimed_jobs(now))
@@ -153,9 +172,14 @@ spec fn Sizer.grew_within_limits(self, before: Sizer) -> Bool {
   }
 }
 
-spec fn Sizer.is_offered(self, offers: [Offer], now: Moment) -> Bool {
+spec fn Sizer.is_offered(self, offers: [Offer], trusts_guesses: Bool, now: Moment) -> Bool {
   offers.size == @speeds.size and every size, offer in offers {
-    offer.work == @work_after_boot(size)
+    offer.work
+        == if trusts_guesses {
+          work_by_guess(size, @policy, @speeds)
+        } else {
+          @work_after_boot(size)
+        }
       and offer.price_per_hour == @policy.sizes[size].price_per_hour
       and offer.is_paused == @is_paused(size, now)
       and offer.room == @policy.sizes[size].most_machines() - @machines_of(size)
@@ -196,7 +220,10 @@ fn Sizer.grow(edit self, now: Moment) -> Growth {
     or (result.orders.size <= (old self).unclaimed_jobs(now) and @needs_last(result.orders, now))
   claim total_capacity(@workers, @policy, @speeds, now)
     >= total_capacity(old @workers, @policy, @speeds, now)
-  claim if (old self).slots(now) > 0 {
+  claim if (old self).is_bound_to_be_late(now) {
+    total_capacity(@workers, @policy, @speeds, now) >= @needed(now)
+      or @grew_most_by_guesses(old self, now)
+  } else if (old self).slots(now) > 0 {
     total_capacity(@workers, @policy, @speeds, now)
       >= min(@needed(now), (old self).most_capacity(now))
   }
@@ -213,6 +240,7 @@ fn Sizer.grow(edit self, now: Moment) -> Growth {
   var orders = List<Order>()
   spec first_slots = @slots(now)
   spec out_of_reach = max(needed - @most_capacity(now), 0)
+  spec most_by_guesses = @total_by_guesses() + best_mix(offers, first_slots)
 
   while requested < @policy.min_workers or (shortage > 0 and room > 0) {
     invariant identical(self, Sizer { ..old self, workers: @workers, next_number: @next_number })
@@ -239,11 +267,13 @@ fn Sizer.grow(edit self, now: Moment) -> Growth {
     invariant orders.is_empty()
       or requested <= @policy.min_workers
       or (room >= 0 and @needs_last(orders, now))
-    invariant @is_offered(offers, now)
+    invariant @is_offered(offers, is_late, now)
     invariant max(room, @policy.min_workers - requested) == first_slots - orders.size
-    invariant if first_slots > 0 {
-      orders.size <= first_slots
-        and shortage <= out_of_reach + best_mix(offers, first_slots - orders.size)
+    invariant if first_slots > 0 { orders.size <= first_slots }
+    invariant if is_late {
+      most_by_guesses <= @total_by_guesses() + best_mix(offers, first_slots - orders.size)
+    } else if first_slots > 0 {
+      shortage <= out_of_reach + best_mix(offers, first_slots - orders.size)
     }
 
     invariant every size in 0..offers.size { @machines_of(size) >= (old self).machines_of(size) }
@@ -270,7 +300,9 @@ fn Sizer.grow(edit self, now: Moment) -> Growth {
     orders.push(@order(size, now))
   }
 
-  prove if first_slots > 0 { shortage <= out_of_reach } by {
+  prove if first_slots > 0 and shortage > 0 {
+    best_mix(offers, first_slots - orders.size) == 0
+  } by {
     bounds_of_best_mix(offers, first_slots - orders.size)
   }
 
@@ -288,6 +320,11 @@ fn Sizer.aim(self, requested: Int) -> Aim {
 // headroom. A size may only look slow, and is never measured again unless it's ordered, so this is
 // when its guess is worth another try.
 fn Sizer.is_bound_to_be_late(self, now: Moment) -> Bool {
+  claim result
+    == (@fresh_demand(now) is some(demand)
+      and 0 < @slots(now) < @unclaimed_jobs(now)
+      and @most_capacity(now) < @needed(now) - @headroom_for(demand.latest.depth))
+
   queue = @fresh_demand(now)?.latest else return false
   slots = max(@policy.max_workers - @workers.size, @policy.min_workers - @requested())
   0 < slots < @unclaimed_jobs(now)
@@ -303,7 +340,7 @@ fn Sizer.offered_speed(self, size: Size, trusts_guesses: Bool) -> F64 {
 }
 
 fn Sizer.offers(self, now: Moment, trusts_guesses: Bool = false) -> List<Offer> {
-  claim @is_offered(result, now)
+  claim @is_offered(result, trusts_guesses, now)
 
   machines = @count_by_size(_ => true)
   draining = @count_by_size(worker => worker.is_retiring)

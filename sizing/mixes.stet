@@ -86,6 +86,15 @@ proof fn size_is_under_ceiling(offer: Offer, count: Int, bar: Int) {
   claim count * offer.work <= count * bar + offer.work_above(bar)
 }
 
+proof fn lowering_the_bar(offers: [Offer], high: Int, low: Int) {
+  require low <= high and every offer in offers { offer.work >= high }
+
+  claim work_above(offers, low)
+    == work_above(offers, high) + offers.sum(offer => offer.available()) * (high - low)
+
+  if offers.size > 0 { lowering_the_bar(offers[..offers.size - 1], high, low) }
+}
+
 proof fn one_size_does_no_more(offers: [Offer], at: Int, slots: Int) {
   require 0 <= at < offers.size and 0 <= slots <= offers[at].available()
 

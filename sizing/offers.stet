@@ -102,6 +102,10 @@ pub fn choose(offers: [Offer], shortage: i128, slots: Int, aim: Aim) -> Size? {
       <= offers[at].work + best_mix(after_order(offers, at), slots - 1)
   }
 
+  claim if result is some(at) and aim is :most_work {
+    best_mix(offers, slots) <= offers[at].work + best_mix(after_order(offers, at), slots - 1)
+  }
+
   fastest = try find_fastest(offers)
 
   // It's safe to count the chosen machine among the rest too. If it's one of them, then it's one of
@@ -119,34 +123,57 @@ pub fn choose(offers: [Offer], shortage: i128, slots: Int, aim: Aim) -> Size? {
   var best = fastest
   for at, offer in offers {
     // These are the two cases of `order_gives_up_nothing`.
-    invariant best == fastest or from_the_rest + offers[best].work >= shortage
+    invariant best == fastest
+      or (aim is not :most_work and from_the_rest + offers[best].work >= shortage)
 
     is_enough = offer.is_open() and from_the_rest + offer.work >= shortage
     if is_enough and is_better(offer, offers[best], shortage, aim) { best = at }
   }
 
-  proof order_gives_up_nothing(offers, best, slots, shortage)
+  spec wanted = if aim is :most_work { best_mix(offers, slots) } else { shortage }
+  proof order_gives_up_nothing(offers, best, slots, wanted)
   best
 }
 
 // The most work that so many machines of the open sizes could do.
 pub fn most_work(offers: [Offer], slots: Int) -> i128 {
   require slots >= 0
-  claim 0 <= result <= best_mix(offers, slots) and result <= slots * max_work
+  claim result == best_mix(offers, slots) and 0 <= result <= slots * max_work
 
   spec bar = best_bar(offers, slots, max_work)
   fastest_first = offers.sorted_by(offer => -offer.work)
   var work: i128 = 0, left = slots
+  spec var level: Int = max_work
   for at, offer in fastest_first {
     invariant 0 <= left <= slots and 0 <= work <= (slots - left) * max_work
     invariant work <= ceiling(fastest_first[..at], slots - left, bar)
 
+    // It meets the ceiling whose bar is the work of the last size that had a slot left for it.
+    invariant 0 <= level <= max_work and work == ceiling(fastest_first[..at], slots - left, level)
+    invariant every i in at..fastest_first.size { fastest_first[i].work <= level }
+    invariant if left > 0 {
+      slots - left == fastest_first[..at].sum(taken => taken.available())
+        and every taken in fastest_first[..at] { taken.work >= level }
+    }
+
+    prove if left > 0 {
+      work == ceiling(fastest_first[..at], slots - left, offer.work)
+    } by {
+      lowering_the_bar(fastest_first[..at], level, offer.work)
+    }
+
+    spec level = if left > 0 { offer.work } else { level }
     count = if offer.is_open() { min(left, offer.room) } else { 0 }
     proof size_is_under_ceiling(offer, count, bar)
     work += i128(count) * offer.work
     left -= count
   }
 
+  prove if left > 0 { work == ceiling(fastest_first, slots, 0) } by {
+    lowering_the_bar(fastest_first, level, 0)
+  }
+
+  proof best_bar_is_best(offers, slots, max_work, if left > 0 { 0 } else { level })
   work
 }
 

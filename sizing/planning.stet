@@ -84,7 +84,10 @@ fn Sizer.resize(edit self, now: Moment) -> Changes {
   claim result.wants_a_size == @is_short(now)
   claim @requested() <= max(before, @policy.min_workers)
     or (result.launch.size <= known.unclaimed_jobs(now) and @needs_last(result.launch, now))
-  claim if known.slots(now) > 0 {
+  claim if known.is_bound_to_be_late(now) {
+    total_capacity(@workers, @policy, @speeds, now) >= @needed(now)
+      or @grew_most_by_guesses(known, now)
+  } else if known.slots(now) > 0 {
     total_capacity(@workers, @policy, @speeds, now) >= min(@needed(now), known.most_capacity(now))
   }
 

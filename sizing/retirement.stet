@@ -125,6 +125,7 @@ fn Sizer.shrink(edit self, may_give_up: Bool, now: Moment) -> List<Text> {
       and total_capacity(@workers, @policy, @speeds, now) >= keep
       and @requested() >= (old self).jobs_under_way())
   claim @needed(now) <= (old self).needed(now)
+  claim @total_by_guesses() == (old self).total_by_guesses()
   claim total_capacity(@workers, @policy, @speeds, now)
     <= total_capacity(old @workers, @policy, @speeds, now)
   claim every size: Int {
@@ -161,6 +162,7 @@ fn Sizer.shrink(edit self, may_give_up: Bool, now: Moment) -> List<Text> {
     invariant requested == @requested() and requested == before - drain.size
     invariant capacity == total_capacity(@workers, @policy, @speeds, now)
     invariant @total_tied_up(now) <= (old self).total_tied_up(now)
+    invariant @total_by_guesses() == (old self).total_by_guesses()
     invariant capacity <= total_capacity(old @workers, @policy, @speeds, now)
     invariant every size: Int {
       @machines_of(size) == (old self).machines_of(size)

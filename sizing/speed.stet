@@ -122,6 +122,7 @@ pub fn Speed.add(edit self, sample: Sample, at: Moment, measure_over: Duration) 
   steady = @run?.tally(measure_over) else return
   pace = rate_of(steady, Tally {})
   if 0.0 < pace * pace_tolerance < @estimate {
+    prove pace < @estimate
     self = Speed { estimate: pace, full: Batch { cautious: steady, hopeful: steady }, run: @run }
   }
 }
