@@ -169,9 +169,7 @@ pub fn most_work(offers: [Offer], slots: Int) -> i128 {
     left -= count
   }
 
-  prove if left > 0 { work == ceiling(fastest_first, slots, 0) } by {
-    lowering_the_bar(fastest_first, level, 0)
-  }
+  prove if left > 0 { work == ceiling(fastest_first, slots, 0) }
 
   proof best_bar_is_best(offers, slots, max_work, if left > 0 { 0 } else { level })
   work
