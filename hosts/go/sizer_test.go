@@ -218,6 +218,16 @@ func TestBadPolicyIsExplained(t *testing.T) {
 	expect(t, fmt.Sprint(err), "fleet: the policy's times must be positive, though the stop and retry times may be 0")
 }
 
+func TestHugeGuessIsRefused(t *testing.T) {
+	policy := samplePolicy()
+	policy.Sizes[0].JobsPerHour = 1e12
+	expect(t, decide(t, newSizer(t, policy), start).JobsPerHour, []float64{1e12, 600})
+
+	policy.Sizes[0].JobsPerHour++
+	_, err := fleet.New(policy)
+	expect(t, fmt.Sprint(err), "fleet: a size's jobs per hour must be positive and finite, and at most a million million")
+}
+
 func TestCallersAtOnceOrderOneShortageOnce(t *testing.T) {
 	sizer := newSizer(t, samplePolicy())
 	var launched atomic.Int64
@@ -326,4 +336,28 @@ func TestHundredThousandRefusals(t *testing.T) {
 		}
 		expect(t, counts, map[string]int{"small": 60_000, "large": 40_000})
 	}
+}
+
+// Half of them take no jobs, and the other half are kept busy at a tenth of their guess.
+func TestHundredThousandIdleOrSlowWorkers(t *testing.T) {
+	policy := samplePolicy()
+	policy.MaxWorkers = 200_000
+	sizer := newSizer(t, policy)
+	for n := range 50_000 {
+		must(t, sizer.Adopt(start, fmt.Sprint("idle", n), "small", start))
+		must(t, sizer.Adopt(start, fmt.Sprint("slow", n), "large", start))
+	}
+
+	now := start
+	for minute := int64(0); minute <= 12; minute += 2 {
+		now = start.Add(time.Duration(minute) * time.Minute)
+		must(t, sizer.ReportQueue(now, fleet.QueueReport{At: now, Depth: 1 << 40}))
+		for n := range 50_000 {
+			must(t, sizer.ReportWorker(now, fmt.Sprint("idle", n), fleet.WorkerReport{At: now, State: fleet.Idle}))
+			must(t, sizer.ReportWorker(now, fmt.Sprint("slow", n), fleet.WorkerReport{At: now, State: fleet.Busy, Finished: minute}))
+		}
+	}
+	plan := decide(t, sizer, now)
+	expect(t, []int{len(plan.Stalled), len(plan.Launch)}, []int{50_000, 100_000})
+	expect(t, fmt.Sprintf("%.0f %s", plan.JobsPerHour, plan.Launch[0].Size), "[60 60] large")
 }
