@@ -1,16 +1,12 @@
 # Notes
 
 ## Open questions about the spec
-- **Is a stuck machine retired if it's silent?** No. Rule 2 outranks giving up on it, so it needs a
-  fresh report that says it's booting. A missing or stale report of the queue, or of any other
-  worker in service, keeps it too.
-- **Does a machine that's booting, and doesn't report, delay a stuck one?** Yes, by its silence, and
-  that can cost another paid period. One that reports its boot doesn't, and nor does an order in the
-  same plan. So a controller should report each machine as booting from its launch.
-- **Does a stuck machine wait for two periods of the queue's history?** Yes, as any surplus worker
-  does after a gap in the queue's reports. The ticket lifts only the waits for jobs and boots.
-- **Who stops a stuck machine that never says it has drained?** The controller has to, by rule 4.
-  It's paid for until then, but holds up no other worker.
+- **When is a size's guess tried again?** Only when the measured speeds say that a backlog will be
+  late whatever is ordered. Trying sooner would order a size that's really slow for backlogs that
+  another can serve. README.md gives the two ways in which that can still leave a backlog late.
+- **Is a stalled worker in a reboot loop retired while it's booting?** No. Its boots hold up
+  shrinking as any others do, so it goes when it reports idle within its retire window. If it's idle
+  less often than that, it can miss windows, and make the other workers miss theirs.
 
 ## Decided by the owner
 - **What does "on time" mean?** The spec gives no deadline. Here the owner sets `clear_within`, and
@@ -25,10 +21,10 @@
 - **Is a short job that the reports always catch a long one?** It's taken for one, since the reports
   are the same as a slow worker's. That orders too many machines, where ignoring it could order too
   few. README.md has the rule.
-- **What if the clock jumps?** A plan that finds it set back by more than `stale_after` forgets every
-  report, as a restart would, and keeps the drains and speeds. Launch times aren't moved, unless
-  they're now in the future, so paid time is misjudged by up to a period. A jump forward looks like
-  time passing, so one of over `lost_after` orders the booting machines again.
+- **What if the clock jumps?** A plan that finds it set back by more than `stale_after` forgets
+  every report, as a restart would, and keeps the drains and speeds. Launch times aren't moved,
+  unless they're now in the future, so paid time is misjudged by up to a period. A jump forward
+  looks like time passing, so one of over `lost_after` orders the booting machines again.
 - **Should a backlog that has slipped be hurried?** It isn't, since reports don't give a job's age.
   Each plan allows a whole `clear_within` again, so with a guess that's twice the true speed, a
   10-minute target takes 13. A fixed deadline would need the oldest job's age in the queue's report.
@@ -49,6 +45,16 @@
   that's held is ignored, as before, so that machine's order can still fail.
 - **Can a machine be refused after a plan has found it lost?** Yes, if it has never come up. It
   leaves the fleet, but its order has failed already, so no pause begins.
+- **Is a stuck machine retired if it's silent?** No. Rule 2 outranks giving up on it, so it needs a
+  fresh report that says it's booting. A missing or stale report of the queue, or of any other
+  worker in service, keeps it too.
+- **Does a machine that's booting, and doesn't report, delay a stuck one?** Yes, by its silence, and
+  that can cost another paid period. One that reports its boot doesn't, and nor does an order in the
+  same plan. So a controller should report each machine as booting from its launch.
+- **Does a stuck machine wait for two periods of the queue's history?** Yes, as any surplus worker
+  does after a gap in the queue's reports. Only the waits for jobs and boots are lifted.
+- **Who stops a stuck machine that never says it has drained?** The controller has to, by rule 4.
+  It's paid for until then, but holds up no other worker.
 
 ## Rules that must always hold
 1. One shortage is never ordered twice: a machine counts as capacity from the moment it's ordered.
@@ -66,7 +72,8 @@
 10. No plan orders a size that's paused or at its limit, except to keep my minimum.
 11. An order fails once at most, and only if its machine has never come up.
 12. Neither a backlog nor a boot keeps a stuck machine in service past its paid time, unless my
-    minimum needs it. A machine is stuck while it's lost and still booting.
+    minimum needs it. Missing or stale measurements keep one too. A machine is stuck while it's lost
+    and still booting.
 13. Giving up on a machine never takes away capacity.
 14. Every number in a plan is finite.
 
@@ -100,7 +107,8 @@
 - Stalls are found by plans. So a worker that has taken no jobs isn't stalled if the queue empties
   before a plan sees that it has been too long.
 - Above the minimum, no more machines are ordered than there are waiting jobs with no idle or
-  booting worker to take them, apart from stalled ones. One that's found at a new job after the queue's report has taken one.
+  booting worker to take them, apart from stalled ones. One that's found at a new job after the
+  queue's report has taken one.
 - The capacity that a busy worker's own job keeps from the waiting jobs is no help in clearing them
   within a minute either.
 - A busy worker is never counted on for more than its speed gives in `clear_within`, even if it's
@@ -113,8 +121,8 @@
   and there's room under the maximum. Machines are never exchanged for larger ones.
 - An ordered machine's paid time counts from its order. A worker is taken to stop `stop_time` after
   it's drained, so a busy one whose job runs longer can begin another paid period.
-- Over the maximum, workers that are lost, or stalled with no job, are drained first, then idle ones,
-  then booting ones. One whose idle report is stale counts as busy.
+- Over the maximum, workers that are lost, or stalled with no job, are drained first, then idle
+  ones, then booting ones. One whose idle report is stale counts as busy.
 - A size's speed is per worker, and a worker is busy if it has any job. So one that runs many jobs
   at once looks slower while it's lightly loaded.
 - A steady pace replaces a size's earlier measurements only if its speed is over a twentieth above

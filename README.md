@@ -88,7 +88,8 @@ Watch `Plan.Lost`, since one silent worker holds up all shrinking until it repor
 Watch `Plan.Stalled` too. It names each worker, busy or draining, whose job has lasted longer than
 `LostAfter` and than five jobs should, until that job ends or the worker is lost or removed. No
 worker is stopped for being stalled, since its job may only be long. So you pay for one that has
-hung until you end its job, or stop the machine and call `Remove`.
+hung until you end its job, or stop the machine and call `Remove`. It also names a worker that
+[takes no jobs](#when-a-worker-takes-no-jobs).
 
 A worker must report `Drained` only once it has no job and will take no more.
 [types.go](hosts/go/types.go) describes every field, and [NOTES.md](NOTES.md) has the finer rules.
@@ -226,8 +227,9 @@ kept busy. They have to report `Busy` then: one that only reports between jobs i
 
 ## When a size only looks slow
 **If the measured speeds say that a backlog will be late whatever is ordered, it gets the fastest
-open sizes, taking each to be at least as fast as its guess.** Late means that no mix of open sizes that fits your
-limits could do the work in time, even with no headroom, or give each waiting job a machine.
+open sizes, taking each to be at least as fast as its guess.** Late means that no mix of open sizes
+that fits your limits could do the work in time, even with no headroom, or give each waiting job a
+machine.
 
 A hung job or a night of scheduled ones can make a size look slow, and it's only measured again if
 it's ordered. The machines are still counted at their measured speed, so you may get too many: with
@@ -240,6 +242,24 @@ a guess that `Plan.JobsPerHour` shows to be far too high. And as long as each pl
 shortage at the measured speeds, it follows them. So a backlog that builds slowly can fill
 `MaxWorkers` with small machines before large is tried again, unless small has a `Limit`.
 
+## Other limits
+- **Slowly rising traffic fills half of `MaxWorkers` with small machines, unless small has a
+  `Limit`.** They're never exchanged for large ones, so a load that large ones could serve may fall
+  ever further behind.
+- A stuck machine that's silent is never retired, and keeps all the others. `Hold` then says
+  `WorkerBooting`. The demo's controller only passes on heartbeats, so yours may have to report for
+  a machine that can't.
+- Such a `Booting` report needs the worker's true `Finished`. If you send 0, and its next report has
+  its lifetime count, its size looks far too fast.
+- After a restart, a stuck machine counts as capacity for another `LostAfter`.
+- A stuck machine holds its place under `MaxWorkers` until it's removed, and isn't replaced if
+  `MinWorkers` needs it. So a fleet of one can be left doing no work.
+- Each draining worker's job keeps an idle machine running, until it ends or stalls. So does a
+  worker that dies while it's draining, until it's removed.
+- An exchange ignores the new size's billing period, so it can cost more than it saves.
+- An exchange gives up a working machine before the new one is granted. If that size is sold out,
+  this can happen in every paid period.
+
 ## What's proved
 These hold for each call, whatever was reported before it, and they stop at the library's C
 interface. A worker is *in service* from its order or adoption until its drain begins, and the
@@ -251,7 +271,7 @@ Two gaps run through these rules:
 
 - **They take the library's estimates as true.** It isn't proved that a backlog clears on time, or
   that the need and the reserve aren't too large. A wrong speed can make jobs late while every rule
-  holds, and [REVIEWS.md](REVIEWS.md) has two such cases.
+  holds.
 - **When a boot is due to end is only tested.** That decides when a booting machine is lost or
   stuck. One that's adopted after its boot was due is late only from its adoption.
 
@@ -272,26 +292,27 @@ The rules are:
 - **Draining.** A worker is stopped only if the report that's held for it is fresh and says that it
   has drained. Such a worker is never counted as requested, and a drain is never taken back.
 - **Stalls.** `Stalled` names, once each, just the workers that have been found stalled and aren't
-  lost. A stall lasts until the clock is set back, or a report shows that its job has ended or, if it
-  had none, that it has one, has finished one or has drained. Draining doesn't start a job's time
-  again. A stalled worker is never stopped, adds no capacity and isn't expected to take a job. When a
-  worker is found stalled, with a job or without, is only tested.
+  lost. A stall lasts until the clock is set back, or a report shows that its job has ended or, if
+  it had none, that it has one, has finished one or has drained. Draining doesn't start a job's time
+  again. A stalled worker is never stopped, adds no capacity and isn't expected to take a job. When
+  a worker is found stalled, with a job or without, is only tested.
 - **Reports.** A valid report or adoption is always accepted, and a refused one changes nothing. A
   report always replaces an older one. A late one changes nothing, unless the clock was set back.
 - **No double orders.** From its order until it's lost, stalled or retired, a machine counts for at
   least the work that it can do after its boot. Deciding twice at the same moment never raises the
   count, and only one of the two plans launches anything. Nor does the plan after the next queue
-  report raise it, if no worker is lost or newly stalled and the earlier plan's capacity still covers the need. A
-  worker that's found at a new job after the queue's report doesn't leave one more job to order a
-  machine for. The other effects of workers' reports, and that one batch doesn't raise the need
-  twice, are only tested.
+  report raise it, if no worker is lost or newly stalled and the earlier plan's capacity still
+  covers the need. A worker that's found at a new job after the queue's report doesn't leave one
+  more job to order a machine for. The other effects of workers' reports, and that one batch doesn't
+  raise the need twice, are only tested.
 - **Capacity.** The need includes every job in a fresh queue report, on top of the capacity that
   long jobs keep from them. Above the minimum, the count rises only if the capacity is less than the
   need. It then rises until that's covered, the maximum is reached, every waiting job has a worker
   coming or no size is open, and no further. If any mix of open sizes that fits that room would
   cover the need at their measured speeds, the plan covers it. If none would, and the backlog is
   bound to be late as described above, no such mix would do more if each size were at least as fast
-  as its guess. Otherwise none would give more capacity. `WantsASize` is true just when a shortage is left only because no size is open.
+  as its guess. Otherwise none would give more capacity. `WantsASize` is true just when a shortage
+  is left only because no size is open.
 - **Open sizes.** A plan orders no size that's paused, and none past its limit, unless it's getting
   back to the minimum, goes no further, and leaves no size open. Even then, a size that it orders is
   within its limit apart from its draining machines. A policy that's accepted has no negative limit
@@ -301,12 +322,12 @@ The rules are:
   finds it lost, and only once. Nothing else begins a pause.
 - **Pauses.** They begin, double and start again as described above, and only for the machine's own
   size. No report ends one. `Paused` lists just the paused sizes, in order, with their ends.
-- **Long jobs.** A worker that had been found at its job by the time of the queue's report is counted
-  on for no waiting job that it isn't due to start within `ClearWithin`, unless a job takes under a
-  microsecond. If that report is fresh, each plan leaves the workers enough capacity on those terms
-  for all the waiting jobs, unless the maximum is reached, every waiting job has a worker coming or
-  no size is open. No surplus worker but a stuck one is drained unless they have that capacity
-  without it.
+- **Long jobs.** A worker that had been found at its job by the time of the queue's report is
+  counted on for no waiting job that it isn't due to start within `ClearWithin`, unless a job takes
+  under a microsecond. If that report is fresh, each plan leaves the workers enough capacity on
+  those terms for all the waiting jobs, unless the maximum is reached, every waiting job has a
+  worker coming or no size is open. No surplus worker but a stuck one is drained unless they have
+  that capacity without it.
 - **Retiring.** Apart from as many as the fleet is over its maximum, a worker is drained only within
   `RetireWindow` of the end of its paid time, reckoning that it stops `StopTime` later. Unless it's
   stuck, such a drain leaves enough capacity for the need and for the reserve, counting any machine
@@ -336,10 +357,13 @@ The rules are:
 - The rest of how speed is measured. On drawn histories with silences and restarted counters, the
   jobs that can raise a speed are never charged less time than they took. From a right guess, drawn
   nights of scheduled jobs and lost reports never leave it more than 5% above the true speed.
+  After drawn pasts, two periods at a steady pace bring it to within a tenth above that pace, and a
+  batch is on time however slow a size has looked.
+- That every number in a plan is finite, on drawn guesses, periods and counts of every magnitude.
 - Adding up the workers that are about to take a job, when a worker is stalled, and when the queue's
   history is long enough to shrink on.
-- The order of retiring: idle before busy, and then by paid time and price. That includes which
-  stuck machines go when only some can.
+- The order of retiring: a stalled worker with no job first, idle before busy, and then by paid time
+  and price. That includes which stuck machines go when only some can.
 - That an idle machine is exchanged for a cheaper one, and that the sizes chosen are cheap. The
   choice is greedy, so the mix may not be the cheapest. Which size a plan takes for the minimum when
   none is open.
@@ -350,5 +374,5 @@ The rules are:
 
 ## What's checked at run time
 Policies and reports are checked as they come in, and a bad one is refused with an error. That
-includes a guess of over a million million jobs an hour. The Go package checks times, states and text
-before it passes them on.
+includes a guess of over a million million jobs an hour. The Go package checks times, states and
+text before it passes them on.
