@@ -18,10 +18,10 @@ type Run {
 
 fn Run.new(since: Moment) -> Run { Run { since, until: since } }
 
-// Whether a sample carries on from the run. One that ends before its latest stretch began is from
-// a clock that was set back, or came far too late.
-fn Run.reaches(self, from: Moment, until: Moment) -> Bool {
-  from <= @until and until >= (@stretches.last()?.from else @since)
+// Whether a sample carries on from the run. Some workers' reports may come later than others', but
+// one that's over a period behind is taken to be from a clock that was set back.
+fn Run.reaches(self, from: Moment, until: Moment, measure_over: Duration) -> Bool {
+  from <= @until and @until - until <= measure_over
 }
 
 fn Run.add(edit self, jobs: F64, from: Moment, until: Moment, measure_over: Duration) {

@@ -134,7 +134,7 @@ fn Speed.extend_run(edit self, sample: Sample, at: Moment, measure_over: Duratio
   }
 
   from = at - length
-  if not (@run is some(run) and run.reaches(from, at)) { @run = Run.new(from) }
+  if not (@run is some(run) and run.reaches(from, at, measure_over)) { @run = Run.new(from) }
   if edit @run is some(run) { run.add(sample.jobs, from, at, measure_over) }
 }
 

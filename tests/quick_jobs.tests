@@ -3,6 +3,7 @@
 import ../fleet { Sizer }
 import ../sizing/policy { Policy }
 import ../sizing/samples { readme_policy, start }
+import ../sizing/worker { WorkerReport }
 import ./farm { Farm }
 import ./helpers { tell }
 
@@ -91,4 +92,29 @@ test "a steady pace counts from the report before a long job's end" {
   }
 
   expect sizer.decide(start + 25m).jobs_per_hour[0] <= 132.0
+}
+
+test "a steady pace counts though one worker's reports come later than another's" {
+  lag = each(0s, 45s, 2m)
+  var sizer = Sizer.new(readme_policy())
+  for id in ["prompt", "late"] { sizer.adopt(start, id, "small", start) }
+  for tick in 0..=40 {
+    now = start + tick * 30s
+    finished = 100 * min(tick, 20) + max(tick - 20, 0)
+    tell(edit sizer, now, "prompt", :busy, finished)
+    sizer.report_worker(now, "late", WorkerReport { at: now - lag, state: :busy, finished })
+  }
+
+  expect sizer.decide(start + 20m).jobs_per_hour[0] <= 132.0
+}
+
+test "a steady pace counts after the clock is set back" {
+  var sizer = Sizer.new(readme_policy())
+  sizer.adopt(start, "a", "small", start)
+  for tick in 0..=20 { tell(edit sizer, start + tick * 30s, "a", :busy, 100 * tick) }
+  for tick in 0..=20 {
+    tell(edit sizer, start - 1h + tick * 30s, "a", :busy, 2000 + tick)
+  }
+
+  expect sizer.decide(start - 50m).jobs_per_hour[0] <= 132.0
 }
