@@ -1,13 +1,5 @@
 # Notes
 
-## Open questions about the spec
-- **When is a size's guess tried again?** Only when the measured speeds say that a backlog will be
-  late whatever is ordered. Trying sooner would order a size that's really slow for backlogs that
-  another can serve. README.md gives the two ways in which that can still leave a backlog late.
-- **Is a stalled worker in a reboot loop retired while it's booting?** No. Its boots hold up
-  shrinking as any others do, so it goes when it reports idle within its retire window. If it's idle
-  less often than that, it can miss windows, and make the other workers miss theirs.
-
 ## Decided by the owner
 - **What does "on time" mean?** The spec gives no deadline. Here the owner sets `clear_within`, and
   the fleet is sized to get through the backlog, and the jobs that keep coming, in that time.
@@ -113,6 +105,10 @@
   within a minute either.
 - A busy worker is never counted on for more than its speed gives in `clear_within`, even if it's
   due to start more jobs than that.
+- A size's guess is tried again only when the measured speeds say that a backlog will be late
+  whatever is ordered.
+- A stalled worker in a reboot loop isn't retired as surplus while it's booting. It goes when it
+  reports idle within its retire window, so it can miss windows, and make the others miss theirs.
 - Exchanges always go by the measured speeds, even for a size that looks slower than its guess.
 - The minimum is filled with the open size that has the lowest price per hour and leaves the backlog
   coverable. Once half of the maximum is in use, shortages get only the open size that would finish
