@@ -42,19 +42,17 @@ pub fn sample_policy(min_workers: Int = 0, max_workers: Int = 100) -> Policy {
   }
 }
 
-// The policy in README.md, without its retry time.
+// The policy in README.md.
 pub fn readme_policy(min_workers: Int = 0) -> Policy {
   Policy {
     ..sample_policy(min_workers, 40),
+    name: "render",
     sizes: [
       MachineSize { ..small(), jobs_per_hour: 120.0 },
       MachineSize { ..large(), price_per_hour: 40, boot_time: 4m },
     ],
     clear_within: 20m,
     headroom_percent: 20,
+    retry_after: 5m,
   }
-}
-
-pub fn retrying_policy(min_workers: Int = 0) -> Policy {
-  Policy { ..readme_policy(min_workers), retry_after: 5m }
 }

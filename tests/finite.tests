@@ -8,7 +8,8 @@ import ../sizing/worker { State }
 import ./helpers { tell, tell_queue }
 
 fn guessing(jobs_per_hour: F64, measure_over: Duration = 2h) -> Policy {
-  Policy { ..readme_policy(), sizes: [MachineSize { ..small(), jobs_per_hour }], measure_over }
+  size = MachineSize { ..small(), jobs_per_hour }
+  Policy { ..readme_policy(), sizes: [size], measure_over, retry_after: 0s }
 }
 
 fn is_finite(plan: Plan) -> Bool {

@@ -3,7 +3,7 @@
 import ../fleet { Sizer }
 import ../sizing/plan { Plan }
 import ../sizing/policy { Policy }
-import ../sizing/samples { retrying_policy, start }
+import ../sizing/samples { readme_policy, start }
 import ./helpers { orders_of, pauses_of, refused_plan, tell, tell_queue }
 
 fn plan_with_backlog(edit sizer: Sizer, now: Moment) -> Plan {
@@ -14,7 +14,7 @@ fn plan_with_backlog(edit sizer: Sizer, now: Moment) -> Plan {
 test "the plan that finds an order lost pauses its size, and orders another" {
   (retry_after, paused, ordered, requested) =
     each((5m, "large until 08:19:30", "14 small", 17), (0s, "", "3 large", 6))
-  var sizer = Sizer.new(Policy { ..retrying_policy(), retry_after })
+  var sizer = Sizer.new(Policy { ..readme_policy(), retry_after })
   first = plan_with_backlog(edit sizer, start)
   expect orders_of(first) == "3 large"
   for tick in 1..=28 {
@@ -28,7 +28,7 @@ test "the plan that finds an order lost pauses its size, and orders another" {
 }
 
 test "a lost machine pauses nothing if it was adopted, or has ever come up" {
-  var sizer = Sizer.new(retrying_policy(3))
+  var sizer = Sizer.new(readme_policy(3))
   sizer.adopt(start, "adopted", "large", start)
   orders = sizer.decide(start).launch
   for order in orders { tell(edit sizer, start, order.id, :idle) }
@@ -39,7 +39,7 @@ test "a lost machine pauses nothing if it was adopted, or has ever come up" {
 
 // Returns a sizer whose one small order was found lost at 08:15, and that order's ID.
 fn with_a_lost_order() -> (Sizer, Text) {
-  var sizer = Sizer.new(retrying_policy(1))
+  var sizer = Sizer.new(readme_policy(1))
   id = sizer.decide(start).launch[0].id
   tell(edit sizer, start + 14m, id, :booting)
   expect pauses_of(sizer.decide(start + 15m)) == "small until 08:20:00"

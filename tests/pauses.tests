@@ -2,7 +2,7 @@
 
 import ../fleet { Sizer }
 import ../sizing/policy { Policy }
-import ../sizing/samples { retrying_policy, start }
+import ../sizing/samples { readme_policy, start }
 import ./helpers { orders_of, pauses_of, refused_plan, tell, tell_queue }
 import ./site { Site }
 
@@ -13,13 +13,13 @@ fn sizer_with_backlog(take policy: Policy, depth: Int) -> Sizer {
 }
 
 fn only_large(min_workers: Int = 0) -> Policy {
-  var policy = retrying_policy(min_workers)
+  var policy = readme_policy(min_workers)
   _ = policy.sizes.remove(0)
   policy
 }
 
 test "a shortage that was refused is ordered in another size, once" {
-  var sizer = sizer_with_backlog(retrying_policy(), 1200)
+  var sizer = sizer_with_backlog(readme_policy(), 1200)
   expect orders_of(refused_plan(edit sizer, start)) == "9 large"
 
   now = start + each(0s, 30s)
@@ -30,7 +30,7 @@ test "a shortage that was refused is ordered in another size, once" {
 
 test "a morning's batch starts on time though large is sold out" {
   var site = Site {
-    sizer: Sizer.new(retrying_policy()),
+    sizer: Sizer.new(readme_policy()),
     job_seconds: 30,
     machines: [],
     seconds_to_boot: 120,
@@ -44,7 +44,7 @@ test "a morning's batch starts on time though large is sold out" {
 
 test "with no retry time, or after plain removals, the same size is ordered again" {
   is_removed = each(false, true)
-  policy = Policy { ..retrying_policy(), retry_after: if is_removed { 5m } else { 0s } }
+  policy = Policy { ..readme_policy(), retry_after: if is_removed { 5m } else { 0s } }
   var sizer = sizer_with_backlog(policy, 1200)
   for order in sizer.decide(start).launch {
     if is_removed { sizer.remove(order.id) } else { sizer.report_refusal(start, order.id) }
@@ -97,7 +97,7 @@ test "only a machine that was ordered after the pause began starts the doubling 
 }
 
 test "the doubling isn't started again by a booting machine, an adopted one or another size" {
-  var sizer = Sizer.new(retrying_policy(1))
+  var sizer = Sizer.new(readme_policy(1))
   expect orders_of(refused_plan(edit sizer, start)) == "1 small"
   large = sizer.decide(start + 1m).launch[0].id
   sizer.adopt(start + 5m, "adopted", "small", start + 1m)
@@ -113,7 +113,7 @@ test "the doubling isn't started again by a booting machine, an adopted one or a
 }
 
 test "the minimum is ordered in a paused size if none is open, and that doesn't lengthen the pause" {
-  var sizer = Sizer.new(retrying_policy(2))
+  var sizer = Sizer.new(readme_policy(2))
   for (after, expected) in [(0s, "2 small"), (30s, "2 large"), (1m, "2 small")] {
     tell_queue(edit sizer, start + after, 0)
     plan = refused_plan(edit sizer, start + after)
@@ -125,7 +125,7 @@ test "the minimum is ordered in a paused size if none is open, and that doesn't 
 
 test "with no size open, just the minimum is ordered, and the first of the cheapest is taken" {
   (large_price, expected) = each((10, "1 small"), (9, "1 large"))
-  var policy = retrying_policy(1)
+  var policy = readme_policy(1)
   policy.sizes[1].price_per_hour = large_price
   policy.sizes[0].billing_period = 2h
   var sizer = Sizer.new(policy)
@@ -138,7 +138,7 @@ test "with no size open, just the minimum is ordered, and the first of the cheap
 }
 
 test "for the minimum, a pause gives way before a limit does" {
-  var policy = retrying_policy(2)
+  var policy = readme_policy(2)
   for edit size in policy.sizes { size.limit = 1 }
   var sizer = Sizer.new(policy)
   orders = sizer.decide(start).launch
@@ -148,7 +148,7 @@ test "for the minimum, a pause gives way before a limit does" {
 }
 
 test "a machine isn't exchanged for a size that's paused" {
-  var sizer = Sizer.new(Policy { ..retrying_policy(1), retry_after: 1h }), large = ""
+  var sizer = Sizer.new(Policy { ..readme_policy(1), retry_after: 1h }), large = ""
   for tick in -120..=109 {
     after = tick * 30s
     now = start + after

@@ -1,12 +1,12 @@
 // Orders that the cloud refuses.
 
 import ../fleet { Sizer }
-import ../sizing/samples { retrying_policy, start }
+import ../sizing/samples { readme_policy, start }
 import ../sizing/worker { State, WorkerReport }
 import ./helpers { tell }
 
 test "a machine that has only ever reported booting can be refused, once" {
-  var sizer = Sizer.new(retrying_policy(1))
+  var sizer = Sizer.new(readme_policy(1))
   id = sizer.decide(start).launch[0].id
   if each(false, true) { tell(edit sizer, start, id, :booting) }
   sizer.report_refusal(start, id)
@@ -18,7 +18,7 @@ test "a machine that has only ever reported booting can be refused, once" {
 }
 
 test "an adopted machine can't be refused" {
-  var sizer = Sizer.new(retrying_policy(1))
+  var sizer = Sizer.new(readme_policy(1))
   sizer.adopt(start, "a", "small", start)
   var untouched = copy sizer
   expect sizer.report_refusal(start, "a") fails :not_awaited
@@ -26,7 +26,7 @@ test "an adopted machine can't be refused" {
 }
 
 test "a machine that has come up can't be refused, even if it's booting again" {
-  var sizer = Sizer.new(retrying_policy(1))
+  var sizer = Sizer.new(readme_policy(1))
   id = sizer.decide(start).launch[0].id
   tell(edit sizer, start, id, each(State.idle, State.busy, State.draining, State.drained))
   if each(false, true) { tell(edit sizer, start, id, :booting) }
@@ -37,7 +37,7 @@ test "a machine that has come up can't be refused, even if it's booting again" {
 }
 
 test "a late report is ignored, so it doesn't show that a machine has come up" {
-  var sizer = Sizer.new(retrying_policy(1))
+  var sizer = Sizer.new(readme_policy(1))
   id = sizer.decide(start).launch[0].id
   tell(edit sizer, start + 1m, id, :booting)
   sizer.report_worker(start + 1m, id, WorkerReport { at: start, state: :idle, finished: 0 })
@@ -45,7 +45,7 @@ test "a late report is ignored, so it doesn't show that a machine has come up" {
 }
 
 test "setting the clock back doesn't change which machines can be refused" {
-  var sizer = Sizer.new(retrying_policy(2))
+  var sizer = Sizer.new(readme_policy(2))
   orders = sizer.decide(start).launch
   tell(edit sizer, start, orders[0].id, :idle)
   _ = sizer.decide(start - 1h)

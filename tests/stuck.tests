@@ -3,7 +3,7 @@
 import ../fleet { Sizer }
 import ../sizing/plan { Plan }
 import ../sizing/policy { Policy }
-import ../sizing/samples { retrying_policy, start }
+import ../sizing/samples { readme_policy, start }
 import ../sizing/worker { State }
 import ./helpers { orders_of, tell, tell_queue, time_of_day }
 
@@ -68,7 +68,7 @@ fn a_and_b(
 fn ids_of(plan: Plan) -> Text { plan.launch.map(order => order.id).join(" ") }
 
 test "a stuck machine is drained as its paid time ends, and the others from the next plan on" {
-  var morning = a_and_b(retrying_policy())
+  var morning = a_and_b(readme_policy())
   expect morning.plan_at(12m).lost.is_empty() and morning.tick().lost == ["a"]
   giving_up = morning.plan_at(54m)
   expect giving_up.requested == 1 and giving_up.hold == :worker_booting
@@ -78,7 +78,7 @@ test "a stuck machine is drained as its paid time ends, and the others from the 
 }
 
 test "a machine that's billed by the second is drained as soon as it's stuck" {
-  var policy = retrying_policy()
+  var policy = readme_policy()
   for edit size in policy.sizes { size.billing_period = 1s }
   var morning = a_and_b(policy)
   morning.run_until(1h)
@@ -86,7 +86,7 @@ test "a machine that's billed by the second is drained as soon as it's stuck" {
 }
 
 test "giving up on stuck orders is no new failure, and frees the machines that replaced them" {
-  var morning = Morning { sizer: Sizer.new(retrying_policy()), depth: 400 }
+  var morning = Morning { sizer: Sizer.new(readme_policy()), depth: 400 }
   large = morning.tick()
   small = morning.plan_at(14m + 30s)
   morning.run_until(16m + 30s)
@@ -103,7 +103,7 @@ test "giving up on stuck orders is no new failure, and frees the machines that r
 }
 
 test "a backlog doesn't keep a stuck machine, and gets its place once it's removed" {
-  var morning = a_and_b(Policy { ..retrying_policy(), max_workers: 2 }, :busy, depth: 5000)
+  var morning = a_and_b(Policy { ..readme_policy(), max_workers: 2 }, :busy, depth: 5000)
   morning.run_until(54m + 30s)
   morning.states["a"] = :drained
   expect morning.tick().stop == ["a"]
@@ -114,7 +114,7 @@ test "a backlog doesn't keep a stuck machine, and gets its place once it's remov
 }
 
 test "another machine's boot delays only the workers that aren't stuck" {
-  var morning = a_and_b(retrying_policy())
+  var morning = a_and_b(readme_policy())
   morning.run_until(53m)
   morning.adopt("c")
   morning.run_until(55m)
@@ -129,13 +129,13 @@ test "a stuck machine stays if the minimum needs it, and nothing is ordered in e
     (2, State.idle, "small", ""),
     (1, State.booting, "large", "08:54:00 -b"),
   )
-  var morning = a_and_b(retrying_policy(min_workers), state, size)
+  var morning = a_and_b(readme_policy(min_workers), state, size)
   morning.run_until(2h)
   expect morning.changes.join(", ") == expected
 }
 
 test "a stuck machine that comes up in time is an ordinary worker again" {
-  var morning = a_and_b(retrying_policy())
+  var morning = a_and_b(readme_policy())
   morning.run_until(30m)
   morning.states["a"] = :idle
   morning.run_until(1h)
@@ -143,7 +143,7 @@ test "a stuck machine that comes up in time is an ordinary worker again" {
 }
 
 test "a stuck machine that comes up after it's drained stays retired" {
-  var morning = a_and_b(retrying_policy())
+  var morning = a_and_b(readme_policy())
   morning.run_until(55m)
   morning.states["a"] = :idle
   morning.states["b"] = :drained
@@ -153,7 +153,7 @@ test "a stuck machine that comes up after it's drained stays retired" {
 }
 
 test "a machine can be stuck in a reboot" {
-  var morning = a_and_b(retrying_policy())
+  var morning = a_and_b(readme_policy())
   morning.states["a"] = :idle
   morning.run_until(20m)
   morning.states["a"] = :booting
@@ -163,7 +163,7 @@ test "a machine can be stuck in a reboot" {
 }
 
 test "a plan's own orders don't delay a stuck machine, and count toward the minimum" {
-  var morning = a_and_b(retrying_policy(each(0, 2)))
+  var morning = a_and_b(readme_policy(each(0, 2)))
   morning.run_until(54m)
   morning.depth = 150
   _ = morning.tick()
@@ -171,7 +171,7 @@ test "a plan's own orders don't delay a stuck machine, and count toward the mini
 }
 
 test "a stuck machine isn't kept for the jobs that are under way" {
-  var morning = a_and_b(retrying_policy(), :draining)
+  var morning = a_and_b(readme_policy(), :draining)
   morning.run_until(54m)
   morning.adopt("c")
   morning.states["c"] = :draining
@@ -179,7 +179,7 @@ test "a stuck machine isn't kept for the jobs that are under way" {
 }
 
 test "a stuck machine stays while its own report, or any other worker's, is stale" {
-  var morning = a_and_b(retrying_policy())
+  var morning = a_and_b(readme_policy())
   morning.run_until(each(20m, 51m + 30s))
   _ = morning.states.swap_remove(each("a", "b"))
   morning.run_until(2h)
@@ -187,7 +187,7 @@ test "a stuck machine stays while its own report, or any other worker's, is stal
 }
 
 test "a stuck machine stays while a booting one has never been heard from" {
-  var morning = a_and_b(retrying_policy())
+  var morning = a_and_b(readme_policy())
   morning.run_until(53m)
   morning.sizer.adopt(morning.now, "c", "small", start + each(0m, 53m))
   morning.run_until(56m)
@@ -197,7 +197,7 @@ test "a stuck machine stays while a booting one has never been heard from" {
 }
 
 test "a stuck machine stays while the queue's report is stale, or its history is short" {
-  var morning = a_and_b(retrying_policy())
+  var morning = a_and_b(readme_policy())
   morning.run_until(45m)
   morning.now = start + 54m
   for id, state in morning.states { tell(edit morning.sizer, morning.now, id, state) }
