@@ -3,42 +3,34 @@ import ../sizing/plan { Plan }
 import ../sizing/policy { MachineSize, Policy }
 import ../sizing/samples { sample_policy, small, start }
 import ../sizing/worker { State }
-import ./helpers { join, steady_queue, tell, tell_queue }
+import ./helpers { join, plan_for_backlog, sizer_with_backlog, steady_queue, tell, tell_queue }
 
 fn sizes(plan: Plan) -> Text { plan.launch.map(order => order.size).join(" ") }
 
-fn plan_for(depth: Int, min_workers: Int = 0, max_workers: Int = 100) -> Plan {
-  var sizer = Sizer.new(sample_policy(min_workers, max_workers))
-  tell_queue(edit sizer, start, depth)
-  sizer.decide(start)
-}
-
 // In time, a new small machine does 28 jobs for a price of 10, and a large one 250 for 60.
 test "a backlog gets a mix of sizes that clears it in time" {
-  expect sizes(plan_for(0)) == ""
-  expect sizes(plan_for(1)) == "small"
-  expect sizes(plan_for(28)) == "small"
-  expect sizes(plan_for(29)) == "small small"
-  expect sizes(plan_for(250)) == "large"
-  expect sizes(plan_for(520)) == "large large small"
+  expect sizes(plan_for_backlog(sample_policy(), 0)) == ""
+  expect sizes(plan_for_backlog(sample_policy(), 1)) == "small"
+  expect sizes(plan_for_backlog(sample_policy(), 28)) == "small"
+  expect sizes(plan_for_backlog(sample_policy(), 29)) == "small small"
+  expect sizes(plan_for_backlog(sample_policy(), 250)) == "large"
+  expect sizes(plan_for_backlog(sample_policy(), 520)) == "large large small"
 
-  plan = plan_for(520)
+  plan = plan_for_backlog(sample_policy(), 520)
   expect plan.needed_jobs == 520.0 and plan.capacity_jobs == 528.0 and plan.requested == 3
 }
 
 test "the backlog is given headroom" {
-  var sizer = Sizer.new(Policy { ..sample_policy(), headroom_percent: 10 })
-  tell_queue(edit sizer, start, 250)
-  plan = sizer.decide(start)
+  plan = plan_for_backlog(Policy { ..sample_policy(), headroom_percent: 10 }, 250)
   expect plan.needed_jobs == 275.0 and sizes(plan) == "large small"
 }
 
 test "the limits bound the order, and steer its sizes" {
-  expect sizes(plan_for(29, 0, 1)) == "large"
-  expect sizes(plan_for(Int.max_value(), 0, 3)) == "large large large"
-  expect sizes(plan_for(1000, 0, 0)) == ""
-  expect sizes(plan_for(50, 3, 3)) == "small small small"
-  expect sizes(plan_for(300, 3, 3)) == "small small large"
+  expect sizes(plan_for_backlog(sample_policy(0, 1), 29)) == "large"
+  expect sizes(plan_for_backlog(sample_policy(0, 3), Int.max_value())) == "large large large"
+  expect sizes(plan_for_backlog(sample_policy(0, 0), 1000)) == ""
+  expect sizes(plan_for_backlog(sample_policy(3, 3), 50)) == "small small small"
+  expect sizes(plan_for_backlog(sample_policy(3, 3), 300)) == "small small large"
 }
 
 test "the minimum isn't filled with a dearer size because that's billed by the second" {
@@ -91,8 +83,7 @@ test "a batch that falls in two periods isn't ordered for again once it has all 
 }
 
 test "a backlog that grows during the boot orders only the difference" {
-  var sizer = Sizer.new(sample_policy())
-  tell_queue(edit sizer, start, 250)
+  var sizer = sizer_with_backlog(sample_policy(), 250)
   expect sizes(sizer.decide(start)) == "large"
   tell_queue(edit sizer, start + 1m, 280)
   expect sizes(sizer.decide(start + 1m)) == "small"
@@ -114,8 +105,7 @@ test "jobs that keep coming are given no headroom when growing" {
 }
 
 test "a stale backlog orders nothing" {
-  var sizer = Sizer.new(sample_policy())
-  tell_queue(edit sizer, start, 500)
+  var sizer = sizer_with_backlog(sample_policy(), 500)
   expect sizer.decide(start + 3m).launch.is_empty()
 }
 
@@ -220,8 +210,7 @@ test "after the clock is set back, a busy worker isn't counted on for a waiting 
 }
 
 test "machines that are booting as the clock is set back aren't ordered again" {
-  var sizer = Sizer.new(sample_policy())
-  tell_queue(edit sizer, start, 500)
+  var sizer = sizer_with_backlog(sample_policy(), 500)
   expect sizes(sizer.decide(start)) == "large large"
 
   set_to = start - each(1m, 3m, 24h)

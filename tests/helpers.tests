@@ -1,3 +1,5 @@
+// Short ways to build a Sizer, report to it and read its plans.
+
 import ../fleet { Sizer }
 import ../sizing/demand { QueueReport }
 import ../sizing/plan { Plan }
@@ -25,6 +27,18 @@ pub fn steady_queue(edit sizer: Sizer, now: Moment, jobs_per_minute: Int = 0) {
   for minute in 0..=10 {
     tell_queue(edit sizer, now - 10m + minute * 1m, 0, minute * jobs_per_minute)
   }
+}
+
+// Returns a sizer with no workers, whose queue shows so many jobs at `start`.
+pub fn sizer_with_backlog(take policy: Policy, depth: Int) -> Sizer {
+  var sizer = Sizer.new(policy)
+  tell_queue(edit sizer, start, depth)
+  sizer
+}
+
+pub fn plan_for_backlog(take policy: Policy, depth: Int) -> Plan {
+  var sizer = sizer_with_backlog(policy, depth)
+  sizer.decide(start)
 }
 
 // A worker as it is at `start`, with the time since its launch.

@@ -5,7 +5,7 @@ import ../sizing/plan { PausedSize, Plan }
 import ../sizing/policy { Policy }
 import ../sizing/samples { sample_policy, start }
 import ../sizing/worker { State }
-import ./helpers { tell, tell_queue }
+import ./helpers { plan_for_backlog, tell, tell_queue }
 
 type Few = Int where 0 <= it <= 5
 
@@ -283,9 +283,8 @@ test "every plan keeps the rules, whatever came before" (
 }
 
 test "a backlog from nothing is covered, with no more than a machine to spare" (depth: u16) {
-  var sizer = Sizer.new(sample_policy(0, 1000))
-  tell_queue(edit sizer, start, depth)
-  in_time = sizer.decide(start).launch.map(order => if order.size == "large" { 250 } else { 28 })
+  plan = plan_for_backlog(sample_policy(0, 1000), depth)
+  in_time = plan.launch.map(order => if order.size == "large" { 250 } else { 28 })
   expect in_time.sum() >= depth
   if in_time.last() is some(last) { expect in_time.sum() - last < depth }
 }

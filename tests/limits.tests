@@ -1,11 +1,10 @@
 // The limits on each size's machines.
 
 import ../fleet { Sizer }
-import ../sizing/plan { Plan }
 import ../sizing/policy { MachineSize, Policy }
 import ../sizing/samples { readme_policy, small, start }
 import ../sizing/worker { State }
-import ./helpers { Member, fleet_of, join, orders_of, tell_queue }
+import ./helpers { Member, fleet_of, join, orders_of, plan_for_backlog, tell_queue }
 
 // In time, a new small machine does 36 jobs, and a large one 160.
 fn limited_to(small_limit: Int, large_limit: Int, min_workers: Int = 0) -> Policy {
@@ -15,30 +14,24 @@ fn limited_to(small_limit: Int, large_limit: Int, min_workers: Int = 0) -> Polic
   policy
 }
 
-fn plan_for(take policy: Policy, depth: Int) -> Plan {
-  var sizer = Sizer.new(policy)
-  tell_queue(edit sizer, start, depth)
-  sizer.decide(start)
-}
-
 test "a size that reaches its limit leaves the rest of a shortage to another" {
-  plan = plan_for(limited_to(0, 4), 1200)
+  plan = plan_for_backlog(limited_to(0, 4), 1200)
   expect orders_of(plan) == "4 large, 23 small" and plan.capacity_jobs >= plan.needed_jobs
   expect not plan.wants_a_size
 }
 
 test "if no mix covers the need, every size is ordered up to its limit" {
   (max_workers, wants_a_size) = each((40, true), (15, true), (14, false))
-  plan = plan_for(Policy { ..limited_to(10, 4), max_workers }, 1200)
+  plan = plan_for_backlog(Policy { ..limited_to(10, 4), max_workers }, 1200)
   expect orders_of(plan) == "4 large, 10 small" and plan.wants_a_size == wants_a_size
 }
 
 test "no size is wanted once the need is covered, or every waiting job has a machine coming" {
-  expect not plan_for(limited_to(1, 1), 160).wants_a_size
+  expect not plan_for_backlog(limited_to(1, 1), 160).wants_a_size
 
   var slow = limited_to(1, 1)
   for edit size in slow.sizes { size.jobs_per_hour = 0.5 }
-  expect not plan_for(slow, 2).wants_a_size and plan_for(slow, 3).wants_a_size
+  expect not plan_for_backlog(slow, 2).wants_a_size and plan_for_backlog(slow, 3).wants_a_size
 }
 
 test "a cheap size doesn't take a slot that's needed because the fastest will run out" {
@@ -51,7 +44,7 @@ test "a cheap size doesn't take a slot that's needed because the fastest will ru
     price_per_hour: 30,
   })
 
-  plan = plan_for(policy, 550)
+  plan = plan_for_backlog(policy, 550)
   expect orders_of(plan) == "2 large, 4 medium" and plan.needed_jobs == 660.0
 }
 
@@ -73,7 +66,7 @@ test "being over a size's limit drains nothing" {
 }
 
 test "the minimum moves on to a dearer size when the cheapest is at its limit" {
-  expect orders_of(plan_for(limited_to(2, 3, 5), 0)) == "2 small, 3 large"
+  expect orders_of(plan_for_backlog(limited_to(2, 3, 5), 0)) == "2 small, 3 large"
 }
 
 test "a draining machine gives up its place under its size's limit to keep the minimum" {

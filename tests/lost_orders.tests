@@ -1,28 +1,24 @@
 // Orders that fail because their machines never come up. `start` is 08:00.
 
 import ../fleet { Sizer }
-import ../sizing/plan { Plan }
 import ../sizing/policy { Policy }
 import ../sizing/samples { readme_policy, start }
-import ./helpers { orders_of, pauses_of, refused_plan, tell, tell_queue }
-
-fn plan_with_backlog(edit sizer: Sizer, now: Moment) -> Plan {
-  tell_queue(edit sizer, now, 400)
-  sizer.decide(now)
-}
+import ./helpers { orders_of, pauses_of, refused_plan, sizer_with_backlog, tell, tell_queue }
 
 test "the plan that finds an order lost pauses its size, and orders another" {
   (retry_after, paused, ordered, requested) =
     each((5m, "large until 08:19:30", "14 small", 17), (0s, "", "3 large", 6))
-  var sizer = Sizer.new(Policy { ..readme_policy(), retry_after })
-  first = plan_with_backlog(edit sizer, start)
+  var sizer = sizer_with_backlog(Policy { ..readme_policy(), retry_after }, 400)
+  first = sizer.decide(start)
   expect orders_of(first) == "3 large"
   for tick in 1..=28 {
-    waiting = plan_with_backlog(edit sizer, start + tick * 30s)
+    tell_queue(edit sizer, start + tick * 30s, 400)
+    waiting = sizer.decide(start + tick * 30s)
     expect waiting.paused.is_empty() and waiting.launch.is_empty()
   }
 
-  plan = plan_with_backlog(edit sizer, start + 14m + 30s)
+  tell_queue(edit sizer, start + 14m + 30s, 400)
+  plan = sizer.decide(start + 14m + 30s)
   expect plan.lost == first.launch.map(order => order.id) and pauses_of(plan) == paused
   expect orders_of(plan) == ordered and plan.requested == requested
 }

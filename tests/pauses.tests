@@ -3,14 +3,8 @@
 import ../fleet { Sizer }
 import ../sizing/policy { Policy }
 import ../sizing/samples { readme_policy, start }
-import ./helpers { orders_of, pauses_of, refused_plan, tell, tell_queue }
+import ./helpers { orders_of, pauses_of, refused_plan, sizer_with_backlog, tell, tell_queue }
 import ./site { Site }
-
-fn sizer_with_backlog(take policy: Policy, depth: Int) -> Sizer {
-  var sizer = Sizer.new(policy)
-  tell_queue(edit sizer, start, depth)
-  sizer
-}
 
 fn only_large(min_workers: Int = 0) -> Policy {
   var policy = readme_policy(min_workers)

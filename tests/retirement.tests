@@ -5,7 +5,7 @@ import ../sizing/samples { large, sample_policy, small, start }
 import ../sizing/worker { State }
 import ./helpers { Member, fleet_of, join, steady_queue, tell, tell_queue }
 
-fn plan_for(policy: Policy, members: [Member], jobs_per_minute: Int = 0) -> Plan {
+fn plan_for_fleet(policy: Policy, members: [Member], jobs_per_minute: Int = 0) -> Plan {
   var sizer = fleet_of(policy, members, jobs_per_minute)
   sizer.decide(start)
 }
@@ -14,7 +14,7 @@ const three_idle = [Member { id: "a" }, Member { id: "b" }, Member { id: "c" }]
 
 test "an idle worker is kept until its paid time is nearly over, but not so late that it overruns" {
   minute = each(0..120)
-  plan = plan_for(sample_policy(), [Member { id: "a", age: minute * 1m }])
+  plan = plan_for_fleet(sample_policy(), [Member { id: "a", age: minute * 1m }])
   expect plan.drain.has("a") == (54 <= minute % 60 <= 59)
 }
 
@@ -44,13 +44,13 @@ test "idle goes before busy, and then whichever is nearest the end" {
     Member { id: "sooner", age: 58m },
   ]
 
-  expect plan_for(sample_policy(2), members).drain == ["sooner"]
-  expect plan_for(sample_policy(), members).drain == ["sooner", "later"]
+  expect plan_for_fleet(sample_policy(2), members).drain == ["sooner"]
+  expect plan_for_fleet(sample_policy(), members).drain == ["sooner", "later"]
 }
 
 test "a busy worker is drained only if an idle one can take over" {
   busy = [Member { id: "b", state: :busy }, Member { id: "c", state: :busy }]
-  expect plan_for(sample_policy(), busy).drain.is_empty()
+  expect plan_for_fleet(sample_policy(), busy).drain.is_empty()
 
   var sizer = fleet_of(sample_policy(), [busy[0], busy[1], Member { id: "paid", age: 10m }])
   expect sizer.decide(start).drain == ["b"]
@@ -66,18 +66,19 @@ test "a draining worker's job keeps an idle worker, until it's finished" {
 
 test "a machine that has only just been launched has its whole period left" {
   policy = Policy { ..sample_policy(), stop_time: 0s }
-  expect plan_for(policy, [Member { id: "a", age: 0s }]).drain.is_empty()
+  expect plan_for_fleet(policy, [Member { id: "a", age: 0s }]).drain.is_empty()
 }
 
 test "machines that are billed by the second go at once, and the dearest first" {
   sizes = [small(), large()].map(size => MachineSize { ..size, billing_period: 1s })
   members = [Member { id: "a", age: 7m }, Member { id: "b", age: 7m + 1ms, size: "large" }]
-  expect plan_for(Policy { ..sample_policy(1), sizes }, members).drain == ["b"]
+  expect plan_for_fleet(Policy { ..sample_policy(1), sizes }, members).drain == ["b"]
 }
 
 test "the workers that stay cover the arrivals, with headroom" {
-  expect plan_for(sample_policy(), three_idle, 1).requested == 1
-  expect plan_for(Policy { ..sample_policy(), headroom_percent: 20 }, three_idle, 1).requested == 2
+  expect plan_for_fleet(sample_policy(), three_idle, 1).requested == 1
+  expect plan_for_fleet(Policy { ..sample_policy(), headroom_percent: 20 }, three_idle, 1).requested
+    == 2
 }
 
 test "a backlog keeps its workers, even if they're caught between jobs" {
@@ -156,7 +157,7 @@ test "over the limit, a worker whose idle report is stale may be busy, so it's d
 
 test "over the limit, the least paid time is given up, whatever the price" {
   members = [Member { id: "dear", age: 10m, size: "large" }, Member { id: "cheap", age: 40m }]
-  expect plan_for(sample_policy(0, 1), members).drain == ["cheap"]
+  expect plan_for_fleet(sample_policy(0, 1), members).drain == ["cheap"]
 }
 
 test "over the limit, a lost worker goes before an idle one that has less paid time left" {
@@ -186,10 +187,10 @@ test "a large machine that serves a trickle is exchanged for a small one, once" 
 test "a large machine stays if it's needed, busy or paid for, or there's no room for another" {
   big = Member { id: "big", size: "large" }
   plans = [
-    plan_for(sample_policy(1), [big], 2),
-    plan_for(sample_policy(1), [Member { ..big, state: :busy }]),
-    plan_for(sample_policy(1), [Member { ..big, age: 30m }]),
-    plan_for(sample_policy(1, 1), [big]),
+    plan_for_fleet(sample_policy(1), [big], 2),
+    plan_for_fleet(sample_policy(1), [Member { ..big, state: :busy }]),
+    plan_for_fleet(sample_policy(1), [Member { ..big, age: 30m }]),
+    plan_for_fleet(sample_policy(1, 1), [big]),
   ]
 
   expect plans.all(plan => plan.drain.is_empty() and plan.launch.is_empty())
@@ -218,7 +219,7 @@ test "a machine that no size can replace doesn't keep the next one from being ex
   members = [Member { id: "big", size: "large" }, Member { id: "middle", size: "medium" }]
 
   // They can do 450 jobs in time, of which 420 have to stay.
-  plan = plan_for(policy, members, 14)
+  plan = plan_for_fleet(policy, members, 14)
   expect plan.drain == ["middle"] and plan.launch.map(order => order.size) == ["spot"]
 }
 
@@ -228,7 +229,7 @@ test "the dearest machine is exchanged first, unless its replacement would be no
   members = [Member { id: "middle", size: "medium" }, Member { id: "big", size: "large" }]
 
   // At 300 jobs in time, the large one could only be replaced by another.
-  plan = plan_for(Policy { ..sample_policy(2), sizes }, members, jobs_per_minute)
+  plan = plan_for_fleet(Policy { ..sample_policy(2), sizes }, members, jobs_per_minute)
   expect plan.drain == [expected] and plan.launch.map(order => order.size) == ["small"]
 }
 
