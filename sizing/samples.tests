@@ -2,7 +2,9 @@
 
 import ./policy { MachineSize, Policy }
 
+// This is 08:00, in every test.
 pub const start = Moment.from_seconds(1_800_000_000)
+pub const midnight = start - 8h
 
 // In the 30 minutes that a backlog may take, a new one finishes 28 jobs and a running one 30.
 pub fn small() -> MachineSize {

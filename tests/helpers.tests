@@ -63,7 +63,7 @@ pub fn orders_of(plan: Plan) -> Text {
   counts.map((size, count) => "{count} {size}").join(", ")
 }
 
-// A plan's pauses, such as "large until 08:05:00". `start` is 08:00.
+// A plan's pauses, such as "large until 08:05:00".
 pub fn pauses_of(plan: Plan) -> Text {
   plan.paused.map(pause => "{pause.size} until {time_of_day(pause.until)}").join(", ")
 }

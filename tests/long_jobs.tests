@@ -3,9 +3,8 @@
 import ../fleet { Sizer }
 import ../sizing/policy { MachineSize, Policy }
 import ../sizing/samples { readme_policy, small, start }
-import ./farm { Farm }
+import ./farm { Farm, round_time }
 import ./helpers { Member, fleet_of, join, tell, tell_queue }
-import ./site { Site, seconds_per_report }
 
 // A render takes two hours, and should start within 20 minutes.
 fn render_policy(max_workers: Int = 200, job_minutes: Int = 120) -> Policy {
@@ -13,9 +12,8 @@ fn render_policy(max_workers: Int = 200, job_minutes: Int = 120) -> Policy {
   Policy { ..readme_policy(), sizes: [size], max_workers, measure_over: 4h }
 }
 
-fn render_site(job_minutes: Int = 120) -> Site {
-  sizer = Sizer.new(render_policy(job_minutes: job_minutes))
-  Site { sizer, job_seconds: job_minutes * 60, machines: [], seconds_to_boot: 120 }
+fn render_farm(job_minutes: Int = 120) -> Farm {
+  Farm.new(render_policy(job_minutes: job_minutes), start)
 }
 
 // Forty workers begin their renders at `start`, and two more jobs first show at `shown_at`.
@@ -46,20 +44,22 @@ test "busy workers are counted on from the moment that their jobs are due within
 }
 
 test "a second batch of long jobs doesn't wait for the first" {
-  var site = render_site()
-  site.play(3 * 3600, second => if second == 30 { 100 } else if second == 630 { 10 } else { 0 })
-  expect site.longest_wait <= 20 * 60
-  expect site.finished == 110 and site.most_machines == 110
+  var farm = render_farm()
+  farm.submit(100)
+  farm.play(start + 10m)
+  farm.submit(10)
+  farm.play(start + 3h)
+  expect farm.longest_wait <= 20m
+  expect farm.finished() == 110 and farm.most_machines == 110
 }
 
 test "steady long jobs start on time, and keep no crowd of idle machines" {
-  day = 24 * 3600
-  var site = render_site()
-  site.play(day, second => if second % 180 == 1 { 1 } else { 0 })
-  site.play(2 * day, second => if second % 720 == 1 { 1 } else { 0 })
-  expect site.longest_wait <= 20 * 60
-  expect site.paid_minutes * 10 <= 17_500 * 60
-  expect site.machines.size <= 15
+  var farm = render_farm()
+  farm.play(start + 24h, at => if at.seconds() % 180 == 1 { 1 } else { 0 })
+  farm.play(start + 48h, at => if at.seconds() % 720 == 1 { 1 } else { 0 })
+  expect farm.longest_wait <= 20m
+  expect farm.paid_minutes * 10 <= 17_500 * 60
+  expect farm.machines.size <= 15
 }
 
 test "the only idle worker isn't retired while a job waits behind a crowd of long ones" {
@@ -110,31 +110,30 @@ test "workers that have just begun 15-minute jobs are counted on for one more ea
 
 test "steady jobs that are a little shorter than `clear_within` keep no crowd of idle machines" {
   (job_minutes, seconds_apart) = (each(7, 11, 15, 19), each(20, 90))
-  var site = render_site(job_minutes)
-  site.play(12 * 3600, second => if second % seconds_apart == 1 { 1 } else { 0 })
-  expect site.longest_wait <= 20 * 60 + seconds_per_report
-  expect site.paid_minutes * 100 <= site.finished * job_minutes * 115
+  var farm = render_farm(job_minutes)
+  farm.play(start + 12h, at => if at.seconds() % seconds_apart == 1 { 1 } else { 0 })
+  expect farm.longest_wait <= 20m + round_time
+  expect farm.paid_minutes * 100 <= farm.finished() * job_minutes * 115
 }
 
 type JobMinutes = Int where 1 <= it <= 120
 type BatchSize = Int where 1 <= it <= 30
 type Second = Int where 1 <= it <= 2 * 3600
-data Batch { at: Second, jobs: BatchSize }
+data Batch { second: Second, jobs: BatchSize }
 type Batches = List<Batch> where it.size <= 5
+
+fn Batch.jobs_at(self, at: Moment) -> Int {
+  if at == start + @second * 1s { @jobs } else { 0 }
+}
 
 test "jobs of any length start on time and get no more than a machine each, however they come" (
   job_minutes: JobMinutes,
   batches: Batches,
 ) {
-  var site = render_site(job_minutes)
-  site.play(150 * 60, second => batches.sum(batch => if batch.at == second {
-    batch.jobs
-  } else {
-    0
-  }))
-
-  expect site.longest_wait <= 20 * 60 + seconds_per_report
-  expect site.most_machines <= batches.sum(batch => Int(batch.jobs))
+  var farm = render_farm(job_minutes)
+  farm.play(start + 150m, at => batches.sum(batch => batch.jobs_at(at)))
+  expect farm.longest_wait <= 20m + round_time
+  expect farm.most_machines <= batches.sum(batch => Int(batch.jobs))
 }
 
 type Length = Int where 1 <= it <= 30

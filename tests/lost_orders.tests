@@ -1,4 +1,4 @@
-// Orders that fail because their machines never come up. `start` is 08:00.
+// Orders that fail because their machines never come up.
 
 import ../fleet { Sizer }
 import ../sizing/policy { Policy }

@@ -2,19 +2,26 @@
 
 import random
 import ../fleet { Sizer }
-import ../sizing/samples { start }
+import ../sizing/samples { midnight, start }
+import ./farm { Farm, one_size_policy }
 import ./helpers { tell, tell_queue }
-import ./site { Site, boot_seconds, eight_am, sizer_guessing }
+
+// Returns a sizer with workers w0, w1 and so on, for a test that makes their reports itself.
+fn sizer_guessing(jobs_per_hour: F64, workers: Int = 1) -> Sizer {
+  var sizer = Sizer.new(one_size_policy(jobs_per_hour))
+  for n in 0..workers { sizer.adopt(midnight, "w{n}", "only", midnight - 1h) }
+  sizer
+}
 
 fn is_within_5_percent(speed: F64, expected: F64) -> Bool {
   (speed - expected).abs() <= expected * 0.05
 }
 
-// For the two hours from `start`, jobs are waiting, and the worker finishes 1,800 an hour.
+// For the two hours from midnight, jobs are waiting, and the worker finishes 1,800 an hour.
 fn report_busy_hours(edit sizer: Sizer) {
   for round in 0..=240 {
-    tell_queue(edit sizer, start + round * 30s, 100, 15 * round)
-    tell(edit sizer, start + round * 30s, "w0", :busy, 15 * round)
+    tell_queue(edit sizer, midnight + round * 30s, 100, 15 * round)
+    tell(edit sizer, midnight + round * 30s, "w0", :busy, 15 * round)
   }
 }
 
@@ -27,47 +34,47 @@ fn report_night(edit sizer: Sizer, from: Moment, jobs_per_minute: Int, finished_
   }
 }
 
-fn morning_batch(second: Int) -> Int {
-  if second == eight_am { 5000 } else { 0 }
+fn morning_batch(at: Moment) -> Int {
+  if at == start { 5000 } else { 0 }
 }
 
 test "jobs that no report catches count as arrivals, and don't change the morning's order" {
   jobs_per_minute = each(0, 1, 5)
   var sizer = sizer_guessing(1800.0)
-  report_night(edit sizer, start, jobs_per_minute)
+  report_night(edit sizer, midnight, jobs_per_minute)
 
-  plan = sizer.decide(start + 8h)
+  plan = sizer.decide(start)
   expect plan.jobs_per_hour == [1800.0]
   expect plan.arrivals_per_hour == F64(60 * jobs_per_minute)
   expect plan.launch.size == 23
-  expect sizer.decide(start + 8h).launch.is_empty()
+  expect sizer.decide(start).launch.is_empty()
 }
 
 test "after a night of scheduled jobs, no job of the morning is late" {
-  var site = Site.new(2)
-  site.play(10 * 3600, second => morning_batch(second) + if second % 60 == 5 { 5 } else { 0 })
-  expect site.longest_wait <= 600
+  var farm = Farm.of_one_size(midnight, 2)
+  farm.play(start + 2h, at => morning_batch(at) + if at.seconds() % 60 == 5 { 5 } else { 0 })
+  expect farm.longest_wait <= 10m
 }
 
 test "a batch that takes a minute to submit gets the same machines, whenever it begins" {
-  from = 600 + 30 * each(0..10)
-  var site = Site.new(2)
-  site.play(3600, second => if from < second <= from + 60 { 80 } else { 0 })
-  expect site.most_machines == 22 and site.longest_wait <= 600
+  from = start + 10m + each(0..10) * 30s
+  var farm = Farm.of_one_size(start, 2)
+  farm.play(start + 1h, at => if from < at <= from + 1m { 80 } else { 0 })
+  expect farm.most_machines == 22 and farm.longest_wait <= 10m
 }
 
 test "a worker that's kept busy corrects a guess either way" {
   var sizer = sizer_guessing(each(900.0, 3600.0))
   report_busy_hours(edit sizer)
-  expect is_within_5_percent(sizer.decide(start + 2h).jobs_per_hour[0], 1800.0)
+  expect is_within_5_percent(sizer.decide(midnight + 2h).jobs_per_hour[0], 1800.0)
 }
 
 test "a measured speed outlasts a night of scheduled jobs" {
   var sizer = sizer_guessing(3600.0)
   report_busy_hours(edit sizer)
-  report_night(edit sizer, start + 2h + 30s, 5, 3600)
+  report_night(edit sizer, midnight + 2h + 30s, 5, 3600)
 
-  plan = sizer.decide(start + 10h + 30s)
+  plan = sizer.decide(midnight + 10h + 30s)
   expect is_within_5_percent(plan.jobs_per_hour[0], 1800.0)
   expect 22 <= plan.launch.size <= 24
 }
@@ -85,10 +92,10 @@ test "long jobs are measured while the queue is empty" {
 }
 
 test "after a night of jobs at random, the morning is neither late nor far too large" {
-  var rng = random.new(each(0..10)), site = Site.new(2)
-  site.play(10 * 3600, second => morning_batch(second) + if rng.below(12) == 0 { 1 } else { 0 })
-  expect site.longest_wait <= 600
-  expect site.most_machines <= 48
+  var rng = random.new(each(0..10)), farm = Farm.of_one_size(midnight, 2)
+  farm.play(start + 2h, at => morning_batch(at) + if rng.below(12) == 0 { 1 } else { 0 })
+  expect farm.longest_wait <= 10m
+  expect farm.most_machines <= 48
 }
 
 type JobSeconds = Int where 1 <= it <= 120
@@ -101,8 +108,8 @@ type Burst = Int where 1 <= it <= 30
 data Schedule { period: HalfMinutes, offset: u16, jobs: Burst }
 type Schedules = List<Schedule> where it.size <= 3
 
-fn Schedule.jobs_at(self, second: Int) -> Int {
-  if (second - @offset) % (@period * 30) == 0 { @jobs } else { 0 }
+fn Schedule.jobs_at(self, at: Moment) -> Int {
+  if (at.seconds() - @offset) % (@period * 30) == 0 { @jobs } else { 0 }
 }
 
 // Five rounds of reports are lost from each of the `outages` on.
@@ -112,16 +119,17 @@ test "whatever work came before, the machines that are ordered can really clear 
   schedules: Schedules,
   outages: List<u8>,
 ) {
-  var site = Site.new(job_seconds, workers)
+  var farm = Farm.of_one_size(start, job_seconds, workers)
+  farm.report()
   for round in 0..240 {
-    site.work(second => schedules.sum(schedule => schedule.jobs_at(second)))
-    if not outages.any(first => 0 <= round - first < 5) { site.report() }
+    farm.work(at => schedules.sum(schedule => schedule.jobs_at(at)))
+    if not outages.any(first => 0 <= round - first < 5) { farm.report() }
   }
 
   seconds_of_work = 12_000
-  tell_queue(edit site.sizer, site.now(), seconds_of_work / job_seconds, site.finished)
-  plan = site.sizer.decide(site.now())
-  expect workers * 600 + plan.launch.size * (600 - boot_seconds) >= seconds_of_work
+  tell_queue(edit farm.sizer, farm.now, seconds_of_work / job_seconds, farm.finished())
+  plan = farm.sizer.decide(farm.now)
+  expect workers * 600 + plan.launch.size * (600 - 90) >= seconds_of_work
 
   // The headroom is the owner's margin, so it mustn't be what saved the plan.
   expect plan.jobs_per_hour[0] <= 1.05 * 3600.0 / F64(job_seconds)
@@ -135,16 +143,17 @@ test "a backlog clears on time, however many of the workers hung before it came"
   hung: Workers,
   jobs: u8,
 ) {
-  var site = Site.new(job_seconds, workers)
-  for at in 0..min(hung, workers) { site.hang(at) }
-  site.play(1800, second => if second == 900 { jobs } else { 0 })
-  expect site.longest_wait <= 600
+  var farm = Farm.of_one_size(start, job_seconds, workers)
+  _ = farm.round()
+  for n in 0..min(hung, workers) { farm.hang(n) }
+  farm.play(start + 30m, at => if at == start + 15m { jobs } else { 0 })
+  expect farm.longest_wait <= 10m
 }
 
 test "a scheduled job that outlasts the reports that catch it doesn't look shorter" {
-  var site = Site.new(50)
-  site.play(3600, second => if second % 60 == 5 { 1 } else { 0 })
-  expect site.sizer.decide(site.now()).jobs_per_hour == [72.0]
+  var farm = Farm.of_one_size(start, 50)
+  farm.play(start + 1h, at => if at.seconds() % 60 == 5 { 1 } else { 0 })
+  expect farm.round().jobs_per_hour == [72.0]
 }
 
 test "jobs that were nearly done when the reports began don't look short" {
@@ -160,54 +169,53 @@ test "jobs that were nearly done when the reports began don't look short" {
 test "a night of unseen jobs doesn't hold up the correction of a high guess" {
   speeds = [0, 5].map(jobs_per_minute => {
     var sizer = sizer_guessing(3600.0)
-    report_night(edit sizer, start, jobs_per_minute)
+    report_night(edit sizer, midnight, jobs_per_minute)
     for round in 1..=20 {
-      tell(edit sizer, start + 8h + round * 30s, "w0", :busy, 480 * jobs_per_minute + 15 * round)
+      tell(edit sizer, start + round * 30s, "w0", :busy, 480 * jobs_per_minute + 15 * round)
     }
 
-    sizer.decide(start + 8h + 10m).jobs_per_hour[0]
+    sizer.decide(start + 10m).jobs_per_hour[0]
   })
 
   expect speeds[0] < 2500.0 and speeds[1] == speeds[0]
 }
 
 test "short jobs that keep a worker busy are measured while the queue is empty" {
-  var site = Site.new(2)
-  site.sizer = sizer_guessing(each(900.0, 3600.0))
-  while site.second < 2 * 3600 {
-    site.work(second => second % 2)
-    site.report()
-    expect site.waiting.is_empty()
+  var farm = Farm.of_one_size(start, 2, guess: each(900.0, 3600.0))
+  while farm.now < start + 2h {
+    farm.work(at => at.seconds() % 2)
+    farm.report()
+    expect farm.waiting.is_empty()
   }
 
-  expect is_within_5_percent(site.sizer.decide(site.now()).jobs_per_hour[0], 1800.0)
+  expect is_within_5_percent(farm.round().jobs_per_hour[0], 1800.0)
 }
 
 test "long jobs with idle time between them correct a guess either way" {
-  var site = Site.new(600)
-  site.sizer = sizer_guessing(each(3.0, 12.0))
-  site.play(24 * 3600, second => if second % 1200 == 5 { 1 } else { 0 })
-  expect is_within_5_percent(site.sizer.decide(site.now()).jobs_per_hour[0], 6.0)
+  var farm = Farm.of_one_size(start, 600, guess: each(3.0, 12.0))
+  farm.play(start + 24h, at => if at.seconds() % 1200 == 5 { 1 } else { 0 })
+  expect is_within_5_percent(farm.round().jobs_per_hour[0], 6.0)
 }
 
 test "a week of light traffic at random doesn't halve the speed" {
-  var rng = random.new(1), site = Site.new(2)
+  var rng = random.new(1), farm = Farm.of_one_size(start, 2)
   seconds_per_job = each(4, 12, 120)
-  while site.second < 7 * 24 * 3600 {
-    site.work(_ => if rng.below(seconds_per_job) == 0 { 1 } else { 0 })
-    site.report()
+  farm.report()
+  while farm.now < start + 7 * 24h {
+    farm.work(_ => if rng.below(seconds_per_job) == 0 { 1 } else { 0 })
+    farm.report()
   }
 
-  expect 900.0 < site.sizer.decide(site.now()).jobs_per_hour[0] <= 1800.0
+  expect 900.0 < farm.round().jobs_per_hour[0] <= 1800.0
 }
 
 test "a short job that's always caught orders too many machines, until workers are kept busy" {
-  var site = Site.new(2)
-  site.play(eight_am, second => morning_batch(second) + if second % 60 == 29 { 1 } else { 0 })
-  expect site.sizer.decide(site.now()).jobs_per_hour[0].round() == 120.0
-  expect site.machines.size == 1 + 99
+  var farm = Farm.of_one_size(midnight, 2)
+  farm.play(start, at => morning_batch(at) + if at.seconds() % 60 == 29 { 1 } else { 0 })
+  expect farm.round().jobs_per_hour[0].round() == 120.0
+  expect farm.machines.size == 1 + 99
 
-  site.play(eight_am + 1800, _ => 0)
-  expect site.longest_wait <= 600
-  expect site.sizer.decide(site.now()).jobs_per_hour[0] > 900.0
+  farm.play(start + 30m)
+  expect farm.longest_wait <= 10m
+  expect farm.round().jobs_per_hour[0] > 900.0
 }

@@ -1,10 +1,10 @@
-// The pauses that follow refused orders. `start` is 08:00.
+// The pauses that follow refused orders.
 
 import ../fleet { Sizer }
 import ../sizing/policy { Policy }
 import ../sizing/samples { readme_policy, start }
+import ./farm { Farm }
 import ./helpers { orders_of, pauses_of, refused_plan, sizer_with_backlog, tell, tell_queue }
-import ./site { Site }
 
 fn only_large(min_workers: Int = 0) -> Policy {
   var policy = readme_policy(min_workers)
@@ -23,17 +23,11 @@ test "a shortage that was refused is ordered in another size, once" {
 }
 
 test "a morning's batch starts on time though large is sold out" {
-  var site = Site {
-    sizer: Sizer.new(readme_policy()),
-    job_seconds: 30,
-    machines: [],
-    seconds_to_boot: 120,
-    sold_out: "large",
-    second: -30,
-  }
-
-  site.play(3 * 3600, second => if second == 0 { 1200 } else { 0 })
-  expect site.finished == 1200 and site.longest_wait <= 20 * 60 and site.refused == 9
+  var farm = Farm.new(readme_policy(), start)
+  farm.sold_out = "large"
+  farm.submit(1200)
+  farm.play(start + 3h)
+  expect farm.finished() == 1200 and farm.longest_wait <= 20m and farm.refused == 9
 }
 
 test "with no retry time, or after plain removals, the same size is ordered again" {

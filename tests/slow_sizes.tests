@@ -2,8 +2,8 @@
 
 import ../fleet { Sizer }
 import ../sizing/policy { Policy }
-import ../sizing/samples { readme_policy, start }
-import ./farm { Farm, midnight }
+import ../sizing/samples { midnight, readme_policy, start }
+import ./farm { Farm }
 import ./helpers { orders_of, tell, tell_queue }
 
 test "after a large machine's job hangs for an hour, each morning's backlog is on time" {

@@ -1,4 +1,4 @@
-// Machines that are stuck in their boot. `start` is 08:00.
+// Machines that are stuck in their boot.
 
 import ../fleet { Sizer }
 import ../sizing/plan { Plan }
