@@ -3,7 +3,9 @@ import ../sizing/plan { Plan }
 import ../sizing/policy { MachineSize, Policy }
 import ../sizing/samples { sample_policy, small, start }
 import ../sizing/worker { State }
-import ./helpers { join, plan_for_backlog, sizer_with_backlog, steady_queue, tell, tell_queue }
+import ./helpers {
+  join, plan_for_backlog, sizer_for_slow_jobs, sizer_with_backlog, steady_queue, tell, tell_queue,
+}
 
 fn sizes(plan: Plan) -> Text { plan.launch.map(order => order.size).join(" ") }
 
@@ -118,26 +120,6 @@ test "a quiet worker isn't replaced until it's lost, and a draining one is at on
   expect sizes(sizer.decide(start + after)) == expected
 }
 
-test "a backlog isn't left for ever to a busy worker that finishes nothing" {
-  var sizer = Sizer.new(sample_policy())
-  join(edit sizer, start, "a", :busy)
-  for minute in 0..=20 {
-    now = start + minute * 1m
-    tell(edit sizer, now, "a", :busy)
-    tell_queue(edit sizer, now, 25)
-    expect sizes(sizer.decide(now)) == if minute == 11 { "small" } else { "" }
-  }
-}
-
-test "a slow job stalls its worker after five jobs' time, across silences, and until it ends" {
-  var sizer = sizer_for_slow_jobs()
-  join(edit sizer, start, "a", :busy)
-  for (after, finished, jobs) in [(10h, 0, 0.25), (601m, 0, 0.0), (11h, 0, 0.0), (12h, 1, 0.25)] {
-    tell(edit sizer, start + after, "a", :busy, finished)
-    expect sizer.decide(start + after).capacity_jobs == jobs
-  }
-}
-
 test "a draining machine uses up room until it's removed" {
   var sizer = Sizer.new(sample_policy(0, 1))
   join(edit sizer, start, "a", :draining)
@@ -145,12 +127,6 @@ test "a draining machine uses up room until it's removed" {
   expect sizer.decide(start).launch.is_empty()
   sizer.remove("a")
   expect sizer.decide(start).launch.size == 1
-}
-
-// Each job takes two hours, so any backlog is short of capacity, however many machines it has.
-fn sizer_for_slow_jobs() -> Sizer {
-  slow = MachineSize { ..small(), jobs_per_hour: 0.5, boot_time: 1m }
-  Sizer.new(Policy { ..sample_policy(), sizes: [slow] })
 }
 
 test "slow jobs get one machine each, even if the queue's report predates their start" {

@@ -3,8 +3,8 @@
 import ../fleet { Sizer }
 import ../sizing/demand { QueueReport }
 import ../sizing/plan { Plan }
-import ../sizing/policy { Policy }
-import ../sizing/samples { start }
+import ../sizing/policy { MachineSize, Policy }
+import ../sizing/samples { sample_policy, small, start }
 import ../sizing/worker { State, WorkerReport }
 
 pub fn tell(edit sizer: Sizer, now: Moment, id: Str, state: State, finished: Int = 0) {
@@ -39,6 +39,12 @@ pub fn sizer_with_backlog(take policy: Policy, depth: Int) -> Sizer {
 pub fn plan_for_backlog(take policy: Policy, depth: Int) -> Plan {
   var sizer = sizer_with_backlog(policy, depth)
   sizer.decide(start)
+}
+
+// Each job takes two hours, so any backlog is short of capacity, however many machines it has.
+pub fn sizer_for_slow_jobs() -> Sizer {
+  slow = MachineSize { ..small(), jobs_per_hour: 0.5, boot_time: 1m }
+  Sizer.new(Policy { ..sample_policy(), sizes: [slow] })
 }
 
 // A worker as it is at `start`, with the time since its launch.

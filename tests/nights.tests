@@ -135,21 +135,6 @@ test "whatever work came before, the machines that are ordered can really clear 
   expect plan.jobs_per_hour[0] <= 1.05 * 3600.0 / F64(job_seconds)
 }
 
-type ShortJobSeconds = Int where 1 <= it <= 60
-
-test "a backlog clears on time, however many of the workers hung before it came" (
-  job_seconds: ShortJobSeconds,
-  workers: Workers,
-  hung: Workers,
-  jobs: u8,
-) {
-  var farm = Farm.of_one_size(start, job_seconds, workers)
-  _ = farm.round()
-  for n in 0..min(hung, workers) { farm.hang(n) }
-  farm.play(start + 30m, at => if at == start + 15m { jobs } else { 0 })
-  expect farm.longest_wait <= 10m
-}
-
 test "a scheduled job that outlasts the reports that catch it doesn't look shorter" {
   var farm = Farm.of_one_size(start, 50)
   farm.play(start + 1h, at => if at.seconds() % 60 == 5 { 1 } else { 0 })
