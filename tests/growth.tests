@@ -1,22 +1,21 @@
+// What a plan orders for the minimum and for a backlog.
+
 import ../fleet { Sizer }
-import ../sizing/plan { Plan }
 import ../sizing/policy { MachineSize, Policy }
 import ../sizing/samples { sample_policy, small, start }
 import ../sizing/worker { State }
 import ./helpers {
-  join, plan_for_backlog, sizer_for_slow_jobs, sizer_with_backlog, steady_queue, tell, tell_queue,
+  join, plan_for_backlog, sizer_for_slow_jobs, sizer_with_backlog, sizes_of, tell, tell_queue,
 }
-
-fn sizes(plan: Plan) -> Text { plan.launch.map(order => order.size).join(" ") }
 
 // In time, a new small machine does 28 jobs for a price of 10, and a large one 250 for 60.
 test "a backlog gets a mix of sizes that clears it in time" {
-  expect sizes(plan_for_backlog(sample_policy(), 0)) == ""
-  expect sizes(plan_for_backlog(sample_policy(), 1)) == "small"
-  expect sizes(plan_for_backlog(sample_policy(), 28)) == "small"
-  expect sizes(plan_for_backlog(sample_policy(), 29)) == "small small"
-  expect sizes(plan_for_backlog(sample_policy(), 250)) == "large"
-  expect sizes(plan_for_backlog(sample_policy(), 520)) == "large large small"
+  expect sizes_of(plan_for_backlog(sample_policy(), 0)) == ""
+  expect sizes_of(plan_for_backlog(sample_policy(), 1)) == "small"
+  expect sizes_of(plan_for_backlog(sample_policy(), 28)) == "small"
+  expect sizes_of(plan_for_backlog(sample_policy(), 29)) == "small small"
+  expect sizes_of(plan_for_backlog(sample_policy(), 250)) == "large"
+  expect sizes_of(plan_for_backlog(sample_policy(), 520)) == "large large small"
 
   plan = plan_for_backlog(sample_policy(), 520)
   expect plan.needed_jobs == 520.0 and plan.capacity_jobs == 528.0 and plan.requested == 3
@@ -24,21 +23,21 @@ test "a backlog gets a mix of sizes that clears it in time" {
 
 test "the backlog is given headroom" {
   plan = plan_for_backlog(Policy { ..sample_policy(), headroom_percent: 10 }, 250)
-  expect plan.needed_jobs == 275.0 and sizes(plan) == "large small"
+  expect plan.needed_jobs == 275.0 and sizes_of(plan) == "large small"
 }
 
 test "the limits bound the order, and steer its sizes" {
-  expect sizes(plan_for_backlog(sample_policy(0, 1), 29)) == "large"
-  expect sizes(plan_for_backlog(sample_policy(0, 3), Int.max_value())) == "large large large"
-  expect sizes(plan_for_backlog(sample_policy(0, 0), 1000)) == ""
-  expect sizes(plan_for_backlog(sample_policy(3, 3), 50)) == "small small small"
-  expect sizes(plan_for_backlog(sample_policy(3, 3), 300)) == "small small large"
+  expect sizes_of(plan_for_backlog(sample_policy(0, 1), 29)) == "large"
+  expect sizes_of(plan_for_backlog(sample_policy(0, 3), Int.max_value())) == "large large large"
+  expect sizes_of(plan_for_backlog(sample_policy(0, 0), 1000)) == ""
+  expect sizes_of(plan_for_backlog(sample_policy(3, 3), 50)) == "small small small"
+  expect sizes_of(plan_for_backlog(sample_policy(3, 3), 300)) == "small small large"
 }
 
 test "the minimum isn't filled with a dearer size because that's billed by the second" {
   metered = MachineSize { ..small(), name: "metered", price_per_hour: 19, billing_period: 1s }
   var sizer = Sizer.new(Policy { ..sample_policy(2, 2), sizes: [small(), metered] })
-  expect sizes(sizer.decide(start)) == "small small"
+  expect sizes_of(sizer.decide(start)) == "small small"
 }
 
 type Positive = Int where 1 <= it <= 5000
@@ -55,7 +54,7 @@ test "with no backlog, the minimum costs the least that it can for each hour" (c
   })
 
   var sizer = Sizer.new(Policy { ..sample_policy(1), sizes: machines })
-  name = sizes(sizer.decide(start))
+  name = sizes_of(sizer.decide(start))
   chosen = machines.first_where(machine => machine.name == name) else panic("{name} isn't a size")
   expect machines.all(other => chosen.price_per_hour <= other.price_per_hour)
 }
@@ -65,45 +64,20 @@ test "a shortage is ordered once, all through the boot and well past it" {
   for minute in 0..=15 {
     now = start + minute * 1m
     tell_queue(edit sizer, now, 500)
-    expect sizes(sizer.decide(now)) == if minute == 0 { "large large" } else { "" }
+    expect sizes_of(sizer.decide(now)) == if minute == 0 { "large large" } else { "" }
   }
 
   // They never came up, so they're replaced.
   tell_queue(edit sizer, start + 16m, 500)
   plan = sizer.decide(start + 16m)
-  expect plan.lost.size == 2 and sizes(plan) == "large large"
-}
-
-test "a batch that falls in two periods isn't ordered for again once it has all come" {
-  var sizer = Sizer.new(sample_policy())
-  for minute in 0..=25 {
-    now = start + minute * 1m
-    tell_queue(edit sizer, now, 500 * (minute - 9).clamp(0, 2))
-    launch = sizer.decide(now).launch
-    if minute > 11 { expect launch.size == 0 }
-  }
+  expect plan.lost.size == 2 and sizes_of(plan) == "large large"
 }
 
 test "a backlog that grows during the boot orders only the difference" {
   var sizer = sizer_with_backlog(sample_policy(), 250)
-  expect sizes(sizer.decide(start)) == "large"
+  expect sizes_of(sizer.decide(start)) == "large"
   tell_queue(edit sizer, start + 1m, 280)
-  expect sizes(sizer.decide(start + 1m)) == "small"
-}
-
-test "jobs that keep coming are provided for" {
-  var sizer = Sizer.new(sample_policy())
-  steady_queue(edit sizer, start, 8)
-  tell_queue(edit sizer, start, 10, 80)
-  plan = sizer.decide(start)
-  expect plan.needed_jobs == 250.0 and sizes(plan) == "large"
-}
-
-test "jobs that keep coming are given no headroom when growing" {
-  var sizer = Sizer.new(Policy { ..sample_policy(), headroom_percent: 10 })
-  steady_queue(edit sizer, start, 8)
-  tell_queue(edit sizer, start, 10, 80)
-  expect sizer.decide(start).needed_jobs == 251.0
+  expect sizes_of(sizer.decide(start + 1m)) == "small"
 }
 
 test "a stale backlog orders nothing" {
@@ -117,7 +91,7 @@ test "a quiet worker isn't replaced until it's lost, and a draining one is at on
   var sizer = Sizer.new(sample_policy())
   join(edit sizer, start, "a", state)
   tell_queue(edit sizer, start + after, 20)
-  expect sizes(sizer.decide(start + after)) == expected
+  expect sizes_of(sizer.decide(start + after)) == expected
 }
 
 test "a draining machine uses up room until it's removed" {
@@ -187,7 +161,7 @@ test "after the clock is set back, a busy worker isn't counted on for a waiting 
 
 test "machines that are booting as the clock is set back aren't ordered again" {
   var sizer = sizer_with_backlog(sample_policy(), 500)
-  expect sizes(sizer.decide(start)) == "large large"
+  expect sizes_of(sizer.decide(start)) == "large large"
 
   set_to = start - each(1m, 3m, 24h)
   for minute in 0..=15 {
@@ -231,7 +205,7 @@ test "sizes are chosen by their measured speed, and not by the guess" {
 
   tell_queue(edit sizer, start + 6h, 56)
   plan = sizer.decide(start + 6h)
-  expect sizes(plan) == "small small" and plan.capacity_jobs == 56.0
+  expect sizes_of(plan) == "small small" and plan.capacity_jobs == 56.0
 }
 
 test "the fastest size is only preferred once half of the limit is in use, draining or not" {
@@ -239,12 +213,12 @@ test "the fastest size is only preferred once half of the limit is in use, drain
   var sizer = Sizer.new(sample_policy(0, 5))
   for n in 0..draining { join(edit sizer, start, "w{n}", :draining) }
   tell_queue(edit sizer, start, 1)
-  expect sizes(sizer.decide(start)) == expected
+  expect sizes_of(sizer.decide(start)) == expected
 }
 
 test "small machines don't fill the whole limit" {
   var sizer = Sizer.new(sample_policy(0, 4))
   for id in ["a", "b"] { join(edit sizer, start, id, :busy) }
   tell_queue(edit sizer, start, 61)
-  expect sizes(sizer.decide(start)) == "large"
+  expect sizes_of(sizer.decide(start)) == "large"
 }

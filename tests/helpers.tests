@@ -62,6 +62,9 @@ pub fn fleet_of(take policy: Policy, members: [Member], jobs_per_minute: Int = 0
   sizer
 }
 
+// The size of each of a plan's orders, such as "large large small".
+pub fn sizes_of(plan: Plan) -> Text { plan.launch.map(order => order.size).join(" ") }
+
 // A plan's orders by size, such as "4 large, 23 small".
 pub fn orders_of(plan: Plan) -> Text {
   var counts = Map<Text, Int>()

@@ -1,3 +1,5 @@
+// Which workers a plan drains, and which it exchanges for a cheaper size.
+
 import ../fleet { Sizer }
 import ../sizing/plan { Plan }
 import ../sizing/policy { MachineSize, Policy }

@@ -1,3 +1,5 @@
+// How machines join and leave the fleet, and when they're lost.
+
 import ../fleet { Sizer }
 import ../sizing/samples { sample_policy, start }
 import ../sizing/worker { State, WorkerReport }

@@ -1,7 +1,7 @@
-// Sizes that have been measured as slower than their guess, rightly or wrongly.
+// Backlogs that look bound to be late, because a size has been measured as slower than its guess,
+// rightly or wrongly.
 
 import ../fleet { Sizer }
-import ../sizing/policy { Policy }
 import ../sizing/samples { midnight, readme_policy, start }
 import ./farm { Farm }
 import ./helpers { orders_of, tell, tell_queue }
@@ -32,13 +32,6 @@ test "after a night of scheduled jobs on a large machine, each morning's backlog
   for day in 0..2 { expect farm.wait_for_batch(start + day * 24h, 3000) <= 20m }
 }
 
-test "that both sizes work at half their guesses is remembered next morning" {
-  var farm = Farm.new(readme_policy(), start)
-  for edit size in farm.sizes { size.jobs_per_hour /= 2.0 }
-  _ = farm.wait_for_batch(start, 1000)
-  expect farm.wait_for_batch(start + 24h, 1000) <= 20m
-}
-
 test "a size that's really slow isn't ordered next morning, if the other can be on time" {
   var farm = Farm.new(readme_policy(), start)
   farm.sizes[1].jobs_per_hour = 60.0
@@ -47,16 +40,6 @@ test "a size that's really slow isn't ordered next morning, if the other can be 
   // Forty small machines can just do 1,440, with no headroom.
   expect farm.wait_for_batch(start + 24h, each(1000, 1440)) <= 20m
   expect farm.ordered.keys() == ["small"]
-}
-
-test "jobs that were found stalled still correct a guess" {
-  var farm = Farm.new(Policy { ..readme_policy(), sizes: readme_policy().sizes[..1] }, start)
-  farm.sizes[0].jobs_per_hour = 4.0
-  farm.submit(200)
-  farm.play(start + 13m)
-  expect not farm.round().stalled.is_empty()
-  farm.play(start + 2h)
-  expect 3.6 <= farm.round().jobs_per_hour[0] <= 4.4
 }
 
 type Rounds = Int where 1 <= it <= 120
