@@ -58,3 +58,8 @@ pub fn readme_policy(min_workers: Int = 0) -> Policy {
     retry_after: 5m,
   }
 }
+
+// The same, with small as its only size, and another guess for that.
+pub fn only_small(jobs_per_hour: F64) -> Policy {
+  Policy { ..readme_policy(), sizes: [MachineSize { ..small(), jobs_per_hour }] }
+}

@@ -2,14 +2,13 @@
 
 import ../fleet { Sizer }
 import ../sizing/plan { Plan }
-import ../sizing/policy { MachineSize, Policy }
-import ../sizing/samples { readme_policy, small, start }
+import ../sizing/policy { Policy }
+import ../sizing/samples { only_small, start }
 import ../sizing/worker { State }
 import ./helpers { tell, tell_queue }
 
 fn guessing(jobs_per_hour: F64, measure_over: Duration = 2h) -> Policy {
-  size = MachineSize { ..small(), jobs_per_hour }
-  Policy { ..readme_policy(), sizes: [size], measure_over, retry_after: 0s }
+  Policy { ..only_small(jobs_per_hour), measure_over, retry_after: 0s }
 }
 
 fn is_finite(plan: Plan) -> Bool {

@@ -4,7 +4,7 @@
 import ../fleet { Sizer }
 import ../sizing/samples { midnight, readme_policy, start }
 import ./farm { Farm }
-import ./helpers { orders_of, tell, tell_queue }
+import ./helpers { join, orders_of, tell, tell_queue }
 
 test "after a large machine's job hangs for an hour, each morning's backlog is on time" {
   var farm = Farm.new(readme_policy(), start - 2h)
@@ -100,4 +100,20 @@ test "a backlog that's bound to be late gets the fastest size, even for the mini
   sizer.remove("a")
   tell_queue(edit sizer, start, 3000)
   expect orders_of(sizer.decide(start)) == "40 large"
+}
+
+test "a backlog is bound to be late from the first job that the fleet and any orders couldn't do" {
+  (depth, expected) = each((1520, "20 small"), (1521, "20 large"))
+  var sizer = Sizer.new(readme_policy())
+  sizer.adopt(start - 2h, "a", "large", start - 2h)
+  for tick in 0..=120 {
+    tell(edit sizer, start - 2h + tick * 30s, "a", :busy, tick / 120)
+  }
+
+  sizer.remove("a")
+
+  for n in 0..20 { join(edit sizer, start, "w{n}", :idle) }
+  tell_queue(edit sizer, start, depth)
+  plan = sizer.decide(start)
+  expect plan.jobs_per_hour[1].round() == 47.0 and orders_of(plan) == expected
 }

@@ -2,7 +2,8 @@
 
 import ../fleet { Sizer }
 import ../sizing/policy { MachineSize, Policy }
-import ../sizing/samples { readme_policy, small, start }
+import ../sizing/samples { only_small, readme_policy, small, start }
+import ../sizing/worker { State }
 import ./farm { Farm, round_time }
 import ./helpers { Member, fleet_of, join, tell, tell_queue }
 
@@ -96,8 +97,7 @@ test "the plan's estimates are of the whole fleet and the queue, whoever is tied
 
 test "workers that have just begun 15-minute jobs are counted on for one more each" {
   (jobs, expected) = each((11, 3), (5, 0))
-  size = MachineSize { ..small(), jobs_per_hour: 4.0 }
-  var farm = Farm.new(Policy { ..readme_policy(), sizes: [size], measure_over: 1h }, start)
+  var farm = Farm.new(Policy { ..only_small(4.0), measure_over: 1h }, start)
   farm.submit(10)
   farm.play(start + 3m)
   expect farm.machines.size == 10 and farm.waiting.is_empty()
@@ -114,6 +114,40 @@ test "steady jobs that are a little shorter than `clear_within` keep no crowd of
   farm.play(start + 12h, at => if at.seconds() % seconds_apart == 1 { 1 } else { 0 })
   expect farm.longest_wait <= 20m + round_time
   expect farm.paid_minutes * 100 <= farm.finished() * job_minutes * 115
+}
+
+test "workers that are tied up are no help in clearing what's waiting within a minute" {
+  var sizer = Sizer.new(Policy { ..only_small(0.5), max_workers: 400 })
+  for tick in -20..=0 {
+    tell_queue(edit sizer, start + tick * 30s, if tick == 0 { 1 } else { 0 })
+  }
+
+  for (state, count) in [(State.busy, 180), (State.idle, 130)] {
+    for n in 0..count {
+      sizer.adopt(start, "{state.name}{n}", "small", start - 55m)
+      tell(edit sizer, start, "{state.name}{n}", state)
+    }
+  }
+
+  plan = sizer.decide(start)
+  expect plan.launch.is_empty()
+  expect plan.drain.size == 10 and plan.drain.all(id => id.starts_with("idle"))
+}
+
+test "busy workers count in full for the jobs that are expected" {
+  var sizer = Sizer.new(only_small(4.0))
+  for tick in 0..=20 {
+    tell_queue(edit sizer, start - 10m + tick * 30s, 2, tick / 5)
+  }
+
+  for n in 0..10 {
+    sizer.adopt(start, "w{n}", "small", start - 10m)
+    tell(edit sizer, start, "w{n}", :busy)
+  }
+
+  plan = sizer.decide(start)
+  expect plan.launch.is_empty() and plan.arrivals_per_hour == 24.0
+  expect plan.needed_jobs == 10.4 and plan.capacity_jobs == 13.33
 }
 
 type JobMinutes = Int where 1 <= it <= 120

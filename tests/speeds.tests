@@ -4,7 +4,7 @@
 import random
 import ../fleet { Sizer }
 import ../sizing/policy { Policy }
-import ../sizing/samples { midnight, readme_policy, sample_policy, start }
+import ../sizing/samples { midnight, only_small, readme_policy, sample_policy, start }
 import ../sizing/worker { WorkerReport }
 import ./farm { Farm, one_size_policy }
 import ./helpers { join, tell, tell_queue }
@@ -79,7 +79,7 @@ test "that both sizes work at half their guesses is remembered next morning" {
 }
 
 test "jobs that were found stalled still correct a guess" {
-  var farm = Farm.new(Policy { ..readme_policy(), sizes: readme_policy().sizes[..1] }, start)
+  var farm = Farm.new(only_small(120.0), start)
   farm.sizes[0].jobs_per_hour = 4.0
   farm.submit(200)
   farm.play(start + 13m)
@@ -390,4 +390,56 @@ test "a steady pace counts after the clock is set back" {
   }
 
   expect sizer.decide(start - 50m).jobs_per_hour[0] <= 132.0
+}
+
+// Worker a is always busy. Each of its reports has 100 more finished up to 08:10, and then 1 more.
+fn report_slowdown(edit sizer: Sizer, now: Moment) {
+  tick = (now - start) / 30s
+  tell(edit sizer, now, "a", :busy, 100 * min(tick, 20) + max(tick - 20, 0))
+}
+
+test "a worker that's idle and finishes nothing doesn't break a steady pace" {
+  var sizer = Sizer.new(readme_policy())
+  for id in ["a", "b"] { sizer.adopt(start, id, "small", start) }
+  for tick in 0..=40 {
+    now = start + tick * 30s
+    report_slowdown(edit sizer, now)
+    tell(edit sizer, now, "b", :idle)
+    if now == start + 15m { expect rounded_speeds(edit sizer, now)[0] > 1000.0 }
+  }
+
+  expect rounded_speeds(edit sizer, start + 20m)[0] == 120.0
+}
+
+test "one that finishes a job without being kept busy starts the two periods again" {
+  var sizer = Sizer.new(readme_policy())
+  for id in ["a", "b"] { sizer.adopt(start, id, "small", start) }
+  for tick in 0..=50 {
+    now = start + tick * 30s
+    report_slowdown(edit sizer, now)
+    tell(edit sizer, now, "b", :idle, if now < start + 15m { 0 } else { 1 })
+    if now == start + 24m + 30s { expect rounded_speeds(edit sizer, now)[0] > 1000.0 }
+  }
+
+  expect rounded_speeds(edit sizer, start + 25m)[0] == 120.0
+}
+
+test "a gap in a busy worker's reports starts the two periods again" {
+  var sizer = Sizer.new(readme_policy())
+  sizer.adopt(start, "a", "small", start)
+  for tick in 0..=50 {
+    now = start + tick * 30s
+    if not (start + 12m < now < start + 15m) { report_slowdown(edit sizer, now) }
+    if now == start + 24m + 30s { expect rounded_speeds(edit sizer, now)[0] > 1000.0 }
+  }
+
+  expect rounded_speeds(edit sizer, start + 25m)[0] == 120.0
+}
+
+test "a steady pace only replaces a speed that's over a twentieth above it" {
+  (guess, expected) = each((126.0, 122.0), (150.0, 120.0))
+  var sizer = Sizer.new(only_small(guess))
+  sizer.adopt(start, "a", "small", start)
+  for tick in 0..=20 { tell(edit sizer, start + tick * 30s, "a", :busy, tick + 1) }
+  expect rounded_speeds(edit sizer, start + 10m) == [expected]
 }

@@ -1,8 +1,8 @@
 // Workers that stay at one job for too long, and then those that keep reporting but take no jobs.
 
 import ../fleet { Sizer }
-import ../sizing/policy { MachineSize, Policy }
-import ../sizing/samples { readme_policy, sample_policy, small, start }
+import ../sizing/policy { Policy }
+import ../sizing/samples { only_small, readme_policy, sample_policy, start }
 import ../sizing/worker { State }
 import ./farm { Farm }
 import ./helpers { Member, fleet_of, join, orders_of, sizer_for_slow_jobs, tell, tell_queue }
@@ -142,8 +142,7 @@ test "every plan names just the workers that are stalled and not lost, and stops
   jobs_per_hour: JobsPerHour,
   steps: List<Step>,
 ) {
-  size = MachineSize { ..small(), jobs_per_hour: F64(jobs_per_hour) }
-  var sizer = Sizer.new(Policy { ..readme_policy(), sizes: [size] })
+  var sizer = Sizer.new(only_small(F64(jobs_per_hour)))
   var ledger = List.filled(3, Seen {}), minute = 0
   for name in Name.all { join(edit sizer, start, name.name, :idle) }
 
@@ -278,6 +277,20 @@ test "of two idle workers, the stalled one is retired first" {
     plan = sizer.decide(now)
     expect plan.drain.first() == if minute == 54 { "stalled" } else { none }
   }
+}
+
+test "over the limit, a stalled worker that's rebooting is drained before an idle one" {
+  var sizer = Sizer.new(Policy { ..readme_policy(), max_workers: 1 })
+  for id in ["a", "b"] { sizer.adopt(start, id, "small", start) }
+  for tick in 0..=21 {
+    now = start + tick * 30s
+    tell_queue(edit sizer, now, 150)
+    tell(edit sizer, now, "a", :idle, tick + 1)
+    tell(edit sizer, now, "b", if now < start + 5m { :idle } else { :booting })
+  }
+
+  plan = sizer.decide(start + 10m + 30s)
+  expect plan.stalled == ["b"] and plan.drain == ["b"] and plan.launch.is_empty()
 }
 
 type Ticks = Int where 1 <= it <= 24
