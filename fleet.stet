@@ -4,13 +4,16 @@
 must only panic explicitly
 
 part sizing/clock
+part sizing/estimates
 part sizing/failures
 part sizing/growth
+part sizing/orders
 part sizing/planning
 part sizing/retirement
 part sizing/stalls
 part proofs/boots
 part proofs/minimum
+part proofs/terms
 
 import ./sizing/demand { Demand, QueueReport }
 import ./sizing/offers {

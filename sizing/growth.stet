@@ -1,203 +1,6 @@
-// Decides what to order.
+// Decides what to order for the minimum and for a shortage.
 
 part of fleet
-
-// The capacity that the fleet should have. What's tied up in busy workers' own jobs does nothing
-// for the backlog, so it needs its own on top of that. It does count for the jobs that keep coming,
-// or steady traffic of long jobs would need a second fleet that stood idle.
-fn Sizer.needed(self, now: Moment) -> i128 {
-  claim -(1 << 80) <= result <= 1 << 120  // So that a capacity can be subtracted from it.
-
-  // Every waiting job is provided for, and nothing is without a fresh report.
-  claim if @demand is some(demand) and @is_recent(demand.latest.at, now) {
-    result >= demand.latest.depth * work_per_job
-  } else {
-    result == 0
-  }
-
-  // A fleet that has this much leaves none of them to a worker that isn't due to start it in time.
-  claim if total_capacity(@workers, @policy, @speeds, now) >= result { @free_workers_suffice(now) }
-
-  demand = @fresh_demand(now) else return 0
-  max(@work_due(now), @work_for_backlog(demand.latest.depth) + @tied_up_capacity(now))
-}
-
-// The work that's due within `clear_within`: the backlog, and the jobs that will keep coming.
-fn Sizer.work_due(self, now: Moment) -> i128 {
-  demand = @fresh_demand(now) else return 0
-  @work_for_backlog(demand.latest.depth) + work_in(@policy.clear_within, demand.sustained_rate())
-}
-
-fn Sizer.work_for_backlog(self, depth: Int) -> i128 {
-  i128(depth) * work_per_job + @headroom_for(depth)
-}
-
-// By the time a new machine turns out to be slower than expected, it's too late to order another.
-fn Sizer.headroom_for(self, depth: Int) -> Work { work_of(@policy.headroom_on(F64(depth))) }
-
-// The part of the capacity that the waiting jobs can't count on, if any are waiting.
-fn Sizer.tied_up_capacity(self, now: Moment) -> i128 {
-  claim 0 <= result <= 1 << 119 and result == @total_tied_up(now)
-
-  queue = @fresh_demand(now)?.latest else return 0
-  if queue.depth == 0 { return 0 }
-  @workers.values().sum(worker => {
-    i128(worker.capacity(@policy, @speeds, now))
-      - worker.backlog_capacity(queue.at, @policy, @speeds, now)
-  })
-}
-
-spec fn Sizer.total_tied_up(self, now: Moment) -> Int {
-  queue = @fresh_demand(now)?.latest else return 0
-  if queue.depth == 0 { return 0 }
-  @workers.values().sum(worker => {
-    worker.capacity(@policy, @speeds, now)
-      - worker.backlog_capacity(queue.at, @policy, @speeds, now)
-  })
-}
-
-// The work that the fleet can do within `clear_within`, counting the machines that are booting.
-fn Sizer.capacity(self, now: Moment) -> i128 {
-  claim result >= 0 and result == total_capacity(@workers, @policy, @speeds, now)
-
-  @workers.values().sum(worker => i128(worker.capacity(@policy, @speeds, now)))
-}
-
-spec fn total_capacity(
-  workers: Map<Text, Worker>,
-  policy: Policy,
-  speeds: [Speed],
-  now: Moment,
-) -> Int {
-  require speeds.size == policy.sizes.size
-  require every _, worker in workers { worker.size < policy.sizes.size }
-
-  workers.values().sum(worker => worker.capacity(policy, speeds, now))
-}
-
-// The waiting jobs that no worker is about to take. A job can't be split between machines, so it's
-// no use ordering more machines than this, however long each job takes.
-fn Sizer.unclaimed_jobs(self, now: Moment) -> i128 {
-  queue = @fresh_demand(now)?.latest else return 0
-  i128(queue.depth)
-    - @workers.values().count(worker => worker.will_take_a_job(queue.at, @policy, now))
-}
-
-// Whether there's a shortage that another machine is allowed and able to help with, if there's a
-// size to order.
-spec fn Sizer.is_short(self, now: Moment) -> Bool {
-  total_capacity(@workers, @policy, @speeds, now) < @needed(now)
-    and @workers.size < @policy.max_workers
-    and @unclaimed_jobs(now) > 0
-}
-
-spec fn Sizer.machines_of(self, size: Int) -> Int {
-  @workers.values().count(worker => worker.size == size)
-}
-
-spec fn Sizer.draining_of(self, size: Int) -> Int {
-  @workers.values().count(worker => worker.size == size and worker.is_retiring)
-}
-
-// How many more machines of this size could be ordered for a shortage.
-spec fn Sizer.available(self, size: Int, now: Moment) -> Int {
-  require 0 <= size < @policy.sizes.size
-
-  if @is_paused(size, now) { return 0 }
-  max(@policy.sizes[size].most_machines() - @machines_of(size), 0)
-}
-
-spec fn Sizer.has_open_size(self, now: Moment) -> Bool {
-  any size in 0..@policy.sizes.size { @available(size, now) > 0 }
-}
-
-// Whether the capacity that isn't tied up covers all the jobs that are waiting.
-spec fn Sizer.free_workers_suffice(self, now: Moment) -> Bool {
-  opaque
-
-  queue = @fresh_demand(now)?.latest else return true
-  queue.depth * work_per_job
-    <= @workers.values().sum(worker => worker.backlog_capacity(queue.at, @policy, @speeds, now))
-}
-
-// What a machine of this size would do after its boot, at the speed that's been measured.
-spec fn Sizer.work_after_boot(self, size: Int) -> Int {
-  require 0 <= size < @speeds.size
-
-  work_in(@policy.clear_within - @policy.sizes[size].boot_time, @speeds[size].jobs_per_hour())
-}
-
-// The same, if it were at least as fast as its guess.
-spec fn work_by_guess(size: Int, policy: Policy, speeds: [Speed]) -> Int {
-  require 0 <= size < speeds.size and size < policy.sizes.size
-
-  speed = max(speeds[size].jobs_per_hour(), policy.sizes[size].jobs_per_hour)
-  work_in(policy.clear_within - policy.sizes[size].boot_time, speed)
-}
-
-spec fn Sizer.total_by_guesses(self) -> Int {
-  @workers.values().sum(worker => work_by_guess(worker.size, @policy, @speeds))
-}
-
-// Whether the machines that it has gained do as much as any mix of open sizes could have, if each
-// size is at least as fast as its guess.
-spec fn Sizer.grew_most_by_guesses(self, before: Sizer, now: Moment) -> Bool {
-  @total_by_guesses() - before.total_by_guesses()
-    >= best_mix(before.offers(now, true), before.slots(now))
-}
-
-// How many machines may be ordered, whatever their sizes.
-spec fn Sizer.slots(self, now: Moment) -> Int {
-  room = min(@policy.max_workers - @workers.size, @unclaimed_jobs(now))
-  max(room, @policy.min_workers - @requested())
-}
-
-// The capacity that the best mix of open sizes would give the fleet, or more.
-spec fn Sizer.most_capacity(self, now: Moment) -> Int {
-  total_capacity(@workers, @policy, @speeds, now) + best_mix(@offers(now), @slots(now))
-}
-
-// Whether each size has gained no more machines than it was open for.
-spec fn Sizer.grew_in_open_sizes(self, before: Sizer, now: Moment) -> Bool {
-  every size in 0..before.policy.sizes.size {
-    @machines_of(size) - before.machines_of(size) <= before.available(size, now)
-  }
-}
-
-// Whether each size that has gained a machine is within its limit, apart from the draining ones.
-spec fn Sizer.grew_within_limits(self, before: Sizer) -> Bool {
-  every size, machine in @policy.sizes {
-    @machines_of(size) <= before.machines_of(size)
-      or @machines_of(size) - @draining_of(size) <= machine.most_machines()
-  }
-}
-
-spec fn Sizer.is_offered(self, offers: [Offer], trusts_guesses: Bool, now: Moment) -> Bool {
-  offers.size == @speeds.size and every size, offer in offers {
-    offer.work
-        == if trusts_guesses {
-          work_by_guess(size, @policy, @speeds)
-        } else {
-          @work_after_boot(size)
-        }
-      and offer.price_per_hour == @policy.sizes[size].price_per_hour
-      and offer.is_paused == @is_paused(size, now)
-      and offer.room == @policy.sizes[size].most_machines() - @machines_of(size)
-      and offer.draining == @draining_of(size)
-  }
-}
-
-// Whether the fleet would be short without the last of these orders.
-spec fn Sizer.needs_last(self, orders: [Order], now: Moment) -> Bool {
-  orders.last() is some(order)
-    and @workers.get(order.id) is some(worker)
-    and total_capacity(@workers, @policy, @speeds, now) - worker.capacity(@policy, @speeds, now)
-      < @needed(now)
-}
-
-spec fn Sizer.has_unheard_worker(self) -> Bool {
-  @workers.values().count(worker => not worker.is_retiring and worker.latest is none) > 0
-}
 
 data Growth { orders: List<Order>, wants_a_size: Bool }
 
@@ -329,70 +132,4 @@ fn Sizer.is_bound_to_be_late(self, now: Moment) -> Bool {
   slots = max(@policy.max_workers - @workers.size, @policy.min_workers - @requested())
   0 < slots < @unclaimed_jobs(now)
     and most_work(@offers(now), slots) < @needed(now) - @headroom_for(queue.depth) - @capacity(now)
-}
-
-// The speed that a size is chosen by. Its machines are always counted at the measured one.
-fn Sizer.offered_speed(self, size: Size, trusts_guesses: Bool) -> F64 {
-  require size < @speeds.size
-
-  measured = @speeds[size].jobs_per_hour()
-  if trusts_guesses { max(measured, @policy.sizes[size].jobs_per_hour) } else { measured }
-}
-
-fn Sizer.offers(self, now: Moment, trusts_guesses: Bool = false) -> List<Offer> {
-  claim @is_offered(result, trusts_guesses, now)
-
-  machines = @count_by_size(_ => true)
-  draining = @count_by_size(worker => worker.is_retiring)
-  List.filled_by(@speeds.size, size => {
-    offer =
-      Offer.of(@policy.sizes[size], @offered_speed(size, trusts_guesses), @policy.clear_within)
-    Offer {
-      ..offer,
-      room: offer.room - machines[size],
-      draining: draining[size],
-      is_paused: @pauses.end_of(size, now) is not none,
-    }
-  })
-}
-
-fn Sizer.count_by_size(self, matches: fn(Worker) -> Bool) -> List<Size> {
-  claim result.size == @speeds.size
-  claim every size, count in result {
-    count == @workers.values().count(worker => worker.size == size and matches(worker))
-  }
-
-  var counts = List<Size>.filled(@speeds.size, 0)
-  for _, worker in @workers {
-    if matches(worker) { counts[worker.size] += 1 }
-  }
-
-  counts
-}
-
-fn Sizer.new_capacity(self, size: Size, now: Moment) -> Work {
-  require size < @speeds.size
-  claim result >= @work_after_boot(size)
-
-  Worker.ordered(size, @policy, now).capacity(@policy, @speeds, now)
-}
-
-fn Sizer.order(edit self, size: Size, now: Moment) -> Order {
-  require size < @speeds.size
-
-  id = @new_id(now)
-  @workers[id] = Worker.ordered(size, @policy, now)
-  Order { id, size: @policy.sizes[size].name }
-}
-
-// The time keeps a restarted controller from reusing the IDs of machines that are gone.
-fn Sizer.new_id(edit self, now: Moment) -> Text {
-  claim not @workers.has(result)
-  claim identical(self, Sizer { ..old self, next_number: @next_number })
-
-  loop {
-    id = "{@policy.name}-{now.ms()}-{@next_number}"
-    @next_number = @next_number.checked_add(1) else panic("no fleet orders 2^63 machines")
-    if not @workers.has(id) { return id }
-  }
 }

@@ -1,0 +1,141 @@
+// The terms that the claims about growing and shrinking are written in. Some look like the code
+// that they check, but they're kept apart from it, or one slip would change both.
+
+part of fleet
+
+spec fn total_capacity(
+  workers: Map<Text, Worker>,
+  policy: Policy,
+  speeds: [Speed],
+  now: Moment,
+) -> Int {
+  require speeds.size == policy.sizes.size
+  require every _, worker in workers { worker.size < policy.sizes.size }
+
+  workers.values().sum(worker => worker.capacity(policy, speeds, now))
+}
+
+spec fn Sizer.total_tied_up(self, now: Moment) -> Int {
+  queue = @fresh_demand(now)?.latest else return 0
+  if queue.depth == 0 { return 0 }
+  @workers.values().sum(worker => {
+    worker.capacity(@policy, @speeds, now)
+      - worker.backlog_capacity(queue.at, @policy, @speeds, now)
+  })
+}
+
+// Whether the capacity that isn't tied up covers all the jobs that are waiting.
+spec fn Sizer.free_workers_suffice(self, now: Moment) -> Bool {
+  opaque
+
+  queue = @fresh_demand(now)?.latest else return true
+  queue.depth * work_per_job
+    <= @workers.values().sum(worker => worker.backlog_capacity(queue.at, @policy, @speeds, now))
+}
+
+// Whether there's a shortage that another machine is allowed and able to help with, if there's a
+// size to order.
+spec fn Sizer.is_short(self, now: Moment) -> Bool {
+  total_capacity(@workers, @policy, @speeds, now) < @needed(now)
+    and @workers.size < @policy.max_workers
+    and @unclaimed_jobs(now) > 0
+}
+
+spec fn Sizer.has_unheard_worker(self) -> Bool {
+  @workers.values().count(worker => not worker.is_retiring and worker.latest is none) > 0
+}
+
+spec fn Sizer.machines_of(self, size: Int) -> Int {
+  @workers.values().count(worker => worker.size == size)
+}
+
+spec fn Sizer.draining_of(self, size: Int) -> Int {
+  @workers.values().count(worker => worker.size == size and worker.is_retiring)
+}
+
+// How many more machines of this size could be ordered for a shortage.
+spec fn Sizer.available(self, size: Int, now: Moment) -> Int {
+  require 0 <= size < @policy.sizes.size
+
+  if @is_paused(size, now) { return 0 }
+  max(@policy.sizes[size].most_machines() - @machines_of(size), 0)
+}
+
+spec fn Sizer.has_open_size(self, now: Moment) -> Bool {
+  any size in 0..@policy.sizes.size { @available(size, now) > 0 }
+}
+
+// Whether each size has gained no more machines than it was open for.
+spec fn Sizer.grew_in_open_sizes(self, before: Sizer, now: Moment) -> Bool {
+  every size in 0..before.policy.sizes.size {
+    @machines_of(size) - before.machines_of(size) <= before.available(size, now)
+  }
+}
+
+// Whether each size that has gained a machine is within its limit, apart from the draining ones.
+spec fn Sizer.grew_within_limits(self, before: Sizer) -> Bool {
+  every size, machine in @policy.sizes {
+    @machines_of(size) <= before.machines_of(size)
+      or @machines_of(size) - @draining_of(size) <= machine.most_machines()
+  }
+}
+
+// What a machine of this size would do after its boot, at the speed that's been measured.
+spec fn Sizer.work_after_boot(self, size: Int) -> Int {
+  require 0 <= size < @speeds.size
+
+  work_in(@policy.clear_within - @policy.sizes[size].boot_time, @speeds[size].jobs_per_hour())
+}
+
+// The same, if it were at least as fast as its guess.
+spec fn work_by_guess(size: Int, policy: Policy, speeds: [Speed]) -> Int {
+  require 0 <= size < speeds.size and size < policy.sizes.size
+
+  speed = max(speeds[size].jobs_per_hour(), policy.sizes[size].jobs_per_hour)
+  work_in(policy.clear_within - policy.sizes[size].boot_time, speed)
+}
+
+spec fn Sizer.is_offered(self, offers: [Offer], trusts_guesses: Bool, now: Moment) -> Bool {
+  offers.size == @speeds.size and every size, offer in offers {
+    offer.work
+        == if trusts_guesses {
+          work_by_guess(size, @policy, @speeds)
+        } else {
+          @work_after_boot(size)
+        }
+      and offer.price_per_hour == @policy.sizes[size].price_per_hour
+      and offer.is_paused == @is_paused(size, now)
+      and offer.room == @policy.sizes[size].most_machines() - @machines_of(size)
+      and offer.draining == @draining_of(size)
+  }
+}
+
+// How many machines may be ordered, whatever their sizes.
+spec fn Sizer.slots(self, now: Moment) -> Int {
+  room = min(@policy.max_workers - @workers.size, @unclaimed_jobs(now))
+  max(room, @policy.min_workers - @requested())
+}
+
+// The capacity that the best mix of open sizes would give the fleet, or more.
+spec fn Sizer.most_capacity(self, now: Moment) -> Int {
+  total_capacity(@workers, @policy, @speeds, now) + best_mix(@offers(now), @slots(now))
+}
+
+spec fn Sizer.total_by_guesses(self) -> Int {
+  @workers.values().sum(worker => work_by_guess(worker.size, @policy, @speeds))
+}
+
+// Whether the machines that it has gained do as much as any mix of open sizes could have, if each
+// size is at least as fast as its guess.
+spec fn Sizer.grew_most_by_guesses(self, before: Sizer, now: Moment) -> Bool {
+  @total_by_guesses() - before.total_by_guesses()
+    >= best_mix(before.offers(now, true), before.slots(now))
+}
+
+// Whether the fleet would be short without the last of these orders.
+spec fn Sizer.needs_last(self, orders: [Order], now: Moment) -> Bool {
+  orders.last() is some(order)
+    and @workers.get(order.id) is some(worker)
+    and total_capacity(@workers, @policy, @speeds, now) - worker.capacity(@policy, @speeds, now)
+      < @needed(now)
+}
