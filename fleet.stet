@@ -264,10 +264,11 @@ export fn Sizer.decide(edit self, now: Moment) -> Plan {
   claim result.requested <= max(before, @policy.min_workers)
     or (result.launch.size <= known.unclaimed_jobs(now) and @needs_last(result.launch, now))
   claim if known.is_bound_to_be_late(now) {
-    total_capacity(@workers, @policy, @speeds, now) >= @needed(now)
+    total_capacity(@workers, @policy, @speeds, now) >= @target_capacity(now)
       or @grew_most_by_guesses(known, now)
   } else if known.slots(now) > 0 {
-    total_capacity(@workers, @policy, @speeds, now) >= min(@needed(now), known.most_capacity(now))
+    total_capacity(@workers, @policy, @speeds, now)
+      >= min(@target_capacity(now), known.most_capacity(now))
   }
 
   // Only the minimum gets a size that's paused or at its limit, and only once no size is open.
@@ -281,7 +282,7 @@ export fn Sizer.decide(edit self, now: Moment) -> Plan {
 
   // Only a limit can take away capacity that's needed. A stuck machine has none.
   claim known.are_stuck(result.drain, excess, now)
-    or total_capacity(@workers, @policy, @speeds, now) >= @needed(now)
+    or total_capacity(@workers, @policy, @speeds, now) >= @target_capacity(now)
   claim known.are_stuck(result.drain, excess, now)
     or (known.capacity_to_keep(now) is some(keep)
       and total_capacity(@workers, @policy, @speeds, now) >= keep)
@@ -374,7 +375,7 @@ export fn Sizer.decide(edit self, now: Moment) -> Plan {
     hold: changes.hold,
     paused: @paused_sizes(now),
     wants_a_size: changes.wants_a_size,
-    needed_jobs: jobs_in(@work_due(now)),
+    needed_jobs: jobs_in(@needed_work(now)),
     capacity_jobs: jobs_in(@capacity(now)),
     jobs_per_hour: @speeds.map(speed => speed.jobs_per_hour()),
     arrivals_per_hour: @fresh_demand(now)?.sustained_rate() else 0.0,

@@ -44,7 +44,7 @@ pub fn deciding_later_adds_nothing(
 
   proof_only(
     if now <= later and second.lost.is_empty() and waiting.has_no_new_stalls() {
-      waiting.needed(later) > provided or second.requested <= first.requested
+      waiting.target_capacity(later) > provided or second.requested <= first.requested
     }
   )
 }

@@ -36,7 +36,7 @@ spec fn Sizer.free_workers_suffice(self, now: Moment) -> Bool {
 // Whether there's a shortage that another machine is allowed and able to help with, if there's a
 // size to order.
 spec fn Sizer.is_short(self, now: Moment) -> Bool {
-  total_capacity(@workers, @policy, @speeds, now) < @needed(now)
+  total_capacity(@workers, @policy, @speeds, now) < @target_capacity(now)
     and @workers.size < @policy.max_workers
     and @unclaimed_jobs(now) > 0
 }
@@ -137,5 +137,5 @@ spec fn Sizer.needs_last(self, orders: [Order], now: Moment) -> Bool {
   orders.last() is some(order)
     and @workers.get(order.id) is some(worker)
     and total_capacity(@workers, @policy, @speeds, now) - worker.capacity(@policy, @speeds, now)
-      < @needed(now)
+      < @target_capacity(now)
 }

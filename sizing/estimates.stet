@@ -3,7 +3,7 @@
 part of fleet
 
 // The work that's due within `clear_within`: the backlog, and the jobs that will keep coming.
-fn Sizer.work_due(self, now: Moment) -> i128 {
+fn Sizer.needed_work(self, now: Moment) -> i128 {
   demand = @fresh_demand(now) else return 0
   @work_for_backlog(demand.latest.depth) + work_in(@policy.clear_within, demand.sustained_rate())
 }
@@ -18,7 +18,7 @@ fn Sizer.headroom_for(self, depth: Int) -> Work { work_of(@policy.headroom_on(F6
 // The capacity that the fleet should have. What's tied up in busy workers' own jobs does nothing
 // for the backlog, so it needs its own on top of that. It does count for the jobs that keep coming,
 // or steady traffic of long jobs would need a second fleet that stood idle.
-fn Sizer.needed(self, now: Moment) -> i128 {
+fn Sizer.target_capacity(self, now: Moment) -> i128 {
   claim -(1 << 80) <= result <= 1 << 120  // So that a capacity can be subtracted from it.
 
   // Every waiting job is provided for, and nothing is without a fresh report.
@@ -32,7 +32,7 @@ fn Sizer.needed(self, now: Moment) -> i128 {
   claim if total_capacity(@workers, @policy, @speeds, now) >= result { @free_workers_suffice(now) }
 
   demand = @fresh_demand(now) else return 0
-  max(@work_due(now), @work_for_backlog(demand.latest.depth) + @tied_up_capacity(now))
+  max(@needed_work(now), @work_for_backlog(demand.latest.depth) + @tied_up_capacity(now))
 }
 
 // The work that the fleet can do within `clear_within`, counting the machines that are booting.

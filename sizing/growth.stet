@@ -24,11 +24,11 @@ fn Sizer.grow(edit self, now: Moment) -> Growth {
   claim total_capacity(@workers, @policy, @speeds, now)
     >= total_capacity(old @workers, @policy, @speeds, now)
   claim if (old self).is_bound_to_be_late(now) {
-    total_capacity(@workers, @policy, @speeds, now) >= @needed(now)
+    total_capacity(@workers, @policy, @speeds, now) >= @target_capacity(now)
       or @grew_most_by_guesses(old self, now)
   } else if (old self).slots(now) > 0 {
     total_capacity(@workers, @policy, @speeds, now)
-      >= min(@needed(now), (old self).most_capacity(now))
+      >= min(@target_capacity(now), (old self).most_capacity(now))
   }
 
   claim @grew_in_open_sizes(old self, now)
@@ -37,12 +37,12 @@ fn Sizer.grow(edit self, now: Moment) -> Growth {
 
   is_late = @is_bound_to_be_late(now)
   var offers = @offers(now, trusts_guesses: is_late)
-  needed = @needed(now)
-  var shortage = needed - min(@capacity(now), needed), requested = @requested()
+  target = @target_capacity(now)
+  var shortage = target - min(@capacity(now), target), requested = @requested()
   var room = min(i128(@policy.max_workers) - @workers.size, @unclaimed_jobs(now))
   var orders = List<Order>()
   spec first_slots = @slots(now)
-  spec out_of_reach = max(needed - @most_capacity(now), 0)
+  spec out_of_reach = max(target - @most_capacity(now), 0)
   spec most_by_guesses = @total_by_guesses() + best_mix(offers, first_slots)
 
   while requested < @policy.min_workers or (shortage > 0 and room > 0) {
@@ -52,7 +52,7 @@ fn Sizer.grow(edit self, now: Moment) -> Growth {
     invariant @total_tied_up(now) == (old self).total_tied_up(now)
     invariant total_capacity(@workers, @policy, @speeds, now)
       >= total_capacity(old @workers, @policy, @speeds, now)
-    invariant shortage == max(needed - total_capacity(@workers, @policy, @speeds, now), 0)
+    invariant shortage == max(target - total_capacity(@workers, @policy, @speeds, now), 0)
     invariant room == min(@policy.max_workers - @workers.size, @unclaimed_jobs(now))
       or (room <= 0 and @fresh_demand(now) is none)
     invariant orders.is_empty()
@@ -126,10 +126,11 @@ fn Sizer.is_bound_to_be_late(self, now: Moment) -> Bool {
   claim result
     == (@fresh_demand(now) is some(demand)
       and 0 < @slots(now) < @unclaimed_jobs(now)
-      and @most_capacity(now) < @needed(now) - @headroom_for(demand.latest.depth))
+      and @most_capacity(now) < @target_capacity(now) - @headroom_for(demand.latest.depth))
 
   queue = @fresh_demand(now)?.latest else return false
   slots = max(@policy.max_workers - @workers.size, @policy.min_workers - @requested())
   0 < slots < @unclaimed_jobs(now)
-    and most_work(@offers(now), slots) < @needed(now) - @headroom_for(queue.depth) - @capacity(now)
+    and most_work(@offers(now), slots)
+      < @target_capacity(now) - @headroom_for(queue.depth) - @capacity(now)
 }

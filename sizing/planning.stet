@@ -85,10 +85,11 @@ fn Sizer.resize(edit self, now: Moment) -> Changes {
   claim @requested() <= max(before, @policy.min_workers)
     or (result.launch.size <= known.unclaimed_jobs(now) and @needs_last(result.launch, now))
   claim if known.is_bound_to_be_late(now) {
-    total_capacity(@workers, @policy, @speeds, now) >= @needed(now)
+    total_capacity(@workers, @policy, @speeds, now) >= @target_capacity(now)
       or @grew_most_by_guesses(known, now)
   } else if known.slots(now) > 0 {
-    total_capacity(@workers, @policy, @speeds, now) >= min(@needed(now), known.most_capacity(now))
+    total_capacity(@workers, @policy, @speeds, now)
+      >= min(@target_capacity(now), known.most_capacity(now))
   }
 
   claim @grew_in_open_sizes(known, now)
@@ -100,7 +101,7 @@ fn Sizer.resize(edit self, now: Moment) -> Changes {
   claim result.drain.size <= excess
     or known.has_stuck_machine(now)
     or (known.capacity_to_keep(now) is some(keep)
-      and total_capacity(@workers, @policy, @speeds, now) >= max(keep, @needed(now)))
+      and total_capacity(@workers, @policy, @speeds, now) >= max(keep, @target_capacity(now)))
   claim @requested() >= min(before - excess, known.jobs_under_way()) or known.has_stuck_machine(now)
   claim known.are_nearly_unpaid(result.drain, excess, now)
   claim if result.launch.is_empty() and known.capacity_to_keep(now) is some(keep) {

@@ -35,7 +35,7 @@ const catch_up_within = 1m
 
 // The capacity that has to stay. It's none if the measurements can't say, and then all of it stays.
 fn Sizer.capacity_to_keep(self, now: Moment) -> i128? {
-  claim if result is some(keep) { keep >= @needed(now) }
+  claim if result is some(keep) { keep >= @target_capacity(now) }
   claim (result is none) == (@hold(now) is not none)
 
   if @hold(now) is not none { return none }
@@ -48,7 +48,7 @@ fn Sizer.capacity_to_keep(self, now: Moment) -> i128? {
     @tied_up_capacity(now) + work_in(@policy.clear_within, backlog),
   )
 
-  max(reserve, @needed(now))
+  max(reserve, @target_capacity(now))
 }
 
 // All the workers' IDs, with the best one to retire first.
@@ -124,7 +124,7 @@ fn Sizer.shrink(edit self, may_give_up: Bool, now: Moment) -> List<Text> {
     or ((old self).capacity_to_keep(now) is some(keep)
       and total_capacity(@workers, @policy, @speeds, now) >= keep
       and @requested() >= (old self).jobs_under_way())
-  claim @needed(now) <= (old self).needed(now)
+  claim @target_capacity(now) <= (old self).target_capacity(now)
   claim @total_by_guesses() == (old self).total_by_guesses()
   claim total_capacity(@workers, @policy, @speeds, now)
     <= total_capacity(old @workers, @policy, @speeds, now)
@@ -139,7 +139,7 @@ fn Sizer.shrink(edit self, may_give_up: Bool, now: Moment) -> List<Text> {
   claim if (old self).are_stuck(result, 0, now) {
     total_capacity(@workers, @policy, @speeds, now)
         == total_capacity(old @workers, @policy, @speeds, now)
-      and @needed(now) == (old self).needed(now)
+      and @target_capacity(now) == (old self).target_capacity(now)
       and @unclaimed_jobs(now) == (old self).unclaimed_jobs(now)
   }
 
@@ -242,7 +242,7 @@ fn Sizer.downsize(edit self, keep: i128, now: Moment) -> Exchange? {
       and @requested() == (old self).requested()
       and @workers.size <= @policy.max_workers
       and total_capacity(@workers, @policy, @speeds, now) >= keep
-      and @needed(now) <= (old self).needed(now)
+      and @target_capacity(now) <= (old self).target_capacity(now)
       and (old self).has_open_size(now)
   }
 
