@@ -95,10 +95,10 @@ spec fn work_by_guess(size: Int, policy: Policy, speeds: [Speed]) -> Int {
   work_in(policy.clear_within - policy.sizes[size].boot_time, speed)
 }
 
-spec fn Sizer.is_offered(self, offers: [Offer], trusts_guesses: Bool, now: Moment) -> Bool {
+spec fn Sizer.is_offered(self, offers: [Offer], outlook: Outlook, now: Moment) -> Bool {
   offers.size == @speeds.size and every size, offer in offers {
     offer.work
-        == if trusts_guesses {
+        == if outlook is :bound_to_be_late {
           work_by_guess(size, @policy, @speeds)
         } else {
           @work_after_boot(size)
@@ -118,7 +118,16 @@ spec fn Sizer.slots(self, now: Moment) -> Int {
 
 // The capacity that the best mix of open sizes would give the fleet, or more.
 spec fn Sizer.most_capacity(self, now: Moment) -> Int {
-  total_capacity(@workers, @policy, @speeds, now) + best_mix(@offers(now), @slots(now))
+  total_capacity(@workers, @policy, @speeds, now) + best_mix(@offers(:ordinary, now), @slots(now))
+}
+
+// Whether no mix of open sizes could clear the backlog in time, or give each waiting job a machine.
+spec fn Sizer.is_bound_to_be_late(self, now: Moment) -> Bool {
+  opaque
+
+  @fresh_demand(now) is some(demand)
+    and 0 < @slots(now) < @unclaimed_jobs(now)
+    and @most_capacity(now) < @target_capacity(now) - @headroom_for(demand.latest.depth)
 }
 
 spec fn Sizer.total_by_guesses(self) -> Int {
@@ -129,7 +138,7 @@ spec fn Sizer.total_by_guesses(self) -> Int {
 // size is at least as fast as its guess.
 spec fn Sizer.grew_most_by_guesses(self, before: Sizer, now: Moment) -> Bool {
   @total_by_guesses() - before.total_by_guesses()
-    >= best_mix(before.offers(now, true), before.slots(now))
+    >= best_mix(before.offers(:bound_to_be_late, now), before.slots(now))
 }
 
 // Whether the fleet would be short without the last of these orders.

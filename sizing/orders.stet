@@ -2,14 +2,13 @@
 
 part of fleet
 
-fn Sizer.offers(self, now: Moment, trusts_guesses: Bool = false) -> List<Offer> {
-  claim @is_offered(result, trusts_guesses, now)
+fn Sizer.offers(self, outlook: Outlook, now: Moment) -> List<Offer> {
+  claim @is_offered(result, outlook, now)
 
   machines = @count_by_size(_ => true)
   draining = @count_by_size(worker => worker.is_retiring)
   List.filled_by(@speeds.size, size => {
-    offer =
-      Offer.of(@policy.sizes[size], @offered_speed(size, trusts_guesses), @policy.clear_within)
+    offer = Offer.of(@policy.sizes[size], @offered_speed(size, outlook), @policy.clear_within)
     Offer {
       ..offer,
       room: offer.room - machines[size],
@@ -20,11 +19,14 @@ fn Sizer.offers(self, now: Moment, trusts_guesses: Bool = false) -> List<Offer> 
 }
 
 // The speed that a size is chosen by. Its machines are always counted at the measured one.
-fn Sizer.offered_speed(self, size: Size, trusts_guesses: Bool) -> F64 {
+fn Sizer.offered_speed(self, size: Size, outlook: Outlook) -> F64 {
   require size < @speeds.size
 
   measured = @speeds[size].jobs_per_hour()
-  if trusts_guesses { max(measured, @policy.sizes[size].jobs_per_hour) } else { measured }
+  match outlook {
+    :ordinary => measured
+    :bound_to_be_late => max(measured, @policy.sizes[size].jobs_per_hour)
+  }
 }
 
 fn Sizer.count_by_size(self, matches: fn(Worker) -> Bool) -> List<Size> {

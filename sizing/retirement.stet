@@ -255,7 +255,7 @@ fn Sizer.downsize(edit self, keep: i128, now: Moment) -> Exchange? {
 
   if @workers.size >= @policy.max_workers { return none }
   capacity = @capacity(now)
-  offers = @offers(now)
+  offers = @offers(:ordinary, now)
 
   for id in @retirement_order(now) {
     invariant identical(self, old self)
