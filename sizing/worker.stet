@@ -4,11 +4,12 @@ import ./demand { Demand }
 import ./offers { Work, more_time_does_no_less, work_in, work_per_job }
 import ./policy { Policy }
 import ./speed { Sample, Speed, hours_in }
+import ./timing { JobTimer }
 
 // `draining` takes no new jobs but still has one. `drained` has none, and will take no more.
 pub type State = booting | idle | busy | draining | drained
 
-fn State.has_job(self) -> Bool { self is :busy | :draining }
+pub fn State.has_job(self) -> Bool { self is :busy | :draining }
 
 pub data WorkerReport {
   // When this was true, by the controller's clock.
@@ -37,11 +38,7 @@ pub data Worker {
   passing_over_since: Moment? = none,
   // Whether a plan has found it stalled, on that job or without one.
   is_stalled: Bool = false,
-  // Its busy time since it last finished a job.
-  unfinished: Duration = 0s,
-  // Where the time for its next finished jobs starts. It's none if its reports began, or began
-  // again, in the middle of a job.
-  timed_from: Moment? = none,
+  timer: JobTimer = JobTimer {},
   // This is never undone. Otherwise a late `drained` could stop a worker that's back at work.
   is_retiring: Bool = false,
 }
@@ -77,7 +74,7 @@ pub fn Worker.record(
   edit self,
   report: WorkerReport,
   policy: Policy,
-  waiting_since: Moment? = none,
+  waiting_since: Moment?,
 ) -> Sample? {
   require @size < policy.sizes.size
 
@@ -106,7 +103,12 @@ pub fn Worker.record(
     and (report.finished == held.finished or report.finished == 0)
   claim @is_stalled == (old @is_stalled and (goes_on or takes_none))
 
-  sample = @measure(report, policy)
+  sample = if @latest is some(previous) {
+    @timer.measure(previous, report, @job_seen_at, policy)
+  } else {
+    none
+  }
+
   @job_seen_at = @first_sight_of_job(report)
   @passing_over_since = @first_sight_of_passing_over(report, policy, waiting_since)
   if not (@is_at_same_job(report) or @has_taken_no_job(report)) { @is_stalled = false }
@@ -157,43 +159,6 @@ fn Worker.first_sight_of_passing_over(
   }
 
   if report.state is :idle and report.at >= from { report.at } else { none }
-}
-
-// A state is taken to last until the next report. Busy time is held back until a job ends, or a
-// crowd of workers that have just begun their first jobs would seem to be doing nothing.
-fn Worker.measure(edit self, report: WorkerReport, policy: Policy) -> Sample? {
-  previous = try @latest
-  elapsed = report.at - previous.at
-  if not policy.is_unbroken(previous.at, report.at) or report.finished < previous.finished {
-    @unfinished = 0s
-    @timed_from = none
-    return none
-  }
-
-  if previous.state.has_job() { @unfinished += elapsed } else { @timed_from = previous.at }
-  if report.finished == previous.finished { return none }
-
-  var sample = Sample {
-    jobs: F64(i128(report.finished) - previous.finished),
-    busy_hours: hours_in(replace(edit @unfinished, 0s)),
-  }
-
-  // A job that lasts longer may have hung, so only its end can be part of a steady pace.
-  if report.state.has_job() and @job_seen_at is some(seen_at) {
-    is_short = policy.is_unbroken(seen_at, report.at)
-    sample.kept_busy_for = if is_short { report.at - seen_at } else { elapsed }
-  }
-
-  if @timed_from is some(from) {
-    was_caught = previous.state.has_job() or report.state.has_job()
-    if was_caught and from < report.at { sample.longest_hours = hours_in(report.at - from) }
-    @timed_from = report.at
-  } else {
-    // This sample leaves out the time in which the next job may have begun.
-    @timed_from = previous.at
-  }
-
-  sample
 }
 
 // A machine can be stuck in its boot while the cloud keeps saying so, so those reports don't help.

@@ -1,4 +1,5 @@
 import ./samples { sample_policy, start }
+import ./worker { State, Worker }
 
 // Each report is its second, its state and its count of finished jobs. Returns the last one's
 // sample.
@@ -6,7 +7,7 @@ fn sample_after(reports: [(Int, State, Int)]) -> Sample? {
   var worker = Worker.ordered(0, sample_policy(), start - 1h), sample: Sample? = none
   for (second, state, finished) in reports {
     report = WorkerReport { at: start + second * 1s, state, finished }
-    sample = worker.record(report, sample_policy())
+    sample = worker.record(report, sample_policy(), waiting_since: none)
   }
 
   sample
@@ -96,7 +97,7 @@ test "the jobs that can raise a speed are never charged less time than they real
     truth.pass(stretch, job_ticks)
     state: State = if truth.ticks_left > 0 { :busy } else { :idle }
     report = WorkerReport { at: start + truth.tick * 10s, state, finished: truth.finished }
-    sample = worker.record(report, sample_policy()) else continue
+    sample = worker.record(report, sample_policy(), waiting_since: none) else continue
     hours = sample.longest_hours else continue
 
     ticks_taken += sample.jobs * F64(job_ticks)
