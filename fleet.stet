@@ -10,7 +10,6 @@ part sizing/growth
 part sizing/orders
 part sizing/planning
 part sizing/retirement
-part sizing/stalls
 part proofs/boots
 part proofs/minimum
 part proofs/terms

@@ -55,6 +55,37 @@ fn Sizer.as_found(take self, now: Moment) -> Sizer {
   self
 }
 
+// A stall is remembered until the worker's own reports end it. Otherwise one stalled job that did
+// end would lower the size's speed, and so hide the others. And a worker that takes no jobs would
+// be trusted again as soon as others had emptied the queue.
+fn Sizer.with_stalls_found(take self) -> Sizer {
+  claim identical(result, Sizer { ..old self, workers: result.workers })
+  claim result.requested() == (old self).requested()
+  claim every id: Text { result.workers.has(id) == (old @workers).has(id) }
+  claim every id, was in old @workers {
+    result.workers.get(id) == Worker {
+      ..was,
+      is_stalled: was.is_stalled or was.looks_stalled(result.policy, result.speeds, result.demand),
+    }
+  }
+
+  // Looking again finds no more.
+  claim result.has_no_new_stalls()
+  claim if (old self).has_no_new_stalls() { identical(result, old self) }
+
+  for _, edit worker in @workers {
+    if worker.looks_stalled(@policy, @speeds, @demand) { worker.is_stalled = true }
+  }
+
+  self
+}
+
+spec fn Sizer.has_no_new_stalls(self) -> Bool {
+  every _, worker in @workers {
+    worker.is_stalled or not worker.looks_stalled(@policy, @speeds, @demand)
+  }
+}
+
 // Whether taking stock again would find nothing new.
 spec fn Sizer.is_up_to_date(self, now: Moment) -> Bool {
   not @is_set_back(now) and @has_no_new_failures(now) and @has_no_new_stalls()

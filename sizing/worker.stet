@@ -3,7 +3,8 @@
 import ./demand { Demand }
 import ./offers { Work, more_time_does_no_less, work_in, work_per_job }
 import ./policy { Policy }
-import ./speed { Sample, Speed, hours_in }
+import ./speed { Sample, Speed }
+import ./stalls { Activity, ends_stall }
 import ./timing { JobTimer }
 
 // `draining` takes no new jobs but still has one. `drained` has none, and will take no more.
@@ -32,13 +33,10 @@ pub data Worker {
   ready_at: Moment,
   delivery: Delivery,
   latest: WorkerReport? = none,
-  // If it has a job, the time of the first report that found it at that one.
-  job_seen_at: Moment? = none,
-  // If it has none, the first idle report since which it has left waiting jobs alone.
-  passing_over_since: Moment? = none,
-  // Whether a plan has found it stalled, on that job or without one.
-  is_stalled: Bool = false,
   timer: JobTimer = JobTimer {},
+  activity: Activity = Activity {},
+  // Whether a plan has found that its activity shows a stall.
+  is_stalled: Bool = false,
   // This is never undone. Otherwise a late `drained` could stop a worker that's back at work.
   is_retiring: Bool = false,
 }
@@ -80,11 +78,11 @@ pub fn Worker.record(
 
   // A job is never taken to begin after a report that found it, or before one that found no job.
   claim if report.state is :busy | :draining {
-    @job_seen_at is some(seen_at)
+    @activity.job_seen_at is some(seen_at)
       and seen_at <= report.at
       and (seen_at == report.at or (old self).state() is :busy | :draining)
   } else {
-    @job_seen_at is none
+    @activity.job_seen_at is none
   }
 
   // A job's time and its stall last until the job ends, whether or not the worker is draining.
@@ -92,26 +90,25 @@ pub fn Worker.record(
     and held.state is :busy | :draining
     and report.state is :busy | :draining
     and held.finished == report.finished
-  claim if goes_on and old @job_seen_at is some(seen_at) and seen_at <= report.at {
-    @job_seen_at == seen_at
+  claim if goes_on and old @activity.job_seen_at is some(seen_at) and seen_at <= report.at {
+    @activity.job_seen_at == seen_at
   }
 
   // A stall with no job lasts until it has one, finishes one or has drained, even if it reboots.
-  spec takes_none = (old @latest) is some(held)
+  spec takes_no_jobs = (old @latest) is some(held)
     and held.state is :booting | :idle
     and report.state is :booting | :idle
     and (report.finished == held.finished or report.finished == 0)
-  claim @is_stalled == (old @is_stalled and (goes_on or takes_none))
+  claim @is_stalled == (old @is_stalled and (goes_on or takes_no_jobs))
 
   sample = if @latest is some(previous) {
-    @timer.measure(previous, report, @job_seen_at, policy)
+    @timer.measure(previous, report, @activity.job_seen_at, policy)
   } else {
     none
   }
 
-  @job_seen_at = @first_sight_of_job(report)
-  @passing_over_since = @first_sight_of_passing_over(report, policy, waiting_since)
-  if not (@is_at_same_job(report) or @has_taken_no_job(report)) { @is_stalled = false }
+  @activity.record(@latest, report, waiting_since, policy)
+  if ends_stall(@latest, report) { @is_stalled = false }
   if report.state is :booting and @state() is not :booting {
     @ready_at = report.at + policy.sizes[@size].boot_time
   }
@@ -120,45 +117,6 @@ pub fn Worker.record(
   if report.state is :draining | :drained { @is_retiring = true }
   @latest = report
   sample
-}
-
-fn Worker.is_at_same_job(self, report: WorkerReport) -> Bool {
-  @state().has_job() and report.state.has_job() and @latest?.finished == report.finished
-}
-
-fn Worker.first_sight_of_job(self, report: WorkerReport) -> Moment? {
-  if not report.state.has_job() { return none }
-  if not @is_at_same_job(report) { return report.at }
-
-  // The new report is the earlier one if the clock was set back.
-  min(@job_seen_at else report.at, report.at)
-}
-
-// A counter that has started again shows a finished job only if it's above 0.
-fn Worker.has_taken_no_job(self, report: WorkerReport) -> Bool {
-  @latest is some(held)
-    and held.state is :booting | :idle
-    and report.state is :booting | :idle
-    and (report.finished == held.finished or report.finished == 0)
-}
-
-fn Worker.first_sight_of_passing_over(
-  self,
-  report: WorkerReport,
-  policy: Policy,
-  waiting_since: Moment?,
-) -> Moment? {
-  from = try waiting_since
-  if @latest is some(held)
-      and @has_taken_no_job(report)
-      and policy.is_unbroken(held.at, report.at) {
-    if @passing_over_since is some(since) and since >= from { return since }
-
-    // The queue's report of that moment may have been passed on after this worker's.
-    if held.state is :idle and held.at >= from { return held.at }
-  }
-
-  if report.state is :idle and report.at >= from { report.at } else { none }
 }
 
 // A machine can be stuck in its boot while the cloud keeps saying so, so those reports don't help.
@@ -200,35 +158,10 @@ pub fn Worker.is_counted(self, policy: Policy, now: Moment) -> Bool {
   not @is_retiring and not @is_lost(policy, now)
 }
 
-// Jobs vary, so one is only out of the ordinary once it has taken as long as this many should.
-const stalled_after_jobs = 5.0
-
 pub fn Worker.looks_stalled(self, policy: Policy, speeds: [Speed], demand: Demand?) -> Bool {
   require @size < speeds.size
 
-  @looks_hung(policy, speeds) or (demand is some(queue) and @passes_jobs_over(policy, queue))
-}
-
-// Whether its reports and the queue's both show it leaving waiting jobs alone for too long.
-fn Worker.passes_jobs_over(self, policy: Policy, queue: Demand) -> Bool {
-  since = @passing_over_since else return false
-  @latest is some(report)
-    and report.state is :booting | :idle
-    and queue.waiting_since is some(from)
-    and from <= since
-    and min(report.at, queue.latest.at) - since > policy.lost_after
-}
-
-// Whether its reports show one job going on for so long that the size's speed says nothing about
-// when it will be free. A speed only falls when a job ends, and this one may never end.
-fn Worker.looks_hung(self, policy: Policy, speeds: [Speed]) -> Bool {
-  require @size < speeds.size
-
-  seen_at = @job_seen_at else return false
-  @latest is some(report)
-    and report.state.has_job()
-    and report.at - seen_at > policy.lost_after
-    and speeds[@size].jobs_per_hour() * hours_in(report.at - seen_at) > stalled_after_jobs
+  @latest is some(report) and @activity.shows_stall(report, speeds[@size], demand, policy)
 }
 
 // The work that it can do within `clear_within`, after whatever is left of its boot.
@@ -272,12 +205,12 @@ pub fn Worker.will_take_a_job(self, counted_at: Moment, policy: Policy, now: Mom
   claim if @is_retiring or @is_lost(policy, now) or @is_stalled {
     not result
   } else if @state() is :busy {
-    result == (@job_seen_at is some(seen_at) and seen_at > counted_at)
+    result == (@activity.job_seen_at is some(seen_at) and seen_at > counted_at)
   } else if @state() is :booting | :idle {
     result
   }
 
-  has_taken_one = @job_seen_at is some(seen_at) and seen_at > counted_at
+  has_taken_one = @activity.job_seen_at is some(seen_at) and seen_at > counted_at
   @is_counted(policy, now) and not @is_stalled and (@state() is :booting | :idle or has_taken_one)
 }
 
@@ -299,7 +232,7 @@ pub fn Worker.backlog_capacity(
 
   // Its job is due one job's time after the first report that found it, or now if that has passed.
   // The last job that it's counted on for starts in time, and it's left out only for late ones.
-  claim if @job_seen_at is some(seen_at) and seen_at <= counted_at and each_job > 0 {
+  claim if @activity.job_seen_at is some(seen_at) and seen_at <= counted_at and each_job > 0 {
     spec due_in = max(each_job - max((now - seen_at).micros(), 0), 0)
     spec jobs = result.ceil_div(work_per_job)
     (jobs == 0 or due_in + (jobs - 1) * each_job <= policy.clear_within.micros())
@@ -312,7 +245,7 @@ pub fn Worker.backlog_capacity(
 
   capacity = @capacity(policy, speeds, now)
   job_time = speeds[@size].job_time()
-  seen_at = @job_seen_at else return capacity
+  seen_at = @activity.job_seen_at else return capacity
 
   // A job of under a microsecond holds up no other.
   if seen_at > counted_at or job_time <= 0s { return capacity }
