@@ -5,6 +5,7 @@ must only panic explicitly
 
 part sizing/clock
 part sizing/estimates
+part sizing/exchange
 part sizing/failures
 part sizing/growth
 part sizing/orders
@@ -16,8 +17,8 @@ part proofs/terms
 
 import ./sizing/demand { Demand, QueueReport }
 import ./sizing/offers {
-  Aim, Offer, Work, after_order, best_mix, bounds_of_best_mix, choose, choose_for_minimum, jobs_in,
-  more_time_does_no_less, most_work, work_in, work_of, work_per_job,
+  Aim, Offer, Work, after_order, best_mix, bounds_of_best_mix, choose, choose_for_minimum,
+  find_cheapest, jobs_in, more_time_does_no_less, most_work, work_in, work_of, work_per_job,
 }
 import ./sizing/pauses { Pauses }
 import ./sizing/plan { Hold, Order, PausedSize, Plan }

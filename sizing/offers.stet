@@ -220,7 +220,7 @@ pub fn choose_for_minimum(offers: [Offer]) -> Size? {
 }
 
 // Returns the first of the matching offers that have the lowest price per hour.
-fn find_cheapest(offers: [Offer], matches: fn(Offer) -> Bool) -> Size? {
+pub fn find_cheapest(offers: [Offer], matches: fn(Offer) -> Bool) -> Size? {
   claim if result is some(best) {
     best < offers.size and matches(offers[best]) and every at, offer in offers {
       not matches(offer) or (offers[best].price_per_hour, best) <= (offer.price_per_hour, at)

@@ -165,7 +165,7 @@ fn Sizer.resize(edit self, now: Moment) -> Changes {
   proof orders_are_not_stuck(known, grown, launch, drain, now)
   proof orders_outlast_drains(known, grown, self, launch, drain, now)
   spec shrunk = self
-  if keep is some(least) and @downsize(least, now) is some(exchange) {
+  if keep is some(least) and @exchange(least, now) is some(exchange) {
     prove known.are_nearly_unpaid([exchange.retired], 0, now)
     proof exchange_follows_drains(known, shrunk, self, drain, exchange, now)
     prove not known.are_stuck(drain + [exchange.retired], 0, now)

@@ -226,70 +226,3 @@ fn Sizer.shrink(edit self, may_give_up: Bool, now: Moment) -> List<Text> {
 
   drain
 }
-
-data Exchange { retired: Text, ordered: Order }
-
-// The last machines can't be surplus, so a large one would serve a trickle of jobs all night. This
-// trades one that's idle and nearly out of paid time for a cheaper open size, if that's enough.
-fn Sizer.downsize(edit self, keep: i128, now: Moment) -> Exchange? {
-  require keep >= 0
-
-  claim identical(self, Sizer { ..old self, workers: @workers, next_number: @next_number })
-  claim if result is none {
-    identical(self, old self)
-  } else {
-    @has_unheard_worker()
-      and @requested() == (old self).requested()
-      and @workers.size <= @policy.max_workers
-      and total_capacity(@workers, @policy, @speeds, now) >= keep
-      and @target_capacity(now) <= (old self).target_capacity(now)
-      and (old self).has_open_size(now)
-  }
-
-  claim @grew_in_open_sizes(old self, now) and @grew_within_limits(old self)
-
-  claim if result is some(exchange) {
-    @follows_from(old self, [exchange.ordered], [exchange.retired], now)
-      and (old self).are_nearly_unpaid([exchange.retired], 0, now)
-  }
-
-  if @workers.size >= @policy.max_workers { return none }
-  capacity = @capacity(now)
-  offers = @offers(:ordinary, now)
-
-  for id in @retirement_order(now) {
-    invariant identical(self, old self)
-
-    worker = @workers[id]
-    if worker.is_retiring or worker.state() is not :idle { continue }
-    if not worker.is_nearly_unpaid(@policy, now) { continue }
-
-    without = capacity - worker.capacity(@policy, @speeds, now)
-    size = @cheapest_size_for(offers, keep - without, now) else continue
-    if @policy.sizes[size].price_per_hour < @policy.sizes[worker.size].price_per_hour {
-      @workers[id].is_retiring = true
-      return Exchange { retired: id, ordered: @order(size, now) }
-    }
-  }
-
-  none
-}
-
-fn Sizer.cheapest_size_for(self, offers: [Offer], work: i128, now: Moment) -> Size? {
-  require offers.size == @speeds.size
-  claim if result is some(size) {
-    size < @speeds.size and offers[size].is_open() and @new_capacity(size, now) >= work
-  }
-
-  var cheapest: Size? = none
-  for size, machine in @policy.sizes {
-    if not offers[size].is_open() or @new_capacity(size, now) < work { continue }
-    if cheapest is some(best) and @policy.sizes[best].price_per_hour <= machine.price_per_hour {
-      continue
-    }
-
-    cheapest = size
-  }
-
-  cheapest
-}
