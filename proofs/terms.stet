@@ -148,3 +148,51 @@ spec fn Sizer.needs_last(self, orders: [Order], now: Moment) -> Bool {
     and total_capacity(@workers, @policy, @speeds, now) - worker.capacity(@policy, @speeds, now)
       < @target_capacity(now)
 }
+
+// Whether the measurements are good enough to shrink on.
+spec fn Sizer.is_measured(self, now: Moment) -> Bool {
+  @has_current_reports(now) and (@demand?.peak_rate(@policy)) is not none
+}
+
+spec fn Sizer.jobs_under_way(self) -> Int {
+  @workers.values().count(worker => worker.state() is :busy | :draining and not worker.is_stalled)
+}
+
+// Whether these workers, apart from the first few, are near the end of their paid time.
+spec fn Sizer.are_nearly_unpaid(self, ids: [Text], apart_from: Int, now: Moment) -> Bool {
+  every at, id in ids {
+    at < apart_from
+      or (@workers.get(id) is some(worker)
+        and worker.paid_time_left(@policy, now) <= @policy.retire_window)
+  }
+}
+
+// Whether a worker whose paid time is nearly over could go, and leave enough workers and capacity.
+spec fn Sizer.has_surplus(self, keep: Int, now: Moment) -> Bool {
+  @requested() > max(@policy.min_workers, @jobs_under_way()) and any _, worker in @workers {
+    not worker.is_retiring
+      and worker.paid_time_left(@policy, now) <= @policy.retire_window
+      and total_capacity(@workers, @policy, @speeds, now) - worker.capacity(@policy, @speeds, now)
+        >= keep
+  }
+}
+
+// Whether these workers, apart from the first few, are stuck in their boot.
+spec fn Sizer.are_stuck(self, ids: [Text], apart_from: Int, now: Moment) -> Bool {
+  every at, id in ids {
+    at < apart_from or (@workers.get(id) is some(worker) and worker.is_stuck(@policy, now))
+  }
+}
+
+spec fn Sizer.has_stuck_machine(self, now: Moment) -> Bool {
+  any _, worker in @workers { not worker.is_retiring and worker.is_stuck(@policy, now) }
+}
+
+// Whether a stuck machine whose paid time is nearly over could go, and leave the minimum.
+spec fn Sizer.has_stuck_surplus(self, now: Moment) -> Bool {
+  @requested() > @policy.min_workers and any _, worker in @workers {
+    not worker.is_retiring
+      and worker.is_stuck(@policy, now)
+      and worker.paid_time_left(@policy, now) <= @policy.retire_window
+  }
+}

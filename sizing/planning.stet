@@ -154,14 +154,14 @@ fn Sizer.resize(edit self, now: Moment) -> Changes {
   }
 
   // This comes before the orders, which can't have been heard from yet.
-  may_give_up = @is_measured(now)
+  may_drain_stuck = @measurement_hold(now) is none
   growth = @grow(now)
   var launch = growth.orders
   spec grown = self
   hold = @hold(now)
   keep = @capacity_to_keep(now)
-  prove if known.has_unheard_worker() { not may_give_up }
-  var drain = @shrink(may_give_up, now)
+  prove if known.has_unheard_worker() { not may_drain_stuck }
+  var drain = @shrink(may_drain_stuck, now)
   proof orders_are_not_stuck(known, grown, launch, drain, now)
   proof orders_outlast_drains(known, grown, self, launch, drain, now)
   spec shrunk = self

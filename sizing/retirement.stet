@@ -2,7 +2,19 @@
 
 part of fleet
 
-// Returns the reason that the measurements aren't good enough to shrink on, if there is one.
+// Returns the reason that the measurements aren't good enough to shrink on, if there is one. Even a
+// stuck machine stays for these.
+fn Sizer.measurement_hold(self, now: Moment) -> Hold? {
+  claim (result is none) == @is_measured(now)
+
+  demand = @fresh_demand(now) else return :queue_stale
+  if demand.peak_rate(@policy) is none { return :queue_history_short }
+  if @any_in_service(worker => not worker.has_fresh_report(@policy, now)) { return :worker_stale }
+  none
+}
+
+// The workers that aren't stuck also stay while any is booting. That's given as the reason in place
+// of a stale worker, since a new machine hasn't been heard from either.
 fn Sizer.hold(self, now: Moment) -> Hold? {
   claim if result is none { @has_current_reports(now) and not @has_unheard_worker() }
   claim (result is none)
@@ -10,19 +22,9 @@ fn Sizer.hold(self, now: Moment) -> Hold? {
       and (@demand?.peak_rate(@policy)) is not none
       and every _, worker in @workers { worker.is_retiring or worker.state() is not :booting })
 
-  demand = @fresh_demand(now) else return :queue_stale
-  if demand.peak_rate(@policy) is none { return :queue_history_short }
-  if @any_in_service(worker => worker.state() is :booting) { return :worker_booting }
-  if @any_in_service(worker => not worker.has_fresh_report(@policy, now)) { return :worker_stale }
-  none
-}
-
-// Whether nothing but a boot holds up shrinking.
-fn Sizer.is_measured(self, now: Moment) -> Bool {
-  claim result == (@has_current_reports(now) and (@demand?.peak_rate(@policy)) is not none)
-
-  (@fresh_demand(now)?.peak_rate(@policy)) is not none
-    and not @any_in_service(worker => not worker.has_fresh_report(@policy, now))
+  hold = @measurement_hold(now)
+  if hold is some(:queue_stale | :queue_history_short) { return hold }
+  if @any_in_service(worker => worker.state() is :booting) { :worker_booting } else { hold }
 }
 
 fn Sizer.any_in_service(self, matches: fn(Worker) -> Bool) -> Bool {
@@ -62,52 +64,9 @@ fn Sizer.retirement_order(self, now: Moment) -> List<Text> {
   })
 }
 
-spec fn Sizer.jobs_under_way(self) -> Int {
-  @workers.values().count(worker => worker.state() is :busy | :draining and not worker.is_stalled)
-}
-
-// Whether these workers, apart from the first few, are near the end of their paid time.
-spec fn Sizer.are_nearly_unpaid(self, ids: [Text], apart_from: Int, now: Moment) -> Bool {
-  every at, id in ids {
-    at < apart_from
-      or (@workers.get(id) is some(worker)
-        and worker.paid_time_left(@policy, now) <= @policy.retire_window)
-  }
-}
-
-// Whether a worker whose paid time is nearly over could go, and leave enough workers and capacity.
-spec fn Sizer.has_surplus(self, keep: Int, now: Moment) -> Bool {
-  @requested() > max(@policy.min_workers, @jobs_under_way()) and any _, worker in @workers {
-    not worker.is_retiring
-      and worker.paid_time_left(@policy, now) <= @policy.retire_window
-      and total_capacity(@workers, @policy, @speeds, now) - worker.capacity(@policy, @speeds, now)
-        >= keep
-  }
-}
-
-// Whether these workers, apart from the first few, are stuck in their boot.
-spec fn Sizer.are_stuck(self, ids: [Text], apart_from: Int, now: Moment) -> Bool {
-  every at, id in ids {
-    at < apart_from or (@workers.get(id) is some(worker) and worker.is_stuck(@policy, now))
-  }
-}
-
-spec fn Sizer.has_stuck_machine(self, now: Moment) -> Bool {
-  any _, worker in @workers { not worker.is_retiring and worker.is_stuck(@policy, now) }
-}
-
-// Whether a stuck machine whose paid time is nearly over could go, and leave the minimum.
-spec fn Sizer.has_stuck_surplus(self, now: Moment) -> Bool {
-  @requested() > @policy.min_workers and any _, worker in @workers {
-    not worker.is_retiring
-      and worker.is_stuck(@policy, now)
-      and worker.paid_time_left(@policy, now) <= @policy.retire_window
-  }
-}
-
 // Drains the workers that are over the limit, and those that are surplus and nearly out of paid
 // time. A stuck machine does no work, so if the plan may give up on it, only the minimum needs it.
-fn Sizer.shrink(edit self, may_give_up: Bool, now: Moment) -> List<Text> {
+fn Sizer.shrink(edit self, may_drain_stuck: Bool, now: Moment) -> List<Text> {
   spec before = (old self).requested()
   spec excess = max(before - (old @policy).max_workers, 0)
 
@@ -116,7 +75,7 @@ fn Sizer.shrink(edit self, may_give_up: Bool, now: Moment) -> List<Text> {
   claim min(before, @policy.min_workers) <= @requested() <= @policy.max_workers
   claim result.size >= excess
   claim if (old self).hold(now) is not none {
-    if may_give_up { (old self).are_stuck(result, excess, now) } else { result.size == excess }
+    if may_drain_stuck { (old self).are_stuck(result, excess, now) } else { result.size == excess }
   }
 
   claim result.size == excess
@@ -135,7 +94,7 @@ fn Sizer.shrink(edit self, may_give_up: Bool, now: Moment) -> List<Text> {
 
   claim (old self).are_nearly_unpaid(result, excess, now)
   claim if (old self).capacity_to_keep(now) is some(keep) { not @has_surplus(keep, now) }
-  claim if may_give_up { not @has_stuck_surplus(now) }
+  claim if may_drain_stuck { not @has_stuck_surplus(now) }
   claim if (old self).are_stuck(result, 0, now) {
     total_capacity(@workers, @policy, @speeds, now)
         == total_capacity(old @workers, @policy, @speeds, now)
@@ -172,7 +131,7 @@ fn Sizer.shrink(edit self, may_give_up: Bool, now: Moment) -> List<Text> {
     invariant requested >= min(before, @policy.min_workers)
     invariant drain.size <= excess
       or (keep is some(least) and capacity >= least and requested >= fewest)
-      or (may_give_up and (old self).has_stuck_machine(now))
+      or (may_drain_stuck and (old self).has_stuck_machine(now))
     invariant if keep is none { (old self).are_stuck(drain, excess, now) }
     invariant if (old self).are_stuck(drain, 0, now) {
       capacity == total_capacity(old @workers, @policy, @speeds, now)
@@ -190,7 +149,7 @@ fn Sizer.shrink(edit self, may_give_up: Bool, now: Moment) -> List<Text> {
       }
     }
 
-    invariant if may_give_up and requested > @policy.min_workers {
+    invariant if may_drain_stuck and requested > @policy.min_workers {
       every i in 0..at {
         @workers[order[i]].is_retiring
           or not @workers[order[i]].is_nearly_unpaid(@policy, now)
@@ -207,7 +166,7 @@ fn Sizer.shrink(edit self, may_give_up: Bool, now: Moment) -> List<Text> {
 
     without = capacity - worker.capacity(@policy, @speeds, now)
     is_surplus = if worker.is_stuck(@policy, now) {
-      may_give_up and requested > @policy.min_workers
+      may_drain_stuck and requested > @policy.min_workers
     } else {
       keep is some(least) and without >= least and requested > fewest
     }
