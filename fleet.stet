@@ -12,6 +12,7 @@ part sizing/orders
 part sizing/planning
 part sizing/retirement
 part proofs/boots
+part proofs/drains
 part proofs/minimum
 part proofs/terms
 

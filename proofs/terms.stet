@@ -196,3 +196,34 @@ spec fn Sizer.has_stuck_surplus(self, now: Moment) -> Bool {
       and worker.paid_time_left(@policy, now) <= @policy.retire_window
   }
 }
+
+spec fn Sizer.is_listed_in(self, order: [Text]) -> Bool {
+  every id in order { @workers.has(id) } and every id, _ in @workers { order.has(id) }
+}
+
+// Whether draining these workers is all that has changed, and what that does to the totals.
+spec fn Sizer.has_only_drained(self, before: Sizer, drain: [Text], now: Moment) -> Bool {
+  opaque
+
+  spec capacity = total_capacity(@workers, @policy, @speeds, now)
+  spec capacity_before = total_capacity(before.workers, before.policy, before.speeds, now)
+  identical(self, Sizer { ..before, workers: @workers })
+    and @follows_from(before, [], drain, now)
+    and every id: Text { @workers.has(id) == before.workers.has(id) }
+    and if drain.is_empty() { identical(self, before) }
+    and @workers.size == before.workers.size
+    and @requested() == before.requested() - drain.size
+    and @jobs_under_way() == before.jobs_under_way()
+    and @total_by_guesses() == before.total_by_guesses()
+    and capacity <= capacity_before
+    and @total_tied_up(now) <= before.total_tied_up(now)
+    and every size: Int {
+      @machines_of(size) == before.machines_of(size)
+        and @draining_of(size) >= before.draining_of(size)
+    }
+    and if before.are_stuck(drain, 0, now) {
+      capacity == capacity_before
+        and @total_tied_up(now) == before.total_tied_up(now)
+        and @unclaimed_jobs(now) == before.unclaimed_jobs(now)
+    }
+}

@@ -161,7 +161,7 @@ fn Sizer.resize(edit self, now: Moment) -> Changes {
   hold = @hold(now)
   keep = @capacity_to_keep(now)
   prove if known.has_unheard_worker() { not may_drain_stuck }
-  var drain = @shrink(may_drain_stuck, now)
+  var drain = @shrink(keep, may_drain_stuck, now)
   proof orders_are_not_stuck(known, grown, launch, drain, now)
   proof orders_outlast_drains(known, grown, self, launch, drain, now)
   spec shrunk = self

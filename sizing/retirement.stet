@@ -64,9 +64,10 @@ fn Sizer.retirement_order(self, now: Moment) -> List<Text> {
   })
 }
 
-// Drains the workers that are over the limit, and those that are surplus and nearly out of paid
-// time. A stuck machine does no work, so if the plan may give up on it, only the minimum needs it.
-fn Sizer.shrink(edit self, may_drain_stuck: Bool, now: Moment) -> List<Text> {
+// Drains the workers that are over the limit, and then those that are surplus or stuck.
+fn Sizer.shrink(edit self, keep: i128?, may_drain_stuck: Bool, now: Moment) -> List<Text> {
+  proved require keep == @capacity_to_keep(now)
+
   spec before = (old self).requested()
   spec excess = max(before - (old @policy).max_workers, 0)
 
@@ -80,8 +81,8 @@ fn Sizer.shrink(edit self, may_drain_stuck: Bool, now: Moment) -> List<Text> {
 
   claim result.size == excess
     or (old self).has_stuck_machine(now)
-    or ((old self).capacity_to_keep(now) is some(keep)
-      and total_capacity(@workers, @policy, @speeds, now) >= keep
+    or (keep is some(least)
+      and total_capacity(@workers, @policy, @speeds, now) >= least
       and @requested() >= (old self).jobs_under_way())
   claim @target_capacity(now) <= (old self).target_capacity(now)
   claim @total_by_guesses() == (old self).total_by_guesses()
@@ -93,7 +94,7 @@ fn Sizer.shrink(edit self, may_drain_stuck: Bool, now: Moment) -> List<Text> {
   }
 
   claim (old self).are_nearly_unpaid(result, excess, now)
-  claim if (old self).capacity_to_keep(now) is some(keep) { not @has_surplus(keep, now) }
+  claim if keep is some(least) { not @has_surplus(least, now) }
   claim if may_drain_stuck { not @has_stuck_surplus(now) }
   claim if (old self).are_stuck(result, 0, now) {
     total_capacity(@workers, @policy, @speeds, now)
@@ -105,78 +106,43 @@ fn Sizer.shrink(edit self, may_drain_stuck: Bool, now: Moment) -> List<Text> {
   claim if result.is_empty() { identical(self, old self) }
   claim @follows_from(old self, [], result, now)
 
-  keep = @capacity_to_keep(now)
-
-  // However small the estimate is, there's a use for as many workers as have a job right now. But a
-  // stalled job may never end, and says nothing about the work that's coming.
-  jobs =
-    @workers.count((_, worker) => worker.state() is :busy | :draining and not worker.is_stalled)
-  fewest = max(@policy.min_workers, jobs)
-  var capacity = @capacity(now), requested = @requested()
-  var drain = List<Text>()
-
   order = @retirement_order(now)
+  over_limit = @drain_over_limit(order, now)
+  spec within_limit = self
+
+  // A stuck machine is booting, which holds up the others, so no plan drains both kinds.
+  unneeded = if keep is some(least) {
+    @drain_surplus(order, least, now)
+  } else if may_drain_stuck {
+    @drain_stuck(order, now)
+  } else {
+    List<Text>()
+  }
+
+  proof drains_add_up(old self, within_limit, self, over_limit, unneeded, now)
+  over_limit + unneeded
+}
+
+// Drains as many workers as the fleet is over its maximum, whatever the measurements say.
+fn Sizer.drain_over_limit(edit self, order: [Text], now: Moment) -> List<Text> {
+  proved require @is_listed_in(order)
+  claim @has_only_drained(old self, result, now)
+  claim result.size == max((old self).requested() - @policy.max_workers, 0)
+
+  var requested = @requested(), drain = List<Text>()
   for at, id in order {
-    invariant every other: Text { @workers.has(other) == (old @workers).has(other) }
-    invariant requested == @requested() and requested == before - drain.size
-    invariant capacity == total_capacity(@workers, @policy, @speeds, now)
-    invariant @total_tied_up(now) <= (old self).total_tied_up(now)
-    invariant @total_by_guesses() == (old self).total_by_guesses()
-    invariant capacity <= total_capacity(old @workers, @policy, @speeds, now)
-    invariant every size: Int {
-      @machines_of(size) == (old self).machines_of(size)
-        and @draining_of(size) >= (old self).draining_of(size)
-    }
+    invariant @has_only_drained(old self, drain, now) and requested == @requested()
+    invariant drain.is_empty() or requested >= @policy.max_workers
+    invariant every i in 0..at { @workers[order[i]].is_retiring }
 
-    invariant requested >= min(before, @policy.min_workers)
-    invariant drain.size <= excess
-      or (keep is some(least) and capacity >= least and requested >= fewest)
-      or (may_drain_stuck and (old self).has_stuck_machine(now))
-    invariant if keep is none { (old self).are_stuck(drain, excess, now) }
-    invariant if (old self).are_stuck(drain, 0, now) {
-      capacity == total_capacity(old @workers, @policy, @speeds, now)
-        and @total_tied_up(now) == (old self).total_tied_up(now)
-        and @unclaimed_jobs(now) == (old self).unclaimed_jobs(now)
-    }
+    if requested <= @policy.max_workers { break }
+    if @workers[id].is_retiring { continue }
 
-    invariant fewest == max(@policy.min_workers, @jobs_under_way())
-    invariant (old self).are_nearly_unpaid(drain, excess, now)
-    invariant if keep is some(least) and requested > fewest {
-      every i in 0..at {
-        @workers[order[i]].is_retiring
-          or not @workers[order[i]].is_nearly_unpaid(@policy, now)
-          or capacity - @workers[order[i]].capacity(@policy, @speeds, now) < least
-      }
-    }
-
-    invariant if may_drain_stuck and requested > @policy.min_workers {
-      every i in 0..at {
-        @workers[order[i]].is_retiring
-          or not @workers[order[i]].is_nearly_unpaid(@policy, now)
-          or not @workers[order[i]].is_stuck(@policy, now)
-      }
-    }
-
-    invariant @follows_from(old self, [], drain, now)
-    invariant requested <= @policy.max_workers
-      or every i in 0..at { @workers[order[i]].is_retiring }
-
-    edit worker = @workers[id]
-    if worker.is_retiring { continue }
-
-    without = capacity - worker.capacity(@policy, @speeds, now)
-    is_surplus = if worker.is_stuck(@policy, now) {
-      may_drain_stuck and requested > @policy.min_workers
-    } else {
-      keep is some(least) and without >= least and requested > fewest
-    }
-
-    if requested > @policy.max_workers or (is_surplus and worker.is_nearly_unpaid(@policy, now)) {
-      worker.is_retiring = true
-      capacity = without
-      requested -= 1
-      drain.push(id)
-    }
+    spec was = self
+    @retire(id)
+    proof drains_add_up(old self, was, self, drain, [id], now)
+    requested -= 1
+    drain.push(id)
   }
 
   // The order names every worker, so one pass is enough to get under the limit.
@@ -184,4 +150,95 @@ fn Sizer.shrink(edit self, may_drain_stuck: Bool, now: Moment) -> List<Text> {
     or every id, worker in @workers { order.has(id) and worker.is_retiring }
 
   drain
+}
+
+// Drains the workers that are nearly out of paid time, as long as enough workers and capacity stay.
+fn Sizer.drain_surplus(edit self, order: [Text], keep: i128, now: Moment) -> List<Text> {
+  proved require @is_listed_in(order)
+  claim @has_only_drained(old self, result, now) and (old self).are_nearly_unpaid(result, 0, now)
+  claim result.is_empty()
+    or (total_capacity(@workers, @policy, @speeds, now) >= keep
+      and @requested() >= max(@policy.min_workers, (old self).jobs_under_way()))
+  claim not @has_surplus(keep, now)
+
+  // However small the estimate is, there's a use for as many workers as have a job right now. But a
+  // stalled job may never end, and says nothing about the work that's coming.
+  jobs =
+    @workers.count((_, worker) => worker.state() is :busy | :draining and not worker.is_stalled)
+  fewest = max(@policy.min_workers, jobs)
+  var capacity = @capacity(now), requested = @requested(), drain = List<Text>()
+  for at, id in order {
+    invariant @has_only_drained(old self, drain, now) and requested == @requested()
+    invariant (old self).are_nearly_unpaid(drain, 0, now)
+    invariant capacity == total_capacity(@workers, @policy, @speeds, now)
+    invariant fewest == max(@policy.min_workers, @jobs_under_way())
+    invariant drain.is_empty() or (capacity >= keep and requested >= fewest)
+    invariant every i in 0..at {
+      @workers[order[i]].is_retiring
+        or not @workers[order[i]].is_nearly_unpaid(@policy, now)
+        or capacity - @workers[order[i]].capacity(@policy, @speeds, now) < keep
+    }
+
+    if requested <= fewest { break }
+    worker = @workers[id]
+    if worker.is_retiring or not worker.is_nearly_unpaid(@policy, now) { continue }
+    without = capacity - worker.capacity(@policy, @speeds, now)
+    if without < keep { continue }
+
+    spec was = self
+    @retire(id)
+    proof drains_add_up(old self, was, self, drain, [id], now)
+    capacity = without
+    requested -= 1
+    drain.push(id)
+  }
+
+  drain
+}
+
+// Drains the stuck machines that are nearly out of paid time. They do no work, so only the minimum
+// needs them.
+fn Sizer.drain_stuck(edit self, order: [Text], now: Moment) -> List<Text> {
+  proved require @is_listed_in(order)
+  claim @has_only_drained(old self, result, now) and (old self).are_nearly_unpaid(result, 0, now)
+  claim (old self).are_stuck(result, 0, now)
+  claim result.is_empty() or @requested() >= @policy.min_workers
+  claim not @has_stuck_surplus(now)
+
+  var requested = @requested(), drain = List<Text>()
+  for at, id in order {
+    invariant @has_only_drained(old self, drain, now) and requested == @requested()
+    invariant (old self).are_nearly_unpaid(drain, 0, now) and (old self).are_stuck(drain, 0, now)
+    invariant drain.is_empty() or requested >= @policy.min_workers
+    invariant every i in 0..at {
+      @workers[order[i]].is_retiring
+        or not @workers[order[i]].is_nearly_unpaid(@policy, now)
+        or not @workers[order[i]].is_stuck(@policy, now)
+    }
+
+    if requested <= @policy.min_workers { break }
+    worker = @workers[id]
+    if worker.is_retiring or not worker.is_stuck(@policy, now) { continue }
+    if not worker.is_nearly_unpaid(@policy, now) { continue }
+
+    spec was = self
+    @retire(id)
+    proof drains_add_up(old self, was, self, drain, [id], now)
+    requested -= 1
+    drain.push(id)
+  }
+
+  drain
+}
+
+fn Sizer.retire(edit self, id: Text) {
+  proved require @workers.get(id) is some(worker) and not worker.is_retiring
+  claim every now: Moment { @has_only_drained(old self, [id], now) }
+  claim every now: Moment {
+    total_capacity(@workers, @policy, @speeds, now)
+      == total_capacity(old @workers, @policy, @speeds, now)
+        - (old @workers)[id].capacity(@policy, @speeds, now)
+  }
+
+  @workers[id].is_retiring = true
 }
