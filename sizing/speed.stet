@@ -2,8 +2,11 @@
 // night would make the machines look slow.
 //
 // Reports can't tell how long a job took between two of them, so they give two readings. The speed
-// only rises to the cautious one, and only falls to the hopeful one. They agree for workers that
-// are kept busy, and light work moves them apart, which leaves the speed as it was.
+// rises only to the cautious one, and falls to the hopeful one. They agree for workers that are
+// kept busy, and light work moves them apart, which leaves the speed as it was.
+//
+// It also falls to the pace of workers that have been kept busy for two periods. Then both readings
+// start again from that.
 
 part pace
 
@@ -27,7 +30,11 @@ fn Tally.add(edit self, jobs: F64, hours: F64) {
   @hours += hours
 }
 
-fn rate_of(a: Tally, b: Tally) -> F64 { (a.jobs + b.jobs) / (a.hours + b.hours) }
+fn Tally.plus(self, other: Tally) -> Tally {
+  Tally { jobs: @jobs + other.jobs, hours: @hours + other.hours }
+}
+
+fn Tally.rate(self) -> F64 { @jobs / @hours }
 
 data Batch {
   // The jobs that have a longest time, over that time.
@@ -35,6 +42,16 @@ data Batch {
   // Those and the untimed ones, over the busy time. When jobs come at random, those that the
   // reports miss make up for the short ones that they catch.
   hopeful: Tally = Tally {},
+}
+
+fn Batch.file(edit self, sample: Sample, estimate: F64, measure_over: Duration) {
+  if sample.longest_hours is some(longest_hours) {
+    @cautious.add(sample.jobs, longest_hours)
+    @hopeful.add(sample.jobs, sample.busy_hours)
+  } else {
+    @hopeful.hours += sample.busy_hours
+    @hopeful.jobs += min(sample.jobs, @room_for_untimed(estimate, measure_over))
+  }
 }
 
 // A whole night's untimed jobs would hide, well into the morning, that the machines are slower than
@@ -98,29 +115,33 @@ pub fn Speed.add(edit self, sample: Sample, at: Moment, measure_over: Duration) 
         or (sample.kept_busy_for is not none and @estimate < old @estimate))
   }
 
-  claim if @estimate > old @estimate { @estimate <= rate_of(@full.cautious, @filling.cautious) }
+  claim if @estimate > old @estimate { @estimate <= @full.cautious.plus(@filling.cautious).rate() }
 
-  if sample.longest_hours is some(longest_hours) {
-    @filling.cautious.add(sample.jobs, longest_hours)
-    @filling.hopeful.add(sample.jobs, sample.busy_hours)
-  } else {
-    @filling.hopeful.hours += sample.busy_hours
-    @filling.hopeful.jobs += min(sample.jobs, @filling.room_for_untimed(@estimate, measure_over))
-  }
-
+  @filling.file(sample, @estimate, measure_over)
   @extend_run(sample, at, measure_over)
   if sample.busy_hours == 0.0 { return }
   @count_sighting(at, measure_over)
+  @follow_readings(may_rise: sample.longest_hours is not none)
+  @follow_steady_pace(measure_over)
+}
 
-  cautious = rate_of(@full.cautious, @filling.cautious)
-  hopeful = rate_of(@full.hopeful, @filling.hopeful)
-  if sample.longest_hours is not none and cautious > @estimate { @estimate = cautious }
+fn Speed.follow_readings(edit self, may_rise: Bool) {
+  cautious = @full.cautious.plus(@filling.cautious).rate()
+  hopeful = @full.hopeful.plus(@filling.hopeful).rate()
+  if may_rise and cautious > @estimate { @estimate = cautious }
   if hopeful < @estimate { @estimate = hopeful }
+}
 
-  // A few workers take a long time to fill two batches, and until then quick jobs that are long
-  // over would outweigh theirs. So the readings start again from what they've just done.
+// A few workers take a long time to fill two batches, and until then quick jobs that are long over
+// would outweigh theirs. So the readings start again from what they've just done.
+fn Speed.follow_steady_pace(edit self, measure_over: Duration) {
+  claim identical(self, old self)
+    or (old @run is not none
+      and @estimate < old @estimate
+      and @estimate <= @full.cautious.plus(@filling.cautious).rate())
+
   steady = @run?.tally(measure_over) else return
-  pace = rate_of(steady, Tally {})
+  pace = steady.rate()
   if 0.0 < pace * pace_tolerance < @estimate {
     prove pace < @estimate
     self = Speed { estimate: pace, full: Batch { cautious: steady, hopeful: steady }, run: @run }
