@@ -11,15 +11,17 @@ part sizing/growth
 part sizing/orders
 part sizing/planning
 part sizing/retirement
-part proofs/boots
-part proofs/drains
+part proofs/changes
+part proofs/deciding_twice
 part proofs/minimum
 part proofs/terms
 
+import ./proofs/mixes { after_order, best_mix, bounds_of_best_mix }
+import ./proofs/rounding { more_time_does_no_less }
 import ./sizing/demand { Demand, QueueReport }
 import ./sizing/offers {
-  Aim, Offer, Work, after_order, best_mix, bounds_of_best_mix, choose, choose_for_minimum,
-  find_cheapest, jobs_in, more_time_does_no_less, most_work, work_in, work_of, work_per_job,
+  Aim, Offer, Work, choose, choose_for_minimum, find_cheapest, jobs_in, most_work, work_in, work_of,
+  work_per_job,
 }
 import ./sizing/pauses { Pauses }
 import ./sizing/plan { Hold, Order, PausedSize, Plan }

@@ -1,4 +1,4 @@
-// Why there's always a size to fill the minimum with. This file is only here for its proofs.
+// Why there's always a size to fill the minimum with.
 
 part of fleet
 

@@ -1,14 +1,16 @@
 // Chooses which size of machine to order next.
 
-part mixes
-
+import ../proofs/mixes {
+  after_order, available, best_bar, best_bar_is_best, best_mix, ceiling, lowering_the_bar,
+  one_size_does_no_more, order_gives_up_nothing, size_is_under_ceiling,
+}
 import ./policy { MachineSize }
 import ./speed { hours_in }
 
 // Work is counted in thousandths of a job. Estimates are floats, but in whole numbers, totals are
 // exact, so rounding can't bring back a shortage that has been covered.
 pub const work_per_job = 1000
-const max_work = 1 << 62
+pub const max_work = 1 << 62
 pub type Work = Int where 0 <= it <= max_work
 
 // An estimate past `max_work` is more than any fleet could do, so it stops there.
@@ -18,40 +20,6 @@ pub fn work_of(jobs: F64) -> Work {
 
 pub fn work_in(time: Duration, jobs_per_hour: F64) -> Work {
   work_of(jobs_per_hour * hours_in(time))
-}
-
-// Rounding never makes a longer time worth less work, whatever the speed is.
-pub proof fn more_time_does_no_less(less: Duration, more: Duration, jobs_per_hour: F64) {
-  require 0s < less <= more
-
-  claim work_in(less, jobs_per_hour) <= work_in(more, jobs_per_hour)
-
-  prove 1e-10 <= hours_in(less) <= hours_in(more) and hours_in(more) <= 1e9
-
-  spec few = jobs_per_hour * hours_in(less)
-  spec many = jobs_per_hour * hours_in(more)
-  if jobs_per_hour > 0.0 {
-    prove 0.0 <= few <= many
-    more_jobs_are_no_less_work(few, many)
-  } else {
-    prove not (few > 0.0)
-    prove work_of(few) == 0
-  }
-}
-
-proof fn more_jobs_are_no_less_work(few: F64, many: F64) {
-  require 0.0 <= few <= many
-
-  claim work_of(few) <= work_of(many)
-
-  if many < 1e17 {
-    prove 0.0 <= few * 1000.0 <= many * 1000.0 and many * 1000.0 <= 1e21
-    prove (few * 1000.0).round() <= (many * 1000.0).round()
-  } else {
-    prove many * 1000.0 >= 1e19
-    prove (many * 1000.0).round() >= 1e19
-    prove work_of(many) == max_work
-  }
 }
 
 pub fn jobs_in(work: i128) -> F64 { F64(work) / F64(work_per_job) }
@@ -152,7 +120,7 @@ pub fn most_work(offers: [Offer], slots: Int) -> i128 {
     invariant 0 <= level <= max_work and work == ceiling(fastest_first[..at], slots - left, level)
     invariant every i in at..fastest_first.size { fastest_first[i].work <= level }
     invariant if left > 0 {
-      slots - left == fastest_first[..at].sum(taken => taken.available())
+      slots - left == fastest_first[..at].sum(taken => available(taken))
         and every taken in fastest_first[..at] { taken.work >= level }
     }
 

@@ -175,82 +175,3 @@ fn Sizer.resize(edit self, now: Moment) -> Changes {
 
   Changes { launch, drain, hold, wants_a_size: growth.wants_a_size }
 }
-
-// A machine that has only just been ordered isn't stuck.
-proof fn orders_are_not_stuck(
-  before: Sizer,
-  grown: Sizer,
-  launch: [Order],
-  drain: [Text],
-  now: Moment,
-) {
-  require identical(grown.policy, before.policy) and grown.follows_from(before, launch, [], now)
-
-  claim grown.has_stuck_machine(now) == before.has_stuck_machine(now)
-  claim every apart_from: Int {
-    grown.are_stuck(drain, apart_from, now) == before.are_stuck(drain, apart_from, now)
-  }
-}
-
-// So a plan that gives up on stuck machines keeps all of its own orders.
-proof fn orders_outlast_drains(
-  before: Sizer,
-  grown: Sizer,
-  after: Sizer,
-  launch: [Order],
-  drain: [Text],
-  now: Moment,
-) {
-  require identical(grown.policy, before.policy) and identical(after.policy, before.policy)
-  require grown.follows_from(before, launch, [], now) and after.follows_from(grown, [], drain, now)
-  require launch.is_empty() or before.are_stuck(drain, 0, now)
-
-  claim after.follows_from(before, launch, drain, now)
-  claim every order in launch { after.workers.get(order.id) == grown.workers.get(order.id) }
-  claim launch.is_empty() or after.has_unheard_worker()
-
-  prove every id in drain { before.workers.has(id) }
-  prove launch.is_empty() or after.has_ordered(launch[0], now)
-}
-
-proof fn exchange_follows_drains(
-  before: Sizer,
-  shrunk: Sizer,
-  after: Sizer,
-  drain: [Text],
-  exchange: Exchange,
-  now: Moment,
-) {
-  require identical(shrunk.policy, before.policy) and identical(after.policy, before.policy)
-  require shrunk.follows_from(before, [], drain, now)
-  require after.follows_from(shrunk, [exchange.ordered], [exchange.retired], now)
-  require not before.has_stuck_machine(now)
-
-  claim after.follows_from(before, [exchange.ordered], drain + [exchange.retired], now)
-  claim not after.has_stuck_machine(now)
-
-  prove every id: Text { shrunk.workers.has(id) == before.workers.has(id) }
-  prove not drain.has(exchange.retired)
-}
-
-// Orders and drains change no report, so they bring no new stall or failure, and don't set the
-// clock back.
-proof fn changes_bring_no_news(before: Sizer, after: Sizer, changes: Changes, now: Moment) {
-  require identical(after, Sizer {
-    ..before,
-    workers: after.workers,
-    next_number: after.next_number,
-  })
-
-  require after.follows_from(before, changes.launch, changes.drain, now)
-  require before.is_up_to_date(now)
-
-  claim after.is_up_to_date(now)
-  claim if before.has_no_reports() { after.has_no_reports() }
-
-  prove every id, worker in after.workers {
-    (worker.latest is none and worker.ready_at >= now)
-      or (before.workers.get(id) is some(was)
-        and worker == Worker { ..was, is_retiring: worker.is_retiring })
-  }
-}

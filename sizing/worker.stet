@@ -2,8 +2,9 @@
 
 part capacity, paid_time
 
+import ../proofs/rounding { more_time_does_no_less }
 import ./demand { Demand }
-import ./offers { Work, more_time_does_no_less, work_in, work_per_job }
+import ./offers { Work, work_in, work_per_job }
 import ./policy { Policy }
 import ./speed { Sample, Speed }
 import ./stalls { Activity, ends_stall }

@@ -1,7 +1,15 @@
-// A law about two plans, which needs the Sizer's own estimates. This file is only here for its
-// proofs.
+// The two laws about deciding twice: at the same moment, and after the queue's next report.
 
 part of fleet
+
+// A shortage that has been ordered for is not ordered for again, though no machine has come up.
+pub fn deciding_again_adds_nothing(edit sizer: Sizer, now: Moment) -> Bool {
+  claim result
+
+  first = sizer.decide(now)
+  second = sizer.decide(now)
+  second.requested <= first.requested and (first.launch.is_empty() or second.launch.is_empty())
+}
 
 // The queue goes on reporting a backlog all through the boot of the machines that were ordered for
 // it. While it needs no more than the first plan provided, and no worker is lost or newly

@@ -1,9 +1,9 @@
-// The most work that any mix of the open sizes could do. This file is only here for proofs.
+// The most work that any mix of the open sizes could do.
 
-part of offers
+import ../sizing/offers { Offer, max_work }
 
-pub spec fn Offer.available(self) -> Int {
-  if @is_paused { 0 } else { max(@room, 0) }
+pub spec fn available(offer: Offer) -> Int {
+  if offer.is_paused { 0 } else { max(offer.room, 0) }
 }
 
 // No mix of `slots` machines does more work than this, as `no_mix_does_more` shows.
@@ -15,24 +15,24 @@ pub spec fn best_mix(offers: [Offer], slots: Int) -> Int {
 
 // Whatever the bar is, a mix does no more than that for each slot, and what its machines do above
 // it.
-spec fn ceiling(offers: [Offer], slots: Int, bar: Int) -> Int {
+pub spec fn ceiling(offers: [Offer], slots: Int, bar: Int) -> Int {
   slots * bar + work_above(offers, bar)
 }
 
 spec fn work_above(offers: [Offer], bar: Int) -> Int {
   claim result >= 0
 
-  offers.sum(offer => offer.work_above(bar))
+  offers.sum(offer => size_work_above(offer, bar))
 }
 
-spec fn Offer.work_above(self, bar: Int) -> Int {
+spec fn size_work_above(offer: Offer, bar: Int) -> Int {
   claim result >= 0
 
-  if @work > bar { @available() * (@work - bar) } else { 0 }
+  if offer.work > bar { available(offer) * (offer.work - bar) } else { 0 }
 }
 
 // The bar that gives the lowest ceiling.
-spec fn best_bar(offers: [Offer], slots: Int, highest: Int) -> Int {
+pub spec fn best_bar(offers: [Offer], slots: Int, highest: Int) -> Int {
   opaque
 
   claim 0 <= result <= max(highest, 0)
@@ -42,7 +42,7 @@ spec fn best_bar(offers: [Offer], slots: Int, highest: Int) -> Int {
   if ceiling(offers, slots, highest) < ceiling(offers, slots, lower) { highest } else { lower }
 }
 
-proof fn best_bar_is_best(offers: [Offer], slots: Int, highest: Int, bar: Int) {
+pub proof fn best_bar_is_best(offers: [Offer], slots: Int, highest: Int, bar: Int) {
   require 0 <= bar <= highest
 
   claim ceiling(offers, slots, best_bar(offers, slots, highest)) <= ceiling(offers, slots, bar)
@@ -59,7 +59,7 @@ spec fn work_of_mix(offers: [Offer], mix: [Int]) -> Int {
 
 pub proof fn no_mix_does_more(offers: [Offer], slots: Int, mix: [Int]) {
   require mix.size == offers.size and mix.sum() <= slots
-  require every at, count in mix { 0 <= count <= offers[at].available() }
+  require every at, count in mix { 0 <= count <= available(offers[at]) }
 
   claim work_of_mix(offers, mix) <= best_mix(offers, slots)
 
@@ -69,7 +69,7 @@ pub proof fn no_mix_does_more(offers: [Offer], slots: Int, mix: [Int]) {
 
 proof fn mix_is_under_ceiling(offers: [Offer], mix: [Int], bar: Int) {
   require mix.size == offers.size
-  require every at, count in mix { 0 <= count <= offers[at].available() }
+  require every at, count in mix { 0 <= count <= available(offers[at]) }
 
   claim work_of_mix(offers, mix) <= ceiling(offers, mix.sum(), bar)
 
@@ -80,23 +80,23 @@ proof fn mix_is_under_ceiling(offers: [Offer], mix: [Int], bar: Int) {
   }
 }
 
-proof fn size_is_under_ceiling(offer: Offer, count: Int, bar: Int) {
-  require 0 <= count <= offer.available()
+pub proof fn size_is_under_ceiling(offer: Offer, count: Int, bar: Int) {
+  require 0 <= count <= available(offer)
 
-  claim count * offer.work <= count * bar + offer.work_above(bar)
+  claim count * offer.work <= count * bar + size_work_above(offer, bar)
 }
 
-proof fn lowering_the_bar(offers: [Offer], high: Int, low: Int) {
+pub proof fn lowering_the_bar(offers: [Offer], high: Int, low: Int) {
   require low <= high and every offer in offers { offer.work >= high }
 
   claim work_above(offers, low)
-    == work_above(offers, high) + offers.sum(offer => offer.available()) * (high - low)
+    == work_above(offers, high) + offers.sum(offer => available(offer)) * (high - low)
 
   if offers.size > 0 { lowering_the_bar(offers[..offers.size - 1], high, low) }
 }
 
-proof fn one_size_does_no_more(offers: [Offer], at: Int, slots: Int) {
-  require 0 <= at < offers.size and 0 <= slots <= offers[at].available()
+pub proof fn one_size_does_no_more(offers: [Offer], at: Int, slots: Int) {
+  require 0 <= at < offers.size and 0 <= slots <= available(offers[at])
 
   claim slots * offers[at].work <= best_mix(offers, slots)
 }
@@ -121,7 +121,7 @@ pub spec fn after_order(offers: [Offer], at: Int) -> [Offer] {
 
 // An order gives up nothing that the shortage needs, if it's for the fastest open size or the other
 // slots could do the rest.
-proof fn order_gives_up_nothing(offers: [Offer], at: Int, slots: Int, shortage: Int) {
+pub proof fn order_gives_up_nothing(offers: [Offer], at: Int, slots: Int, shortage: Int) {
   require 0 <= at < offers.size and offers[at].is_open() and slots > 0
   require shortage <= offers[at].work + best_mix(offers, slots - 1)
     or every offer in offers { not offer.is_open() or offer.work <= offers[at].work }
@@ -131,7 +131,7 @@ proof fn order_gives_up_nothing(offers: [Offer], at: Int, slots: Int, shortage: 
   claim min(shortage, best_mix(offers, slots)) <= work + best_mix(rest, slots - 1)
 
   spec bar = best_bar(rest, slots - 1, max_work)
-  prove rest[at].work_above(bar) == offers[at].work_above(bar) - max(work - bar, 0)
+  prove size_work_above(rest[at], bar) == size_work_above(offers[at], bar) - max(work - bar, 0)
   prove work_above(rest, bar) == work_above(offers, bar) - max(work - bar, 0)
   prove best_mix(rest, slots - 1) == ceiling(rest, slots - 1, bar)
   best_bar_is_best(offers, slots, max_work, bar)
