@@ -241,6 +241,7 @@ export fn Sizer.decide(edit self, now: Moment) -> Plan {
 
   // Without current measurements, only what's over the limit is drained.
   claim if not (old self).has_current_reports(now) { result.drain.size == excess }
+  claim if not known.is_measured(now) { result.drain.size == excess }
 
   // Nothing from before the clock was set back is left to look fresh when it catches up.
   claim if old @decided_at is some(then) and then - now > @policy.stale_after { @has_no_reports() }

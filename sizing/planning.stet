@@ -106,7 +106,7 @@ fn Sizer.resize(edit self, now: Moment) -> Changes {
   claim result.launch.is_empty()
     or @workers.size <= @policy.max_workers
     or @requested() == @policy.min_workers
-  claim if not known.has_current_reports(now) { result.drain.size == excess }
+  claim if not known.is_measured(now) { result.drain.size == excess }
 
   claim @requested() <= before
     or before < @policy.min_workers
