@@ -1,16 +1,17 @@
 # fleet
 
-Decides when to add or retire workers. A Go controller reports the queue's depth, the finished jobs
-and each worker's state, and gets back a plan: which machines to launch, drain and stop. The
-controller keeps the clock and makes the cloud requests.
+This library tells a Go program when to add or retire the workers that serve a job queue. Your
+program, the controller, reports the queue's depth, the finished jobs and each worker's state. It
+gets back a plan that says which machines to launch, which to drain of their jobs and which to stop.
+The controller keeps the clock and makes the cloud requests.
 
-It grows to clear the backlog within the time that you set, allowing for boot delays, and picks
-sizes by their measured speed and their price. It shrinks at the end of a paid period, idle workers
-first, and only on fresh measurements. When the cloud can't supply a size, it orders another. When
-a machine never finishes booting, it retires it.
+The fleet grows to clear a backlog within the time that you set, allowing for boot delays, and sizes
+are picked by their measured speed and their price. It shrinks as paid periods end, and only on
+fresh measurements. Before you rely on it, read [what can make jobs late or cost
+money](#what-can-make-jobs-late-or-cost-money).
 
 ## Build it, and watch a day
-You need Go 1.24 or later, and a C compiler for cgo.
+You need Stet, Go 1.24 or later, and a C compiler for cgo.
 
     stet release fleet.stet --lib c -o hosts/go/lib
     cd hosts/go
@@ -18,10 +19,11 @@ You need Go 1.24 or later, and a C compiler for cgo.
 
 The demo runs [a small controller](hosts/go/demo/controller.go), which you can copy, against a
 pretend cloud. The day has a batch of jobs at 08:00, large machines sold out from 12:00 to 15:00, a
-worker that hangs for two hours from 13:30, and a monitoring outage in the evening.
+worker that hangs for two hours from 13:30, and a monitoring outage in the evening. Its figures vary
+between runs. The sold-out hours may show no pause, since that takes an order for a large machine.
 
 ## Call it from Go
-Add `require fleet v0.0.0` and `replace fleet => PATH/hosts/go` to your go.mod.
+Once the library is built, save this as main.go in a new folder.
 
 ```go
 package main
@@ -46,11 +48,11 @@ func main() {
 		ClearWithin:     20 * time.Minute, // How soon a backlog should be gone.
 		MeasureOver:     5 * time.Minute,  // Several times as long as a job.
 		StaleAfter:      2 * time.Minute,  // Several times the gap between reports.
-		LostAfter:       10 * time.Minute, // A silent worker stops counting after this.
-		StopTime:        time.Minute,      // About two ticks: one to drain, and one to stop.
-		RetireWindow:    5 * time.Minute,  // Longer than a tick, or the window can be missed.
+		LostAfter:       10 * time.Minute, // How long to count on a silent worker.
+		StopTime:        time.Minute,      // About two plans: one to drain, and one to stop.
+		RetireWindow:    5 * time.Minute,  // Longer than the gap between plans, or it can be missed.
 		HeadroomPercent: 20,
-		RetryAfter:      5 * time.Minute, // A size's first pause, when an order for it fails.
+		RetryAfter:      5 * time.Minute, // How long to avoid a size when an order for it fails.
 	})
 	if err != nil {
 		log.Fatal(err)
@@ -68,311 +70,221 @@ func main() {
 		}
 		fmt.Println(len(plan.Launch), "to launch,", plan.Requested, "requested")
 	}
-	// 2 to launch, 2 requested
-	// 0 to launch, 2 requested
 }
 ```
+
+Run it there, with the path of this project in place of `PROJECT`.
+
+    go mod init example
+    go mod edit -require fleet@v0.0.0 -replace fleet=PROJECT/hosts/go
+    go run .
+
+It prints two plans. The second orders nothing, because the first one's machines already count.
+
+```text
+2 to launch, 2 requested
+0 to launch, 2 requested
+```
+
+A real controller makes these calls. [types.go](hosts/go/types.go) describes every field.
 
 | When | Call |
 |-|-|
 | The controller starts | `Adopt` for every machine that exists, before the first `Decide` |
 | A measurement comes | `ReportQueue` or `ReportWorker`, with a `now` that's read after it. If none comes, call nothing |
+| A machine is booting | `ReportWorker` with `Booting`, from its launch on, even if it can't report for itself |
 | A machine that exists gets `ErrUnknownWorker` | `Adopt`, once the cloud lists it |
 | Each tick, such as every 30 s | `Decide`, and carry out its `Launch`, `Drain`, `DrainAgain` and `Stop` |
 | The cloud refuses an order | `ReportRefusal` |
 | A machine is stopped or dead | `Remove` |
 
-Watch `Plan.Lost`, since one silent worker holds up all shrinking until it reports or is removed.
-`Plan.Hold` says what's holding it up.
+A worker must report `Drained` only once it has no job and will take no more. Have someone look into
+the workers in `Plan.Lost` and `Plan.Stalled`. If the fleet isn't shrinking, `Plan.Hold` says why.
 
-Watch `Plan.Stalled` too. It names each worker, busy or draining, whose job has lasted longer than
-`LostAfter` and than five jobs should, until that job ends or the worker is lost or removed. No
-worker is stopped for being stalled, since its job may only be long. So you pay for one that has
-hung until you end its job, or stop the machine and call `Remove`. It also names a worker that
-[takes no jobs](#when-a-worker-takes-no-jobs).
+A bad policy or report is refused with an error. That includes a guess of over a million million
+jobs an hour, a negative `Limit` or `RetryAfter`, and limits on every size that add up to less than
+`MinWorkers`. The Go package also checks times, states and text.
 
-A worker must report `Drained` only once it has no job and will take no more.
-[types.go](hosts/go/types.go) describes every field, and [NOTES.md](NOTES.md) has the finer rules.
-
-## When a worker takes no jobs
-**A worker is also stalled once, for over `LostAfter`, unbroken reports have shown jobs waiting
-while it had none and finished none.** That time begins at an `Idle` report, and a reboot doesn't
-start it again. An empty queue does, and so does a gap of over `StaleAfter` in the worker's reports
-or the queue's.
-
-Until it has a job, finishes one or has drained, it adds no capacity, isn't expected to take a job,
-and is named in `Plan.Stalled` unless it's lost. So the backlog gets other machines. It can be
-retired as surplus, though not while it or another worker is booting.
-
-**The limit** is that reports can't say whose fault it is. Jobs that no worker can take stall each
-new machine in turn, and may grow the fleet to its maximum.
-
-## When a machine is stuck in its boot
-**A machine is stuck while it's lost and still booting,** which is once it's more than `LostAfter`
-late, whether it was ordered, was adopted or is rebooting. If it comes up before it's retired, it's
-an ordinary worker again.
-
-- **It's drained within `RetireWindow` of the end of its paid time.** It does no work, so no backlog
-  or job keeps it, and nor does its own boot or another machine's.
-- **It stays if `MinWorkers` needs it,** counting the plan's own orders. Where only some can go, the
-  usual order of retiring decides. Nothing is ordered in exchange for it.
-- **It holds up the workers that aren't stuck,** up to and including the plan that drains it, whose
-  `Hold` is still `WorkerBooting`. They can go from the next plan on.
-- **Then it's like any other retired worker.** It's named in `DrainAgain` and `Lost` while it's
-  booting, and in `Stop` once it reports `Drained`. Retiring it is no new failure, and pauses
-  nothing.
-
-With the policy above, a small machine that's launched at 08:00 is stuck from just after 08:12, and
-drained at 08:54. Your controller has two parts to play:
-
-- **Keep reporting `Booting` for each machine, from its launch.** Missing or stale measurements
-  never shrink the fleet. So a stuck machine stays while its own report, the queue's or that of any
-  worker in service is missing or stale, even one that was ordered a tick ago. It also waits for two
-  unbroken periods of the queue's reports. If that makes it miss its window, it waits for the next.
-- **Finish the drain.** A stuck machine may never answer, and you pay for it until it's stopped.
-  Once you've made sure that it can take no job, report it `Drained`, or stop it and call `Remove`.
-
-## When a size is sold out, or at your quota
-**Plans choose among the open sizes.** A size is open if it isn't paused and is under its limit,
-counting the plan's own orders. That goes for shortages, the minimum and exchanges. If any mix of
-open sizes would cover the need, within all your limits and one machine for each waiting job, the
-plan covers it. Otherwise it gets the most capacity that it can.
-
-**An order fails,** once at most, if its machine has never come up, which means reported any state
-but `Booting`, and one of these happens:
-
-- You call `ReportRefusal`, and the machine leaves the fleet. That's an error, and changes nothing,
-  for one that was adopted or has come up (`ErrNotAwaited`), or isn't in the fleet
-  (`ErrUnknownWorker`).
-- A plan finds the machine lost. That plan already orders around it, and the machine stays in the
-  fleet as lost.
-
-`Remove` is never a failure, and an adopted machine has no order to fail.
-
-**A failure pauses its size** for `RetryAfter`, and it can be ordered again at exactly the pause's
-end. A failure during a pause changes nothing about it. Each later pause is twice the one before, up
-to eight times `RetryAfter`: 5, 10, 20, 40 and 40 minutes above. That starts again once a machine of
-that size comes up that was ordered after its latest pause began, though a pause always runs to its
-end. A restart, or a clock that's set back, forgets pauses and their doubling. With a `RetryAfter`
-of 0, there are no pauses.
-
-**A size's `Limit`** counts all of its machines in the fleet: booting, draining, lost and adopted
-ones too. Being over it drains nothing, and 0 means no limit. A policy is refused if a limit or
-`RetryAfter` is negative, or if every size has a limit and they add up to less than `MinWorkers`.
-
-**The minimum outranks both.** Below it, with no size open, a plan still orders just enough to reach
-it. It takes a paused size that's under its limit or, failing that, any size that's under its limit
-without its draining machines. Among those it takes the cheapest by the hour, and then the first in
-the policy. So while the cloud refuses everything, every plan orders the minimum again.
-
-**The plan tells you.** `Plan.Paused` lists the paused sizes in the policy's order, each with the
-end of its pause. `Plan.WantsASize` is true if the plan would have ordered another machine for a
-shortage, but no size was open.
-
-Small machines that stand in for large ones can fill `MaxWorkers`. They aren't exchanged for large
-ones when those are back, so a backlog that they can't keep up with is late. To keep room for large
-ones, give small a `Limit`.
-
-## Long jobs
-**A busy worker is counted on for no more waiting jobs than it's due to start within
-`ClearWithin`.** Its own job is due one job's time, at its size's measured speed, after the first
-report that found it, or now if it's overdue but not stalled. Each later one takes one job's time,
-and a start at exactly `ClearWithin` is in time. But a worker that's found at its job after the
-queue's latest report counts in full, since that may be one of the jobs that were counted.
-
-So a worker that has just begun a 15-minute job is good for one more in 20 minutes, and behind
-longer jobs, nearly every waiting job gets a machine. The busy workers still count in full for the
-jobs that are expected, so steady traffic keeps no crowd of idle machines. They're also still in
-`CapacityJobs`, so a plan can launch machines though that's above `NeededJobs`.
-
-**The limit** is that reports can't say when a job will really end. If it runs longer than most, a
-job that was left to its worker waits until it ends or stalls. If it ends early, or began before a
-restart of the controller, a machine may be ordered that wasn't needed.
-
-## How speed is measured
-**A size's speed rises only as far as the reports prove, and falls as soon as they suggest it.**
-
-- **To raise it,** jobs count only if the report before or after their finish found the worker busy,
-  and they're charged all the time that they could have taken, back to the last idle report. Jobs
-  that came and went between two idle reports never raise it, and nor does one that began before a
-  restart, or in a silence longer than `StaleAfter`.
-- **To lower it,** a busy report counts as work until the next report. The jobs that can't raise
-  it are set against that time, so light traffic at random roughly evens out. No more than twice
-  `MeasureOver` of such work is kept in hand for later.
-- **A steady pace outweighs the past.** Once a size's workers have all been busy for two periods of
-  `MeasureOver`, each finishing a job at least every `StaleAfter`, its speed is no more than a tenth
-  above their pace. One worker is enough. So a batch of quick jobs leaves the next one short of
-  machines for about that long. If the next one's jobs are longer than `StaleAfter`, the quick ones
-  only give way once up to 120 reports have shown those finishing.
-- **A job is measured when it ends.** Until then it doesn't change the speed. But once it has lasted
-  longer than `LostAfter`, and than five jobs should, its worker is stalled and adds no capacity.
-
-So workers that are kept busy correct a guess either way, and so do long jobs, whatever the queue's
-depth. A night of jobs that come and go between reports leaves the speed as it was. Arrivals count
-every job.
-
-**The limit** is that reports can't tell how long a job took between two of them. Where that leaves
-doubt, you get too many machines:
-
-- If the reports always catch a short scheduled job running, it looks like a long one. A 2-second
-  job that's caught each minute reads as 120 an hour instead of 1,800, and a backlog that needs 23
-  more machines gets 99. The speed recovers once workers are kept busy. To avoid it, move the
-  schedule off the reports, or report at uneven times.
-- Light traffic doesn't fully correct a guess that's too low, and at random it wears a right one
-  down. With 2-second jobs and reports every 30 seconds, that's typically by a sixth in a night, and
-  a third in a month with no busy spell. Rarer reports make it worse.
-
-The exception is a guess that's too high, which scheduled work may leave as it is until workers are
-kept busy. They have to report `Busy` then: one that only reports between jobs is never measured.
-
-## When a size only looks slow
-**If the measured speeds say that a backlog will be late whatever is ordered, it gets the fastest
-open sizes, taking each to be at least as fast as its guess.** Late means that no mix of open sizes
-that fits your limits could do the work in time, even with no headroom, or give each waiting job a
-machine.
-
-A hung job or a night of scheduled ones can make a size look slow, and it's only measured again if
-it's ordered. The machines are still counted at their measured speed, so you may get too many: with
-the policy above, 3,000 jobs get 40 large where 23 would do. Being kept busy then puts the speed
-right.
-
-**The limit** is that reports can't tell such a size from one that's really slow. That one is
-ordered too, each time that a backlog is bound to be late, which makes it later and dearer. So lower
-a guess that `Plan.JobsPerHour` shows to be far too high. And as long as each plan can cover its
-shortage at the measured speeds, it follows them. So a backlog that builds slowly can fill
-`MaxWorkers` with small machines before large is tried again, unless small has a `Limit`.
-
-## Other limits
-- **Slowly rising traffic fills half of `MaxWorkers` with small machines, unless small has a
-  `Limit`.** They're never exchanged for large ones, so a load that large ones could serve may fall
-  ever further behind.
-- A stuck machine that's silent is never retired, and keeps all the others. `Hold` then says
-  `WorkerBooting`. The demo's controller only passes on heartbeats, so yours may have to report for
-  a machine that can't.
-- Such a `Booting` report needs the worker's true `Finished`. If you send 0, and its next report has
-  its lifetime count, its size looks far too fast.
-- After a restart, a stuck machine counts as capacity for another `LostAfter`.
-- A stuck machine holds its place under `MaxWorkers` until it's removed, and isn't replaced if
-  `MinWorkers` needs it. So a fleet of one can be left doing no work.
-- Each draining worker's job keeps an idle machine running, until it ends or stalls. So does a
-  worker that dies while it's draining, until it's removed.
-- An exchange ignores the new size's billing period, so it can cost more than it saves.
-- An exchange gives up a working machine before the new one is granted. If that size is sold out,
-  this can happen in every paid period.
+## The words used here
+- A worker is **in service** from its order or adoption until its drain begins. The **count** is the
+  number in service. A machine has **come up** once it has reported any state but `Booting`.
+- A report is **fresh** for `StaleAfter`, and then **stale**. A longer gap breaks a run of reports.
+- A worker is **lost** once it has been silent, or late from a boot or reboot, for over `LostAfter`.
+  It's **stuck** while it's lost and still booting.
+- A worker is **stalled** once one job has lasted longer than `LostAfter` and than five jobs should.
+  It's also stalled if it takes no jobs: for over `LostAfter`, unbroken reports have shown jobs
+  waiting while it had none and finished none.
+- A size is **paused** for a while after an order for it fails. It's **open** if it isn't paused and
+  is under its `Limit`, which counts all of its machines until they're removed. 0 means no limit.
+- **Capacity** is the work that the workers in service can do within `ClearWithin`. Lost and stalled
+  workers have none. The **target** is the capacity that the backlog, its headroom and the expected
+  jobs call for. The **reserve** is what shrinking keeps for bursts and waiting jobs.
+- A worker's **window** is when draining it would give up no more than `RetireWindow` of paid time,
+  reckoning that it stops `StopTime` later.
+- A backlog is **bound to be late** if, at the measured speeds, no mix of open sizes that fits your
+  limits could do the work in time, even with no headroom, or give each waiting job a machine.
 
 ## What's proved
-These hold for each call, whatever was reported before it, and they stop at the library's C
-interface. A worker is *in service* from its order or adoption until its drain begins, and the
-*count* is the number in service. *Capacity* is the work that they can do within `ClearWithin`, and
-the *need* is the work that's due in that time. The *reserve* is what shrinking keeps for bursts and
-waiting jobs.
+These rules hold for each call, whatever was reported before it, as far as the library's C
+interface. They take its estimates as true, so a wrong speed can make jobs late while they all hold.
 
-Two gaps run through these rules:
+### Plans and reports
+- The count is between the minimum and the maximum. A launch takes the number of machines, with the
+  draining ones, over the maximum only to get back to the minimum.
+- Each launch has an ID that isn't in the fleet, and the size that was counted. Each drain names a
+  worker that was in service. Neither list has an ID twice, and no other worker changes, except to
+  be found stalled or to have its order fail.
+- `Lost` names just the lost workers, and `Stalled`, once each, those that were found stalled and
+  aren't lost. `DrainAgain` names just those whose reports don't yet show an earlier drain.
+- `Stop` names just the workers whose latest report is fresh and says `Drained`. A worker that says
+  `Draining` or `Drained` is out of service, and a drain is never taken back.
+- A valid report or adoption is always accepted, and a refused one changes nothing. A report always
+  replaces an older one. A late one changes nothing, unless the clock was set back.
+- A plan finds the clock set back if it's dated over `StaleAfter` before an earlier plan, a held
+  report or the start of a size's latest pause. It first forgets every report and pause, and takes
+  any later launch to be now. It keeps the workers, drains, speeds and orders that can still fail.
 
-- **They take the library's estimates as true.** It isn't proved that a backlog clears on time, or
-  that the need and the reserve aren't too large. A wrong speed can make jobs late while every rule
-  holds.
-- **When a boot is due to end is only tested.** That decides when a booting machine is lost or
-  stuck. One that's adopted after its boot was due is late only from its adoption.
+### Growing
+- Above the minimum, the count rises only if the capacity is under the target. It then rises until
+  that's covered, the maximum is reached, every waiting job has a worker coming or no size is open,
+  and no further. `WantsASize` is true just when a shortage is left only because no size is open.
+- The target includes every job in a fresh queue report, on top of the capacity that busy workers'
+  own jobs keep from them. Without such a report, it's 0.
+- If any mix of open sizes within those bounds would cover the target, the plan covers it. Otherwise
+  it gets the most capacity that it can. But if the backlog is bound to be late, it gets the mix
+  that would do most if each size were at least as fast as its guess, since one may only look slow.
+- From its order until it's lost, stalled or drained, a machine counts for at least the work that it
+  can do after its boot.
+- Deciding twice at the same moment never raises the count, and only one of the plans launches
+  anything. Nor does the plan after the next queue report raise it, if no worker is lost or newly
+  stalled and the earlier capacity still covers the target.
+- A worker that was found at its job by the time of the queue's report is counted on for no waiting
+  job that it isn't due to start within `ClearWithin`, unless jobs take under a microsecond. Its own
+  is due one job's time after the first report that found it, or now if that has passed.
+- A worker that's found at a new job after the queue's report may have taken one of the jobs in it.
+  So it counts in full, and doesn't leave one more job to order a machine for.
 
-The rules are:
+### Shrinking
+A fleet that's over its maximum is always drained down to it. These rules are for any other drain.
 
-- **Limits.** The requested count is between the minimum and the maximum. A launch takes the number
-  of machines, with the draining ones, over the maximum only to get back to the minimum.
-- **The plan is what was counted.** Each launch has an ID that isn't in the fleet, and the size that
-  was counted. Each drain names a worker that was in service. Neither list has an ID twice, and no
-  other worker changes, except to be found stalled or to have its order fail. `Stop`, `Lost` and
-  `DrainAgain` name all the workers that they should, and no others.
-- **Stale measurements.** If the report of the queue, or of any worker in service, is missing or
-  stale, no more workers are drained than the fleet is over its maximum.
-- **A clock that's set back.** A plan that's dated more than `StaleAfter` before an earlier plan, a
-  held report or the start of a size's latest pause first forgets every report and pause, and takes
-  any later launch to be now. It keeps every worker and drain, and which orders can still fail. The
-  other rules then apply to the fleet as that leaves it.
-- **Draining.** A worker is stopped only if the report that's held for it is fresh and says that it
-  has drained. Such a worker is never counted as requested, and a drain is never taken back.
-- **Stalls.** `Stalled` names, once each, just the workers that have been found stalled and aren't
-  lost. A stall lasts until the clock is set back, or a report shows that its job has ended or, if
-  it had none, that it has one, has finished one or has drained. Draining doesn't start a job's time
-  again. A stalled worker is never stopped, adds no capacity and isn't expected to take a job. When
-  a worker is found stalled, with a job or without, is only tested.
-- **Reports.** A valid report or adoption is always accepted, and a refused one changes nothing. A
-  report always replaces an older one. A late one changes nothing, unless the clock was set back.
-- **No double orders.** From its order until it's lost, stalled or retired, a machine counts for at
-  least the work that it can do after its boot. Deciding twice at the same moment never raises the
-  count, and only one of the two plans launches anything. Nor does the plan after the next queue
-  report raise it, if no worker is lost or newly stalled and the earlier plan's capacity still
-  covers the need. A worker that's found at a new job after the queue's report doesn't leave one
-  more job to order a machine for. The other effects of workers' reports, and that one batch doesn't
-  raise the need twice, are only tested.
-- **Capacity.** The need includes every job in a fresh queue report, on top of the capacity that
-  long jobs keep from them. Above the minimum, the count rises only if the capacity is less than the
-  need. It then rises until that's covered, the maximum is reached, every waiting job has a worker
-  coming or no size is open, and no further. If any mix of open sizes that fits that room would
-  cover the need at their measured speeds, the plan covers it. If none would, and the backlog is
-  bound to be late as described above, no such mix would do more if each size were at least as fast
-  as its guess. Otherwise none would give more capacity. `WantsASize` is true just when a shortage
-  is left only because no size is open.
-- **Open sizes.** A plan orders no size that's paused, and none past its limit, unless it's getting
-  back to the minimum, goes no further, and leaves no size open. Even then, a size that it orders is
-  within its limit apart from its draining machines. A policy that's accepted has no negative limit
-  or retry time, and always has a size to fill the minimum with.
-- **Failed orders.** A refusal is accepted just for a machine that this sizer ordered and that has
-  never come up, and any other changes nothing. Such an order fails when it's refused or a plan
-  finds it lost, and only once. Nothing else begins a pause.
-- **Pauses.** They begin, double and start again as described above, and only for the machine's own
-  size. No report ends one. `Paused` lists just the paused sizes, in order, with their ends.
-- **Long jobs.** A worker that had been found at its job by the time of the queue's report is
-  counted on for no waiting job that it isn't due to start within `ClearWithin`, unless a job takes
-  under a microsecond. If that report is fresh, each plan leaves the workers enough capacity on
-  those terms for all the waiting jobs, unless the maximum is reached, every waiting job has a
-  worker coming or no size is open. No surplus worker but a stuck one is drained unless they have
-  that capacity without it.
-- **Retiring.** Apart from as many as the fleet is over its maximum, a worker is drained only within
-  `RetireWindow` of the end of its paid time, reckoning that it stops `StopTime` later. Unless it's
-  stuck, such a drain leaves enough capacity for the need and for the reserve, counting any machine
-  that's ordered in exchange. Nor does it take the count below the number of workers that have a job
-  and aren't stalled. If nothing holds up shrinking, a plan that launches nothing drains workers
-  until no more can go on those terms and keep the minimum.
-- **Stuck machines.** A plan drains each stuck machine that's within its `RetireWindow`, as far as
-  the minimum allows, whatever is waiting or booting. That needs enough of the queue's history, and
-  fresh reports of the queue and of every worker in service, including the stuck one and any other
-  that's booting. Draining it doesn't stop it, or end its bill. A plan that drains only stuck
-  machines leaves at least the capacity that it found. A plan that finds one in service drains no
-  worker that isn't stuck, apart from as many as the fleet is over its maximum, and orders only for
-  the minimum or a shortage.
-- **Old arrivals.** When a period of `MeasureOver` ends, the queue's reports from before it began
-  are dropped.
-- **Unseen jobs.** A worker's report raises a speed, or adds to the jobs that can raise it later,
-  only for its own size, and only if it shows jobs finished, follows the last report within
-  `StaleAfter`, and one of the two says that the worker has a job.
+- A worker is drained only in its window, and only with fresh reports of the queue and of every
+  worker in service, and enough of the queue's history.
+- A worker that isn't stuck is drained only if no worker in service is booting. Its drain leaves
+  capacity for the target and the reserve, counting a machine that's ordered in exchange. It also
+  leaves as many workers as have a job and aren't stalled.
+- If nothing holds up shrinking, a plan that launches nothing drains workers until no more can go on
+  those terms and keep the minimum.
+- With those measurements, a plan drains each stuck machine that's in its window, as far as the
+  minimum allows, whatever is waiting or booting. That takes away no capacity, and nothing is
+  ordered in exchange. It still holds up the workers that aren't stuck in the plan that drains it.
+
+### Stalls and speeds
+- A stalled worker is never stopped, and isn't expected to take a job. Its stall lasts until the
+  clock is set back, or a report shows that its job has ended or, if it had none, that it has one,
+  has finished one or has drained. Draining doesn't start a job's time again.
+- A worker's report raises a speed, or adds to the jobs that can raise it later, only for its own
+  size. It has to show jobs finished and follow the last report within `StaleAfter`, and one of the
+  two has to say that the worker has a job.
+- When a period of `MeasureOver` ends, the queue's reports from before it began are dropped.
+
+### Failed orders
+- `ReportRefusal` removes a machine that this sizer ordered and that has never come up. For any
+  other, it's an error and changes nothing. Such a machine's order fails, once at most, when it's
+  refused or a plan finds it lost. Nothing else begins a pause.
+- A failure pauses its own size for `RetryAfter`, unless that's 0 or the size is paused already.
+  Each later pause is twice the last, up to eight times `RetryAfter`. That starts again once a
+  machine of that size comes up that this sizer ordered after the latest pause began.
+- No report ends a pause, and the size can be ordered again at exactly its end. `Paused` lists just
+  the paused sizes, in the policy's order, with those ends.
+- A plan orders only open sizes, counting its own orders, unless it's getting back to the minimum,
+  goes no further and leaves no size open. Even then, a size stays within its limit apart from its
+  draining machines. A policy that's accepted always has a size to fill the minimum with.
 
 ## What's only tested
-- The estimates of speed and arrivals, the headroom, the reserve, and turning a speed into work or a
-  job's time. So it's only tested that steady long jobs keep no crowd of idle machines, and that
-  backlogs really clear on time. In the simulated days no job waits longer than `ClearWithin`, with
-  machines that take 20% longer than the policy says, restarts, crashes and one request in ten going
-  wrong. That isn't a guarantee: errors that add up to more than the headroom make jobs late, and so
-  can a speed that's far too low, since slower machines may then fill the maximum.
-- The rest of how speed is measured. On drawn histories with silences and restarted counters, the
-  jobs that can raise a speed are never charged less time than they took. From a right guess, drawn
-  nights of scheduled jobs and lost reports never leave it more than 5% above the true speed.
-  After drawn pasts, two periods at a steady pace bring it to within a tenth above that pace, and a
-  batch is on time however slow a size has looked.
-- That every number in a plan is finite, on drawn guesses, periods and counts of every magnitude.
-- Adding up the workers that are about to take a job, when a worker is stalled, and when the queue's
-  history is long enough to shrink on.
-- The order of retiring: a stalled worker with no job first, idle before busy, and then by paid time
-  and price. That includes which stuck machines go when only some can.
-- That an idle machine is exchanged for a cheaper one, and that the sizes chosen are cheap. The
-  choice is greedy, so the mix may not be the cheapest. Which size a plan takes for the minimum when
-  none is open.
-- That a sensible policy is accepted, and the reasons and estimates that a plan gives for
-  information: `Hold`, `NeededJobs` and the like.
-- The Go package, including calls from several goroutines and a fleet of 100,000, and the demo's
-  controller.
+[NOTES.md](NOTES.md) has the finer rules behind these.
 
-## What's checked at run time
-Policies and reports are checked as they come in, and a bad one is refused with an error. That
-includes a guess of over a million million jobs an hour. The Go package checks times, states and
-text before it passes them on.
+- **Backlogs really clear on time.** In the simulated days no job waits longer than `ClearWithin`,
+  with machines that take 20% longer than the policy says, restarts, crashes and one request in ten
+  going wrong.
+- **The estimates are sound, and not too large.** They are the speeds, the arrivals, the headroom,
+  the reserve, a speed's work and job time, and the workers that are about to take a job. So it's
+  only tested that one batch doesn't raise the target twice, that workers' other reports cause no
+  double order, and that steady long jobs keep no crowd of idle machines.
+- **A speed rises only as far as the reports prove, and falls as soon as they suggest it.** Workers
+  that are kept busy correct a guess either way, and so do long jobs. Jobs that come and go between
+  reports leave it as it was. On generated nights, with scheduled jobs and missing reports, a right
+  guess never ends over 5% above the true speed.
+- **A steady pace outweighs the past.** Once a size's workers have all been busy for two periods of
+  `MeasureOver`, each finishing a job at least every `StaleAfter`, its speed is no more than a tenth
+  above their pace. Generated batches are on time however slow a size has looked.
+- **Things are noticed at the right time.** That covers when a boot is due to end, and so when a
+  machine is stuck, when a worker is stalled, and when the queue's history is long enough.
+- **Workers are retired in the right order.** One that's stalled with no job goes first, then idle
+  before busy, and then by paid time and price, which also decides among stuck machines.
+- **The sizes chosen are cheap,** including those for the minimum, and an idle machine is exchanged
+  for a cheaper one that's enough. The choice is greedy, so the mix may not be the cheapest.
+- **The rest works as described.** A sensible policy is accepted, every number in a plan is finite,
+  and `Hold`, `NeededJobs` and the like are right. The tests also cover the demo's controller, and
+  the Go package with several goroutines and with 100,000 workers.
+
+## What can make jobs late or cost money
+### Small machines can fill the fleet
+Machines are never exchanged for larger ones, so a load that large ones could serve may fall ever
+further behind. Slowly rising traffic fills half of `MaxWorkers` with small machines. They can fill
+all of it while large is sold out, or while it looks slow and the backlog builds slowly.
+
+A `Limit` on small keeps room for large ones, but can make more jobs late while large is sold out.
+With the policy above, 1,200 jobs then all start within 17 minutes, or 32 if small is limited to 20.
+
+### Speeds can be wrong
+Reports can't tell how long a job took between two of them, or when one will end. Errors that add up
+to more than the headroom make jobs late.
+
+- A short scheduled job that the reports always catch looks like a long one. A 2-second job that's
+  caught each minute reads as 120 an hour instead of 1,800, and a backlog that needs 23 more
+  machines gets 99. Move the schedule off the reports, or report at uneven times.
+- A size that looks slow is counted as slow until it's kept busy, so 3,000 jobs may get 40 large
+  machines where 23 would do. One that really is slow is still ordered for each backlog that's bound
+  to be late, which makes it later and dearer. So lower a guess that `Plan.JobsPerHour` shows to be
+  far too high.
+- Light traffic doesn't fully correct a low guess, and at random it wears a right one down. With
+  2-second jobs and reports every 30 seconds, that's typically by a sixth in a night, and a third in
+  a month with no busy spell. Rarer reports make it worse.
+- Scheduled work may leave a high guess as it is, and a worker that never reports `Busy` is never
+  measured.
+- A batch of quick jobs leaves the next one short of machines for about two periods. If its jobs are
+  longer than `StaleAfter`, that lasts until up to 120 reports have shown them finishing.
+- A backlog that has slipped isn't hurried, since each plan allows a whole `ClearWithin` again. With
+  a guess that's twice the true speed, a 10-minute backlog takes 13.
+- A job that's left to a busy worker waits until that worker's job ends or stalls. If that ends
+  early, or began before a restart, a machine may be ordered that wasn't needed.
+- A `Booting` report needs the worker's true `Finished`. If you send 0, and its next report has its
+  lifetime count, its size looks far too fast.
+
+### Broken workers need you
+- One silent worker holds up all shrinking until it reports or is removed. That includes a machine
+  that was ordered a tick ago, and a stuck one, for which `Hold` says `WorkerBooting`. The demo's
+  controller only passes on heartbeats. A worker that misses its window waits for the next.
+- You pay for a stuck machine until it's stopped, and it may never answer its drain. Once it can
+  take no job, report it `Drained`, or stop it and call `Remove`. Until then it holds its place
+  under `MaxWorkers`. It isn't replaced if `MinWorkers` needs it, so a fleet of one may do no work.
+- You pay for a hung worker until you end its job, or stop it and call `Remove`. If every job hangs,
+  or no worker can take the waiting ones, each new machine stalls and the fleet may reach its
+  maximum.
+- A worker in a reboot loop holds up shrinking during each boot, even if it's stalled. It's retired
+  only when it reports `Idle` in its window.
+- Each draining worker's job keeps an idle machine running until it ends or stalls. So does a worker
+  that dies while it's draining, until it's removed.
+
+### Exchanges, refusals and restarts
+- An exchange ignores the new size's billing period, so it can cost more than it saves. It also
+  gives up a working machine before the new one is granted, which can happen in every paid period if
+  that size is sold out.
+- Only one machine is exchanged at a time. So a minimum of 20 large machines that were launched
+  together takes six hours to become small ones.
+- While the cloud refuses everything, every plan orders the minimum again.
+- Nothing is saved, so after a restart an order that the cloud doesn't list yet can be made again,
+  and more than the maximum can exist for a while. To prevent that, save each order before you make
+  it, and adopt those too. A stuck machine also counts as capacity for another `LostAfter`.
+- Setting the clock back can misjudge paid time by up to a period. A jump forward of over
+  `LostAfter` orders the booting machines again.

@@ -31,7 +31,7 @@ pub data Plan {
   // waited. Each is named until that ends, even if it's draining. Someone has to look into these
   // too.
   stalled: List<Text>,
-  // The workers that are booting or in service once this plan is carried out.
+  // The workers that are in service, booting or not, once this plan is carried out.
   requested: Int,
   hold: Hold?,
   // The sizes that aren't being ordered because an order failed, in the policy's order.

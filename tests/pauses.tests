@@ -30,6 +30,16 @@ test "a morning's batch starts on time though large is sold out" {
   expect farm.finished() == 1200 and farm.longest_wait <= 20m and farm.refused == 9
 }
 
+test "a limit on small makes that batch late" {
+  // Small is ordered a round after large is refused, and boots in two minutes.
+  (limit, longest_wait) = each((0, 17m), (20, 32m))
+  var policy = readme_policy()
+  policy.sizes[0].limit = limit
+  var farm = Farm.new(policy, start)
+  farm.sold_out = "large"
+  expect farm.wait_for_batch(start, 1200) == longest_wait
+}
+
 test "with no retry time, or after plain removals, the same size is ordered again" {
   is_removed = each(false, true)
   policy = Policy { ..readme_policy(), retry_after: if is_removed { 5m } else { 0s } }

@@ -106,7 +106,7 @@ type Plan struct {
 	Stop       []string // These have drained. Stop them, and then call Remove.
 	Lost       []string // These have been silent or booting for too long. Look into them.
 	Stalled    []string // These aren't lost, but have been at one job, or taken none, for too long. Look into them.
-	Requested  int      // The workers that are booting or in service once this plan is carried out.
+	Requested  int      // The workers that are in service, booting or not, once this plan is carried out.
 	Hold       Hold
 
 	Paused     []PausedSize // In the order of Policy.Sizes.
