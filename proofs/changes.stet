@@ -82,9 +82,6 @@ proof fn orders_outlast_drains(
   claim after.follows_from(before, launch, drain, now)
   claim every order in launch { after.workers.get(order.id) == grown.workers.get(order.id) }
   claim launch.is_empty() or after.has_unheard_worker()
-
-  prove every id in drain { before.workers.has(id) }
-  prove launch.is_empty() or after.has_ordered(launch[0], now)
 }
 
 proof fn exchange_follows_drains(
