@@ -111,7 +111,7 @@ pub fn Worker.record(
   }
 
   @activity.record(@latest, report, waiting_since, policy)
-  if ends_stall(@latest, report) { @is_stalled = false }
+  if @is_stalled and ends_stall(@latest, report) { @is_stalled = false }
   if report.state is :booting and @state() is not :booting {
     @ready_at = report.at + policy.sizes[@size].boot_time
   }
